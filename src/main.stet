@@ -8,13 +8,21 @@ import server/auth
 import server/config
 import server/http
 import server/members
+import server/private_rows
 import server/saved_state
+import ./access
 import ./accounts
+import ./crew
 import ./scripts
 import ./state { database }
 
+// A script's rows can only be read for someone on its crew. That takes this claim and the ones on
+// `access.viewer_for`.
+claim never uses private_rows.read_as except [access.viewer_for]
+
 fn add_routes(edit router: http.Router<Text>) {
   accounts.add_routes(edit router)
+  crew.add_routes(edit router)
   scripts.add_routes(edit router)
   router.health("/healthz", () => true)
 }
@@ -31,7 +39,7 @@ fn main() {
 
   http_config = http.Config {
     max_body: 65_536,
-    logged_params: ["id"],  // The log shows each write's :id, so it mustn't be a secret.
+    logged_params: ["id", "member"],  // The log shows these, so they mustn't be secrets.
   }
 
   // Check the settings first, since opening the data may upgrade it, and that can't be undone.

@@ -1,4 +1,5 @@
 // These tests run the real server on a simulated network, disk and clock.
+import json
 import server/access_test { Customer }
 import server/request_search
 import server/scenarios { TestClient, anonymous, as_user }
@@ -9,18 +10,97 @@ fn sign_up(name: Str) -> TestClient {
   as_user(name).with_login(anonymous().post("/join", "name={name}&password={name}+password", :form))
 }
 
-test "a member can create a script, and a stranger can't" with scenarios {
+// A script, and a client for each job on its crew.
+data Production {
+  path: Text,
+  coordinator: TestClient,
+  writer: TestClient,
+  director: TestClient,  // The assistant director.
+  grip: TestClient,
+}
+
+fn appointment(name: Str, role: Str) -> Text {
+  json.object().put("name", name).put("role", role).finish()
+}
+
+// Signs someone up, and has the coordinator put them on the crew.
+fn hire(coordinator: TestClient, path: Str, name: Str, role: Str) -> TestClient {
+  client = sign_up(name)
+  expect coordinator.post("{path}/crew", appointment(name, role)).status() == 200
+  client
+}
+
+// `name` goes into every name and text, which is how the access test recognizes a leak.
+fn start_production(name: Str) -> Production {
+  coordinator = sign_up(name)
+  created = coordinator.post("/scripts", json.object().put("title", "{name}'s Tide").finish())
+  path = "/scripts/{created.text_at("id")}"
+  Production {
+    writer: hire(coordinator, path, "{name}-writer", "writer"),
+    director: hire(coordinator, path, "{name}-director", "assistant_director"),
+    grip: hire(coordinator, path, "{name}-grip", "crew"),
+    coordinator,
+    path,
+  }
+}
+
+// Returns the path of a seat on the crew, after giving it this role.
+fn Production.seat(self, name: Str, role: Str) -> Text {
+  appointed = @coordinator.post("{@path}/crew", appointment(name, role))
+  "{@path}/crew/{appointed.text_at("member")}"
+}
+
+test "a script is only listed for its crew" with scenarios {
   with_server(() => {
-    expect anonymous().post("/scripts", `{"title":"Tide"}`).status() == 401
-    expect sign_up("cora").post("/scripts", `{"title":"Tide"}`).text_at("title") == "Tide"
+    film = start_production("cora")
+    expect film.grip.get("/scripts").text_at("scripts.0.title") == "cora's Tide"
+    expect film.grip.get("/scripts").text_at("scripts.0.role") == "crew"
+    expect film.grip.get("{film.path}/crew").int_at("crew.size") == 4
+    expect anonymous().get("/scripts").status() == 401
+
+    expect film.coordinator.delete(film.seat("cora-grip", "crew")).status() == 204
+    expect film.grip.get("/scripts").int_at("scripts.size") == 0
+    expect film.grip.get("{film.path}/crew").status() == 404
   })
 }
 
-fn set_up_production(name: Str) -> Customer { Customer { people: [sign_up(name)] } }
+test "only a coordinator appoints people, and the last one can't step down" with scenarios {
+  with_server(() => {
+    film = start_production("cora")
+    crew = "{film.path}/crew"
+    expect film.writer.post(crew, appointment("cora-writer", "coordinator")).status() == 403
+    expect film.coordinator.post(crew, appointment("nobody", "crew")).status() == 422
+    expect film.coordinator.post(crew, appointment("cora", "crew")).status() == 409
+
+    own_seat = film.seat("cora", "coordinator")
+    expect film.coordinator.delete(own_seat).status() == 409
+    _ = film.seat("cora-writer", "coordinator")
+    expect film.coordinator.delete(own_seat).status() == 204
+  })
+}
+
+fn set_up_customer(name: Str) -> Customer {
+  film = start_production(name)
+  spare = hire(film.coordinator, film.path, "{name}-spare", "coordinator")
+  dismissal = film.coordinator.new_request("DELETE", film.seat("{name}-spare", "coordinator"), "")
+  Customer {
+    people: [film.coordinator, film.writer, film.director, film.grip],
+    leavers: [(spare, dismissal)],
+    refused: [(film.grip, "POST DELETE /scripts/:id/*")],
+  }
+}
+
+// This fails if one production can see or change another's data.
+test "each route keeps productions apart" with scenarios {
+  set_time_limit(5m)
+
+  // People work on several productions, so a coordinator may appoint any account by its name.
+  access_test.run(with_server, set_up_customer, [:shared_input("POST /scripts/:id/crew", "name")])
+}
 
 // This sends thousands of generated requests, and fails if one breaks a rule in state.stet, causes
 // a panic or gets a 500.
 test "no sequence of requests breaks a rule" (seed: request_search.Seed) with scenarios {
   set_time_limit(5m)
-  request_search.run(with_server, seed, set_up_production)
+  request_search.run(with_server, seed, set_up_customer)
 }

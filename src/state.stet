@@ -3,14 +3,32 @@
 import server/private_rows { Private }
 import server/saved_state { Tx }
 import server/store
+import ./roles { Action, Role }
+
+const max_crew = 2_000
 
 pub type Title = Text where 1 <= it.size <= 500
 
 // What's stored about a script as a whole.
 pub data Cover { title: Title }
 
+pub data SeatIndexes { member: store.Index<Text>, coordinated: store.Index<Text> }
+
+pub SeatIndexes is store.Indexes<(Text, Text), Role> {
+  fn add_keys(edit self, key: (Text, Text), role: Role) {
+    (script_id, member) = key
+    @member.add(member)
+    if role is :coordinator { @coordinated.add(script_id) }
+  }
+}
+
 // Every key begins with a script's id, and that id is the owner of each `Private` row.
-pub type State { pub covers: store.Table<Text, Private<Cover>> = store.Table() }
+pub type State {
+  pub covers: store.Table<Text, Private<Cover>> = store.Table(),
+  // by member
+  pub seats: store.Table<(Text, Text), Role, store.InMemory, SeatIndexes> = store.Table(),
+}
+
 pub State is store.Tables
 
 pub const database = saved_state.Database<State>.new()
@@ -20,9 +38,41 @@ pub State is saved_state.Stored {
 
   // This runs after every change, whichever route made it. If a rule is broken, nothing is saved.
   fn rules(before: State, after: State, edit tx: Tx) {
-    State { covers } = after  // A new table won't compile until it's listed here.
+    State { covers, seats: _ } = after  // A new table won't compile until it's listed here.
 
     is_kept = covers.all_changes(before.covers, (id, _, cover) => cover?.owner == id)
     tx.guard_rule("a script is never removed or given to another crew", is_kept)
+
+    guard_crew(before, after, edit tx)
   }
+}
+
+// Whether the member could do this before the change. Anyone may set up a script that's new.
+fn State.allows(self, member: Str, script_id: Str, action: Action) -> Bool {
+  if not @covers.has(script_id) { return true }
+  @seats.get((script_id, member)) is some(role) and roles.may(role, action)
+}
+
+fn guard_crew(before: State, after: State, edit tx: Tx) {
+  is_allowed = after.seats.all_changes(before.seats, ((id, _), _, _) => {
+    before.allows(tx.user_id, id, :manage_crew)
+  })
+
+  tx.guard_rule("only a coordinator changes the crew", is_allowed)
+
+  is_coordinated = after.seats.all_changes(before.seats, ((id, _), _, _) => {
+    after.seats.count_by(it => it.coordinated, id) > 0
+  })
+
+  tx.guard_rule(
+    "a script has a coordinator",
+    is_coordinated,
+    message: "A script needs a coordinator, so appoint another first.",
+  )
+
+  has_room = after.seats.all_changes(before.seats, ((id, _), _, _) => {
+    after.seats.count_under(id) <= max_crew
+  })
+
+  tx.guard_rule("a crew has at most 2,000 people", has_room, message: "The crew is full.")
 }
