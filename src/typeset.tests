@@ -1,0 +1,71 @@
+fn action(text: Words) -> Content { Content { kind: :action, text } }
+
+test "each kind of paragraph has its own margins" {
+  speech = Content {
+    kind: :dialogue,
+    speaker: "MARA",
+    parenthetical: "quietly",
+    text: "The tide turns at six, and we won't be here to see it.",
+  }
+
+  expect lines_of(speech) == [
+    "                      MARA",
+    "                (quietly)",
+    "          The tide turns at six, and we won't",
+    "          be here to see it.",
+  ]
+
+  expect lines_of(action("She   waits.")) == ["She waits."]
+  expect lines_of(Content { kind: :transition, text: "CUT TO:" }) == ["CUT TO:".pad_start(60)]
+}
+
+test "a word that's wider than the page is split, by the columns that it takes" {
+  expect lines_of(action("A".repeat(61))) == ["A".repeat(60), "A"]
+  expect lines_of(action("潮".repeat(31))) == ["潮".repeat(30), "潮"]
+}
+
+test "a paragraph is refused if it can't be printed" {
+  sent = each(
+    `{"kind":"action","text":" "}`,
+    `{"kind":"action","text":"\u00a0"}`,
+    `{"kind":"action","text":"two\nlines"}`,
+    `{"kind":"action","text":"a new\fpage"}`,
+    `{"kind":"action","speaker":"MARA","text":"Hello."}`,
+    `{"kind":"dialogue","text":"Hello."}`,
+  )
+
+  expect json.try_decode<Content>(sent) is none
+}
+
+test "wrapping loses no text and stays on the page" (text: Words, copies: u8) {
+  long = text.repeat(copies + 1)
+  lines = wrap(long, indent: 10, width: 35)
+  expect not lines.is_empty() and lines.all(line => unicode.display_width(line) <= 45)
+  expect lines.join("").replace(" ", "") == long.replace(" ", "")
+}
+
+// Returns an action with one full row for each letter.
+fn rows_of_letters(letters: Str) -> Content {
+  action(letters.char_list().map(letter => "{letter}".repeat(page_columns)).join(" "))
+}
+
+// Rewrites a paragraph once for each draft, and returns its rows' marks.
+fn marks_after(drafts: [Str]) -> List<Int> {
+  var current = List<Row>()
+  for revision, draft in drafts { current = rows(rows_of_letters(draft), current, revision) }
+  current.map(row => row.changed_in)
+}
+
+expect marks_after(["abc"]) == [0, 0, 0]
+expect marks_after(["abc", "axc"]) == [0, 1, 0]
+expect marks_after(["abc", "axc", "axcd"]) == [0, 1, 0, 2]
+expect marks_after(["abc", "axc", "abc"]) == [0, 2, 0]
+expect marks_after(["abc", "ac"]) == [0, 1]
+expect marks_after(["abc", "ab"]) == [0, 1]
+
+test "any rewrite that shows is marked, and so is each new row" (first: Content, second: Content) {
+  before = rows(first, [], 0)
+  after = rows(second, before, 1)
+  expect after.any(row => row.changed_in == 1) == (lines_of(first) != lines_of(second))
+  expect after.all(row => row.changed_in == 1 or before.has(row))
+}
