@@ -1,0 +1,61 @@
+// Splits printed lines into sheets of paper.
+import json { Json }
+import ./typeset { Revision }
+
+pub const lines_per_sheet = 55
+
+pub data Line {
+  text: Text,
+  paragraph: Size? = none,   // This is none on the blank line between two paragraphs.
+  scene: Text? = none,       // The scene's number, on its heading or its placeholder.
+  changed_in: Revision = 0,  // The line's mark, which is the revision that last changed it.
+}
+
+pub Line is Json
+
+pub const spacing = Line { text: "" }
+
+pub fn Line.is_spacing(self) -> Bool { @paragraph is none }
+
+// Breaks between paragraphs where it can, and drops the spacing at such a break.
+pub fn split(lines: [Line]) -> List<List<Line>> {
+  // No text is lost, repeated or reordered.
+  claim result.flat_map(sheet => without_spacing(sheet)) == without_spacing(lines)
+  claim every sheet in result { 1 <= sheet.size <= lines_per_sheet }
+  claim if 1 <= lines.size <= lines_per_sheet { result.size == 1 }
+
+  var sheets = List<List<Line>>(), start = 0
+  while start < lines.size {
+    invariant 0 <= start <= lines.size
+    invariant sheets.flat_map(sheet => without_spacing(sheet)) == without_spacing(lines[..start])
+
+    end = start + first_sheet_size(lines[start..])
+    sheets.push(copy lines[start..end])
+    start = if end < lines.size and lines[end].is_spacing() { end + 1 } else { end }
+  }
+
+  sheets
+}
+
+spec fn without_spacing(lines: [Line]) -> [Line] {
+  lines.filter(line => line.paragraph is not none)
+}
+
+fn first_sheet_size(lines: [Line]) -> Size {
+  claim result <= min(lines.size, lines_per_sheet) and (result >= 1 or lines.is_empty())
+  claim if lines.size <= lines_per_sheet { result == lines.size }
+
+  if lines.size <= lines_per_sheet { return lines.size }
+  for at in reverse 1..=lines_per_sheet {
+    if lines[at].is_spacing() and not strands_heading(lines, at) { return at }
+  }
+
+  lines_per_sheet
+}
+
+// Whether a break at this line would part a heading from its scene's first paragraph.
+fn strands_heading(lines: [Line], at: Size) -> Bool {
+  require 1 <= at < lines.size
+
+  lines[at - 1].scene is not none and lines.get(at + 1) is some(next) and next.scene is none
+}
