@@ -1,0 +1,98 @@
+// A locked script, and how it's printed. Each paragraph belongs to one locked page for good, and a
+// page is printed from its own paragraphs alone. That's why an edit can't reach the next page.
+import json { Json }
+import ./sheets { Line }
+import ./typeset { Content, Revision, Row, Words }
+
+// A paragraph that's cut or omitted keeps its place, so that an edit which was written against an
+// older revision can still be merged.
+pub type Body = written(content: Content, rows: List<Row>) | cut | omitted
+
+pub data Paragraph { page: Size, scene: Text, is_heading: Bool, body: Body, changed_in: Revision }
+
+pub fn Paragraph.content(self) -> Content? {
+  if @body is :written(content, _) { content } else { none }
+}
+
+pub data Script {
+  revision: Revision = 0,
+  paragraphs: List<Paragraph> = [],  // A paragraph's id is its index, so none is ever removed.
+  order: List<Size> = [],            // The ids, in reading order.
+}
+
+// A paragraph that can go under a heading.
+pub type Passage = Content where it.kind is not :heading, "can't be a heading"
+
+pub data NewScene is Json { heading: Words, paragraphs: List<Passage> = [] }
+
+pub fn NewScene.contents(self) -> List<Content> {
+  var contents: List<Content> = [Content { kind: :heading, text: @heading }]
+  for passage in @paragraphs { contents.push(passage) }
+  contents
+}
+
+pub fn Paragraph.new(content: Content, page: Size, scene: Str, revision: Revision) -> Paragraph {
+  Paragraph {
+    page,
+    scene,
+    is_heading: content.kind is :heading,
+    body: :written(content, typeset.rows(content, [], revision)),
+    changed_in: revision,
+  }
+}
+
+// Numbers the scenes and the pages from 1, and returns revision 0.
+pub fn lock(scenes: [NewScene]) -> Script {
+  var script = Script {}
+  for index, scene in scenes {
+    for content in scene.contents() {
+      script.order.push(script.paragraphs.size)
+      script.paragraphs.push(Paragraph(content, page: 0, scene: "{index + 1}", revision: 0))
+    }
+  }
+
+  // A paragraph belongs to the page that it starts on. A sheet that only continues one gets no
+  // number of its own, and will be printed as a lettered page.
+  var page = 0, placed = 0
+  for sheet in sheets.split(script.lines_of(script.order)) {
+    for at, line in sheet {
+      if line.paragraph != placed { continue }
+      if at == 0 { page += 1 }
+      script.paragraphs[placed].page = page
+      placed += 1
+    }
+  }
+
+  script
+}
+
+// A locked page's own sheet, and then its lettered ones.
+pub data Printed { page: Size, sheets: List<List<Line>> }
+
+// Prints the locked pages that the latest revision touched, which for revision 0 is all of them.
+pub fn Script.print_touched_pages(self) -> List<Printed> {
+  var printed = List<Printed>()
+  for page, ids in @order.group_by(id => @paragraphs[id].page) {
+    if ids.any(id => @paragraphs[id].changed_in == @revision) {
+      printed.push(Printed { page, sheets: sheets.split(@lines_of(ids)) })
+    }
+  }
+
+  printed
+}
+
+fn Script.lines_of(self, ids: [Size]) -> List<Line> {
+  var lines = List<Line>()
+  for id in ids {
+    paragraph = @paragraphs[id]
+    if not lines.is_empty() { lines.push(sheets.spacing) }
+    scene: Text? = if paragraph.is_heading { paragraph.scene } else { none }
+    if paragraph.body is :written(_, rows) {
+      for row in rows {
+        lines.push(Line { text: row.text, paragraph: id, scene, changed_in: row.changed_in })
+      }
+    }
+  }
+
+  lines
+}
