@@ -17,8 +17,8 @@ import ./scripts
 import ./state { database }
 
 // A script's rows can only be read for someone on its crew. That takes this claim and the ones on
-// `access.viewer_for`.
-claim never uses private_rows.read_as except [access.viewer_for]
+// `access.viewer_for`. The store's rules read rows too, but show them to nobody.
+claim never uses private_rows.read_as except [access.viewer_for, state.State.rules]
 
 fn add_routes(edit router: http.Router<Text>) {
   accounts.add_routes(edit router)

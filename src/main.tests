@@ -3,6 +3,9 @@ import json
 import server/access_test { Customer }
 import server/request_search
 import server/scenarios { TestClient, anonymous, as_user }
+import ./samples
+import ./script { NewScene }
+import ./typeset { Content }
 
 fn with_server(scenario: fn()) { scenarios.run(main, scenario) }
 
@@ -30,10 +33,26 @@ fn hire(coordinator: TestClient, path: Str, name: Str, role: Str) -> TestClient 
   client
 }
 
+fn speech(text: Str) -> Content { Content { kind: :dialogue, speaker: "MARA", text } }
+
+// Scene 1 fills page 1, with paragraphs 0 to 3, of which 1 and 2 are speeches. Scene 2 is on page
+// 2, with paragraphs 4 and 5.
+fn draft(name: Str) -> Text {
+  scenes = [
+    NewScene {
+      heading: "INT. HUT - DAY",
+      paragraphs: [speech("Is that {name}?"), speech("Come in."), samples.action("a", 47)],
+    },
+    NewScene { heading: "EXT. SHORE - NIGHT", paragraphs: [speech("Goodbye, {name}.")] },
+  ]
+
+  json.object().put("title", "{name}'s Tide").put("scenes", scenes).finish()
+}
+
 // `name` goes into every name and text, which is how the access test recognizes a leak.
 fn start_production(name: Str) -> Production {
   coordinator = sign_up(name)
-  created = coordinator.post("/scripts", json.object().put("title", "{name}'s Tide").finish())
+  created = coordinator.post("/scripts", draft(name))
   path = "/scripts/{created.text_at("id")}"
   Production {
     writer: hire(coordinator, path, "{name}-writer", "writer"),
@@ -48,6 +67,33 @@ fn start_production(name: Str) -> Production {
 fn Production.seat(self, name: Str, role: Str) -> Text {
   appointed = @coordinator.post("{@path}/crew", appointment(name, role))
   "{@path}/crew/{appointed.text_at("member")}"
+}
+
+test "a new script is locked as revision 0" with scenarios {
+  with_server(() => {
+    film = start_production("cora")
+    shown = film.writer.get(film.path)
+    expect shown.int_at("revision") == 0 and shown.text_at("scenes.1.number") == "2"
+    expect shown.int_at("scenes.0.paragraphs.3.page") == 1
+    expect shown.int_at("scenes.1.paragraphs.1.id") == 5
+    expect shown.int_at("scenes.1.paragraphs.1.page") == 2
+    expect shown.text_at("scenes.1.paragraphs.1.content.text") == "Goodbye, cora."
+  })
+}
+
+test "a script is refused if it has no scenes, too many, or a heading inside one" with scenarios {
+  with_server(() => {
+    cora = sign_up("cora")
+    expect cora.post("/scripts", `{"title":"Tide","scenes":[]}`).status() == 400
+
+    nested = `[{"heading":"INT. HUT","paragraphs":[{"kind":"heading","text":"EXT. SHORE"}]}]`
+    expect cora.post("/scripts", "\{\"title\":\"Tide\",\"scenes\":{nested}}").status() == 400
+
+    scenes = List.filled(2_001, NewScene { heading: "INT. HUT" })
+    sprawling = json.object().put("title", "Tide").put("scenes", scenes).finish()
+    expect cora.post("/scripts", sprawling).text_at("error") == "script_too_large"
+    expect cora.get("/scripts").int_at("scripts.size") == 0
+  })
 }
 
 test "a script is only listed for its crew" with scenarios {

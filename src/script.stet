@@ -14,6 +14,12 @@ pub fn Paragraph.content(self) -> Content? {
   if @body is :written(content, _) { content } else { none }
 }
 
+// The text that it holds, for a script's quota. Cutting or omitting it never adds to this.
+pub fn Paragraph.stored_bytes(self) -> Int {
+  Content { speaker, parenthetical, text, .. } = @content() else return @scene.size
+  @scene.size + (speaker?.size else 0) + (parenthetical?.size else 0) + text.size
+}
+
 pub data Script {
   revision: Revision = 0,
   paragraphs: List<Paragraph> = [],  // A paragraph's id is its index, so none is ever removed.

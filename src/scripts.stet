@@ -4,19 +4,28 @@ import server/http { Created, Request, Response, SignedIn }
 import server/private_rows { Private }
 import server/verbs { Verbs }
 import ./access { Viewer }
+import ./archive
 import ./roles { Role }
+import ./script { NewScene, Script }
 import ./state { database, Cover, State, Title }
+import ./typeset { Content, Revision }
 
 pub fn add_routes(edit router: http.Router<Text>) {
   router.read("GET /scripts", list)
-  router.write("POST /scripts", create)
+  router.read("GET /scripts/:id", show)
+  router.with(http.Options { max_body: 4_000_000 }, group => group.write("POST /scripts", create))
 }
 
-data Summary is Json { id: Text, title: Text, role: Role }
+data Summary is Json { id: Text, title: Text, revision: Revision, role: Role }
 
 fn summary(state: State, viewer: Viewer) -> Summary {
-  stored = state.covers.get(viewer.script_id()) else panic("a crew has no script")
-  Summary { id: viewer.script_id(), title: viewer.open(stored).title, role: viewer.role }
+  cover = archive.cover(state, viewer)
+  Summary {
+    id: viewer.script_id(),
+    title: cover.title,
+    revision: cover.revision,
+    role: viewer.role,
+  }
 }
 
 type PageSize = Int where 1 <= it <= 200
@@ -34,14 +43,53 @@ fn list(caller: SignedIn<Text>, request: Request, wanted: Wanted) -> Scripts {
   })
 }
 
-data NewScript is Json { title: Title }
+// A paragraph that's cut or omitted has no content.
+data ParagraphView is Json { id: Size, page: Size, changed_in: Revision, content: Content? }
+data SceneView is Json { number: Text, omitted: Bool, paragraphs: List<ParagraphView> }
+data ScriptView is Json { title: Text, revision: Revision, scenes: List<SceneView> }
 
-// Whoever creates a script is its first coordinator.
+// The script as its editors see it. A scene's first paragraph is its heading.
+fn show(caller: SignedIn<Text>, request: Request, id: Str) -> ScriptView {
+  database.read(request, state => {
+    viewer = access.viewer_for(state, caller, id)
+    script = archive.load(state, viewer)
+    title = archive.cover(state, viewer).title
+    ScriptView { title, revision: script.revision, scenes: scene_views(script) }
+  })
+}
+
+fn scene_views(script: Script) -> List<SceneView> {
+  var scenes = List<SceneView>()
+  for id in script.order {
+    paragraph = script.paragraphs[id]
+    if paragraph.is_heading {
+      omitted = paragraph.body is :omitted
+      scenes.push(SceneView { number: paragraph.scene, omitted, paragraphs: [] })
+    }
+
+    scenes[scenes.size - 1].paragraphs.push(ParagraphView {
+      id,
+      page: paragraph.page,
+      changed_in: paragraph.changed_in,
+      content: paragraph.content(),
+    })
+  }
+
+  scenes
+}
+
+type Scenes = List<NewScene> where not it.is_empty(), "needs at least one scene"
+data NewScript is Json { title: Title, scenes: Scenes }
+
+// Locks the script as revision 0. Whoever creates it is its first coordinator.
 fn create(caller: SignedIn<Text>, request: Request, new: NewScript) -> Response {
+  locked = request.compute(() => script.lock(new.scenes))
   database.write(request, caller, (state, tx) => {
     id = tx.new_id()
-    state.covers.insert(id, Private(id, Cover { title: new.title }))
+    state.covers.insert(id, Private(id, Cover { title: new.title, creator: caller.id }))
     state.seats.insert((id, caller.id), :coordinator)
-    Created(summary(state, access.viewer_for(state, caller, id))).respond()
+    viewer = access.viewer_for(state, caller, id)
+    archive.save(edit state, viewer, locked)
+    Created(summary(state, viewer)).respond()
   })
 }

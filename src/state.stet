@@ -4,13 +4,34 @@ import server/private_rows { Private }
 import server/saved_state { Tx }
 import server/store
 import ./roles { Action, Role }
+import ./script { Paragraph }
+import ./typeset { Revision }
 
 const max_crew = 2_000
+const max_scripts_per_creator = 1_000
 
 pub type Title = Text where 1 <= it.size <= 500
 
 // What's stored about a script as a whole.
-pub data Cover { title: Title }
+pub data Cover { title: Title, creator: Text, revision: Revision = 0, order: List<Size> = [] }
+
+pub data CoverIndexes { creator: store.Index<Text> }
+
+pub CoverIndexes is store.Indexes<Text, Private<Cover>> {
+  fn add_keys(edit self, _id: Text, stored: Private<Cover>) {
+    @creator.add(stored.read_for_index(@creator).creator)
+  }
+}
+
+pub data ParagraphIndexes { scene: store.Index<(Text, Text)> }
+
+// No change can give a second heading a scene's number, even if that scene is omitted.
+pub ParagraphIndexes is store.Indexes<(Text, Int), Private<Paragraph>> {
+  fn add_keys(edit self, key: (Text, Int), stored: Private<Paragraph>) {
+    paragraph = stored.read_for_index(@scene)
+    if paragraph.is_heading { @scene.add_unique((key.0, paragraph.scene)) }
+  }
+}
 
 pub data SeatIndexes { member: store.Index<Text>, coordinated: store.Index<Text> }
 
@@ -24,7 +45,9 @@ pub SeatIndexes is store.Indexes<(Text, Text), Role> {
 
 // Every key begins with a script's id, and that id is the owner of each `Private` row.
 pub type State {
-  pub covers: store.Table<Text, Private<Cover>> = store.Table(),
+  pub covers: store.Table<Text, Private<Cover>, store.InMemory, CoverIndexes> = store.Table(),
+  pub paragraphs: store.Table<(Text, Int), Private<Paragraph>, store.InMemory, ParagraphIndexes> =
+    store.Table(),
   // by member
   pub seats: store.Table<(Text, Text), Role, store.InMemory, SeatIndexes> = store.Table(),
 }
@@ -38,13 +61,36 @@ pub State is saved_state.Stored {
 
   // This runs after every change, whichever route made it. If a rule is broken, nothing is saved.
   fn rules(before: State, after: State, edit tx: Tx) {
-    State { covers, seats: _ } = after  // A new table won't compile until it's listed here.
+    // A new table won't compile until it's listed here.
+    State { covers, paragraphs, seats: _ } = after
 
     is_kept = covers.all_changes(before.covers, (id, _, cover) => cover?.owner == id)
     tx.guard_rule("a script is never removed or given to another crew", is_kept)
 
+    within_quota = covers.count_by(it => it.creator, tx.user_id) <= max_scripts_per_creator
+    tx.guard_rule(
+      "a member creates at most 1,000 scripts",
+      within_quota,
+      message: "You have created too many scripts.",
+    )
+
+    is_locked = paragraphs.all_changes(before.paragraphs, ((id, _), was, now) => {
+      reader = private_rows.read_as(id)
+      stays_locked(was?.read(reader), now?.read(reader))
+    })
+
+    tx.guard_rule("a paragraph keeps its page and its scene", is_locked)
+
     guard_crew(before, after, edit tx)
   }
+}
+
+fn stays_locked(was: Paragraph?, now: Paragraph?) -> Bool {
+  later = now else return false
+  earlier = was else return true
+  later.page == earlier.page
+    and later.scene == earlier.scene
+    and later.is_heading == earlier.is_heading
 }
 
 // Whether the member could do this before the change. Anyone may set up a script that's new.

@@ -1,11 +1,15 @@
 // These tests break each rule in `State.rules` on purpose. The routes never do, so nothing else
 // would notice if a rule were weakened or removed.
 
+const cover = Cover { title: "Tide", creator: "coordinator" }
+const heading = Paragraph { page: 1, scene: "1", is_heading: true, body: :cut, changed_in: 0 }
+
 // Returns the rule that this edit breaks, starting from a State that has the script "s". Its
 // crew has one member in each role, whose id is the role's name.
 fn broken_rule(user_id: Str, make_edit: fn(edit State)) -> Text? {
   var before = State {}
-  before.covers.put("s", Private("s", Cover { title: "Tide" }))
+  before.covers.put("s", Private("s", cover))
+  before.paragraphs.put(("s", 0), Private("s", heading))
   for role in Role.all { before.seats.put(("s", role.name), role) }
   var after = copy before, tx = saved_state.fake_tx(user_id, Moment.epoch())
   make_edit(edit after)
@@ -15,7 +19,6 @@ fn broken_rule(user_id: Str, make_edit: fn(edit State)) -> Text? {
 
 test "a script is never removed or given to another crew" {
   rule = "a script is never removed or given to another crew"
-  cover = Cover { title: "Ebb" }
   expect broken_rule("coordinator", state => state.covers.put("t", Private("t", cover))) is none
   expect broken_rule("coordinator", state => state.covers.put("s", Private("t", cover))) == rule
   expect broken_rule("coordinator", state => state.covers.remove("s")) == rule
@@ -35,4 +38,34 @@ test "a crew has at most 2,000 people" {
 
 fn hire(edit state: State, count: Int) {
   for i in 0..count { state.seats.put(("s", "extra {i}"), :crew) }
+}
+
+test "a member creates at most 1,000 scripts" {
+  expect broken_rule("coordinator", state => create(edit state, 999)) is none
+  expect broken_rule("coordinator", state => create(edit state, 1_000))
+    == "You have created too many scripts."
+}
+
+fn create(edit state: State, count: Int) {
+  for i in 0..count { state.covers.put("{i}", Private("{i}", cover)) }
+}
+
+test "a paragraph keeps its page and its scene" {
+  rule = "a paragraph keeps its page and its scene"
+  moved = each(
+    Paragraph { ..heading, page: 2 },
+    Paragraph { ..heading, scene: "2" },
+    Paragraph { ..heading, is_heading: false },
+  )
+
+  expect broken_rule("coordinator", state => state.paragraphs.put(("s", 0), Private("s", moved)))
+    == rule
+  expect broken_rule("coordinator", state => state.paragraphs.remove(("s", 0))) == rule
+}
+
+test "a script can't have two scenes with the same number" {
+  var state = State {}
+  state.paragraphs.put(("s", 0), Private("s", heading))
+  expect state.paragraphs.has_conflict(("s", 1), Private("s", heading))
+  expect not state.paragraphs.has_conflict(("t", 0), Private("t", heading))
 }

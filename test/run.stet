@@ -23,7 +23,7 @@ fn main() {
   login = Login { name: "ann", password: "a long password" }
   token = api.post_json<Joined>("/join", json.encode(login)).token
   api.auth = web.bearer_from_secret(copy token, url)
-  script = api.post_json<Summary>("/scripts", `{"title":"Tide"}`)
+  script = api.post_json<Summary>("/scripts", `{"title":"Tide","scenes":[{"heading":"INT. HUT"}]}`)
   if script.title != "Tide" { panic("the script wasn't created") }
 
   if exec.stop(server, :term, 10s) is not :exited(0) { panic("the server didn't stop cleanly") }
