@@ -72,15 +72,15 @@ pub fn lock(scenes: [NewScene]) -> Script {
   script
 }
 
-// A locked page's own sheet, and then its lettered ones.
-pub data Printed { page: Size, sheets: List<List<Line>> }
+// For some locked pages, the page's own sheet and then its lettered ones.
+pub type Printed = Map<Size, List<List<Line>>>
 
 // Prints the locked pages that the latest revision touched, which for revision 0 is all of them.
-pub fn Script.print_touched_pages(self) -> List<Printed> {
-  var printed = List<Printed>()
+pub fn Script.print_touched_pages(self) -> Printed {
+  var printed = Printed()
   for page, ids in @order.group_by(id => @paragraphs[id].page) {
     if ids.any(id => @paragraphs[id].changed_in == @revision) {
-      printed.push(Printed { page, sheets: sheets.split(@lines_of(ids)) })
+      printed[page] = sheets.split(@lines_of(ids))
     }
   }
 

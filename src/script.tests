@@ -8,7 +8,7 @@ test "locking numbers the scenes and pages from 1" {
 
 test "a paragraph that's longer than a page runs on to a lettered page" {
   printed = locked([[10, 60, 10, 50]]).print_touched_pages()
-  expect printed.map(page => (page.page, page.sheets.size)) == [(1, 1), (2, 2), (3, 1)]
+  expect printed.map((page, sheets) => (page, sheets.size)) == [(1, 1), (2, 2), (3, 1)]
 }
 
 type Height = Size where 1 <= it <= 53
@@ -17,8 +17,9 @@ test "otherwise a script that has just been locked has no lettered pages" (
   scenes: List<List<Height>>,
 ) {
   script = locked(scenes.map(heights => heights.map(height => Size(height))))
-  for index, printed in script.print_touched_pages() {
-    expect printed.page == index + 1 and printed.sheets.size == 1
-    expect printed.sheets[0].all(line => line.changed_in == 0)
+  printed = script.print_touched_pages()
+  expect printed.keys() == List.filled_by(printed.size, index => Size(index + 1))
+  for _, sheets in printed {
+    expect sheets.size == 1 and sheets[0].all(line => line.changed_in == 0)
   }
 }
