@@ -2,6 +2,7 @@
 import error
 import server/private_rows { Private }
 import ./access { Viewer }
+import ./binder { Binder }
 import ./script { Script }
 import ./state { Cover, State }
 
@@ -34,7 +35,17 @@ pub fn load(state: State, viewer: Viewer) -> Script {
   Script { revision, order, paragraphs: rows.map(row => viewer.open(row.value())) }
 }
 
-// Saves a revision that has just been made.
+// Its slots are in the order of their pages.
+pub fn load_binder(state: State, viewer: Viewer) -> Binder {
+  var binder = Binder {}
+  for row in state.slots.all().under(viewer.script_id()) {
+    binder.slots[row.key().1] = viewer.open(row.value())
+  }
+
+  binder
+}
+
+// Saves a revision that has just been made, and issues its pages.
 pub fn save(edit state: State, viewer: Viewer, script: Script) {
   check_size(script)
   id = viewer.script_id()
@@ -45,5 +56,11 @@ pub fn save(edit state: State, viewer: Viewer, script: Script) {
     if paragraph.changed_in == script.revision {
       state.paragraphs.put((id, paragraph_id), Private(id, paragraph))
     }
+  }
+
+  var binder = load_binder(state, viewer)
+  binder.issue(script.print_touched_pages(), script.revision)
+  for number, slot in binder.slots {
+    if slot.changed_in == script.revision { state.slots.put((id, number), Private(id, slot)) }
   }
 }

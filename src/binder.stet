@@ -40,6 +40,17 @@ pub data Binder { slots: Map<PageNumber, Slot> = Map() }
 
 pub spec fn Binder.slot(self, number: PageNumber) -> Slot { @slots.get(number) else Slot {} }
 
+pub fn Binder.pages(self) -> Map<PageNumber, Page> {
+  claim every number: PageNumber { result.get(number) == @slot(number).page() }
+
+  var pages = Map<PageNumber, Page>()
+  for number, slot in @slots {
+    if slot.page() is some(page) { pages[number] = page }
+  }
+
+  pages
+}
+
 // Files the locked pages that a new revision printed, along with their lettered pages.
 pub fn Binder.issue(edit self, printed: Printed, revision: Revision) {
   // Each of those pages reads as it was printed, and no other page changes.

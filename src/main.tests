@@ -81,6 +81,22 @@ test "a new script is locked as revision 0" with scenarios {
   })
 }
 
+test "the crew gets the locked pages, and nothing to swap" with scenarios {
+  with_server(() => {
+    film = start_production("cora")
+    printed = film.grip.get("{film.path}/pages")
+    expect printed.int_at("pages.size") == 2 and printed.int_at("pages.0.lines.size") == 55
+    expect printed.json_at("pages.1.lines.0")
+      == `{"text":"EXT. SHORE - NIGHT","paragraph":4,"scene":"2","changed_in":0}`
+
+    expect film.grip.get("{film.path}/replacements?held=0").body
+      == `{"revision":0,"remove":[],"insert":[],"order":["1","2"]}`
+    expect film.grip.get("{film.path}/replacements?held=1").text_at("error") == "unknown_revision"
+    expect film.grip.get("{film.path}/replacements?held=-1").status() == 400
+    expect film.grip.get("{film.path}/replacements").status() == 400
+  })
+}
+
 test "a script is refused if it has no scenes, too many, or a heading inside one" with scenarios {
   with_server(() => {
     cora = sign_up("cora")

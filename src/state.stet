@@ -1,8 +1,10 @@
 // The stored data, and the rules that it follows. Rows are kept in memory, and each change is
 // synced to a log on disk before its response is sent.
-import server/private_rows { Private }
+import server/private_rows { Private, Reader }
 import server/saved_state { Tx }
 import server/store
+import ./binder { Slot }
+import ./numbering { PageNumber }
 import ./roles { Action, Role }
 import ./script { Paragraph }
 import ./typeset { Revision }
@@ -49,6 +51,7 @@ pub type State {
   pub paragraphs: store.Table<(Text, Int), Private<Paragraph>, store.InMemory, ParagraphIndexes> =
     store.Table(),
   // by member
+  pub slots: store.Table<(Text, PageNumber), Private<Slot>> = store.Table(),
   pub seats: store.Table<(Text, Text), Role, store.InMemory, SeatIndexes> = store.Table(),
 }
 
@@ -62,7 +65,7 @@ pub State is saved_state.Stored {
   // This runs after every change, whichever route made it. If a rule is broken, nothing is saved.
   fn rules(before: State, after: State, edit tx: Tx) {
     // A new table won't compile until it's listed here.
-    State { covers, paragraphs, seats: _ } = after
+    State { covers, paragraphs, slots, seats: _ } = after
 
     is_kept = covers.all_changes(before.covers, (id, _, cover) => cover?.owner == id)
     tx.guard_rule("a script is never removed or given to another crew", is_kept)
@@ -81,8 +84,23 @@ pub State is saved_state.Stored {
 
     tx.guard_rule("a paragraph keeps its page and its scene", is_locked)
 
+    // Otherwise a reader who holds the latest revision would never be sent the page.
+    is_dated = slots.all_changes(before.slots, ((id, _), _, now) => {
+      reader = private_rows.read_as(id)
+      now?.read(reader) is some(slot)
+        and slot.changed_in == before.next_revision(reader)
+        and after.next_revision(reader) == slot.changed_in + 1
+    })
+
+    tx.guard_rule("a page changes only in a new revision", is_dated)
+
     guard_crew(before, after, edit tx)
   }
+}
+
+fn State.next_revision(self, reader: Reader) -> Int {
+  stored = @covers.get(reader.owner) else return 0
+  if stored.read(reader) is some(cover) { cover.revision + 1 } else { 0 }
 }
 
 fn stays_locked(was: Paragraph?, now: Paragraph?) -> Bool {

@@ -69,3 +69,17 @@ test "a script can't have two scenes with the same number" {
   expect state.paragraphs.has_conflict(("s", 1), Private("s", heading))
   expect not state.paragraphs.has_conflict(("t", 0), Private("t", heading))
 }
+
+// Changes page 1, and makes `latest` the script's revision.
+fn reprint(edit state: State, changed_in: Revision, latest: Revision) {
+  state.covers.put("s", Private("s", Cover { ..cover, revision: latest }))
+  state.slots.put(("s", PageNumber { locked: 1, spill: 0 }), Private("s", Slot { changed_in }))
+}
+
+test "a page changes only in a new revision" {
+  rule = "a page changes only in a new revision"
+  expect broken_rule("writer", state => reprint(edit state, changed_in: 1, latest: 1)) is none
+  expect broken_rule("writer", state => reprint(edit state, changed_in: 0, latest: 1)) == rule
+  expect broken_rule("writer", state => reprint(edit state, changed_in: 1, latest: 0)) == rule
+  expect broken_rule("writer", state => reprint(edit state, changed_in: 0, latest: 0)) == rule
+}

@@ -1,0 +1,68 @@
+// The routes that hand out pages.
+import error
+import json { Json }
+import server/http { Request, SignedIn }
+import server/verbs { Verbs }
+import ./access
+import ./archive
+import ./binder { Page }
+import ./numbering { PageNumber }
+import ./sheets { Line }
+import ./state { database }
+import ./typeset { Revision }
+
+pub fn add_routes(edit router: http.Router<Text>) {
+  router.read("GET /scripts/:id/pages", whole_copy)
+  router.read("GET /scripts/:id/replacements", replacements)
+}
+
+pub data PageView is Json { number: Text, revision: Revision, lines: List<Line> }
+
+fn page_views(pages: Map<PageNumber, Page>) -> List<PageView> {
+  pages.map((number, page) => PageView {
+    number: number.label(),
+    revision: page.revision,
+    lines: page.lines,
+  })
+}
+
+pub data WholeCopy is Json { revision: Revision, pages: List<PageView> }
+
+fn whole_copy(caller: SignedIn<Text>, request: Request, id: Str) -> WholeCopy {
+  database.read(request, state => {
+    viewer = access.viewer_for(state, caller, id)
+    WholeCopy {
+      revision: archive.cover(state, viewer).revision,
+      pages: page_views(archive.load_binder(state, viewer).pages()),
+    }
+  })
+}
+
+data Held is http.Query { held: Revision }
+
+// `order` has every page's number, for collating the copy afterward.
+pub data Replacements is Json {
+  revision: Revision,
+  remove: List<Text>,
+  insert: List<PageView>,
+  order: List<Text>,
+}
+
+fn replacements(caller: SignedIn<Text>, request: Request, id: Str, query: Held) -> Replacements {
+  database.read(request, state => {
+    viewer = access.viewer_for(state, caller, id)
+    revision = archive.cover(state, viewer).revision
+    if query.held > revision {
+      fail error.new(422, "the latest revision is {revision}", code: "unknown_revision")
+    }
+
+    binder = archive.load_binder(state, viewer)
+    swap = binder.swap_for(query.held)
+    Replacements {
+      revision,
+      remove: swap.remove.map(number => number.label()),
+      insert: page_views(swap.insert),
+      order: binder.pages().map((number, _) => number.label()),
+    }
+  })
+}
