@@ -47,6 +47,28 @@ pub fn Paragraph.new(content: Content, page: Size, scene: Str, revision: Revisio
   }
 }
 
+pub fn Paragraph.rewrite(edit self, content: Content, revision: Revision) {
+  rows = if @body is :written(_, before) {
+    typeset.rows(content, before, revision)
+  } else {
+    typeset.rows(content, [], revision)
+  }
+
+  @body = :written(content, rows)
+  @changed_in = revision
+}
+
+// Puts new paragraphs at a position in the reading order, and returns their ids.
+pub fn Script.add(edit self, position: Size, added: [Paragraph]) -> List<Size> {
+  first = @paragraphs.size
+  ids = List.filled_by(added.size, index => Size(first + index))
+  @paragraphs.extend(added)
+  following = @order.split_off(position)
+  @order.extend(ids)
+  @order.append(following)
+  ids
+}
+
 // Numbers the scenes and the pages from 1, and returns revision 0.
 pub fn lock(scenes: [NewScene]) -> Script {
   var script = Script {}
@@ -87,18 +109,32 @@ pub fn Script.print_touched_pages(self) -> Printed {
   printed
 }
 
+// A run of paragraphs that have gone leaves one empty line, so that there's something to mark.
 fn Script.lines_of(self, ids: [Size]) -> List<Line> {
-  var lines = List<Line>()
+  var lines = List<Line>(), is_in_gap = false
   for id in ids {
     paragraph = @paragraphs[id]
-    if not lines.is_empty() { lines.push(sheets.spacing) }
-    scene: Text? = if paragraph.is_heading { paragraph.scene } else { none }
-    if paragraph.body is :written(_, rows) {
-      for row in rows {
-        lines.push(Line { text: row.text, paragraph: id, scene, changed_in: row.changed_in })
-      }
+    is_gone = paragraph.body is not :written(..)
+    if is_gone and is_in_gap {
+      edit gap = lines[lines.size - 1]
+      gap.changed_in = max(gap.changed_in, paragraph.changed_in)
+      continue
     }
+
+    if not lines.is_empty() { lines.push(sheets.spacing) }
+    lines += paragraph.lines(id)
+    is_in_gap = is_gone
   }
 
+  if lines.size == 1 and lines[0].text.is_empty() { lines[0].text = "PAGE OMITTED" }
   lines
+}
+
+fn Paragraph.lines(self, id: Size) -> List<Line> {
+  scene: Text? = if @is_heading { @scene } else { none }
+  match @body {
+    :written(_, rows) =>
+      rows.map(row => Line { text: row.text, paragraph: id, scene, changed_in: row.changed_in })
+    :cut | :omitted => [Line { text: "", paragraph: id, changed_in: @changed_in }]
+  }
 }

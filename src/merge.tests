@@ -1,0 +1,87 @@
+import ./samples { action, locked }
+
+// Page 1 is full, with paragraphs 0 to 3. Page 2 has scene 2, with paragraphs 4 and 5.
+fn two_pages() -> Script { locked([[2, 2, 47], [5]]) }
+
+fn rewriting(paragraph: Size, letter: Str, height: Size) -> Change {
+  :rewrite(Rewrite { paragraph, content: action(letter, height) })
+}
+
+fn inserting(after: Size, letter: Str) -> Change {
+  :insert(Insert { after, paragraphs: [action(letter, 1)] })
+}
+
+fn cutting(paragraph: Size) -> Change { :cut(Cut { paragraph }) }
+
+const merged: Outcome = :merged([])
+
+test "edits to different paragraphs merge, whatever their base" {
+  var script = two_pages()
+  expect merge(edit script, 0, [rewriting(1, "b", 2)]) == [merged]
+  expect merge(edit script, 0, [rewriting(2, "c", 2), cutting(5)]) == [merged, merged]
+  expect script.revision == 2
+  expect script.paragraphs[1].content() == action("b", 2)
+  expect script.paragraphs[2].content() == action("c", 2)
+}
+
+test "a change to a paragraph that has changed clashes, and the rest of its edit merges" {
+  var script = two_pages()
+  _ = merge(edit script, 0, [each(rewriting(1, "b", 2), cutting(1))])
+  first = script.paragraphs[1]
+  expect merge(edit script, 0, [rewriting(1, "c", 2), rewriting(2, "c", 2)]) == [:clashed, merged]
+  expect script.paragraphs[1] == first
+
+  expect merge(edit script, 1, [rewriting(1, "c", 2)]) == [merged]
+  expect merge(edit script, 2, [cutting(1)]) == [:clashed]
+  expect script.revision == 3
+}
+
+test "making the same change as someone else isn't a clash, or a revision" {
+  var script = two_pages()
+  change = each(rewriting(1, "b", 2), cutting(1))
+  expect merge(edit script, 0, [change]) == [merged]
+  expect merge(edit script, 0, [change]) == [:unchanged]
+  expect script.revision == 1
+}
+
+test "insertions at one place are all kept, even after a paragraph that was cut" {
+  var script = two_pages()
+  _ = merge(edit script, 0, [cutting(1)])
+  expect merge(edit script, 0, [inserting(1, "b")]) == [:merged([6])]
+  expect merge(edit script, 0, [inserting(1, "c")]) == [:merged([7])]
+  expect script.order == [0, 1, 7, 6, 2, 3, 4, 5]
+}
+
+test "extra text spills on to lettered pages, and the next locked page isn't touched" {
+  var script = two_pages()
+  _ = merge(edit script, 0, [rewriting(1, "b", 20), inserting(3, "c"), rewriting(2, "d", 40)])
+  printed = script.print_touched_pages()
+  expect printed.keys() == [1] and printed[1].map(sheet => sheet.size) == [22, 40, 49]
+}
+
+test "a run of cut paragraphs leaves one marked line" {
+  var script = two_pages()
+  _ = merge(edit script, 0, [cutting(2)])
+  _ = merge(edit script, 0, [cutting(1)])
+  marks = script.print_touched_pages()[1][0].filter(line => line.changed_in > 0)
+  expect marks.map(line => (line.text[..], line.changed_in)) == [("", 2)]
+}
+
+test "a locked page that loses all of its text stays, as a placeholder" {
+  var script = locked([[50, 50, 50]])
+  _ = merge(edit script, 0, [cutting(2)])
+  expect script.print_touched_pages()[2][0].map(line => line.text) == ["PAGE OMITTED"]
+}
+
+test "a change that makes no sense is refused" {
+  var script = two_pages()
+  heading = Content { kind: :heading, text: "EXT. SHORE" }
+  expect merge(edit script, 1, [cutting(1)]) fails :unknown_revision
+  expect merge(edit script, 0, [cutting(6)]) fails :unknown_paragraph
+  expect merge(edit script, 0, [cutting(0)]) fails :heading_cut
+  expect merge(edit script, 0, [rewriting(0, "b", 1)]) fails :wrong_kind
+  expect merge(edit script, 0, [
+    :rewrite(Rewrite { paragraph: 1, content: heading }),
+  ]) fails :wrong_kind
+  expect merge(edit script, 0, [rewriting(1, "b", 1), cutting(1)]) fails :changed_twice
+}
