@@ -1,7 +1,8 @@
 // Merges an edit into a script, paragraph by paragraph. An edit names its `base`, the revision that
 // its author was reading. A change clashes if what it would replace has changed since then.
 import json { Json }
-import ./script { Paragraph, Passage, Script }
+import ./numbering
+import ./script { NewScene, Paragraph, Passage, Script }
 import ./typeset { Content, Revision }
 
 pub type Passages = List<Passage> where not it.is_empty(), "needs at least one paragraph"
@@ -9,15 +10,30 @@ pub type Passages = List<Passage> where not it.is_empty(), "needs at least one p
 pub data Rewrite { paragraph: Size, content: Content }
 pub data Insert { after: Size, paragraphs: Passages }
 pub data Cut { paragraph: Size }
+pub data AddScene { after: Text, scene: NewScene }  // `after` is "start" for a new first scene.
+pub data OmitScene { scene: Text }
 
-pub type Change = rewrite(Rewrite) | insert(Insert) | cut(Cut)
+pub type Change =
+  | rewrite(Rewrite)
+  | insert(Insert)
+  | cut(Cut)
+  | add_scene(AddScene)
+  | omit_scene(OmitScene)
+
 pub Change is Json { tag = :member("type") }
 
 // `added` has the ids of any new paragraphs.
 pub type Outcome = merged(added: List<Size>) | unchanged | clashed
 
 // Why a change can't be made at all, even by the coordinator.
-pub type Refusal = unknown_revision | unknown_paragraph | wrong_kind | heading_cut | changed_twice
+pub type Refusal =
+  | unknown_revision
+  | unknown_paragraph
+  | wrong_kind
+  | unknown_scene
+  | scene_omitted
+  | heading_cut
+  | changed_twice
 
 // Returns each change's outcome. Those that merge make one new revision. If this fails, the script
 // may be partly changed, and mustn't be saved.
@@ -34,8 +50,10 @@ pub fn merge(edit script: Script, base: Revision, changes: [Change]) -> List<Out
 fn apply(edit script: Script, base: Revision, change: Change) -> Outcome {
   match change {
     :rewrite(wanted) => rewrite(edit script, base, wanted)
-    :insert(wanted) => insert(edit script, wanted)
+    :insert(wanted) => insert(edit script, base, wanted)
     :cut(wanted) => cut(edit script, base, wanted)
+    :add_scene(wanted) => add_scene(edit script, wanted)
+    :omit_scene(wanted) => omit_scene(edit script, base, wanted)
   }
 }
 
@@ -54,6 +72,7 @@ fn rewrite(edit script: Script, base: Revision, wanted: Rewrite) -> Outcome {
   if current.is_heading != (wanted.content.kind is :heading) { fail Refusal.wrong_kind }
   if current.content() == wanted.content { return :unchanged }
   if clashes(script, base, current) { return :clashed }
+  if current.body is :omitted { fail Refusal.scene_omitted }
 
   script.paragraphs[wanted.paragraph].rewrite(wanted.content, script.revision + 1)
   :merged([])
@@ -70,13 +89,62 @@ fn cut(edit script: Script, base: Revision, wanted: Cut) -> Outcome {
   :merged([])
 }
 
-// This replaces nothing, so it doesn't matter whether the paragraph before it has changed.
-fn insert(edit script: Script, wanted: Insert) -> Outcome {
+// This replaces nothing, so it only clashes with the omission of its scene.
+fn insert(edit script: Script, base: Revision, wanted: Insert) -> Outcome {
   anchor = find(script, wanted.after)
+  if anchor.body is :omitted {
+    if clashes(script, base, anchor) { return :clashed }
+    fail Refusal.scene_omitted
+  }
+
   added = wanted.paragraphs.map(passage => {
     Paragraph(passage, anchor.page, anchor.scene, script.revision + 1)
   })
 
   position = script.order.find(wanted.after) else panic("a paragraph is missing from the order")
   :merged(script.add(position + 1, added))
+}
+
+// The scene goes on the locked page where the one before it ends.
+fn add_scene(edit script: Script, wanted: AddScene) -> Outcome {
+  position = if wanted.after == "start" { 0 } else { end_of_scene(script, wanted.after) }
+  previous = script.at(position - 1)
+  number =
+    numbering.new_scene_number(previous?.scene, script.at(position)?.scene, script.scene_numbers())
+  page = previous?.page else 1
+
+  added =
+    wanted.scene.contents().map(content => Paragraph(content, page, number, script.revision + 1))
+  :merged(script.add(position, added))
+}
+
+fn end_of_scene(script: Script, scene: Str) -> Size {
+  last = script.order.find_last_where(id => script.paragraphs[id].scene == scene)
+  (last else fail Refusal.unknown_scene) + 1
+}
+
+// This replaces the whole scene, so it clashes with a change to any of its paragraphs.
+fn omit_scene(edit script: Script, base: Revision, wanted: OmitScene) -> Outcome {
+  var is_known = false, is_standing = false, is_contested = false
+  for paragraph in script.paragraphs {
+    if paragraph.scene != wanted.scene { continue }
+    is_known = true
+    if paragraph.body is :omitted { continue }
+    is_standing = true
+    if clashes(script, base, paragraph) { is_contested = true }
+  }
+
+  if not is_known { fail Refusal.unknown_scene }
+  if not is_standing { return :unchanged }
+  if is_contested { return :clashed }
+
+  revision = script.revision + 1
+  for edit paragraph in script.paragraphs {
+    if paragraph.scene == wanted.scene and paragraph.body is not :omitted {
+      paragraph.body = :omitted
+      paragraph.changed_in = revision
+    }
+  }
+
+  :merged([])
 }

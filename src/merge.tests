@@ -85,3 +85,58 @@ test "a change that makes no sense is refused" {
   ]) fails :wrong_kind
   expect merge(edit script, 0, [rewriting(1, "b", 1), cutting(1)]) fails :changed_twice
 }
+
+fn adding(after: Str) -> Change {
+  :add_scene(AddScene {
+    after,
+    scene: NewScene { heading: "EXT. PIER", paragraphs: [action("n", 1)] },
+  })
+}
+
+fn omitting(scene: Str) -> Change { :omit_scene(OmitScene { scene }) }
+
+// Returns the page and the number of each scene, in reading order.
+fn headings(script: Script) -> Text {
+  paragraphs = script.order.map(id => script.paragraphs[id])
+  paragraphs.filter(it => it.is_heading).map(it => "{it.page}:{it.scene}").join(" ")
+}
+
+test "a new scene takes a lettered number, on the page where the one before it ends" {
+  var script = locked([[40, 40], [5]])
+  _ = merge(edit script, 0, [adding("1"), adding("start"), adding("2")])
+  _ = merge(edit script, 0, [adding("1")])
+  expect headings(script) == "1:A1 1:1 2:A1A 2:1A 2:2 2:2A"
+  expect merge(edit script, 0, [adding("3")]) fails :unknown_scene
+}
+
+test "an omitted scene keeps a placeholder, and its number isn't used again" {
+  var script = two_pages()
+  _ = merge(edit script, 0, [adding("2")])
+  _ = merge(edit script, 1, [omitting("2"), omitting("2A")])
+  lines = script.print_touched_pages()[2][0].filter(line => not line.is_spacing())
+  expect lines.map(line => "{line.scene else ""} {line.text} {line.changed_in}")
+    == ["2 OMITTED 2", "2A OMITTED 2"]
+
+  _ = merge(edit script, 2, [adding("2"), adding("2A")])
+  expect headings(script) == "1:1 2:2 2:A2A 2:2A 2:2B"
+}
+
+test "an omitted scene keeps every page that it was on" {
+  var script = locked([[50, 50, 10], [5]])
+  _ = merge(edit script, 0, [omitting("1")])
+  expect script.print_touched_pages().map((page, sheets) => "{page} {sheets[0][0].text}")
+    == ["1 OMITTED", "2 PAGE OMITTED", "3 "]
+}
+
+test "omitting a scene clashes with work on it, whichever comes first" {
+  work = each(rewriting(1, "b", 1), inserting(1, "b"))
+  var script = two_pages()
+  _ = merge(edit script, 0, [work])
+  expect merge(edit script, 0, [omitting("1")]) == [:clashed]
+
+  script = two_pages()
+  _ = merge(edit script, 0, [omitting("1")])
+  expect merge(edit script, 0, [work, omitting("1")]) == [:clashed, :unchanged]
+  expect merge(edit script, 1, [work]) fails :scene_omitted
+  expect merge(edit script, 1, [omitting("9")]) fails :unknown_scene
+}

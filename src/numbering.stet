@@ -6,6 +6,30 @@ pub PageNumber is Ordered
 
 pub fn PageNumber.label(self) -> Text { "{@locked}{letters(@spill)}" }
 
+// Returns a number for a new scene between two others, of which one may be missing. After scene 12
+// come 12A and 12B. Where that would be out of order, the letter goes in front of the next scene's
+// number, so A1 is before 1, and A12A is between 12 and 12A.
+pub fn new_scene_number(previous: Text?, next: Text?, used: Set<Text>) -> Text {
+  claim not used.has(result)
+
+  digits = digits_of(previous else (next else panic("a script has no scenes")))
+  var count = 1
+  loop {
+    number = if next is some(later) and digits_of(later) == digits {
+      "{letters(count)}{later}"
+    } else {
+      "{digits}{letters(count)}"
+    }
+
+    if not used.has(number) { return number }
+    count += 1
+  }
+}
+
+const capitals = ascii_set_where(c => c is 'A'..='Z')
+
+fn digits_of(number: Str) -> Str { number.trim_chars(capitals) }
+
 // Counts "", A, B … Z, AA, AB and so on.
 fn letters(count: Size) -> Text {
   var text = "", left = count

@@ -7,3 +7,18 @@ test "lettered pages run from A to Z, and then from AA" {
 test "no two lettered pages have the same label" {
   expect Set.of(List.filled_by(5_000, spill => letters(spill))).size == 5_000
 }
+
+// Starts from scenes 1 and 2, and adds a scene at each of these positions in turn.
+fn numbers_after(positions: [Size]) -> Text {
+  var numbers: List<Text> = ["1", "2"]
+  for at in positions {
+    numbers.insert(at, new_scene_number(numbers.get(at - 1), numbers.get(at), Set.of(numbers)))
+  }
+
+  numbers.join(" ")
+}
+
+expect numbers_after([1, 2, 4]) == "1 1A 1B 2 2A"
+expect numbers_after([0, 1, 0]) == "AA1 A1 B1 1 2"
+expect numbers_after([1, 1, 2]) == "1 A1A B1A 1A 2"
+expect numbers_after([1, 2, 2]) == "1 1A A1B 1B 2"

@@ -58,6 +58,19 @@ pub fn Paragraph.rewrite(edit self, content: Content, revision: Revision) {
   @changed_in = revision
 }
 
+// Returns the paragraph at a position in the reading order.
+pub fn Script.at(self, position: Int) -> read Paragraph? { @paragraphs[try @order.get(position)] }
+
+// This includes the scenes that are omitted.
+pub fn Script.scene_numbers(self) -> Set<Text> {
+  var numbers = Set<Text>()
+  for paragraph in @paragraphs {
+    if paragraph.is_heading { numbers.add(paragraph.scene) }
+  }
+
+  numbers
+}
+
 // Puts new paragraphs at a position in the reading order, and returns their ids.
 pub fn Script.add(edit self, position: Size, added: [Paragraph]) -> List<Size> {
   first = @paragraphs.size
@@ -110,12 +123,13 @@ pub fn Script.print_touched_pages(self) -> Printed {
 }
 
 // A run of paragraphs that have gone leaves one empty line, so that there's something to mark.
+// An omitted scene's placeholder stands for the run that follows it.
 fn Script.lines_of(self, ids: [Size]) -> List<Line> {
   var lines = List<Line>(), is_in_gap = false
   for id in ids {
     paragraph = @paragraphs[id]
     is_gone = paragraph.body is not :written(..)
-    if is_gone and is_in_gap {
+    if is_gone and is_in_gap and not paragraph.is_heading {
       edit gap = lines[lines.size - 1]
       gap.changed_in = max(gap.changed_in, paragraph.changed_in)
       continue
@@ -135,6 +149,9 @@ fn Paragraph.lines(self, id: Size) -> List<Line> {
   match @body {
     :written(_, rows) =>
       rows.map(row => Line { text: row.text, paragraph: id, scene, changed_in: row.changed_in })
+    :omitted if @is_heading => [
+      Line { text: "OMITTED", paragraph: id, scene, changed_in: @changed_in },
+    ]
     :cut | :omitted => [Line { text: "", paragraph: id, changed_in: @changed_in }]
   }
 }

@@ -94,6 +94,12 @@ pub State is saved_state.Stored {
 
     tx.guard_rule("a page changes only in a new revision", is_dated)
 
+    stays_omitted = paragraphs.all_changes(before.paragraphs, ((id, _), was, now) => {
+      was?.read(private_rows.read_as(id))?.body != some(:omitted) or now == was
+    })
+
+    tx.guard_rule("an omitted scene stays omitted", stays_omitted)
+
     guard_crew(before, after, edit tx)
   }
 }

@@ -2,7 +2,7 @@
 // would notice if a rule were weakened or removed.
 
 const cover = Cover { title: "Tide", creator: "coordinator" }
-const heading = Paragraph { page: 1, scene: "1", is_heading: true, body: :cut, changed_in: 0 }
+const heading = Paragraph { page: 1, scene: "1", is_heading: true, body: :omitted, changed_in: 0 }
 
 // Returns the rule that this edit breaks, starting from a State that has the script "s". Its
 // crew has one member in each role, whose id is the role's name.
@@ -82,4 +82,10 @@ test "a page changes only in a new revision" {
   expect broken_rule("writer", state => reprint(edit state, changed_in: 0, latest: 1)) == rule
   expect broken_rule("writer", state => reprint(edit state, changed_in: 1, latest: 0)) == rule
   expect broken_rule("writer", state => reprint(edit state, changed_in: 0, latest: 0)) == rule
+}
+
+test "an omitted scene stays omitted" {
+  restored = Private("s", Paragraph { ..heading, body: :cut })
+  expect broken_rule("coordinator", state => state.paragraphs.put(("s", 0), restored))
+    == "an omitted scene stays omitted"
 }
