@@ -35,19 +35,106 @@ pub type Refusal =
   | heading_cut
   | changed_twice
 
+// Every paragraph keeps its locked page and its scene, and what's omitted stays omitted.
+pub spec fn keeps_locks(was: Script, now: Script) -> Bool {
+  now.paragraphs.size >= was.paragraphs.size and every id in 0..was.paragraphs.size {
+    earlier = was.paragraphs[id]
+    later = now.paragraphs[id]
+    later.page == earlier.page
+      and later.scene == earlier.scene
+      and later.is_heading == earlier.is_heading
+      and if earlier.body is :omitted { later == earlier }
+  }
+}
+
+pub spec fn spares_unseen_work(was: Script, now: Script, base: Int) -> Bool {
+  now.paragraphs.size >= was.paragraphs.size and every id in 0..was.paragraphs.size {
+    if was.paragraphs[id].changed_in > base { now.paragraphs[id] == was.paragraphs[id] }
+  }
+}
+
+// Saving, reprinting and later clashes all go by a paragraph's date.
+pub spec fn dates_changes(was: Script, now: Script, revision: Int) -> Bool {
+  every id in 0..now.paragraphs.size {
+    now.paragraphs[id].changed_in == revision
+      or (id < was.paragraphs.size and now.paragraphs[id] == was.paragraphs[id])
+  }
+}
+
+pub spec fn has_distinct_scenes(script: Script) -> Bool {
+  every i in 0..script.paragraphs.size {
+    every j in 0..i {
+      if script.paragraphs[i].is_heading and script.paragraphs[j].is_heading {
+        script.paragraphs[i].scene != script.paragraphs[j].scene
+      }
+    }
+  }
+}
+
+// This only covers rewrites and cuts.
+pub spec fn has_landed(script: Script, change: Change, revision: Int) -> Bool {
+  match change {
+    :rewrite(wanted) => script.paragraphs.get(wanted.paragraph) is some(now)
+      and now.changed_in == revision
+      and now.body is :written(content, _)
+      and content == wanted.content
+    :cut(wanted) => script.paragraphs.get(wanted.paragraph) is some(now)
+      and now.changed_in == revision
+      and now.body is :cut
+    else => true
+  }
+}
+
 // Returns each change's outcome. Those that merge make one new revision. If this fails, the script
 // may be partly changed, and mustn't be saved.
 pub fn merge(edit script: Script, base: Revision, changes: [Change]) -> List<Outcome> {
+  claim if succeeds { keeps_locks(old script, script) }
+  claim if succeeds { spares_unseen_work(old script, script, base) }
+  claim if succeeds { dates_changes(old script, script, old script.revision + 1) }
+  claim if succeeds and has_distinct_scenes(old script) { has_distinct_scenes(script) }
+
+  // Each change is accounted for, and one that merged isn't undone by the rest of its edit.
+  claim if succeeds {
+    result.size == changes.size and every i in 0..changes.size {
+      if result[i] is :merged(_) { has_landed(script, changes[i], old script.revision + 1) }
+    }
+  }
+
   if base > script.revision { fail Refusal.unknown_revision }
 
   var outcomes = List<Outcome>()
-  for change in changes { outcomes.push(apply(edit script, base, change)) }
+  for done, change in changes {
+    invariant script.revision == old script.revision and outcomes.size == done
+    invariant keeps_locks(old script, script)
+    invariant spares_unseen_work(old script, script, base)
+    invariant dates_changes(old script, script, script.revision + 1)
+    invariant if has_distinct_scenes(old script) { has_distinct_scenes(script) }
+    invariant every i in 0..done {
+      if outcomes[i] is :merged(_) { has_landed(script, changes[i], script.revision + 1) }
+    }
+
+    outcomes.push(apply(edit script, base, change))
+  }
+
   if outcomes.any(outcome => outcome is :merged(_)) { script.revision += 1 }
   outcomes
 }
 
 // Dates what it changes with the next revision, which `merge` then makes the current one.
 fn apply(edit script: Script, base: Revision, change: Change) -> Outcome {
+  claim script.revision == old script.revision
+  claim keeps_locks(old script, script)
+  claim spares_unseen_work(old script, script, base)
+  claim dates_changes(old script, script, script.revision + 1)
+  claim if has_distinct_scenes(old script) { has_distinct_scenes(script) }
+  claim if succeeds {
+    if result is :merged(_) {
+      has_landed(script, change, script.revision + 1)
+    } else {
+      script == old script
+    }
+  }
+
   match change {
     :rewrite(wanted) => rewrite(edit script, base, wanted)
     :insert(wanted) => insert(edit script, base, wanted)
@@ -68,6 +155,14 @@ fn find(script: Script, id: Size) -> read Paragraph {
 
 // Rewriting a paragraph that was cut restores it.
 fn rewrite(edit script: Script, base: Revision, wanted: Rewrite) -> Outcome {
+  // A rewrite of a paragraph that its author has seen doesn't have to wait.
+  claim if (old script.paragraphs).get(wanted.paragraph) is some(was)
+      and was.changed_in <= base <= script.revision
+      and was.body is not :omitted
+      and was.is_heading == (wanted.content.kind is :heading) {
+    succeeds and script.paragraphs[wanted.paragraph].content() == wanted.content
+  }
+
   current = find(script, wanted.paragraph)
   if current.is_heading != (wanted.content.kind is :heading) { fail Refusal.wrong_kind }
   if current.content() == wanted.content { return :unchanged }

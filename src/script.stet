@@ -32,6 +32,8 @@ pub type Passage = Content where it.kind is not :heading, "can't be a heading"
 pub data NewScene is Json { heading: Words, paragraphs: List<Passage> = [] }
 
 pub fn NewScene.contents(self) -> List<Content> {
+  claim every i in 0..result.size { (result[i].kind is :heading) == (i == 0) }
+
   var contents: List<Content> = [Content { kind: :heading, text: @heading }]
   for passage in @paragraphs { contents.push(passage) }
   contents
@@ -63,6 +65,10 @@ pub fn Script.at(self, position: Int) -> read Paragraph? { @paragraphs[try @orde
 
 // This includes the scenes that are omitted.
 pub fn Script.scene_numbers(self) -> Set<Text> {
+  claim every paragraph in @paragraphs {
+    if paragraph.is_heading { result.has(paragraph.scene) }
+  }
+
   var numbers = Set<Text>()
   for paragraph in @paragraphs {
     if paragraph.is_heading { numbers.add(paragraph.scene) }
@@ -73,6 +79,8 @@ pub fn Script.scene_numbers(self) -> Set<Text> {
 
 // Puts new paragraphs at a position in the reading order, and returns their ids.
 pub fn Script.add(edit self, position: Size, added: [Paragraph]) -> List<Size> {
+  claim @paragraphs == old @paragraphs + added and @revision == old @revision
+
   first = @paragraphs.size
   ids = List.filled_by(added.size, index => Size(first + index))
   @paragraphs.extend(added)
