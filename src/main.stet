@@ -13,6 +13,7 @@ import server/saved_state
 import ./access
 import ./accounts
 import ./crew
+import ./edits
 import ./pages
 import ./scripts
 import ./state { database }
@@ -24,6 +25,7 @@ claim never uses private_rows.read_as except [access.viewer_for, state.State.rul
 fn add_routes(edit router: http.Router<Text>) {
   accounts.add_routes(edit router)
   crew.add_routes(edit router)
+  edits.add_routes(edit router)
   pages.add_routes(edit router)
   scripts.add_routes(edit router)
   router.health("/healthz", () => true)

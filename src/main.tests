@@ -2,7 +2,8 @@
 import json
 import server/access_test { Customer }
 import server/request_search
-import server/scenarios { TestClient, anonymous, as_user }
+import server/scenarios { Reply, TestClient, anonymous, as_user }
+import ./merge { AddScene, Change, Cut, Insert, OmitScene, Rewrite }
 import ./samples
 import ./script { NewScene }
 import ./typeset { Content }
@@ -68,6 +69,20 @@ fn Production.seat(self, name: Str, role: Str) -> Text {
   appointed = @coordinator.post("{@path}/crew", appointment(name, role))
   "{@path}/crew/{appointed.text_at("member")}"
 }
+
+fn Production.send(self, editor: TestClient, base: Int, changes: List<Change>) -> Reply {
+  editor.post("{@path}/edits", json.object().put("base", base).put("changes", changes).finish())
+}
+
+fn Production.replacements(self, held: Int) -> Reply {
+  @grip.get("{@path}/replacements?held={held}")
+}
+
+fn saying(paragraph: Size, text: Str) -> Change {
+  :rewrite(Rewrite { paragraph, content: speech(text) })
+}
+
+fn omitting(scene: Str) -> Change { :omit_scene(OmitScene { scene }) }
 
 test "a new script is locked as revision 0" with scenarios {
   with_server(() => {
@@ -141,8 +156,63 @@ test "only a coordinator appoints people, and the last one can't step down" with
   })
 }
 
+test "a longer speech spills on to page 1A, which is withdrawn when it's cut" with scenarios {
+  with_server(() => {
+    film = start_production("cora")
+    sent =
+      film.send(film.writer, 0, [saying(2, "Come in, and shut the door before the rain does.")])
+    expect sent.body == `{"revision":1,"changes":[{"status":"merged"}]}`
+
+    swap = film.replacements(0)
+    expect swap.json_at("remove") == `["1"]` and swap.json_at("order") == `["1","1A","2"]`
+    expect swap.int_at("insert.size") == 2 and swap.text_at("insert.1.number") == "1A"
+    expect [5, 6, 7].map(at => swap.int_at("insert.0.lines.{at}.changed_in")) == [0, 1, 1]
+
+    _ = film.send(film.writer, 1, [:cut(Cut { paragraph: 2 })])
+    expect film.replacements(0).json_at("remove") == `["1"]`
+    expect film.replacements(1).json_at("remove") == `["1","1A"]`
+    expect film.replacements(1).int_at("insert.size") == 1
+  })
+}
+
+test "writers change the text, and assistant directors the scenes" with scenarios {
+  with_server(() => {
+    film = start_production("cora")
+    adding: Change = :add_scene(AddScene { after: "1", scene: NewScene { heading: "EXT. PIER" } })
+    inserting: Change = :insert(Insert { after: 1, paragraphs: [speech("Wait.")] })
+    for change in [adding, omitting("2")] {
+      expect [film.writer, film.grip].all(who => film.send(who, 0, [change]).status() == 403)
+    }
+
+    for change in [inserting, saying(1, "Hello."), :cut(Cut { paragraph: 1 })] {
+      expect [film.director, film.grip].all(who => film.send(who, 0, [change]).status() == 403)
+    }
+
+    expect film.send(film.director, 0, [adding, omitting("2")]).json_at("changes")
+      == `[{"status":"merged","paragraphs":[6],"scene":"1A"},{"status":"merged"}]`
+    expect film.send(film.writer, 0, [inserting]).json_at("changes.0.paragraphs") == "[7]"
+    expect film.grip.get(film.path).json_at("scenes.2.omitted") == "true"
+  })
+}
+
+test "an edit with a bad change saves nothing, and the reply says which it is" with scenarios {
+  with_server(() => {
+    film = start_production("cora")
+    refused = film.send(film.writer, 0, [saying(1, "Hello."), saying(99, "Hello.")])
+    expect refused.status() == 422 and refused.text_at("error") == "unknown_paragraph"
+    expect refused.text_at("field") == "changes[1]"
+    expect film.send(film.writer, 1, [saying(1, "Hello.")]).text_at("field") == "base"
+    expect film.send(film.writer, 0, []).status() == 400
+    expect film.replacements(0).int_at("revision") == 0
+  })
+}
+
 fn set_up_customer(name: Str) -> Customer {
   film = start_production(name)
+  for text in ["Who's there, {name}?", "It's {name}."] {
+    expect film.send(film.writer, 0, [saying(1, text)]).status() == 200
+  }
+
   spare = hire(film.coordinator, film.path, "{name}-spare", "coordinator")
   dismissal = film.coordinator.new_request("DELETE", film.seat("{name}-spare", "coordinator"), "")
   Customer {

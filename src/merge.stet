@@ -35,6 +35,9 @@ pub type Refusal =
   | heading_cut
   | changed_twice
 
+// `at` is the index of the change, or none if the whole edit is at fault.
+pub data Refused { reason: Refusal, at: Size? }
+
 // Every paragraph keeps its locked page and its scene, and what's omitted stays omitted.
 pub spec fn keeps_locks(was: Script, now: Script) -> Bool {
   now.paragraphs.size >= was.paragraphs.size and every id in 0..was.paragraphs.size {
@@ -100,7 +103,7 @@ pub fn merge(edit script: Script, base: Revision, changes: [Change]) -> List<Out
     }
   }
 
-  if base > script.revision { fail Refusal.unknown_revision }
+  if base > script.revision { fail Refused { reason: :unknown_revision, at: none } }
 
   var outcomes = List<Outcome>()
   for done, change in changes {
@@ -113,7 +116,8 @@ pub fn merge(edit script: Script, base: Revision, changes: [Change]) -> List<Out
       if outcomes[i] is :merged(_) { has_landed(script, changes[i], script.revision + 1) }
     }
 
-    outcomes.push(apply(edit script, base, change))
+    outcome = apply(edit script, base, change) catch reason { fail Refused { reason, at: done } }
+    outcomes.push(outcome)
   }
 
   if outcomes.any(outcome => outcome is :merged(_)) { script.revision += 1 }

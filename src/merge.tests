@@ -76,14 +76,17 @@ test "a locked page that loses all of its text stays, as a placeholder" {
 test "a change that makes no sense is refused" {
   var script = two_pages()
   heading = Content { kind: :heading, text: "EXT. SHORE" }
-  expect merge(edit script, 1, [cutting(1)]) fails :unknown_revision
-  expect merge(edit script, 0, [cutting(6)]) fails :unknown_paragraph
-  expect merge(edit script, 0, [cutting(0)]) fails :heading_cut
-  expect merge(edit script, 0, [rewriting(0, "b", 1)]) fails :wrong_kind
+  expect merge(edit script, 1, [cutting(1)]) fails Refused { reason: :unknown_revision, at: none }
+  expect merge(edit script, 0, [cutting(6)]) fails Refused { reason: :unknown_paragraph, at: 0 }
+  expect merge(edit script, 0, [cutting(0)]) fails Refused { reason: :heading_cut, at: 0 }
+  expect merge(edit script, 0, [rewriting(0, "b", 1)]) fails Refused { reason: :wrong_kind, at: 0 }
   expect merge(edit script, 0, [
     :rewrite(Rewrite { paragraph: 1, content: heading }),
-  ]) fails :wrong_kind
-  expect merge(edit script, 0, [rewriting(1, "b", 1), cutting(1)]) fails :changed_twice
+  ]) fails Refused { reason: :wrong_kind, at: 0 }
+  expect merge(edit script, 0, [rewriting(1, "b", 1), cutting(1)]) fails Refused {
+    reason: :changed_twice,
+    at: 1,
+  }
 }
 
 fn adding(after: Str) -> Change {
@@ -106,7 +109,7 @@ test "a new scene takes a lettered number, on the page where the one before it e
   _ = merge(edit script, 0, [adding("1"), adding("start"), adding("2")])
   _ = merge(edit script, 0, [adding("1")])
   expect headings(script) == "1:A1 1:1 2:A1A 2:1A 2:2 2:2A"
-  expect merge(edit script, 0, [adding("3")]) fails :unknown_scene
+  expect merge(edit script, 0, [adding("3")]) fails Refused { reason: :unknown_scene, at: 0 }
 }
 
 test "an omitted scene keeps a placeholder, and its number isn't used again" {
@@ -137,6 +140,6 @@ test "omitting a scene clashes with work on it, whichever comes first" {
   script = two_pages()
   _ = merge(edit script, 0, [omitting("1")])
   expect merge(edit script, 0, [work, omitting("1")]) == [:clashed, :unchanged]
-  expect merge(edit script, 1, [work]) fails :scene_omitted
-  expect merge(edit script, 1, [omitting("9")]) fails :unknown_scene
+  expect merge(edit script, 1, [work]) fails Refused { reason: :scene_omitted, at: 0 }
+  expect merge(edit script, 1, [omitting("9")]) fails Refused { reason: :unknown_scene, at: 0 }
 }

@@ -1,12 +1,22 @@
 // What each job on a production may do. Everyone on the crew can read the script.
 import json { Json }
+import ./merge { Change }
 
 pub type Role = coordinator | writer | assistant_director | crew
 pub Role is Json
 
-pub type Action = manage_crew
+pub type Action = change_text | change_scenes | manage_crew
 
 pub table may(role: Role, action: Action) -> Bool {
-  :coordinator | _ => true
-  _            | _ => false
+  :coordinator        | _              => true
+  :writer             | :change_text   => true
+  :assistant_director | :change_scenes => true
+  _                   | _              => false
+}
+
+pub fn needed_for(change: Change) -> Action {
+  match change {
+    :rewrite(_) | :insert(_) | :cut(_) => :change_text
+    :add_scene(_) | :omit_scene(_) => :change_scenes
+  }
 }

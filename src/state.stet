@@ -4,11 +4,13 @@ import server/private_rows { Private, Reader }
 import server/saved_state { Tx }
 import server/store
 import ./binder { Slot }
+import ./merge { Change }
 import ./numbering { PageNumber }
 import ./roles { Action, Role }
 import ./script { Paragraph }
 import ./typeset { Revision }
 
+const max_clashes = 10_000
 const max_crew = 2_000
 const max_scripts_per_creator = 1_000
 
@@ -35,6 +37,9 @@ pub ParagraphIndexes is store.Indexes<(Text, Int), Private<Paragraph>> {
   }
 }
 
+// A change that waits for the coordinator.
+pub data Clash { author: Text, sent_at: Moment, base: Revision, change: Change }
+
 pub data SeatIndexes { member: store.Index<Text>, coordinated: store.Index<Text> }
 
 pub SeatIndexes is store.Indexes<(Text, Text), Role> {
@@ -52,6 +57,7 @@ pub type State {
     store.Table(),
   // by member
   pub slots: store.Table<(Text, PageNumber), Private<Slot>> = store.Table(),
+  pub clashes: store.Table<(Text, Text), Private<Clash>> = store.Table(),
   pub seats: store.Table<(Text, Text), Role, store.InMemory, SeatIndexes> = store.Table(),
 }
 
@@ -65,7 +71,7 @@ pub State is saved_state.Stored {
   // This runs after every change, whichever route made it. If a rule is broken, nothing is saved.
   fn rules(before: State, after: State, edit tx: Tx) {
     // A new table won't compile until it's listed here.
-    State { covers, paragraphs, slots, seats: _ } = after
+    State { covers, paragraphs, slots, clashes, seats: _ } = after
 
     is_kept = covers.all_changes(before.covers, (id, _, cover) => cover?.owner == id)
     tx.guard_rule("a script is never removed or given to another crew", is_kept)
@@ -99,6 +105,20 @@ pub State is saved_state.Stored {
     })
 
     tx.guard_rule("an omitted scene stays omitted", stays_omitted)
+
+    by_editor = paragraphs.all_changes(before.paragraphs, ((id, _), _, _) => {
+      before.allows(tx.user_id, id, :change_text) or before.allows(tx.user_id, id, :change_scenes)
+    })
+
+    tx.guard_rule("only its editors change a script", by_editor)
+
+    has_room =
+      clashes.all_changes(before.clashes, ((id, _), _, _) => clashes.count_under(id) <= max_clashes)
+    tx.guard_rule(
+      "a script has at most 10,000 clashes",
+      has_room,
+      message: "This script can't keep any more clashes, so edit its latest revision.",
+    )
 
     guard_crew(before, after, edit tx)
   }

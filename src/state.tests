@@ -89,3 +89,33 @@ test "an omitted scene stays omitted" {
   expect broken_rule("coordinator", state => state.paragraphs.put(("s", 0), restored))
     == "an omitted scene stays omitted"
 }
+
+fn add_paragraph(edit state: State) {
+  state.paragraphs.put(("s", 1), Private("s", Paragraph { ..heading, scene: "2" }))
+}
+
+test "only its editors change a script" {
+  for editor in ["coordinator", "writer", "assistant_director"] {
+    expect broken_rule(editor, state => add_paragraph(edit state)) is none
+  }
+
+  expect broken_rule(each("crew", "stranger"), state => add_paragraph(edit state))
+    == "only its editors change a script"
+}
+
+const clash = Clash {
+  author: "writer",
+  sent_at: Moment.epoch(),
+  base: 0,
+  change: :cut(merge.Cut { paragraph: 1 }),
+}
+
+fn add_clashes(edit state: State, count: Int) {
+  for i in 0..count { state.clashes.put(("s", "new {i}"), Private("s", clash)) }
+}
+
+test "a script has at most 10,000 clashes" {
+  expect broken_rule("writer", state => add_clashes(edit state, 10_000)) is none
+  expect broken_rule("writer", state => add_clashes(edit state, 10_001))
+    == "This script can't keep any more clashes, so edit its latest revision."
+}
