@@ -41,7 +41,8 @@ fn submit(caller: SignedIn<Text>, request: Request, id: Str, sent: Edit) -> Resp
 
     var script = archive.load(state, viewer)
     outcomes = merge.merge(edit script, sent.base, sent.changes) catch refused {
-      fail explain(refused)
+      field = if refused.at is some(index) { "changes[{index}]" } else { "base" }
+      fail error.with_field(explain(refused.reason), field)
     }
 
     if outcomes.any(outcome => outcome is :merged(_)) { archive.save(edit state, viewer, script) }
@@ -75,9 +76,8 @@ fn merged_receipt(script: Script, added: [Size]) -> Receipt {
   Receipt { status: :merged, paragraphs: copy added, scene: script.paragraphs[first].scene }
 }
 
-fn explain(refused: Refused) -> error.Error {
-  failure = error.new(422, "{describe(refused.reason)}", code: "{refused.reason}")
-  error.with_field(failure, if refused.at is some(index) { "changes[{index}]" } else { "base" })
+pub fn explain(reason: Refusal) -> error.Error {
+  error.new(422, "{describe(reason)}", code: "{reason}")
 }
 
 table describe(reason: Refusal) -> Literal {

@@ -12,6 +12,7 @@ import server/private_rows
 import server/saved_state
 import ./access
 import ./accounts
+import ./clashes
 import ./crew
 import ./edits
 import ./pages
@@ -24,6 +25,7 @@ claim never uses private_rows.read_as except [access.viewer_for, state.State.rul
 
 fn add_routes(edit router: http.Router<Text>) {
   accounts.add_routes(edit router)
+  clashes.add_routes(edit router)
   crew.add_routes(edit router)
   edits.add_routes(edit router)
   pages.add_routes(edit router)
@@ -43,7 +45,7 @@ fn main() {
 
   http_config = http.Config {
     max_body: 65_536,
-    logged_params: ["id", "member"],  // The log shows these, so they mustn't be secrets.
+    logged_params: ["id", "member", "clash"],  // The log shows these, so they mustn't be secrets.
   }
 
   // Check the settings first, since opening the data may upgrade it, and that can't be undone.

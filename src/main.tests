@@ -207,18 +207,102 @@ test "an edit with a bad change saves nothing, and the reply says which it is" w
   })
 }
 
+// Sends a change that clashes, and returns the clash's path.
+fn Production.clash(self, editor: TestClient, change: Change) -> Text {
+  "{@path}/clashes/{@send(editor, 0, [change]).text_at("changes.0.clash")}"
+}
+
+// What paragraph 1 says now.
+fn Production.first_speech(self) -> Text {
+  @grip.get(@path).text_at("scenes.0.paragraphs.1.content.text")
+}
+
+test "a clashing rewrite waits for the coordinator, who can accept it once" with scenarios {
+  with_server(() => {
+    film = start_production("cora")
+    _ = film.send(film.writer, 0, [saying(1, "Who's there?")])
+    clash = film.clash(film.writer, saying(1, "Go away."))
+    expect film.replacements(1).json_at("insert") == "[]"
+
+    waiting = film.coordinator.get("{film.path}/clashes")
+    expect waiting.text_at("clashes.0.change.content.text") == "Go away."
+    expect waiting.text_at("clashes.0.current.0.text") == "Who's there?"
+    expect film.grip.get("{film.path}/clashes").status() == 403
+    for other in [film.writer, film.director, film.grip] {
+      expect other.post("{clash}/accept", `{"base":1}`).status() == 403
+      expect other.post("{clash}/reject", "").status() == 403
+    }
+
+    expect film.coordinator.post("{clash}/accept", `{"base":1}`).int_at("revision") == 2
+    expect film.first_speech() == "Go away." and film.replacements(1).contains("Go away.")
+    expect film.coordinator.post("{clash}/reject", "").text_at("error") == "already_settled"
+    expect film.writer.get("{film.path}/clashes").int_at("clashes.size") == 0
+    expect film.writer.get("{film.path}/clashes?status=accepted").int_at("clashes.size") == 1
+  })
+}
+
+test "the coordinator can reword a rewrite, but not over text that they haven't seen"
+    with scenarios {
+  with_server(() => {
+    film = start_production("cora")
+    _ = film.send(film.writer, 0, [saying(1, "Who's there?")])
+    clash = film.clash(film.writer, saying(1, "Go away."))
+    _ = film.send(film.writer, 1, [saying(1, "Who is it?")])
+    expect film.coordinator.post("{clash}/accept", `{"base":1}`).text_at("error") == "stale_base"
+
+    blend = json.object().put("base", 2).put("content", speech("Who is it? Go away.")).finish()
+    expect film.coordinator.post("{clash}/accept", blend).status() == 200
+    expect film.first_speech() == "Who is it? Go away."
+  })
+}
+
+test "a rewrite in a scene that's since been omitted is kept, but can't be accepted"
+    with scenarios {
+  with_server(() => {
+    film = start_production("cora")
+    _ = film.send(film.writer, 0, [saying(1, "Who's there?")])
+    omission = film.clash(film.director, omitting("1"))
+    expect film.coordinator.get("{film.path}/clashes").int_at("clashes.0.current.size") == 4
+    expect film.coordinator.post("{omission}/accept", `{"base":1}`).status() == 200
+
+    clash = film.clash(film.writer, saying(2, "Go away."))
+    expect film.coordinator.post("{clash}/accept", `{"base":2}`).text_at("error") == "scene_omitted"
+    expect film.coordinator.post("{clash}/reject", "").body == `{"status":"rejected","revision":2}`
+    expect film.writer.get("{film.path}/clashes?status=rejected").contains("Go away.")
+  })
+}
+
 fn set_up_customer(name: Str) -> Customer {
   film = start_production(name)
-  for text in ["Who's there, {name}?", "It's {name}."] {
-    expect film.send(film.writer, 0, [saying(1, text)]).status() == 200
-  }
+  aside = Content { kind: :dialogue, speaker: "MARA", parenthetical: "to {name}", text: "Hush." }
+  changes: List<Change> = [
+    saying(1, "Who's there, {name}?"),
+    :cut(Cut { paragraph: 2 }),
+    :insert(Insert { after: 3, paragraphs: [aside] }),
+    :add_scene(AddScene {
+      after: "1",
+      scene: NewScene { heading: "EXT. {name}'S PIER", paragraphs: [aside] },
+    }),
+    omitting("2"),
+  ]
+
+  expect film.send(film.coordinator, 0, changes).status() == 200
+  expect film.replacements(0).contains(name)
+  clashes = List.filled_by(4, i => film.clash(film.writer, saying(1, "It's {name}, take {i}.")))
+  expect film.coordinator.post("{clashes[0]}/reject", "").status() == 200
+  blend = json.object().put("base", 1).put("content", aside).finish()
+  expect film.coordinator.post("{clashes[1]}/accept", blend).status() == 200
 
   spare = hire(film.coordinator, film.path, "{name}-spare", "coordinator")
   dismissal = film.coordinator.new_request("DELETE", film.seat("{name}-spare", "coordinator"), "")
   Customer {
     people: [film.coordinator, film.writer, film.director, film.grip],
     leavers: [(spare, dismissal)],
-    refused: [(film.grip, "POST DELETE /scripts/:id/*")],
+    refused: [
+      (film.grip, "POST DELETE /scripts/:id/*"),
+      (film.writer, "POST DELETE /scripts/:id/* except /scripts/:id/edits"),
+      (film.director, "POST DELETE /scripts/:id/* except /scripts/:id/edits"),
+    ],
   }
 }
 

@@ -5,13 +5,13 @@ import ./merge { Change }
 pub type Role = coordinator | writer | assistant_director | crew
 pub Role is Json
 
-pub type Action = change_text | change_scenes | manage_crew
+pub type Action = change_text | change_scenes | see_clashes | settle_clashes | manage_crew
 
 pub table may(role: Role, action: Action) -> Bool {
-  :coordinator        | _              => true
-  :writer             | :change_text   => true
-  :assistant_director | :change_scenes => true
-  _                   | _              => false
+  :coordinator        | _                              => true
+  :writer             | :change_text or :see_clashes   => true
+  :assistant_director | :change_scenes or :see_clashes => true
+  _                   | _                              => false
 }
 
 pub fn needed_for(change: Change) -> Action {

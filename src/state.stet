@@ -37,8 +37,25 @@ pub ParagraphIndexes is store.Indexes<(Text, Int), Private<Paragraph>> {
   }
 }
 
-// A change that waits for the coordinator.
-pub data Clash { author: Text, sent_at: Moment, base: Revision, change: Change }
+pub type ClashStatus = waiting | accepted | rejected
+
+// A change that was set aside for the coordinator. It's kept as it was sent, even once it's
+// settled.
+pub data Clash {
+  author: Text,
+  sent_at: Moment,
+  base: Revision,
+  change: Change,
+  status: ClashStatus = :waiting,
+}
+
+pub data ClashIndexes { status: store.Index<(Text, Text)> }
+
+pub ClashIndexes is store.Indexes<(Text, Text), Private<Clash>> {
+  fn add_keys(edit self, key: (Text, Text), stored: Private<Clash>) {
+    @status.add((key.0, stored.read_for_index(@status).status.name))
+  }
+}
 
 pub data SeatIndexes { member: store.Index<Text>, coordinated: store.Index<Text> }
 
@@ -57,7 +74,8 @@ pub type State {
     store.Table(),
   // by member
   pub slots: store.Table<(Text, PageNumber), Private<Slot>> = store.Table(),
-  pub clashes: store.Table<(Text, Text), Private<Clash>> = store.Table(),
+  pub clashes: store.Table<(Text, Text), Private<Clash>, store.InMemory, ClashIndexes> =
+    store.Table(),
   pub seats: store.Table<(Text, Text), Role, store.InMemory, SeatIndexes> = store.Table(),
 }
 
@@ -70,7 +88,6 @@ pub State is saved_state.Stored {
 
   // This runs after every change, whichever route made it. If a rule is broken, nothing is saved.
   fn rules(before: State, after: State, edit tx: Tx) {
-    // A new table won't compile until it's listed here.
     State { covers, paragraphs, slots, clashes, seats: _ } = after
 
     is_kept = covers.all_changes(before.covers, (id, _, cover) => cover?.owner == id)
@@ -112,6 +129,14 @@ pub State is saved_state.Stored {
 
     tx.guard_rule("only its editors change a script", by_editor)
 
+    is_settled_fairly = clashes.all_changes(before.clashes, ((id, _), was, now) => {
+      reader = private_rows.read_as(id)
+      may_settle = before.allows(tx.user_id, id, :settle_clashes)
+      is_fair_step(was?.read(reader), now?.read(reader), may_settle)
+    })
+
+    tx.guard_rule("a clash waits until a coordinator settles it, once", is_settled_fairly)
+
     has_room =
       clashes.all_changes(before.clashes, ((id, _), _, _) => clashes.count_under(id) <= max_clashes)
     tx.guard_rule(
@@ -135,6 +160,12 @@ fn stays_locked(was: Paragraph?, now: Paragraph?) -> Bool {
   later.page == earlier.page
     and later.scene == earlier.scene
     and later.is_heading == earlier.is_heading
+}
+
+fn is_fair_step(was: Clash?, now: Clash?, may_settle: Bool) -> Bool {
+  later = now else return false
+  earlier = was else return later.status is :waiting
+  may_settle and earlier == Clash { ..later, status: :waiting }
 }
 
 // Whether the member could do this before the change. Anyone may set up a script that's new.

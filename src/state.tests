@@ -10,6 +10,8 @@ fn broken_rule(user_id: Str, make_edit: fn(edit State)) -> Text? {
   var before = State {}
   before.covers.put("s", Private("s", cover))
   before.paragraphs.put(("s", 0), Private("s", heading))
+  before.clashes.put(("s", "open"), Private("s", clash))
+  before.clashes.put(("s", "done"), Private("s", Clash { ..clash, status: :rejected }))
   for role in Role.all { before.seats.put(("s", role.name), role) }
   var after = copy before, tx = saved_state.fake_tx(user_id, Moment.epoch())
   make_edit(edit after)
@@ -115,7 +117,20 @@ fn add_clashes(edit state: State, count: Int) {
 }
 
 test "a script has at most 10,000 clashes" {
-  expect broken_rule("writer", state => add_clashes(edit state, 10_000)) is none
-  expect broken_rule("writer", state => add_clashes(edit state, 10_001))
+  expect broken_rule("writer", state => add_clashes(edit state, 9_998)) is none
+  expect broken_rule("writer", state => add_clashes(edit state, 9_999))
     == "This script can't keep any more clashes, so edit its latest revision."
+}
+
+fn accept(edit state: State, clash_id: Str) {
+  state.clashes.put(("s", clash_id), Private("s", Clash { ..clash, status: :accepted }))
+}
+
+test "a clash waits until a coordinator settles it, once" {
+  rule = "a clash waits until a coordinator settles it, once"
+  expect broken_rule("coordinator", state => accept(edit state, "open")) is none
+  expect broken_rule("writer", state => accept(edit state, "open")) == rule
+  expect broken_rule("coordinator", state => accept(edit state, "done")) == rule
+  expect broken_rule("coordinator", state => accept(edit state, "new")) == rule
+  expect broken_rule("coordinator", state => state.clashes.remove(("s", "open"))) == rule
 }
