@@ -175,6 +175,26 @@ test "a longer speech spills on to page 1A, which is withdrawn when it's cut" wi
   })
 }
 
+test "pages print as text, with scene numbers and marks in the margins" with scenarios {
+  with_server(() => {
+    film = start_production("cora")
+    _ = film.send(film.writer, 0, [saying(5, "Good night.")])
+    page_2 = """
+            Revision 1                                                 2.
+
+      2     EXT. SHORE - NIGHT
+
+                                  MARA
+                      Good night.                                         *1
+      \u{c}
+      """
+
+    expect film.grip.get("{film.path}/pages?format=text").body.ends_with("\n\u{c}{page_2}")
+    expect film.grip.get("{film.path}/replacements?held=0&format=text").body
+      == "Revision 1, for a copy of revision 0\nRemove: 2\nInsert: 2\n\u{c}{page_2}"
+  })
+}
+
 test "writers change the text, and assistant directors the scenes" with scenarios {
   with_server(() => {
     film = start_production("cora")

@@ -1,12 +1,13 @@
 // The routes that hand out pages.
 import error
 import json { Json }
-import server/http { Request, SignedIn }
+import server/http { Request, Response, SignedIn }
 import server/verbs { Verbs }
 import ./access
 import ./archive
 import ./binder { Page }
 import ./numbering { PageNumber }
+import ./printout
 import ./sheets { Line }
 import ./state { database }
 import ./typeset { Revision }
@@ -15,6 +16,8 @@ pub fn add_routes(edit router: http.Router<Text>) {
   router.read("GET /scripts/:id/pages", whole_copy)
   router.read("GET /scripts/:id/replacements", replacements)
 }
+
+type Format = json | text
 
 pub data PageView is Json { number: Text, revision: Revision, lines: List<Line> }
 
@@ -28,17 +31,21 @@ fn page_views(pages: Map<PageNumber, Page>) -> List<PageView> {
 
 pub data WholeCopy is Json { revision: Revision, pages: List<PageView> }
 
-fn whole_copy(caller: SignedIn<Text>, request: Request, id: Str) -> WholeCopy {
+data Wanted is http.Query { format: Format = :json }
+
+fn whole_copy(caller: SignedIn<Text>, request: Request, id: Str, query: Wanted) -> Response {
   database.read(request, state => {
     viewer = access.viewer_for(state, caller, id)
-    WholeCopy {
-      revision: archive.cover(state, viewer).revision,
-      pages: page_views(archive.load_binder(state, viewer).pages()),
+    revision = archive.cover(state, viewer).revision
+    pages = archive.load_binder(state, viewer).pages()
+    match query.format {
+      :text => http.text(200, printout.of_pages(pages))
+      :json => http.json_of(200, WholeCopy { revision, pages: page_views(pages) })
     }
   })
 }
 
-data Held is http.Query { held: Revision }
+data Held is http.Query { held: Revision, format: Format = :json }
 
 // `order` has every page's number, for collating the copy afterward.
 pub data Replacements is Json {
@@ -48,7 +55,7 @@ pub data Replacements is Json {
   order: List<Text>,
 }
 
-fn replacements(caller: SignedIn<Text>, request: Request, id: Str, query: Held) -> Replacements {
+fn replacements(caller: SignedIn<Text>, request: Request, id: Str, query: Held) -> Response {
   database.read(request, state => {
     viewer = access.viewer_for(state, caller, id)
     revision = archive.cover(state, viewer).revision
@@ -58,11 +65,14 @@ fn replacements(caller: SignedIn<Text>, request: Request, id: Str, query: Held) 
 
     binder = archive.load_binder(state, viewer)
     swap = binder.swap_for(query.held)
-    Replacements {
-      revision,
-      remove: swap.remove.map(number => number.label()),
-      insert: page_views(swap.insert),
-      order: binder.pages().map((number, _) => number.label()),
+    match query.format {
+      :text => http.text(200, printout.of_swap(swap, query.held, revision))
+      :json => http.json_of(200, Replacements {
+        revision,
+        remove: swap.remove.map(number => number.label()),
+        insert: page_views(swap.insert),
+        order: binder.pages().map((number, _) => number.label()),
+      })
     }
   })
 }
