@@ -1,9 +1,13 @@
 // These tests run the real server on a simulated network, disk and clock.
 import json
+import random
+import tasks
 import server/access_test { Customer }
 import server/request_search
-import server/scenarios { Reply, TestClient, anonymous, as_user }
+import server/scenarios { Reply, TestClient, anonymous, as_user, kill, start }
 import ./merge { AddScene, Change, Cut, Insert, OmitScene, Rewrite }
+import ./model
+import ./pages { PageView, Replacements, WholeCopy }
 import ./samples
 import ./script { NewScene }
 import ./typeset { Content }
@@ -289,6 +293,76 @@ test "a rewrite in a scene that's since been omitted is kept, but can't be accep
     expect film.coordinator.post("{clash}/accept", `{"base":2}`).text_at("error") == "scene_omitted"
     expect film.coordinator.post("{clash}/reject", "").body == `{"status":"rejected","revision":2}`
     expect film.writer.get("{film.path}/clashes?status=rejected").contains("Go away.")
+  })
+}
+
+fn whole_copy(reader: TestClient, path: Str) -> List<PageView> {
+  json.decode<WholeCopy>(reader.get("{path}/pages").body).pages
+}
+
+fn swapped(reader: TestClient, path: Str, held: Int, pages: [PageView]) -> List<PageView> {
+  model.swap_in(
+    pages,
+    json.decode<Replacements>(reader.get("{path}/replacements?held={held}").body),
+  )
+}
+
+test "the server agrees with a plain model, and every older copy catches up" (seed: u32)
+    with scenarios {
+  set_time_limit(5m)
+  with_server(() => {
+    var rng = random.new(seed)
+    var (expected, scenes) = model.start()
+    cora = sign_up("cora")
+    created =
+      cora.post("/scripts", json.object().put("title", "Tide").put("scenes", scenes).finish())
+    path = "/scripts/{created.text_at("id")}"
+
+    var copies: List<List<PageView>> = [whole_copy(cora, path)], waiting = List<(Text, Change)>()
+    for _ in 0..60 {
+      base = max(expected.revision - rng.below(8), 0)
+      if rng.below(4) == 0 and waiting.pop() is some((clash, change)) {
+        verdict = expected.verdict(base, change)
+        reply = cora.post("{path}/clashes/{clash}/accept", json.object().put("base", base).finish())
+        expect reply.status() == match verdict[..] {
+          "waiting" => 409
+          "scene_omitted" => 422
+          else => 200
+        }
+
+        if verdict == "merged" { expected.apply(change, "") }
+        if reply.status() != 200 { waiting.insert(0, (clash, change)) }
+      } else {
+        change = expected.make_up_change(edit rng)
+        reply = cora.post(
+          "{path}/edits",
+          json.object().put("base", base).put("changes", [change]).finish(),
+        )
+        verdict = reply.text_at(if reply.status() == 200 { "changes.0.status" } else { "error" })
+        expect verdict == expected.verdict(base, change)
+        if verdict == "waiting" { waiting.push((reply.text_at("changes.0.clash"), change)) }
+        if verdict == "merged" {
+          expected.apply(
+            change,
+            if change is :add_scene(_) { reply.text_at("changes.0.scene") } else { "" },
+          )
+        }
+      }
+
+      current = whole_copy(cora, path)
+      expected.expect_pages(current)
+      if copies.size == expected.revision { copies.push(current) }
+      held = rng.below(copies.size)
+      expect swapped(cora, path, held, copies[held]) == current
+    }
+
+    kill()
+    start([])
+    for held, pages in copies {
+      expect swapped(cora, path, held, pages) == copies[expected.revision]
+    }
+
+    expect cora.get("{path}/clashes?limit=200").int_at("clashes.size") == waiting.size
   })
 }
 
