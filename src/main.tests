@@ -296,6 +296,80 @@ test "a rewrite in a scene that's since been omitted is kept, but can't be accep
   })
 }
 
+// With `only: []` there are no faults, and just the order of the server's tasks changes.
+test "of two rewrites at the same time, one merges and the other waits" with scenarios {
+  with_server(() => {
+    film = start_production("cora")
+    (editors, texts) = ([film.writer, film.coordinator], ["Who's there?", "Go away."])
+    replies = simulate(only: [], () => tasks.map_index(2, i => {
+      film.send(editors[i], 0, [saying(1, texts[i]), saying([2, 5][i], texts[i])])
+    }))
+
+    statuses = replies.map(reply => reply.text_at("changes.0.status"))
+    winner = statuses.find("merged") else panic("neither merged")
+    expect statuses[1 - winner] == "waiting" and film.first_speech() == texts[winner]
+    expect replies.all(reply => reply.text_at("changes.1.status") == "merged")
+    expect film.writer.get("{film.path}/clashes").text_at("clashes.0.change.content.text")
+      == texts[1 - winner]
+  })
+}
+
+test "scenes added at the same time get different numbers, as a reader keeps up" with scenarios {
+  with_server(() => {
+    film = start_production("cora")
+    held = whole_copy(film.grip, film.path)
+    adding: Change = :add_scene(AddScene { after: "1", scene: NewScene { heading: "EXT. PIER" } })
+    replies = simulate(only: [], () => tasks.map_index(3, i => {
+      if i == 2 { film.replacements(0) } else { film.send(film.director, 0, [adding]) }
+    }))
+
+    expect replies[..2].map(reply => reply.text_at("changes.0.scene")).sorted() == ["1A", "A1A"]
+    swap = json.decode<Replacements>(replies[2].body)
+    expect swapped(film.grip, film.path, swap.revision, model.swap_in(held, swap))
+      == whole_copy(film.grip, film.path)
+  })
+}
+
+test "when a clash is accepted and rejected at the same time, only one decision counts"
+    with scenarios {
+  with_server(() => {
+    film = start_production("cora")
+    _ = film.send(film.writer, 0, [saying(1, "Who's there?")])
+    clash = film.clash(film.writer, saying(1, "Go away."))
+    statuses = simulate(only: [], () => tasks.map_index(2, i => {
+      film.coordinator.post("{clash}/{["accept", "reject"][i]}", [`{"base":1}`, ""][i]).status()
+    }))
+
+    expect statuses.sorted() == [200, 409]
+    expect film.first_speech() == if statuses[0] == 200 { "Go away." } else { "Who's there?" }
+  })
+}
+
+fn Production.send_take(self, take_number: Int) -> Reply {
+  inserting: Change = :insert(Insert { after: 2, paragraphs: [speech("Take {take_number}.")] })
+  writer = @writer.with_header("idempotency-key", "key-{take_number}")
+  @send(writer, 0, [inserting, saying(1, "Rewrite {take_number}.")])
+}
+
+// This runs many times, each with a different fault: a crash, a power loss, a full disk or a failed
+// sync, at each write and sync in turn.
+test "whatever fails, an acknowledged edit is kept and a retry doesn't repeat it" with scenarios {
+  set_time_limit(5m)
+  with_server(() => {
+    film = start_production("cora")
+    held = whole_copy(film.grip, film.path)
+    replies = simulate(() => tasks.map_index(2, i => film.send_take(i)))
+    for i, reply in replies {
+      if reply.end is :status(200) { expect film.replacements(0).contains("Take {i}.") }
+    }
+
+    expect tasks.map_index(2, i => film.send_take(i)).all(reply => reply.status() == 200)
+    expect film.writer.get(film.path).int_at("scenes.0.paragraphs.size") == 6
+    expect film.writer.get("{film.path}/clashes").int_at("clashes.size") == 1
+    expect swapped(film.grip, film.path, 0, held) == whole_copy(film.grip, film.path)
+  })
+}
+
 fn whole_copy(reader: TestClient, path: Str) -> List<PageView> {
   json.decode<WholeCopy>(reader.get("{path}/pages").body).pages
 }
