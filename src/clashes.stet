@@ -14,7 +14,7 @@ import ./typeset { Content, Revision }
 
 pub fn add_routes(edit router: http.Router<Text>) {
   router.read("GET /scripts/:id/clashes", list)
-  router.write("POST /scripts/:id/clashes/:clash/accept", accept)
+  router.with(edits.limits, group => group.write("POST /scripts/:id/clashes/:clash/accept", accept))
   router.write("POST /scripts/:id/clashes/:clash/reject", reject)
 }
 

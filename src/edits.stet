@@ -12,10 +12,11 @@ import ./script { Script }
 import ./state { database, Clash }
 import ./typeset { Revision }
 
+// The largest edit to the largest script takes about 0.3 s, so this leaves room for a slow machine.
+pub const limits = http.Options { max_body: 1_000_000, cpu: 2s }
+
 pub fn add_routes(edit router: http.Router<Text>) {
-  router.with(http.Options { max_body: 1_000_000 }, group => {
-    group.write("POST /scripts/:id/edits", submit)
-  })
+  router.with(limits, group => group.write("POST /scripts/:id/edits", submit))
 }
 
 type Changes = List<Change> where 1 <= it.size <= 500, "needs 1 to 500 changes"

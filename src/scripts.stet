@@ -13,7 +13,10 @@ import ./typeset { Content, Revision }
 pub fn add_routes(edit router: http.Router<Text>) {
   router.read("GET /scripts", list)
   router.read("GET /scripts/:id", show)
-  router.with(http.Options { max_body: 4_000_000 }, group => group.write("POST /scripts", create))
+  router.with(
+    http.Options { max_body: 4_000_000, cpu: 2s },
+    group => group.write("POST /scripts", create),
+  )
 }
 
 data Summary is Json { id: Text, title: Text, revision: Revision, role: Role }

@@ -67,12 +67,12 @@ pub SeatIndexes is store.Indexes<(Text, Text), Role> {
   }
 }
 
-// Every key begins with a script's id, and that id is the owner of each `Private` row.
+// Every key begins with a script's id, and that id is the owner of each `Private` row. The rest of
+// a seat's key is its member's id.
 pub type State {
   pub covers: store.Table<Text, Private<Cover>, store.InMemory, CoverIndexes> = store.Table(),
   pub paragraphs: store.Table<(Text, Int), Private<Paragraph>, store.InMemory, ParagraphIndexes> =
     store.Table(),
-  // by member
   pub slots: store.Table<(Text, PageNumber), Private<Slot>> = store.Table(),
   pub clashes: store.Table<(Text, Text), Private<Clash>, store.InMemory, ClashIndexes> =
     store.Table(),
@@ -88,6 +88,7 @@ pub State is saved_state.Stored {
 
   // This runs after every change, whichever route made it. If a rule is broken, nothing is saved.
   fn rules(before: State, after: State, edit tx: Tx) {
+    // A new table won't compile until it's listed here.
     State { covers, paragraphs, slots, clashes, seats: _ } = after
 
     is_kept = covers.all_changes(before.covers, (id, _, cover) => cover?.owner == id)
