@@ -94,6 +94,14 @@ pub fn merge(edit script: Script, base: Revision, changes: [Change]) -> List<Out
   claim if succeeds { keeps_locks(old script, script) }
   claim if succeeds { spares_unseen_work(old script, script, base) }
   claim if succeeds { dates_changes(old script, script, old script.revision + 1) }
+  claim if succeeds {
+    if result.any(outcome => outcome is :merged(_)) {
+      script.revision == old script.revision + 1
+    } else {
+      script == old script
+    }
+  }
+
   claim if succeeds and has_distinct_scenes(old script) { has_distinct_scenes(script) }
 
   // Each change is accounted for, and one that merged isn't undone by the rest of its edit.
@@ -108,6 +116,7 @@ pub fn merge(edit script: Script, base: Revision, changes: [Change]) -> List<Out
   var outcomes = List<Outcome>()
   for done, change in changes {
     invariant script.revision == old script.revision and outcomes.size == done
+    invariant script == old script or outcomes.any(outcome => outcome is :merged(_))
     invariant keeps_locks(old script, script)
     invariant spares_unseen_work(old script, script, base)
     invariant dates_changes(old script, script, script.revision + 1)

@@ -120,19 +120,49 @@ pub type Printed = Map<Size, List<List<Line>>>
 
 // Prints the locked pages that the latest revision touched, which for revision 0 is all of them.
 pub fn Script.print_touched_pages(self) -> Printed {
+  // A locked page and its lettered pages have no text but that page's own.
+  claim every page, paper in result { @is_own_text(page, paper) }
+
   var printed = Printed()
-  for page, ids in @order.group_by(id => @paragraphs[id].page) {
-    if ids.any(id => @paragraphs[id].changed_in == @revision) {
-      printed[page] = sheets.split(@lines_of(ids))
-    }
+  for page, ids in @ids_by_page() {
+    if ids.any(id => @paragraphs[id].changed_in == @revision) { printed[page] = @print(page, ids) }
   }
 
   printed
 }
 
+fn Script.ids_by_page(self) -> Map<Size, List<Size>> {
+  claim every page, ids in result {
+    every id in ids { @paragraphs.get(id)?.page == page }
+  }
+
+  var groups = Map<Size, List<Size>>()
+  for id in @order { groups.get_or_insert(@paragraphs[id].page, []).push(id) }
+  groups
+}
+
+fn Script.print(self, page: Size, ids: [Size]) -> List<List<Line>> {
+  proved require every id in ids { @paragraphs.get(id)?.page == page }
+  claim @is_own_text(page, result)
+
+  sheets.split(@lines_of(ids))
+}
+
+pub spec fn Script.is_own_text(self, page: Size, paper: [List<Line>]) -> Bool {
+  every sheet in paper {
+    every line in sheet {
+      if line.paragraph is some(id) { @paragraphs.get(id)?.page == page }
+    }
+  }
+}
+
 // A run of paragraphs that have gone leaves one empty line, so that there's something to mark.
 // An omitted scene's placeholder stands for the run that follows it.
 fn Script.lines_of(self, ids: [Size]) -> List<Line> {
+  claim every line in result {
+    if line.paragraph is some(id) { ids.has(id) }
+  }
+
   var lines = List<Line>(), is_in_gap = false
   for id in ids {
     paragraph = @paragraphs[id]
@@ -153,6 +183,8 @@ fn Script.lines_of(self, ids: [Size]) -> List<Line> {
 }
 
 fn Paragraph.lines(self, id: Size) -> List<Line> {
+  claim every line in result { line.paragraph == id }
+
   scene: Text? = if @is_heading { @scene } else { none }
   match @body {
     :written(_, rows) =>

@@ -21,6 +21,10 @@ pub fn Line.is_spacing(self) -> Bool { @paragraph is none }
 pub fn split(lines: [Line]) -> List<List<Line>> {
   // No text is lost, repeated or reordered.
   claim result.flat_map(sheet => without_spacing(sheet)) == without_spacing(lines)
+  claim every sheet in result {
+    every line in sheet { lines.has(line) }
+  }
+
   claim every sheet in result { 1 <= sheet.size <= lines_per_sheet }
   claim if 1 <= lines.size <= lines_per_sheet { result.size == 1 }
 
