@@ -21,3 +21,43 @@ SPEC.md leaves these open. Each says what the service does until the owner decid
 5. Every line that has changed since my revision is marked.
 6. Only a script's crew can read it, and each of them can do only what their role allows.
 7. An edit that was acknowledged is never lost.
+
+## Other rules
+### Pages
+- A page has 55 lines of 60 columns. It breaks between paragraphs, and a heading stays with its
+  scene's first paragraph. Only a paragraph that can't fit on a page, with any heading before it, is
+  split. It runs on to a lettered page even in revision 0.
+- New text goes on the locked page of the paragraph that it follows. Text is never pulled back to
+  fill a short page, and a locked page that loses all of its text says PAGE OMITTED.
+- A page that has changed is in both `remove` and `insert`.
+- Marks are never cleared, so everyone's copy is the same. A mark above the revision that you held is
+  new to you. A line that only moves to or from a lettered page isn't marked again.
+- A cut leaves a marked empty line. If a rewrite only drops lines, the line beside them is marked.
+- Only the current text is kept, so an older revision can't be fetched.
+
+### Scenes
+- Scenes added after 12 are 12A, 12B and so on. Where that would be out of order, a letter goes in
+  front of the next scene's number: A12A is between 12 and 12A, and A1 is before 1.
+- A heading can be rewritten, but not cut.
+
+### Merging
+- A speech, with its speaker and parenthetical, is one paragraph.
+- A rewrite or a cut clashes if its paragraph has changed since the base, even by the same person,
+  unless it would change nothing. Omitting a scene clashes with any change in it since the base, and
+  a rewrite or an insertion clashes with its scene's omission.
+- Insertions don't clash with each other. The later one goes directly after the paragraph it names.
+- Rewriting a paragraph that was cut restores it.
+- An edit is refused whole (422) if one of its changes makes no sense, such as one that names an
+  unknown paragraph, edits a scene that was omitted by its base, or changes a paragraph twice.
+- A waiting clash doesn't block other edits. Accepting it gets 409 if the text has changed since the
+  coordinator's own base. One in an omitted scene can only be rejected. Settled clashes are kept.
+
+### People and limits
+- Anyone can sign up. A coordinator can appoint any member, without asking them, and a script always
+  has a coordinator. To anyone who isn't on it, a script is a 404.
+- Scripts and accounts can't be deleted.
+- A text has at most 10,000 bytes, and no line breaks or control characters. A title has at most 500.
+- A script has at most 2,000 scenes and 20,000 paragraphs, counting those that are omitted or cut,
+  and 1,000,000 bytes of text, counting each paragraph's scene number. It keeps at most 10,000
+  clashes and 2,000 people. A member creates at most 1,000 scripts.
+- An upload has at most 4 MB, and an edit at most 1 MB and 500 changes.

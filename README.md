@@ -2,3 +2,107 @@
 
 An HTTP service that merges edits to a shooting script while its scene and page numbers stay fixed,
 and issues only the replacement pages that each reader needs.
+
+## Running it
+`stet build` writes the server to tmp/main. It listens on `HOST` and `PORT` (127.0.0.1 and 8080),
+and keeps its data in the folder `DATA` (data/). While it runs, try this:
+
+```sh
+url=http://127.0.0.1:8080
+field() { python3 -c "import json, sys; print(json.load(sys.stdin)['$1'])"; }
+post() { curl -s "$url$1" -H "Authorization: Bearer $token" -H 'Content-Type: application/json' -d "$2"; }
+
+token=$(curl -s $url/join -d 'name=cora&password=a+long+password' | field token)
+
+# Lock a script. Its paragraphs get the ids 0 (the heading), 1 and 2.
+id=$(post /scripts '{"title": "Tide", "scenes": [{"heading": "INT. HUT - DAY", "paragraphs": [
+  {"kind": "action", "text": "Rain on the roof."},
+  {"kind": "dialogue", "speaker": "MARA", "parenthetical": "quietly", "text": "Come in."}]}]}' | field id)
+
+# Edit it, starting from revision 0.
+post /scripts/$id/edits '{"base": 0, "changes": [
+  {"type": "rewrite", "paragraph": 1, "content": {"kind": "action", "text": "Hail on the roof."}},
+  {"type": "add_scene", "after": "1", "scene": {"heading": "EXT. SHORE - NIGHT"}}]}'
+
+# Get the pages for someone who holds revision 0.
+curl -s "$url/scripts/$id/replacements?held=0&format=text" -H "Authorization: Bearer $token"
+```
+```text
+Revision 1, for a copy of revision 0
+Remove: 1
+Insert: 1
+
+      Revision 1                                                 1.
+
+1     INT. HUT - DAY
+
+      Hail on the roof.                                             *1
+
+                            MARA
+                      (quietly)
+                Come in.
+
+1A    EXT. SHORE - NIGHT                                            *1
+```
+
+## Routes
+`POST /join` and `POST /login` take a `name` and a `password`, and return a token. `POST /logout`
+ends it. Whoever creates a script is its `coordinator`, and can appoint more of those, or a `writer`,
+an `assistant_director` or `crew`.
+
+| Route | Who | What it does |
+|-|-|-|
+| `POST /scripts` | Any member | Numbers and locks `{title, scenes}` as revision 0 |
+| `GET /scripts` | Any member | Lists the scripts that they're on |
+| `GET /scripts/:id` | Anyone on it | The revision, and the scenes with their paragraphs' ids |
+| `GET /scripts/:id/pages` | Anyone on it | A whole copy |
+| `GET /scripts/:id/replacements?held=N` | Anyone on it | The pages to `remove`, those to `insert` afterward, and the `order` of them all |
+| `POST /scripts/:id/edits` | See below | Merges `{base, changes}`, where `base` is the revision that its author read |
+| `GET /scripts/:id/clashes` | All but `crew` | The changes that are waiting, each beside the `current` text. `?status=` can be `accepted` or `rejected` |
+| `POST /scripts/:id/clashes/:clash/accept` | Coordinator | Merges the change. Send `{base}`, and `content` to reword a rewrite |
+| `POST /scripts/:id/clashes/:clash/reject` | Coordinator | Turns the change down |
+| `GET /scripts/:id/crew` | Anyone on it | Lists the crew |
+| `POST /scripts/:id/crew` | Coordinator | Appoints `{name, role}`, or changes their role |
+| `DELETE /scripts/:id/crew/:member` | Coordinator | Takes someone off the script |
+
+Pages are JSON, or plain text with `format=text`. A line's `changed_in` is its mark, which prints as
+`*3` for revision 3. Lists of scripts and clashes take a `limit`, and an earlier reply's `next` as
+`from`. Send an `Idempotency-Key` header to make a write safe to retry.
+
+A paragraph's `kind` is `action`, `dialogue` or `transition`, or `heading` to rewrite a heading. A
+coordinator may send any type of change:
+
+| `type` | Fields | Who else |
+|-|-|-|
+| `rewrite` | `paragraph`, `content` | Writer |
+| `insert` | `after` (a paragraph's id), `paragraphs` | Writer |
+| `cut` | `paragraph` | Writer |
+| `add_scene` | `after` (a scene's number, or `"start"`), `scene` | Assistant director |
+| `omit_scene` | `scene` (its number) | Assistant director |
+
+The reply says whether each change was `merged`, left the script `unchanged`, or is `waiting` because
+it clashed. NOTES.md has the finer rules and the limits.
+
+## What's proved, and what's only tested
+**Proved**
+- After any history of printed pages, the swap for an older copy removes exactly its outdated pages,
+  and inserts exactly the current ones that it lacks. Saving that history, labeling and ordering the
+  pages, and writing the reply are only tested.
+- A merge never moves a paragraph to another locked page or scene, and a locked page and its
+  lettered pages print no other page's text. Splitting a page into sheets loses no text.
+  That each of a page's paragraphs is printed, and that each changed page is reprinted, is only tested.
+- A merge never changes what's omitted, and never gives a new scene a number that the script has.
+  Printing the placeholder is only tested.
+- A merge leaves alone every paragraph that has changed since the edit's base. A rewrite or a cut
+  that's reported as merged is in the merged script. Where insertions and new scenes land, and
+  keeping a clash for the coordinator, are only tested.
+- Stored text is opened only for someone on that script's crew, or by the checks below. This trusts
+  sign-in. What each role may do is only tested, apart from those checks.
+
+**Checked on every write,** which saves nothing if one fails: paragraphs keep their pages and scenes,
+scene numbers are unique, omitted scenes stay omitted, pages change only in a new revision, `crew`
+can't change the script, and only a coordinator settles a clash or changes the crew.
+
+**Only tested:** wrapping, page breaks and marks, mostly against a plain model of the whole service;
+edits at the same time; crashes, power loss and a full disk; and the largest script, on the built
+server.
