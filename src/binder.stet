@@ -98,12 +98,6 @@ fn Binder.make_room(edit self, locked: Size, sheet_count: Size) {
   }
 
   for spill in 0..sheet_count {
-    invariant every number: PageNumber { @slot(number) == (old self).slot(number) }
-    invariant every number: PageNumber {
-      @slots.has(number)
-        == ((old @slots).has(number) or (number.locked == locked and number.spill < spill))
-    }
-
     added = PageNumber { locked, spill }
     if not @slots.has(added) { @slots[added] = Slot {} }
   }

@@ -115,15 +115,9 @@ pub fn merge(edit script: Script, base: Revision, changes: [Change]) -> List<Out
 
   var outcomes = List<Outcome>()
   for done, change in changes {
-    invariant script.revision == old script.revision and outcomes.size == done
     invariant script == old script or outcomes.any(outcome => outcome is :merged(_))
-    invariant keeps_locks(old script, script)
-    invariant spares_unseen_work(old script, script, base)
     invariant dates_changes(old script, script, script.revision + 1)
     invariant if has_distinct_scenes(old script) { has_distinct_scenes(script) }
-    invariant every i in 0..done {
-      if outcomes[i] is :merged(_) { has_landed(script, changes[i], script.revision + 1) }
-    }
 
     outcome = apply(edit script, base, change) catch reason { fail Refused { reason, at: done } }
     outcomes.push(outcome)

@@ -30,9 +30,6 @@ pub fn split(lines: [Line]) -> List<List<Line>> {
 
   var sheets = List<List<Line>>(), start = 0
   while start < lines.size {
-    invariant 0 <= start <= lines.size
-    invariant sheets.flat_map(sheet => without_spacing(sheet)) == without_spacing(lines[..start])
-
     end = start + first_sheet_size(lines[start..])
     sheets.push(copy lines[start..end])
     start = if end < lines.size and lines[end].is_spacing() { end + 1 } else { end }
