@@ -444,7 +444,7 @@ fn set_up_customer(name: Str) -> Customer {
   film = start_production(name)
   aside = Content { kind: :dialogue, speaker: "MARA", parenthetical: "to {name}", text: "Hush." }
   changes: List<Change> = [
-    saying(1, "Who's there, {name}?"),
+    :rewrite(Rewrite { paragraph: 1, content: aside }),
     :cut(Cut { paragraph: 2 }),
     :insert(Insert { after: 3, paragraphs: [aside] }),
     :add_scene(AddScene {
@@ -454,12 +454,23 @@ fn set_up_customer(name: Str) -> Customer {
     omitting("2"),
   ]
 
-  expect film.send(film.coordinator, 0, changes).status() == 200
+  for change in changes {
+    expect film.send(film.coordinator, 0, [change]).status() == 200
+  }
+
   expect film.replacements(0).contains(name)
-  clashes = List.filled_by(4, i => film.clash(film.writer, saying(1, "It's {name}, take {i}.")))
+
+  clashes = List.filled_by(6, i => film.clash(film.writer, saying(1, "It's {name}, take {i}.")))
   expect film.coordinator.post("{clashes[0]}/reject", "").status() == 200
-  blend = json.object().put("base", 1).put("content", aside).finish()
-  expect film.coordinator.post("{clashes[1]}/accept", blend).status() == 200
+  wordings = [
+    Content { ..aside, text: name },
+    Content { kind: :action, text: name },
+    Content { kind: :transition, text: name },
+  ]
+  for i, content in wordings {
+    blend = json.object().put("base", changes.size + i).put("content", content).finish()
+    expect film.coordinator.post("{clashes[i + 1]}/accept", blend).status() == 200
+  }
 
   spare = hire(film.coordinator, film.path, "{name}-spare", "coordinator")
   dismissal = film.coordinator.new_request("DELETE", film.seat("{name}-spare", "coordinator"), "")
