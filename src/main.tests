@@ -424,7 +424,7 @@ test "the server agrees with a plain model, and every older copy catches up" (se
       }
 
       current = whole_copy(cora, path)
-      expected.expect_pages(current)
+      expect current == expected.pages
       if copies.size == expected.revision { copies.push(current) }
       held = rng.below(copies.size)
       expect swapped(cora, path, held, copies[held]) == current

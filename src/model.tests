@@ -4,6 +4,7 @@ import random { Rng }
 import ./merge { AddScene, Change, Cut, Insert, OmitScene, Rewrite }
 import ./pages { PageView, Replacements }
 import ./script { NewScene }
+import ./sheets { Line }
 import ./typeset { Content }
 
 // A printed line's text and its mark.
@@ -19,7 +20,12 @@ data Entry {
   is_omitted: Bool = false,
 }
 
-pub type Model { entries: List<Entry> = [], pub readonly revision: Int = 0, words_made: Int = 0 }
+pub type Model {
+  entries: List<Entry> = [],
+  pub readonly revision: Int = 0,
+  pub readonly pages: List<PageView> = [],
+  words_made: Int = 0,
+}
 
 pub const page_count = 3
 
@@ -51,6 +57,7 @@ pub fn start() -> (Model, List<NewScene>) {
     scenes.push(scene)
   }
 
+  model.reprint()
   (model, scenes)
 }
 
@@ -147,6 +154,8 @@ pub fn Model.apply(edit self, change: Change, new_scene: Str) {
       @put_after(at, it.scene.paragraphs[0])
     }
   }
+
+  @reprint()
 }
 
 fn Model.put_after(edit self, at: Size, content: Content) {
@@ -155,32 +164,75 @@ fn Model.put_after(edit self, at: Size, content: Content) {
   @entries.insert(at + 1, Entry { id: @entries.size, page, scene, lines, changed_in: @revision })
 }
 
-// Expects each locked page, along with its lettered pages, to have just its own paragraphs.
-pub fn Model.expect_pages(self, pages: [PageView]) {
-  var next = 0
+// Prints the whole script afresh. A page that reads as it did keeps its date.
+fn Model.reprint(edit self) {
+  earlier = replace(edit @pages, [])
   for locked in 1..=page_count {
-    var printed = List<Marked>(), marks = List<Int>()
-    for letter in [""] + "ABCDEFGHIJKLMNOPQRSTUVWXYZ".char_list().map(c => "{c}") {
-      if pages.get(next)?.number != "{locked}{letter}" { break }
-      expect 1 <= pages[next].lines.size <= 55
-      for line in pages[next].lines {
-        marks.push(line.changed_in)
-        if line.text is not "" | "PAGE OMITTED" { printed.push((line.text, line.changed_in)) }
-      }
-
-      next += 1
+    for spill, lines in lay_out(blocks(@entries.filter(entry => entry.page == locked))) {
+      number = "{locked}{letters(spill)}"
+      same = earlier.first_where(page => page.number == number and page.lines == lines)
+      @pages.push(PageView { number, revision: same?.revision else @revision, lines })
     }
+  }
+}
 
-    own = @entries.filter(entry => entry.page == locked)
-    expect printed == own.flat_map(entry => copy entry.lines)
+fn letters(spill: Int) -> Text {
+  if spill == 0 {
+    ""
+  } else {
+    "{letters((spill - 1) / 26)}{Char('A' + u8((spill - 1) % 26))}"
+  }
+}
 
-    // The page is there, and its latest change is marked, even if that was a cut.
-    expect marks.max() == own.map(entry => entry.changed_in).max()
+// Returns each paragraph's lines. A run of paragraphs that have gone is one empty line with the
+// latest of their marks, unless it follows its scene's placeholder.
+fn blocks(entries: [Entry]) -> List<List<Line>> {
+  var found = List<List<Line>>()
+  for at, entry in entries {
+    paragraph = entry.id
+    if not entry.lines.is_empty() {
+      scene: Text? = if entry.is_heading { entry.scene } else { none }
+      found.push(entry.lines.map(((text, changed_in)) => Line {
+        text,
+        paragraph,
+        scene,
+        changed_in,
+      }))
+    } else if at == 0 or not (entries[at - 1].lines.is_empty() or entries[at - 1].is_omitted) {
+      rest = entries[at..]
+      run = rest[..rest.find_where(it => not it.lines.is_empty()) else rest.size]
+      text = if run.size == entries.size { "PAGE OMITTED" } else { "" }
+      changed_in = run.map(it => it.changed_in).max() else panic("a run is empty")
+      found.push([Line { text, paragraph, changed_in }])
+    }
   }
 
-  expect next == pages.size
-  expect pages.flat_map(page => page.lines.filter_map(line => line.scene))
-    == @entries.filter(entry => entry.is_heading).map(entry => entry.scene)
+  found
+}
+
+const blank = Line { text: "" }
+
+// Fills sheets of 55 lines. A heading and the paragraph under it move to the next sheet together.
+fn lay_out(paragraphs: [List<Line>]) -> List<List<Line>> {
+  var units = List<List<Line>>()
+  for at, lines in paragraphs {
+    if at > 0 and paragraphs[at - 1][0].scene is not none and lines[0].scene is none {
+      units[units.size - 1] += [blank] + lines
+    } else {
+      units.push(lines)
+    }
+  }
+
+  var paper = List<List<Line>>()
+  for unit in units {
+    if paper.last() is some(sheet) and sheet.size + 1 + unit.size <= 55 {
+      paper[paper.size - 1] += [blank] + unit
+    } else {
+      for part in unit.chunks(55) { paper.push(copy part) }
+    }
+  }
+
+  paper
 }
 
 // Does what a reader does with their replacement pages.
