@@ -1,10 +1,10 @@
 // These tests run the real server on a simulated network, disk and clock.
 import json
-import random
 import tasks
 import server/access_test { Customer }
 import server/request_search
 import server/scenarios { Reply, TestClient, anonymous, as_user, kill, start }
+import ./author { Author }
 import ./merge { AddScene, Change, Cut, Insert, OmitScene, Rewrite }
 import ./model
 import ./pages { PageView, Replacements, WholeCopy }
@@ -385,8 +385,9 @@ test "the server agrees with a plain model, and every older copy catches up" (se
     with scenarios {
   set_time_limit(5m)
   with_server(() => {
-    var rng = random.new(seed)
-    var (expected, scenes) = model.start()
+    var author = Author(seed)
+    scenes = List.filled_by(5, _ => author.scene(6))
+    var expected = model.start(scenes)
     cora = sign_up("cora")
     created =
       cora.post("/scripts", json.object().put("title", "Tide").put("scenes", scenes).finish())
@@ -394,8 +395,8 @@ test "the server agrees with a plain model, and every older copy catches up" (se
 
     var copies: List<List<PageView>> = [whole_copy(cora, path)], waiting = List<(Text, Change)>()
     for _ in 0..60 {
-      base = max(expected.revision - rng.below(8), 0)
-      if rng.below(4) == 0 and waiting.pop() is some((clash, change)) {
+      base = max(expected.revision - author.rng.below(8), 0)
+      if author.rng.below(4) == 0 and waiting.pop() is some((clash, change)) {
         verdict = expected.verdict(base, change)
         reply = cora.post("{path}/clashes/{clash}/accept", json.object().put("base", base).finish())
         expect reply.status() == match verdict[..] {
@@ -407,7 +408,7 @@ test "the server agrees with a plain model, and every older copy catches up" (se
         if verdict == "merged" { expected.apply(change, "") }
         if reply.status() != 200 { waiting.insert(0, (clash, change)) }
       } else {
-        change = expected.make_up_change(edit rng)
+        change = expected.make_up_change(edit author)
         reply = cora.post(
           "{path}/edits",
           json.object().put("base", base).put("changes", [change]).finish(),
@@ -426,7 +427,7 @@ test "the server agrees with a plain model, and every older copy catches up" (se
       current = whole_copy(cora, path)
       expect current == expected.pages
       if copies.size == expected.revision { copies.push(current) }
-      held = rng.below(copies.size)
+      held = author.rng.below(copies.size)
       expect swapped(cora, path, held, copies[held]) == current
     }
 

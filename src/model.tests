@@ -1,6 +1,6 @@
 // A plain version of a locked script, for main.tests to compare the server with. It's a list of
 // paragraphs in reading order, and uses only the real code's types for requests and replies.
-import random { Rng }
+import ./author { Author }
 import ./merge { AddScene, Change, Cut, Insert, OmitScene, Rewrite }
 import ./pages { PageView, Replacements }
 import ./script { NewScene }
@@ -8,15 +8,16 @@ import ./sheets { Line }
 import ./typeset { Content }
 
 // A printed line's text and its mark.
-pub type Marked = (Text, Int)
+type Marked = (Text, Int)
 
 data Entry {
   id: Size,
   page: Int,
   scene: Text,
+  content: Content?,
   lines: List<Marked>,  // A paragraph that's cut has none.
-  changed_in: Int = 0,
-  is_heading: Bool = false,
+  changed_in: Int,
+  is_heading: Bool,
   is_omitted: Bool = false,
 }
 
@@ -24,74 +25,82 @@ pub type Model {
   entries: List<Entry> = [],
   pub readonly revision: Int = 0,
   pub readonly pages: List<PageView> = [],
-  words_made: Int = 0,
 }
 
-pub const page_count = 3
+// Locks a script. Each sheet that begins with a new paragraph is a numbered page.
+pub fn start(scenes: [NewScene]) -> Model {
+  var model = Model {}
+  for index, scene in scenes {
+    model.put(model.entries.size, 0, "{index + 1}", contents(scene))
+  }
 
-// Returns a model and its scenes. Each fills a page, with a heading and three paragraphs.
-pub fn start() -> (Model, List<NewScene>) {
-  var model = Model {}, scenes = List<NewScene>()
-  for page in 1..=page_count {
-    var scene = NewScene { heading: "INT. HUT" }
-    model.entries.push(Entry {
-      id: model.entries.size,
-      page,
-      scene: "{page}",
-      lines: [("INT. HUT", 0)],
-      is_heading: true,
-    })
-
-    for _ in 0..3 {
-      content = model.write([], 17)
-      model.entries.push(Entry {
-        id: model.entries.size,
-        page,
-        scene: "{page}",
-        lines: marked(content, [], 0),
-      })
-
-      scene.paragraphs.push(content)
-    }
-
-    scenes.push(scene)
+  var page = 0
+  for sheet in lay_out(blocks(model.entries)) {
+    ids = sheet.filter_map(line => line.paragraph)
+    if model.entries[ids[0]].page == 0 { page += 1 }
+    for id in ids { model.entries[id].page = page }
   }
 
   model.reprint()
-  (model, scenes)
+  model
 }
 
-// Every word is different and fills a line, so the model needn't wrap or compare texts.
-fn Model.write(edit self, kept: [Marked], new_lines: Int) -> Content {
-  var words = kept.map(((text, _)) => copy text)
-  for _ in 0..new_lines {
-    @words_made += 1
-    words.push(@words_made.zero_pad(60))
+fn contents(scene: NewScene) -> List<Content> {
+  [Content { kind: :heading, text: scene.heading }] + scene.paragraphs.map(it => Content { ..it })
+}
+
+// Returns a paragraph's lines of text. No word is too wide for one.
+fn typeset(content: Content) -> List<Text> {
+  var lines = List<Text>()
+  if content.speaker is some(name) { lines += wrap(name, 22, 38) }
+  if content.parenthetical is some(how) { lines += wrap("({how})", 16, 28) }
+  lines + match content.kind {
+    :heading | :action => wrap(content.text, 0, 60)
+    :transition => wrap(content.text, 0, 60).map(line => line.pad_start(60))
+    :dialogue => wrap(content.text, 10, 35)
+  }
+}
+
+fn wrap(text: Str, indent: Size, width: Size) -> List<Text> {
+  var lines = List<Text>()
+  for word in text.words() {
+    if lines.last() is some(line) and line.size + 1 + word.size <= width {
+      lines[lines.size - 1] += " {word}"
+    } else {
+      lines.push(word)
+    }
   }
 
-  Content { kind: :action, text: words.join(" ") }
+  lines.map(line => " ".repeat(indent) + line)
 }
 
+// A line keeps its mark unless it's new, or is beside lines that were dropped. No paragraph has
+// the same line twice, so this needs no diff.
 fn marked(content: Content, before: [Marked], revision: Int) -> List<Marked> {
-  content.text.words()
-    .map(word => before.first_where(((text, _)) => text == word) else (copy word, revision))
+  texts = typeset(content)
+  places = texts.map(text => before.find_where(line => line.0 == text))
+  List.filled_by(texts.size, at => {
+    was = places[at] else return (texts[at], revision)
+    follows_drop = if at == 0 { was > 0 } else { places[at - 1] is some(above) and above + 1 < was }
+    ends_early = at == texts.size - 1 and was < before.size - 1
+    if follows_drop or ends_early { (texts[at], revision) } else { before[was] }
+  })
 }
 
-pub fn Model.make_up_change(edit self, edit rng: Rng) -> Change {
-  target = copy @entries[rng.below(@entries.size)]
-  height = 1 + rng.below(if rng.below(4) == 0 { 70 } else { 4 })
-  match rng.below(12) {
+pub fn Model.make_up_change(self, edit author: Author) -> Change {
+  target = @entries[author.rng.below(@entries.size)]
+  match author.rng.below(16) {
     0 => :omit_scene(OmitScene { scene: target.scene })
     1 | 2 => :add_scene(AddScene {
-      after: if rng.below(5) == 0 { "start" } else { target.scene },
-      scene: NewScene { heading: "EXT. PIER", paragraphs: [@write([], height)] },
+      after: if author.rng.below(5) == 0 { "start" } else { target.scene },
+      scene: author.scene(3),
     })
-    3..=5 if not target.is_heading => :cut(Cut { paragraph: target.id })
-    6..=10 if not target.is_heading => :rewrite(Rewrite {
+    3..=5 => :insert(Insert { after: target.id, paragraphs: author.passages(1, 3) })
+    6..=9 if not target.is_heading => :cut(Cut { paragraph: target.id })
+    else => :rewrite(Rewrite {
       paragraph: target.id,
-      content: @write(target.lines.first_items(rng.below(3)), height),
+      content: author.revise(target.content else author.content(target.is_heading)),
     })
-    else => :insert(Insert { after: target.id, paragraphs: [@write([], height)] })
   }
 }
 
@@ -101,21 +110,15 @@ fn Model.position(self, id: Size) -> Size {
 
 // What should become of a change: "merged", "unchanged", "waiting" or "scene_omitted".
 pub fn Model.verdict(self, base: Int, change: Change) -> Text {
-  (at_stake, removes) = match change {
-    :rewrite(it) => (@entries.filter(entry => entry.id == it.paragraph), false)
-    :cut(it) => (
-      @entries.filter(
-        entry => entry.id == it.paragraph and not entry.is_omitted and not entry.lines.is_empty()
-      ),
-      true,
-    )
-    :omit_scene(it) =>
-      (@entries.filter(entry => entry.scene == it.scene and not entry.is_omitted), true)
-    :insert(it) => (@entries.filter(entry => entry.id == it.after and entry.is_omitted), false)
-    :add_scene(_) => (List<Entry>(), false)
-  }
+  at_stake = @entries.filter(entry => match change {
+    :rewrite(it) => entry.id == it.paragraph and entry.content != it.content
+    :cut(it) => entry.id == it.paragraph and entry.content is not none
+    :omit_scene(it) => entry.scene == it.scene and not entry.is_omitted
+    :insert(it) => entry.id == it.after and entry.is_omitted
+    :add_scene(_) => false
+  })
 
-  if removes and at_stake.is_empty() { return "unchanged" }
+  if at_stake.is_empty() and change is not :insert(_) | :add_scene(_) { return "unchanged" }
   if at_stake.any(entry => entry.changed_in > base) { return "waiting" }
   if at_stake.any(entry => entry.is_omitted) { "scene_omitted" } else { "merged" }
 }
@@ -127,47 +130,52 @@ pub fn Model.apply(edit self, change: Change, new_scene: Str) {
   match change {
     :rewrite(it) => {
       edit entry = @entries[@position(it.paragraph)]
-      entry = Entry { ..entry, lines: marked(it.content, entry.lines, changed_in), changed_in }
+      lines = marked(it.content, entry.lines, changed_in)
+      entry = Entry { ..entry, content: it.content, lines, changed_in }
     }
     :cut(it) => {
       edit entry = @entries[@position(it.paragraph)]
-      entry = Entry { ..entry, lines: [], changed_in }
+      entry = Entry { ..entry, content: none, lines: [], changed_in }
     }
     :omit_scene(it) => for edit entry in @entries {
       if entry.scene != it.scene { continue }
       lines: List<Marked> = if entry.is_heading { [("OMITTED", changed_in)] } else { [] }
-      entry = Entry { ..entry, lines, changed_in, is_omitted: true }
+      entry = Entry { ..entry, content: none, lines, changed_in, is_omitted: true }
     }
-    :insert(it) => @put_after(@position(it.after), it.paragraphs[0])
+    :insert(it) => {
+      at = @position(it.after)
+      @put(at + 1, @entries[at].page, @entries[at].scene, it.paragraphs.map(each => Content {
+        ..each,
+      }))
+    }
     :add_scene(it) => {
       expect @entries.all(entry => entry.scene != new_scene)
       at = (@entries.find_last_where(entry => entry.scene == it.after) else -1) + 1
-      @entries.insert(at, Entry {
-        id: @entries.size,
-        page: @entries.get(at - 1)?.page else 1,
-        scene: new_scene,
-        lines: [(it.scene.heading, changed_in)],
-        changed_in,
-        is_heading: true,
-      })
-
-      @put_after(at, it.scene.paragraphs[0])
+      @put(at, @entries.get(at - 1)?.page else 1, new_scene, contents(it.scene))
     }
   }
 
   @reprint()
 }
 
-fn Model.put_after(edit self, at: Size, content: Content) {
-  Entry { page, scene, .. } = copy @entries[at]
-  lines = marked(content, [], @revision)
-  @entries.insert(at + 1, Entry { id: @entries.size, page, scene, lines, changed_in: @revision })
+fn Model.put(edit self, at: Size, page: Int, scene: Str, added: [Content]) {
+  for index, content in added {
+    @entries.insert(at + index, Entry {
+      id: @entries.size,
+      page,
+      scene,
+      content,
+      lines: marked(content, [], @revision),
+      changed_in: @revision,
+      is_heading: content.kind is :heading,
+    })
+  }
 }
 
 // Prints the whole script afresh. A page that reads as it did keeps its date.
 fn Model.reprint(edit self) {
   earlier = replace(edit @pages, [])
-  for locked in 1..=page_count {
+  for locked in 1..=@entries[@entries.size - 1].page {
     for spill, lines in lay_out(blocks(@entries.filter(entry => entry.page == locked))) {
       number = "{locked}{letters(spill)}"
       same = earlier.first_where(page => page.number == number and page.lines == lines)
