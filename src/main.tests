@@ -5,8 +5,9 @@ import server/access_test { Customer }
 import server/request_search
 import server/scenarios { Reply, TestClient, anonymous, as_user, kill, start }
 import ./author { Author }
+import ./edits { Receipt, Receipts }
 import ./merge { AddScene, Change, Cut, Insert, OmitScene, Rewrite }
-import ./model
+import ./model { Model }
 import ./pages { PageView, Replacements, WholeCopy }
 import ./samples
 import ./script { NewScene }
@@ -381,63 +382,81 @@ fn swapped(reader: TestClient, path: Str, held: Int, pages: [PageView]) -> List<
   )
 }
 
+data Waiting is json.Json { id: Text, change: Change }
+
+// One script, on the server and in the model.
+data Comparison { client: TestClient, path: Text, model: Model, waiting: List<Waiting> = [] }
+
+fn Comparison.send(edit self, base: Int, changes: List<Change>) {
+  body = json.object().put("base", base).put("changes", changes).finish()
+  reply = @client.post("{@path}/edits", body)
+  expected = @model.merge(base, changes) catch refused {
+    expect reply.status() == 422 and reply.text_at("error") == refused.code
+    expect reply.text_at("field") == "changes[{refused.at}]"
+    return
+  }
+
+  var receipts = json.decode<Receipts>(reply.body)
+  for at, edit receipt in receipts.changes {
+    expect (receipt.clash is not none) == (receipt.status is :waiting)
+    if receipt.clash.take() is some(id) { @waiting.push(Waiting { id, change: changes[at] }) }
+  }
+
+  expect receipts == expected
+}
+
+// Tries to accept a clash, which goes on waiting if that's refused.
+fn Comparison.accept(edit self, base: Int, take clash: Waiting) {
+  reply =
+    @client.post("{@path}/clashes/{clash.id}/accept", json.object().put("base", base).finish())
+  expected = @model.merge(base, [clash.change]) catch refused {
+    expect reply.status() == 422 and reply.text_at("error") == refused.code
+    return @waiting.insert(0, clash)
+  }
+
+  if expected.changes[0].status is :waiting {
+    expect reply.status() == 409
+    return @waiting.insert(0, clash)
+  }
+
+  expect reply.status() == 200 and reply.int_at("revision") == expected.revision
+}
+
 test "the server agrees with a plain model, and every older copy catches up" (seed: u32)
     with scenarios {
   set_time_limit(5m)
   with_server(() => {
     var author = Author(seed)
     scenes = List.filled_by(5, _ => author.scene(6))
-    var expected = model.start(scenes)
     cora = sign_up("cora")
     created =
       cora.post("/scripts", json.object().put("title", "Tide").put("scenes", scenes).finish())
     path = "/scripts/{created.text_at("id")}"
 
-    var copies: List<List<PageView>> = [whole_copy(cora, path)], waiting = List<(Text, Change)>()
+    var both = Comparison { client: cora, path, model: model.start(scenes) }
+    var copies: List<List<PageView>> = [whole_copy(cora, path)]
+    expect copies[0] == both.model.pages
     for _ in 0..60 {
-      base = max(expected.revision - author.rng.below(8), 0)
-      if author.rng.below(4) == 0 and waiting.pop() is some((clash, change)) {
-        verdict = expected.verdict(base, change)
-        reply = cora.post("{path}/clashes/{clash}/accept", json.object().put("base", base).finish())
-        expect reply.status() == match verdict[..] {
-          "waiting" => 409
-          "scene_omitted" => 422
-          else => 200
-        }
-
-        if verdict == "merged" { expected.apply(change, "") }
-        if reply.status() != 200 { waiting.insert(0, (clash, change)) }
+      base = max(both.model.revision - author.rng.below(8), 0)
+      if author.rng.below(4) == 0 and both.waiting.pop() is some(clash) {
+        both.accept(base, clash)
       } else {
-        change = expected.make_up_change(edit author)
-        reply = cora.post(
-          "{path}/edits",
-          json.object().put("base", base).put("changes", [change]).finish(),
-        )
-        verdict = reply.text_at(if reply.status() == 200 { "changes.0.status" } else { "error" })
-        expect verdict == expected.verdict(base, change)
-        if verdict == "waiting" { waiting.push((reply.text_at("changes.0.clash"), change)) }
-        if verdict == "merged" {
-          expected.apply(
-            change,
-            if change is :add_scene(_) { reply.text_at("changes.0.scene") } else { "" },
-          )
-        }
+        both.send(base, both.model.make_up_edit(edit author))
       }
 
       current = whole_copy(cora, path)
-      expect current == expected.pages
-      if copies.size == expected.revision { copies.push(current) }
+      expect current == both.model.pages
+      if copies.size == both.model.revision { copies.push(current) }
       held = author.rng.below(copies.size)
       expect swapped(cora, path, held, copies[held]) == current
     }
 
     kill()
     start([])
-    for held, pages in copies {
-      expect swapped(cora, path, held, pages) == copies[expected.revision]
-    }
+    for held, pages in copies { expect swapped(cora, path, held, pages) == both.model.pages }
 
-    expect cora.get("{path}/clashes?limit=200").int_at("clashes.size") == waiting.size
+    listed = json.decode<List<Waiting>>(cora.get("{path}/clashes?limit=200").json_at("clashes"))
+    expect listed.sorted_by(clash => clash.id[..]) == both.waiting.sorted_by(clash => clash.id[..])
   })
 }
 

@@ -1,6 +1,7 @@
 // A plain version of a locked script, for main.tests to compare the server with. It's a list of
 // paragraphs in reading order, and uses only the real code's types for requests and replies.
 import ./author { Author }
+import ./edits { Receipt, Receipts, Status }
 import ./merge { AddScene, Change, Cut, Insert, OmitScene, Rewrite }
 import ./pages { PageView, Replacements }
 import ./script { NewScene }
@@ -87,16 +88,29 @@ fn marked(content: Content, before: [Marked], revision: Int) -> List<Marked> {
   })
 }
 
-pub fn Model.make_up_change(self, edit author: Author) -> Change {
-  target = @entries[author.rng.below(@entries.size)]
-  match author.rng.below(16) {
+// The changes are often close together, so that they meet.
+pub fn Model.make_up_edit(self, edit author: Author) -> List<Change> {
+  first = author.rng.below(@entries.size)
+  reach = if author.rng.below(2) == 0 { 4 } else { @entries.size }
+  List.filled_by(1 + author.rng.below(4), _ => {
+    target = @entries[(first + author.rng.below(reach)) % @entries.size]
+    if author.rng.below(15) == 0 {
+      @make_up_slip(edit author, target)
+    } else {
+      make_up_change(edit author, target)
+    }
+  })
+}
+
+fn make_up_change(edit author: Author, target: Entry) -> Change {
+  match author.rng.below(20) {
     0 => :omit_scene(OmitScene { scene: target.scene })
     1 | 2 => :add_scene(AddScene {
       after: if author.rng.below(5) == 0 { "start" } else { target.scene },
       scene: author.scene(3),
     })
-    3..=5 => :insert(Insert { after: target.id, paragraphs: author.passages(1, 3) })
-    6..=9 if not target.is_heading => :cut(Cut { paragraph: target.id })
+    3..=6 => :insert(Insert { after: target.id, paragraphs: author.passages(1, 3) })
+    7..=11 if not target.is_heading => :cut(Cut { paragraph: target.id })
     else => :rewrite(Rewrite {
       paragraph: target.id,
       content: author.revise(target.content else author.content(target.is_heading)),
@@ -104,29 +118,75 @@ pub fn Model.make_up_change(self, edit author: Author) -> Change {
   }
 }
 
-fn Model.position(self, id: Size) -> Size {
-  @entries.find_where(entry => entry.id == id) else panic("no such paragraph")
+// A change that may make no sense. The next id is only known if the same edit has just added it.
+fn Model.make_up_slip(self, edit author: Author, target: Entry) -> Change {
+  paragraph: Size = if author.rng.below(2) == 0 { target.id } else { @entries.size }
+  match author.rng.below(7) {
+    0 => :omit_scene(OmitScene { scene: "99" })
+    1 => :add_scene(AddScene { after: "99", scene: author.scene(0) })
+    2 => :insert(Insert { after: @entries.size, paragraphs: author.passages(1, 1) })
+    3 | 4 => :cut(Cut { paragraph })
+    else => :rewrite(Rewrite { paragraph, content: author.content(not target.is_heading) })
+  }
 }
 
-// What should become of a change: "merged", "unchanged", "waiting" or "scene_omitted".
-pub fn Model.verdict(self, base: Int, change: Change) -> Text {
-  at_stake = @entries.filter(entry => match change {
-    :rewrite(it) => entry.id == it.paragraph and entry.content != it.content
-    :cut(it) => entry.id == it.paragraph and entry.content is not none
-    :omit_scene(it) => entry.scene == it.scene and not entry.is_omitted
-    :insert(it) => entry.id == it.after and entry.is_omitted
+// The code that an edit is refused with, and the index of the change that's at fault.
+pub data Refused { code: Text, at: Size }
+
+// Returns the reply that the edit should get, apart from the ids of its clashes.
+pub fn Model.merge(edit self, base: Int, changes: [Change]) -> Receipts {
+  var draft = Model { ..self, revision: @revision + 1 }, receipts = List<Receipt>()
+  for at, change in changes {
+    code = draft.verdict(base, change)
+    status = Status.from_name(code) else fail Refused { code, at }
+    receipts.push(if status is :merged { draft.apply(change) } else { Receipt { status } })
+  }
+
+  if receipts.any(receipt => receipt.status is :merged) {
+    draft.reprint()
+    self = draft
+  }
+
+  Receipts { revision: @revision, changes: receipts }
+}
+
+// Returns a change's status, or the code that it's refused with.
+fn Model.verdict(self, base: Int, change: Change) -> Text {
+  named = @entries.filter(entry => match change {
+    :rewrite(it) => entry.id == it.paragraph
+    :cut(it) => entry.id == it.paragraph
+    :insert(it) => entry.id == it.after
+    :add_scene(it) => entry.scene == it.after or it.after == "start"
+    :omit_scene(it) => entry.scene == it.scene
+  })
+
+  is_for_scene = change is :add_scene(_) | :omit_scene(_)
+  first = named.first() else return if is_for_scene { "unknown_scene" } else { "unknown_paragraph" }
+  if change is :cut(_) and first.is_heading { return "heading_cut" }
+  if change is :rewrite(it) and first.is_heading != (it.content.kind is :heading) {
+    return "wrong_kind"
+  }
+
+  at_stake = named.filter(entry => match change {
+    :rewrite(it) => entry.content != it.content
+    :cut(_) => entry.content is not none
+    :insert(_) => entry.is_omitted
     :add_scene(_) => false
+    :omit_scene(_) => not entry.is_omitted
   })
 
   if at_stake.is_empty() and change is not :insert(_) | :add_scene(_) { return "unchanged" }
+  if at_stake.any(entry => entry.changed_in == @revision) { return "changed_twice" }
   if at_stake.any(entry => entry.changed_in > base) { return "waiting" }
   if at_stake.any(entry => entry.is_omitted) { "scene_omitted" } else { "merged" }
 }
 
-// Makes a change that merged. The server chooses a new scene's number, which has to be unused.
-pub fn Model.apply(edit self, change: Change, new_scene: Str) {
-  @revision += 1
-  changed_in = @revision
+fn Model.position(self, id: Size) -> Size {
+  @entries.find_where(entry => entry.id == id) else panic("no such paragraph")
+}
+
+fn Model.apply(edit self, change: Change) -> Receipt {
+  (changed_in, next_id) = (@revision, @entries.size)
   match change {
     :rewrite(it) => {
       edit entry = @entries[@position(it.paragraph)]
@@ -144,18 +204,34 @@ pub fn Model.apply(edit self, change: Change, new_scene: Str) {
     }
     :insert(it) => {
       at = @position(it.after)
-      @put(at + 1, @entries[at].page, @entries[at].scene, it.paragraphs.map(each => Content {
-        ..each,
-      }))
+      passages = it.paragraphs.map(passage => Content { ..passage })
+      @put(at + 1, @entries[at].page, @entries[at].scene, passages)
     }
     :add_scene(it) => {
-      expect @entries.all(entry => entry.scene != new_scene)
       at = (@entries.find_last_where(entry => entry.scene == it.after) else -1) + 1
-      @put(at, @entries.get(at - 1)?.page else 1, new_scene, contents(it.scene))
+      @put(at, @entries.get(at - 1)?.page else 1, @scene_number_at(at), contents(it.scene))
     }
   }
 
-  @reprint()
+  added = @entries.filter(entry => entry.id >= next_id)
+  first = added.first() else return Receipt { status: :merged }
+  Receipt { status: :merged, paragraphs: added.map(entry => entry.id), scene: first.scene }
+}
+
+// The last scene of the 12s is followed by 12A or the like. Any other is named after the next.
+fn Model.scene_number_at(self, at: Int) -> Text {
+  (previous, next) = (@entries[max(at - 1, 0)].scene, @entries.get(at)?.scene else "")
+  candidates = List.filled_by(@entries.size, index => {
+    letter = letters(index + 1)
+    if digits(previous) == digits(next) { letter + next } else { digits(previous) + letter }
+  })
+
+  candidates.first_where(number => @entries.all(entry => entry.scene != number))
+    else panic("every number is taken")
+}
+
+fn digits(number: Str) -> Text {
+  number.char_list().filter(c => c.is_digit()).map(c => "{c}").join("")
 }
 
 fn Model.put(edit self, at: Size, page: Int, scene: Str, added: [Content]) {
@@ -184,11 +260,11 @@ fn Model.reprint(edit self) {
   }
 }
 
-fn letters(spill: Int) -> Text {
-  if spill == 0 {
+fn letters(count: Int) -> Text {
+  if count == 0 {
     ""
   } else {
-    "{letters((spill - 1) / 26)}{Char('A' + u8((spill - 1) % 26))}"
+    "{letters((count - 1) / 26)}{Char('A' + u8((count - 1) % 26))}"
   }
 }
 
