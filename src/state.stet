@@ -6,6 +6,7 @@ import server/store
 import ./binder { Slot }
 import ./merge { Change }
 import ./numbering { PageNumber }
+import ./outline
 import ./roles { Action, Role }
 import ./script { Paragraph }
 import ./typeset { Revision }
@@ -111,9 +112,7 @@ pub State is saved_state.Stored {
     // Otherwise a reader who holds the latest revision would never be sent the page.
     is_dated = slots.all_changes(before.slots, ((id, _), _, now) => {
       reader = private_rows.read_as(id)
-      now?.read(reader) is some(slot)
-        and slot.changed_in == before.next_revision(reader)
-        and after.next_revision(reader) == slot.changed_in + 1
+      now?.read(reader) is some(slot) and is_new_revision(before, after, reader, slot.changed_in)
     })
 
     tx.guard_rule("a page changes only in a new revision", is_dated)
@@ -129,6 +128,8 @@ pub State is saved_state.Stored {
     })
 
     tx.guard_rule("only its editors change a script", by_editor)
+
+    guard_order(before, after, edit tx)
 
     is_settled_fairly = clashes.all_changes(before.clashes, ((id, _), was, now) => {
       reader = private_rows.read_as(id)
@@ -148,6 +149,11 @@ pub State is saved_state.Stored {
 
     guard_crew(before, after, edit tx)
   }
+}
+
+// Whether the change from `before` to `after` is the one that makes this revision.
+fn is_new_revision(before: State, after: State, reader: Reader, revision: Revision) -> Bool {
+  revision == before.next_revision(reader) and after.next_revision(reader) == revision + 1
 }
 
 fn State.next_revision(self, reader: Reader) -> Int {
@@ -173,6 +179,36 @@ fn is_fair_step(was: Clash?, now: Clash?, may_settle: Bool) -> Bool {
 fn State.allows(self, member: Str, script_id: Str, action: Action) -> Bool {
   if not @covers.has(script_id) { return true }
   @seats.get((script_id, member)) is some(role) and roles.may(role, action)
+}
+
+// Checking a script reads all of its paragraphs, so that's done once, when its cover changes. The
+// first rule sees that no paragraph changes without it.
+fn guard_order(before: State, after: State, edit tx: Tx) {
+  is_dated = after.paragraphs.all_changes(before.paragraphs, ((id, _), _, now) => {
+    reader = private_rows.read_as(id)
+    now?.read(reader) is some(paragraph)
+      and is_new_revision(before, after, reader, paragraph.changed_in)
+  })
+
+  tx.guard_rule("a paragraph changes only in a new revision", is_dated)
+
+  is_in_order = after.covers.all_changes(before.covers, (id, _, _) => {
+    after.is_in_order(private_rows.read_as(id))
+  })
+
+  tx.guard_rule("a script reads in order", is_in_order)
+}
+
+fn State.is_in_order(self, reader: Reader) -> Bool {
+  stored = @covers.get(reader.owner) else return false
+  cover = stored.read(reader) else return false
+  var places = List<outline.Place>()
+  for row in @paragraphs.all().under(reader.owner) {
+    if row.key().1 != places.size { return false }
+    places.push(outline.place_of(row.value().read(reader) else return false))
+  }
+
+  outline.is_sound(cover.order, places)
 }
 
 fn guard_crew(before: State, after: State, edit tx: Tx) {

@@ -8,7 +8,7 @@ const heading = Paragraph { page: 1, scene: "1", is_heading: true, body: :omitte
 // crew has one member in each role, whose id is the role's name.
 fn broken_rule(user_id: Str, make_edit: fn(edit State)) -> Text? {
   var before = State {}
-  before.covers.put("s", Private("s", cover))
+  before.covers.put("s", Private("s", Cover { ..cover, order: [0] }))
   before.paragraphs.put(("s", 0), Private("s", heading))
   before.clashes.put(("s", "open"), Private("s", clash))
   before.clashes.put(("s", "done"), Private("s", Clash { ..clash, status: :rejected }))
@@ -74,7 +74,7 @@ test "a script can't have two scenes with the same number" {
 
 // Changes page 1, and makes `latest` the script's revision.
 fn reprint(edit state: State, changed_in: Revision, latest: Revision) {
-  state.covers.put("s", Private("s", Cover { ..cover, revision: latest }))
+  state.covers.put("s", Private("s", Cover { ..cover, revision: latest, order: [0] }))
   state.slots.put(("s", PageNumber { locked: 1, spill: 0 }), Private("s", Slot { changed_in }))
 }
 
@@ -92,16 +92,72 @@ test "an omitted scene stays omitted" {
     == "an omitted scene stays omitted"
 }
 
-fn add_paragraph(edit state: State) {
-  state.paragraphs.put(("s", 1), Private("s", Paragraph { ..heading, scene: "2" }))
+const second = Paragraph { ..heading, scene: "2", changed_in: 1 }
+
+// Makes revision 1, with new paragraphs whose ids count from 1.
+fn revise(edit state: State, order: List<Size>, added: [Paragraph]) {
+  state.covers.put("s", Private("s", Cover { ..cover, revision: 1, order }))
+  for index, paragraph in added {
+    state.paragraphs.put(("s", index + 1), Private("s", paragraph))
+  }
+}
+
+fn rule_broken_by_revision(order: List<Size>, added: [Paragraph]) -> Text? {
+  broken_rule("writer", state => revise(edit state, order, added))
+}
+
+test "a paragraph changes only in a new revision" {
+  rule = "a paragraph changes only in a new revision"
+  expect rule_broken_by_revision([0, 1], [second]) is none
+  expect rule_broken_by_revision([0, 1], [Paragraph { ..second, changed_in: each(0, 2) }]) == rule
+  expect broken_rule("writer", state => state.paragraphs.put(("s", 1), Private("s", second)))
+    == rule
+}
+
+const out_of_order = "a script reads in order"
+
+test "the reading order holds each paragraph once" {
+  expect rule_broken_by_revision([1, 0], [second]) is none
+  orders: List<List<Size>> = [[], [0], [0, 0], [0, 2], [0, 1, 1]]
+  for order in orders {
+    expect rule_broken_by_revision(order, [second]) == out_of_order
+  }
+
+  // Loading a script takes a paragraph's id from its place among the rows.
+  skipping_an_id = broken_rule("writer", state => {
+    revise(edit state, [0, 1], [])
+    state.paragraphs.put(("s", 2), Private("s", second))
+  })
+
+  expect skipping_an_id == out_of_order
+}
+
+test "a scene's paragraphs follow its heading, and are omitted along with it" {
+  passage = Paragraph { ..second, is_heading: false }
+  expect rule_broken_by_revision([0, 1, 2], [second, passage]) is none
+  orders: List<List<Size>> = [[0, 2, 1], [1, 0, 2], [2, 1, 0]]
+  for order in orders {
+    expect rule_broken_by_revision(order, [second, passage]) == out_of_order
+  }
+
+  expect rule_broken_by_revision([0, 1, 2], [second, Paragraph { ..passage, body: :cut }])
+    == out_of_order
+}
+
+test "locked pages start at 1, and never run backward or skip a number" {
+  (on_page_2, third) = (Paragraph { ..second, page: 2 }, Paragraph { ..second, scene: "3" })
+  expect rule_broken_by_revision([0, 1], [on_page_2]) is none
+  expect rule_broken_by_revision([0, 1, 2], [on_page_2, third]) == out_of_order
+  expect rule_broken_by_revision([0, 1], [Paragraph { ..second, page: 3 }]) == out_of_order
+  expect rule_broken_by_revision([1, 0], [Paragraph { ..second, page: 0 }]) == out_of_order
 }
 
 test "only its editors change a script" {
   for editor in ["coordinator", "writer", "assistant_director"] {
-    expect broken_rule(editor, state => add_paragraph(edit state)) is none
+    expect broken_rule(editor, state => revise(edit state, [0, 1], [second])) is none
   }
 
-  expect broken_rule(each("crew", "stranger"), state => add_paragraph(edit state))
+  expect broken_rule(each("crew", "stranger"), state => revise(edit state, [0, 1], [second]))
     == "only its editors change a script"
 }
 
