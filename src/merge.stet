@@ -2,6 +2,7 @@
 // its author was reading. A change clashes if what it would replace has changed since then.
 import json { Json }
 import ./numbering
+import ./outline { has_distinct_scenes, is_in_order }
 import ./script { NewScene, Paragraph, Passage, Script }
 import ./typeset { Content, Revision }
 
@@ -64,14 +65,9 @@ pub spec fn dates_changes(was: Script, now: Script, revision: Int) -> Bool {
   }
 }
 
-pub spec fn has_distinct_scenes(script: Script) -> Bool {
-  every i in 0..script.paragraphs.size {
-    every j in 0..i {
-      if script.paragraphs[i].is_heading and script.paragraphs[j].is_heading {
-        script.paragraphs[i].scene != script.paragraphs[j].scene
-      }
-    }
-  }
+// The paragraphs that were there read in the order that they did.
+pub spec fn keeps_order(was: Script, now: Script) -> Bool {
+  every count in 0..=was.paragraphs.size { now.order_of_first(count) == was.order_of_first(count) }
 }
 
 // This only covers rewrites and cuts.
@@ -103,6 +99,9 @@ pub fn merge(edit script: Script, base: Revision, changes: [Change]) -> List<Out
   }
 
   claim if succeeds and has_distinct_scenes(old script) { has_distinct_scenes(script) }
+  claim if succeeds and is_in_order(old script) {
+    is_in_order(script) and script.order_of_first(old script.paragraphs.size) == old script.order
+  }
 
   // Each change is accounted for, and one that merged isn't undone by the rest of its edit.
   claim if succeeds {
@@ -118,6 +117,8 @@ pub fn merge(edit script: Script, base: Revision, changes: [Change]) -> List<Out
     invariant script == old script or outcomes.any(outcome => outcome is :merged(_))
     invariant dates_changes(old script, script, script.revision + 1)
     invariant if has_distinct_scenes(old script) { has_distinct_scenes(script) }
+    invariant if is_in_order(old script) { is_in_order(script) }
+    invariant keeps_order(old script, script)
 
     outcome = apply(edit script, base, change) catch reason { fail Refused { reason, at: done } }
     outcomes.push(outcome)
@@ -134,6 +135,8 @@ fn apply(edit script: Script, base: Revision, change: Change) -> Outcome {
   claim spares_unseen_work(old script, script, base)
   claim dates_changes(old script, script, script.revision + 1)
   claim if has_distinct_scenes(old script) { has_distinct_scenes(script) }
+  claim if is_in_order(old script) { is_in_order(script) }
+  claim keeps_order(old script, script)
   claim if succeeds {
     if result is :merged(_) {
       has_landed(script, change, script.revision + 1)
@@ -162,6 +165,8 @@ fn find(script: Script, id: Size) -> read Paragraph {
 
 // Rewriting a paragraph that was cut restores it.
 fn rewrite(edit script: Script, base: Revision, wanted: Rewrite) -> Outcome {
+  claim if is_in_order(old script) { is_in_order(script) }
+
   // A rewrite of a paragraph that its author has seen doesn't have to wait.
   claim if (old script.paragraphs).get(wanted.paragraph) is some(was)
       and was.changed_in <= base <= script.revision
@@ -181,6 +186,8 @@ fn rewrite(edit script: Script, base: Revision, wanted: Rewrite) -> Outcome {
 }
 
 fn cut(edit script: Script, base: Revision, wanted: Cut) -> Outcome {
+  claim if is_in_order(old script) { is_in_order(script) }
+
   current = find(script, wanted.paragraph)
   if current.is_heading { fail Refusal.heading_cut }
   if current.body is not :written(..) { return :unchanged }
@@ -193,6 +200,8 @@ fn cut(edit script: Script, base: Revision, wanted: Cut) -> Outcome {
 
 // This replaces nothing, so it only clashes with the omission of its scene.
 fn insert(edit script: Script, base: Revision, wanted: Insert) -> Outcome {
+  claim if is_in_order(old script) { is_in_order(script) }
+
   anchor = find(script, wanted.after)
   if anchor.body is :omitted {
     if clashes(script, base, anchor) { return :clashed }
@@ -204,11 +213,14 @@ fn insert(edit script: Script, base: Revision, wanted: Insert) -> Outcome {
   })
 
   position = script.order.find(wanted.after) else panic("a paragraph is missing from the order")
+  prove if is_in_order(script) { outline.fits_in(script, position + 1, added) }
   :merged(script.add(position + 1, added))
 }
 
 // The scene goes on the locked page where the one before it ends.
 fn add_scene(edit script: Script, wanted: AddScene) -> Outcome {
+  claim if is_in_order(old script) { is_in_order(script) }
+
   position = if wanted.after == "start" { 0 } else { end_of_scene(script, wanted.after) }
   previous = script.at(position - 1)
   number =
@@ -217,6 +229,7 @@ fn add_scene(edit script: Script, wanted: AddScene) -> Outcome {
 
   added =
     wanted.scene.contents().map(content => Paragraph(content, page, number, script.revision + 1))
+  prove if is_in_order(script) { outline.fits_in(script, position, added) }
   :merged(script.add(position, added))
 }
 
@@ -227,6 +240,8 @@ fn end_of_scene(script: Script, scene: Str) -> Size {
 
 // This replaces the whole scene, so it clashes with a change to any of its paragraphs.
 fn omit_scene(edit script: Script, base: Revision, wanted: OmitScene) -> Outcome {
+  claim if is_in_order(old script) { is_in_order(script) }
+
   var is_known = false, is_standing = false, is_contested = false
   for paragraph in script.paragraphs {
     if paragraph.scene != wanted.scene { continue }

@@ -1,4 +1,5 @@
-// The rules of a script's reading order, which the store checks on whatever is saved.
+// The rules of a script's reading order. Merging is proved to keep them, and the store checks them
+// on whatever is saved.
 import ./script { Paragraph, Script }
 
 // All that these rules ask about a paragraph.
@@ -36,6 +37,108 @@ fn may_open(first: Place) -> Bool { first.is_heading and first.page == 1 }
 fn may_follow(earlier: Place, later: Place) -> Bool {
   is_same_scene = later.scene == earlier.scene and later.is_omitted == earlier.is_omitted
   earlier.page <= later.page <= earlier.page + 1 and (later.is_heading or is_same_scene)
+}
+
+pub spec fn has_distinct_scenes(script: Script) -> Bool {
+  every i in 0..script.paragraphs.size {
+    every j in 0..i {
+      if script.paragraphs[i].is_heading and script.paragraphs[j].is_heading {
+        script.paragraphs[i].scene != script.paragraphs[j].scene
+      }
+    }
+  }
+}
+
+// Whether a run of new paragraphs may go at this position.
+pub spec fn fits_in(script: Script, position: Int, added: [Paragraph]) -> Bool {
+  require is_in_order(script)
+
+  if added.is_empty() or not 0 <= position <= script.order.size { return false }
+  (first, last) = (place_of(added[0]), place_of(added[added.size - 1]))
+  (if position == 0 { may_open(first) } else { may_follow(place_at(script, position - 1), first) })
+    and (every i in 1..added.size { may_follow(place_of(added[i - 1]), place_of(added[i])) })
+    and if position < script.order.size { may_follow(last, place_at(script, position)) }
+}
+
+pub proof fn adding_keeps_order(
+  was: Script,
+  now: Script,
+  position: Size,
+  added: [Paragraph],
+  ids: [Size],
+) {
+  require position <= was.order.size
+  require ids == range_list(was.paragraphs.size, now.paragraphs.size)
+  require now.paragraphs == was.paragraphs + added
+  require now.order == was.order[..position] + ids + was.order[position..]
+  claim if is_in_order(was) and fits_in(was, position, added) { is_in_order(now) }
+
+  if is_in_order(was) and fits_in(was, position, added) {
+    end = position + added.size
+    prove every at in 0..position { now.order[at] == was.order[at] }
+    prove every at in position..end { now.order[at] == was.paragraphs.size + at - position }
+    prove every at in end..now.order.size { now.order[at] == was.order[at - added.size] }
+    prove every id in now.order { id < now.paragraphs.size }
+    prove now.order.all_distinct(id => id)
+    prove every id in was.paragraphs.size..now.paragraphs.size {
+      now.order[id - was.paragraphs.size + position] == id and now.order.has(id)
+    }
+
+    prove every id in 0..was.paragraphs.size { now.order.has(id) }
+    prove holds_each_once(now.order, now.paragraphs.size)
+    prove every at in 0..position { place_at(now, at) == place_at(was, at) }
+    prove every at in position..end { place_at(now, at) == place_of(added[at - position]) }
+    prove every at in end..now.order.size { place_at(now, at) == place_at(was, at - added.size) }
+    prove every at in 1..now.order.size { may_follow(place_at(now, at - 1), place_at(now, at)) }
+  }
+}
+
+// What those rules are for, said of any three paragraphs in the order that they're read.
+pub proof fn reads_straight_through(script: Script, first: Size, middle: Size, last: Size) {
+  require is_in_order(script),
+    has_distinct_scenes(script),
+    first <= middle <= last < script.order.size
+  claim place_at(script, first).page <= place_at(script, last).page
+  claim if place_at(script, first).scene == place_at(script, last).scene {
+    place_at(script, middle).scene == place_at(script, last).scene
+      and place_at(script, middle).is_omitted == place_at(script, last).is_omitted
+  }
+
+  pages_rise(script, first, last)
+  heading_covers(script, first)
+  heading_covers(script, last)
+}
+
+pub spec fn place_at(script: Script, at: Int) -> Place {
+  require 0 <= at < script.order.size and script.order[at] < script.paragraphs.size
+
+  place_of(script.paragraphs[script.order[at]])
+}
+
+proof fn pages_rise(script: Script, first: Size, last: Size) {
+  require is_in_order(script), first <= last < script.order.size
+  claim place_at(script, first).page <= place_at(script, last).page
+
+  if first < last { pages_rise(script, first, last - 1) }
+}
+
+// The position of the nearest heading at or before `at`.
+spec fn heading_over(script: Script, at: Int) -> Int {
+  require is_in_order(script), 0 <= at < script.order.size
+  claim 0 <= result <= at
+
+  if at == 0 or place_at(script, at).is_heading { at } else { heading_over(script, at - 1) }
+}
+
+proof fn heading_covers(script: Script, at: Size) {
+  require is_in_order(script), at < script.order.size
+  claim place_at(script, heading_over(script, at)).is_heading
+  claim every other in heading_over(script, at)..=at {
+    place_at(script, other).scene == place_at(script, at).scene
+      and place_at(script, other).is_omitted == place_at(script, at).is_omitted
+  }
+
+  if at > 0 { heading_covers(script, at - 1) }
 }
 
 // `places` has each paragraph's, by its id.

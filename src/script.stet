@@ -1,6 +1,7 @@
 // A locked script, and how it's printed. Each paragraph belongs to one locked page for good, and a
 // page is printed from its own paragraphs alone. That's why an edit can't reach the next page.
 import json { Json }
+import ./outline { fits_in, is_in_order }
 import ./sheets { Line }
 import ./typeset { Content, Revision, Row, Words }
 
@@ -77,9 +78,19 @@ pub fn Script.scene_numbers(self) -> Set<Text> {
   numbers
 }
 
+// The reading order, without the paragraphs that were added after the first `count`.
+pub spec fn Script.order_of_first(self, count: Int) -> [Size] { @order.filter(id => id < count) }
+
 // Puts new paragraphs at a position in the reading order, and returns their ids.
 pub fn Script.add(edit self, position: Size, added: [Paragraph]) -> List<Size> {
   claim @paragraphs == old @paragraphs + added and @revision == old @revision
+  claim if is_in_order(old self) and fits_in(old self, position, added) { is_in_order(self) }
+  claim result == range_list(old @paragraphs.size, @paragraphs.size)
+  claim position <= old @order.size
+    and @order == (old @order)[..position] + result + (old @order)[position..]
+  claim every count in 0..=old @paragraphs.size {
+    @order_of_first(count) == (old self).order_of_first(count)
+  }
 
   first = @paragraphs.size
   ids = List.filled_by(added.size, index => Size(first + index))
@@ -87,6 +98,7 @@ pub fn Script.add(edit self, position: Size, added: [Paragraph]) -> List<Size> {
   following = @order.split_off(position)
   @order.extend(ids)
   @order.append(following)
+  proof outline.adding_keeps_order(old self, self, position, added, ids)
   ids
 }
 
