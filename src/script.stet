@@ -2,6 +2,7 @@
 // page is printed from its own paragraphs alone. That's why an edit can't reach the next page.
 import json { Json }
 import ./outline { fits_in, is_in_order }
+import ./page_text { has_text_of, ids_on, is_filler, is_text, is_touched, reads_as, shows, text_of }
 import ./sheets { Line }
 import ./typeset { Content, Revision, Row, Words }
 
@@ -135,6 +136,10 @@ pub fn Script.print_touched_pages(self) -> Printed {
   // A locked page and its lettered pages have no text but that page's own.
   claim every page, paper in result { @is_own_text(page, paper) }
 
+  // Every touched page is printed, with each of its paragraphs once and in order.
+  claim every page: Size { result.has(page) == is_touched(self, page) }
+  claim every page, paper in result { reads_as(self, page, paper) }
+
   var printed = Printed()
   for page, ids in @ids_by_page() {
     if ids.any(id => @paragraphs[id].changed_in == @revision) { printed[page] = @print(page, ids) }
@@ -148,16 +153,29 @@ fn Script.ids_by_page(self) -> Map<Size, List<Size>> {
     every id in ids { @paragraphs.get(id)?.page == page }
   }
 
+  claim every page: Size { (result.get(page) else []) == ids_on(self, page) }
+
   var groups = Map<Size, List<Size>>()
-  for id in @order { groups.get_or_insert(@paragraphs[id].page, []).push(id) }
+  for at, id in @order {
+    invariant every page: Size {
+      (groups.get(page) else []) == @order[..at].filter(it => @paragraphs.get(it)?.page == page)
+    }
+
+    groups.get_or_insert(@paragraphs[id].page, []).push(id)
+  }
+
   groups
 }
 
 fn Script.print(self, page: Size, ids: [Size]) -> List<List<Line>> {
   proved require every id in ids { @paragraphs.get(id)?.page == page }
+  proved require ids == ids_on(self, page)
   claim @is_own_text(page, result)
+  claim reads_as(self, page, result)
 
-  sheets.split(@lines_of(ids))
+  lines = @lines_of(ids)
+  proof page_text.spacing_has_no_text(self, lines)
+  sheets.split(lines)
 }
 
 pub spec fn Script.is_own_text(self, page: Size, paper: [List<Line>]) -> Bool {
@@ -175,8 +193,22 @@ fn Script.lines_of(self, ids: [Size]) -> List<Line> {
     if line.paragraph is some(id) { ids.has(id) }
   }
 
+  claim has_text_of(self, ids, result)
+  claim every line in result { is_text(self, line) or is_filler(line) }
+  claim result.is_empty() == ids.is_empty()
+
   var lines = List<Line>(), is_in_gap = false
-  for id in ids {
+  for at, id in ids {
+    invariant has_text_of(self, ids[..at], lines)
+    invariant if is_in_gap {
+      lines.last()?.paragraph is some(last) and page_text.is_gone(self, last)
+    }
+
+    invariant every line in lines { is_text(self, line) or is_filler(line) }
+    invariant if is_in_gap and lines.last() is some(last) and is_text(self, last) {
+      last.text == "OMITTED"
+    }
+
     paragraph = @paragraphs[id]
     is_gone = paragraph.body is not :written(..)
     if is_gone and is_in_gap and not paragraph.is_heading {
@@ -190,15 +222,17 @@ fn Script.lines_of(self, ids: [Size]) -> List<Line> {
     is_in_gap = is_gone
   }
 
-  if lines.size == 1 and lines[0].text.is_empty() { lines[0].text = "PAGE OMITTED" }
+  if is_in_gap and lines.size == 1 and lines[0].text.is_empty() { lines[0].text = "PAGE OMITTED" }
   lines
 }
 
 fn Paragraph.lines(self, id: Size) -> List<Line> {
   claim every line in result { line.paragraph == id }
+  claim not result.is_empty()
 
   scene: Text? = if @is_heading { @scene } else { none }
   match @body {
+    :written(_, rows) if rows.is_empty() => panic("a paragraph's words were set as no rows")
     :written(_, rows) =>
       rows.map(row => Line { text: row.text, paragraph: id, scene, changed_in: row.changed_in })
     :omitted if @is_heading => [

@@ -26,6 +26,7 @@ pub fn split(lines: [Line]) -> List<List<Line>> {
   }
 
   claim every sheet in result { 1 <= sheet.size <= lines_per_sheet }
+  claim result.is_empty() == lines.is_empty()
   claim if 1 <= lines.size <= lines_per_sheet { result.size == 1 }
 
   var sheets = List<List<Line>>(), start = 0
@@ -38,7 +39,7 @@ pub fn split(lines: [Line]) -> List<List<Line>> {
   sheets
 }
 
-spec fn without_spacing(lines: [Line]) -> [Line] {
+pub spec fn without_spacing(lines: [Line]) -> [Line] {
   lines.filter(line => line.paragraph is not none)
 }
 

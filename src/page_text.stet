@@ -1,0 +1,77 @@
+// What a printed page has to say. Only claims use this, and it shares no code with the printing.
+import ./script { Script }
+import ./sheets { without_spacing, Line }
+
+// Whether a paragraph has anything to print: its text, or its omitted scene's placeholder.
+pub spec fn shows(script: Script, id: Size) -> Bool {
+  paragraph = script.paragraphs.get(id) else return false
+  paragraph.body is :written(..) or (paragraph.is_heading and paragraph.body is :omitted)
+}
+
+pub spec fn text_of(script: Script, id: Size) -> [Line] {
+  paragraph = script.paragraphs.get(id) else return []
+  scene: Text? = if paragraph.is_heading { paragraph.scene } else { none }
+  match paragraph.body {
+    :written(_, rows) =>
+      rows.map(row => Line { text: row.text, paragraph: id, scene, changed_in: row.changed_in })
+    :omitted if paragraph.is_heading => [placeholder(id, paragraph.scene)]
+    :cut | :omitted => []
+  }
+}
+
+pub spec fn placeholder(heading: Size, scene: Text) -> Line {
+  Line { text: "OMITTED", paragraph: heading, scene }
+}
+
+// A locked page's paragraphs, in reading order.
+pub spec fn ids_on(script: Script, page: Size) -> [Size] {
+  script.order.filter(id => script.paragraphs.get(id)?.page == page)
+}
+
+pub spec fn is_touched(script: Script, page: Size) -> Bool {
+  any id in ids_on(script, page) { script.paragraphs.get(id)?.changed_in == script.revision }
+}
+
+pub spec fn is_text(script: Script, line: Line) -> Bool {
+  line.paragraph is some(id) and shows(script, id)
+}
+
+pub spec fn is_filler(line: Line) -> Bool { line.text == "" or line.text == "PAGE OMITTED" }
+
+pub spec fn is_gone(script: Script, id: Size) -> Bool {
+  script.paragraphs.get(id) is some(paragraph) and paragraph.body is not :written(..)
+}
+
+// The text on a printed line, if it has any. A placeholder's mark is left out, since it stands
+// for other paragraphs too.
+pub spec fn text_on(script: Script, line: Line) -> [Line] {
+  id = line.paragraph else return []
+  if not shows(script, id) { return [] }
+  if is_gone(script, id) { [Line { ..line, changed_in: 0 }] } else { [line] }
+}
+
+// Each of these paragraphs is there once, whole and in order, with its rows' marks.
+pub spec fn has_text_of(script: Script, ids: [Size], lines: [Line]) -> Bool {
+  lines.flat_map(line => text_on(script, line)) == ids.flat_map(id => text_of(script, id))
+}
+
+pub spec fn lines_on(paper: [List<Line>]) -> [Line] {
+  paper.flat_map(sheet => without_spacing(sheet))
+}
+
+// Whether a locked page's sheets, which include its lettered ones, have its text and no other.
+pub spec fn reads_as(script: Script, page: Size, paper: [List<Line>]) -> Bool {
+  paper.is_empty() == ids_on(script, page).is_empty()
+    and script.is_own_text(page, paper)
+    and has_text_of(script, ids_on(script, page), lines_on(paper))
+    and every sheet in paper {
+      every line in sheet { is_text(script, line) or is_filler(line) }
+    }
+}
+
+pub proof fn spacing_has_no_text(script: Script, lines: [Line]) {
+  claim without_spacing(lines).flat_map(line => text_on(script, line))
+    == lines.flat_map(line => text_on(script, line))
+
+  filter_flat_map(lines, line => line.paragraph is not none, line => text_on(script, line))
+}
