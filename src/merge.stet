@@ -1,6 +1,7 @@
 // Merges an edit into a script, paragraph by paragraph. An edit names its `base`, the revision that
 // its author was reading. A change clashes if what it would replace has changed since then.
 import json { Json }
+import ./landing { count_added, has_landed, is_in_place, keeps_omissions, names }
 import ./numbering
 import ./outline { has_distinct_scenes, is_in_order }
 import ./script { NewScene, Paragraph, Passage, Script }
@@ -70,18 +71,19 @@ pub spec fn keeps_order(was: Script, now: Script) -> Bool {
   every count in 0..=was.paragraphs.size { now.order_of_first(count) == was.order_of_first(count) }
 }
 
-// This only covers rewrites and cuts.
-pub spec fn has_landed(script: Script, change: Change, revision: Int) -> Bool {
-  match change {
-    :rewrite(wanted) => script.paragraphs.get(wanted.paragraph) is some(now)
-      and now.changed_in == revision
-      and now.body is :written(content, _)
-      and content == wanted.content
-    :cut(wanted) => script.paragraphs.get(wanted.paragraph) is some(now)
-      and now.changed_in == revision
-      and now.body is :cut
-    else => true
-  }
+spec fn changes_only_named(
+  was: Script,
+  now: Script,
+  changes: [Change],
+  outcomes: [Outcome],
+) -> Bool {
+  outcomes.size <= changes.size
+    and now.paragraphs.size == was.paragraphs.size + outcomes.sum(outcome => count_added(outcome))
+    and every id, earlier in was.paragraphs {
+      now.paragraphs.get(id) == earlier or any i in 0..outcomes.size {
+        outcomes[i] is :merged(_) and names(changes[i], id, earlier)
+      }
+    }
 }
 
 // Returns each change's outcome. Those that merge make one new revision. If this fails, the script
@@ -106,9 +108,20 @@ pub fn merge(edit script: Script, base: Revision, changes: [Change]) -> List<Out
   // Each change is accounted for, and one that merged isn't undone by the rest of its edit.
   claim if succeeds {
     result.size == changes.size and every i in 0..changes.size {
-      if result[i] is :merged(_) { has_landed(script, changes[i], old script.revision + 1) }
+      if result[i] is :merged(added) {
+        has_landed(script, changes[i], added, old script.revision + 1)
+      }
     }
   }
+
+  claim if succeeds and is_in_order(old script) {
+    result.size == changes.size and every i in 0..changes.size {
+      if result[i] is :merged(added) { is_in_place(script, changes[i], added) }
+    }
+  }
+
+  // Nothing else is changed or added.
+  claim if succeeds { changes_only_named(old script, script, changes, result) }
 
   if base > script.revision { fail Refused { reason: :unknown_revision, at: none } }
 
@@ -119,8 +132,41 @@ pub fn merge(edit script: Script, base: Revision, changes: [Change]) -> List<Out
     invariant if has_distinct_scenes(old script) { has_distinct_scenes(script) }
     invariant if is_in_order(old script) { is_in_order(script) }
     invariant keeps_order(old script, script)
+    invariant outcomes.size == done and script.revision == old script.revision
+    invariant keeps_locks(old script, script)
+    invariant changes_only_named(old script, script, changes, outcomes)
+    invariant every i in 0..done {
+      if outcomes[i] is :merged(added) {
+        has_landed(script, changes[i], added, script.revision + 1)
+      }
+    }
 
+    invariant every i in 0..done {
+      if is_in_order(old script) and outcomes[i] is :merged(added) {
+        is_in_place(script, changes[i], added)
+      }
+    }
+
+    spec was = script
     outcome = apply(edit script, base, change) catch reason { fail Refused { reason, at: done } }
+    prove every i in 0..done {
+      if outcomes[i] is :merged(added) {
+        has_landed(script, changes[i], added, script.revision + 1)
+      }
+    } by {
+      if outcomes[i] is :merged(ids) {
+        landing.stays_landed(was, script, changes[i], ids, base, script.revision + 1)
+      }
+    }
+
+    prove every i in 0..done {
+      if is_in_order(old script) and outcomes[i] is :merged(added) {
+        is_in_place(script, changes[i], added)
+      }
+    } by {
+      if outcomes[i] is :merged(ids) { landing.stays_in_place(was, script, changes[i], ids) }
+    }
+
     outcomes.push(outcome)
   }
 
@@ -138,11 +184,24 @@ fn apply(edit script: Script, base: Revision, change: Change) -> Outcome {
   claim if is_in_order(old script) { is_in_order(script) }
   claim keeps_order(old script, script)
   claim if succeeds {
-    if result is :merged(_) {
-      has_landed(script, change, script.revision + 1)
+    if result is :merged(added) {
+      has_landed(script, change, added, script.revision + 1)
     } else {
       script == old script
     }
+  }
+
+  claim keeps_omissions(old script, script)
+  claim if succeeds and is_in_order(old script) and result is :merged(added) {
+    is_in_place(script, change, added)
+  }
+
+  claim if succeeds {
+    script.paragraphs.size == old script.paragraphs.size + count_added(result)
+  }
+
+  claim every id, earlier in old script.paragraphs {
+    script.paragraphs.get(id) == earlier or names(change, id, earlier)
   }
 
   match change {
@@ -201,6 +260,9 @@ fn cut(edit script: Script, base: Revision, wanted: Cut) -> Outcome {
 // This replaces nothing, so it only clashes with the omission of its scene.
 fn insert(edit script: Script, base: Revision, wanted: Insert) -> Outcome {
   claim if is_in_order(old script) { is_in_order(script) }
+  claim if succeeds and is_in_order(old script) and result is :merged(ids) {
+    is_in_place(script, :insert(wanted), ids)
+  }
 
   anchor = find(script, wanted.after)
   if anchor.body is :omitted {
@@ -214,12 +276,17 @@ fn insert(edit script: Script, base: Revision, wanted: Insert) -> Outcome {
 
   position = script.order.find(wanted.after) else panic("a paragraph is missing from the order")
   prove if is_in_order(script) { outline.fits_in(script, position + 1, added) }
-  :merged(script.add(position + 1, added))
+  ids = script.add(position + 1, added)
+  proof landing.surrounds_added(old script, script, position + 1, ids)
+  :merged(ids)
 }
 
 // The scene goes on the locked page where the one before it ends.
 fn add_scene(edit script: Script, wanted: AddScene) -> Outcome {
   claim if is_in_order(old script) { is_in_order(script) }
+  claim if succeeds and is_in_order(old script) and result is :merged(ids) {
+    is_in_place(script, :add_scene(wanted), ids)
+  }
 
   position = if wanted.after == "start" { 0 } else { end_of_scene(script, wanted.after) }
   previous = script.at(position - 1)
@@ -230,7 +297,9 @@ fn add_scene(edit script: Script, wanted: AddScene) -> Outcome {
   added =
     wanted.scene.contents().map(content => Paragraph(content, page, number, script.revision + 1))
   prove if is_in_order(script) { outline.fits_in(script, position, added) }
-  :merged(script.add(position, added))
+  ids = script.add(position, added)
+  proof landing.surrounds_added(old script, script, position, ids)
+  :merged(ids)
 }
 
 fn end_of_scene(script: Script, scene: Str) -> Size {
@@ -240,10 +309,20 @@ fn end_of_scene(script: Script, scene: Str) -> Size {
 
 // This replaces the whole scene, so it clashes with a change to any of its paragraphs.
 fn omit_scene(edit script: Script, base: Revision, wanted: OmitScene) -> Outcome {
+  claim if succeeds and result is :merged(ids) {
+    has_landed(script, :omit_scene(wanted), ids, script.revision + 1)
+  }
+
   claim if is_in_order(old script) { is_in_order(script) }
+  claim if succeeds and is_in_order(old script) and result is :merged(ids) {
+    is_in_place(script, :omit_scene(wanted), ids)
+  }
 
   var is_known = false, is_standing = false, is_contested = false
-  for paragraph in script.paragraphs {
+  for at, paragraph in script.paragraphs {
+    invariant is_standing
+      == script.paragraphs[..at].any(it => it.scene == wanted.scene and it.body is not :omitted)
+
     if paragraph.scene != wanted.scene { continue }
     is_known = true
     if paragraph.body is :omitted { continue }
@@ -255,6 +334,7 @@ fn omit_scene(edit script: Script, base: Revision, wanted: OmitScene) -> Outcome
   if not is_standing { return :unchanged }
   if is_contested { return :clashed }
 
+  proof outline.has_a_heading(script, wanted.scene)
   revision = script.revision + 1
   for edit paragraph in script.paragraphs {
     if paragraph.scene == wanted.scene and paragraph.body is not :omitted {

@@ -141,6 +141,19 @@ proof fn heading_covers(script: Script, at: Size) {
   if at > 0 { heading_covers(script, at - 1) }
 }
 
+pub proof fn has_a_heading(script: Script, scene: Text) {
+  claim if is_in_order(script)
+      and (any paragraph in script.paragraphs { paragraph.scene == scene }) {
+    any heading in script.paragraphs { heading.scene == scene and heading.is_heading }
+  }
+
+  if is_in_order(script)
+      and script.paragraphs.find_where(paragraph => paragraph.scene == scene) is some(id)
+      and script.order.find_where(it => it == id) is some(at) {
+    heading_covers(script, at)
+  }
+}
+
 // `places` has each paragraph's, by its id.
 pub fn is_sound(order: [Size], places: [Place]) -> Bool {
   claim result == (holds_each_once(order, places.size) and runs_on(order, places))

@@ -35,6 +35,11 @@ pub data NewScene is Json { heading: Words, paragraphs: List<Passage> = [] }
 
 pub fn NewScene.contents(self) -> List<Content> {
   claim every i in 0..result.size { (result[i].kind is :heading) == (i == 0) }
+  claim result.size == @paragraphs.size + 1
+    and result[0] == Content { kind: :heading, text: @heading }
+  claim every i in 1..result.size {
+    @paragraphs.get(i - 1) is some(passage) and result[i] == passage
+  }
 
   var contents: List<Content> = [Content { kind: :heading, text: @heading }]
   for passage in @paragraphs { contents.push(passage) }

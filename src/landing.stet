@@ -1,0 +1,145 @@
+// What it means for a change to be in a script. Only claims use this.
+import ./merge { keeps_locks, keeps_order, spares_unseen_work, Change, Outcome }
+import ./outline { is_in_order }
+import ./script { Paragraph, Script }
+import ./typeset { Content }
+
+// Whether the change asks to rewrite, cut or omit this paragraph.
+pub spec fn names(change: Change, id: Int, paragraph: Paragraph) -> Bool {
+  match change {
+    :rewrite(wanted) => id == wanted.paragraph
+    :cut(wanted) => id == wanted.paragraph
+    :omit_scene(wanted) => paragraph.scene == wanted.scene
+    :insert(_) | :add_scene(_) => false
+  }
+}
+
+pub spec fn count_added(outcome: Outcome) -> Int {
+  if outcome is :merged(added) { added.size } else { 0 }
+}
+
+spec fn says(script: Script, id: Size, wanted: Content, revision: Int) -> Bool {
+  script.paragraphs.get(id) is some(now)
+    and now.changed_in == revision
+    and now.body is :written(content, _)
+    and content == wanted
+}
+
+// `added` has the ids that the change was told its new paragraphs have.
+pub spec fn has_landed(script: Script, change: Change, added: [Size], revision: Int) -> Bool {
+  match change {
+    :rewrite(wanted) =>
+      added.is_empty() and says(script, wanted.paragraph, wanted.content, revision)
+    :cut(wanted) => added.is_empty()
+      and script.paragraphs.get(wanted.paragraph) is some(now)
+      and now.changed_in == revision
+      and now.body is :cut
+    :insert(wanted) => added.size == wanted.paragraphs.size
+      and every i in 0..added.size { says(script, added[i], wanted.paragraphs[i], revision) }
+    :add_scene(wanted) => added.size == wanted.scene.paragraphs.size + 1
+      and says(script, added[0], Content { kind: :heading, text: wanted.scene.heading }, revision)
+      and every i in 1..added.size {
+        says(script, added[i], wanted.scene.paragraphs[i - 1], revision)
+      }
+    :omit_scene(wanted) => added.is_empty() and any now in script.paragraphs {
+      now.scene == wanted.scene and now.changed_in == revision and now.body is :omitted
+    }
+  }
+}
+
+// Where new paragraphs go, and how far an omission reaches, in a script that's in order.
+pub spec fn is_in_place(script: Script, change: Change, added: [Size]) -> Bool {
+  match change {
+    :rewrite(_) | :cut(_) => true
+    :insert(wanted) => surroundings(script, added) is some((above, _))
+      and above.last() == wanted.after
+      and script.paragraphs.get(wanted.after) is some(anchor)
+      and are_on(script, added, anchor.page)
+    :add_scene(wanted) => surroundings(script, added) is some((above, below))
+      and if wanted.after == "start" {
+        above.is_empty() and are_on(script, added, 1)
+      } else {
+        above.last() is some(last)
+          and script.paragraphs.get(last) is some(previous)
+          and previous.scene == wanted.after
+          and are_on(script, added, previous.page)
+          and every id in below {
+            script.paragraphs.get(id) is some(later) and later.scene != wanted.after
+          }
+      }
+    :omit_scene(wanted) => is_omitted(script, wanted.scene)
+  }
+}
+
+// The paragraphs that were already there, before these and after them. It's none unless these were
+// put in as one run.
+spec fn surroundings(script: Script, added: [Size]) -> ([Size], [Size])? {
+  first = try added.first()
+  if first + added.size > script.paragraphs.size { return none }
+  order = script.order_of_first(first + added.size)
+  start = try order.find(first)
+  end = start + added.size
+  if end <= order.size and order[start..end] == added {
+    (order[..start], order[end..])
+  } else {
+    none
+  }
+}
+
+spec fn are_on(script: Script, ids: [Size], page: Size) -> Bool {
+  every id in ids { script.paragraphs.get(id)?.page == page }
+}
+
+// The whole scene is omitted, and its heading is still there to print the placeholder.
+pub spec fn is_omitted(script: Script, scene: Text) -> Bool {
+  (any paragraph in script.paragraphs { paragraph.scene == scene and paragraph.is_heading })
+    and every paragraph in script.paragraphs {
+      if paragraph.scene == scene { paragraph.body is :omitted }
+    }
+}
+
+pub spec fn keeps_omissions(was: Script, now: Script) -> Bool {
+  every scene: Text {
+    if is_omitted(was, scene) { is_omitted(now, scene) }
+  }
+}
+
+pub proof fn stays_landed(
+  was: Script,
+  now: Script,
+  change: Change,
+  added: [Size],
+  base: Int,
+  revision: Int,
+) {
+  require spares_unseen_work(was, now, base), base < revision
+  claim if has_landed(was, change, added, revision) { has_landed(now, change, added, revision) }
+}
+
+pub proof fn stays_in_place(was: Script, now: Script, change: Change, added: [Size]) {
+  require keeps_locks(was, now), keeps_order(was, now), keeps_omissions(was, now)
+  claim if is_in_place(was, change, added) { is_in_place(now, change, added) }
+
+  prove if surroundings(was, added) is not none {
+    surroundings(now, added) == surroundings(was, added)
+  }
+}
+
+pub proof fn surrounds_added(was: Script, now: Script, position: Size, added: [Size]) {
+  require position <= was.order.size, not added.is_empty()
+  require added == range_list(was.paragraphs.size, now.paragraphs.size)
+  require now.order == was.order[..position] + added + was.order[position..]
+  claim if is_in_order(was) {
+    surroundings(now, added) is some((above, below))
+      and above == was.order[..position]
+      and below == was.order[position..]
+  }
+
+  if is_in_order(was) {
+    count = added[0] + added.size
+    filter_all(now.order, id => id < count)
+    prove now.order_of_first(count) == now.order
+    prove now.order[position] == added[0]
+    prove now.order.find(added[0]) == position
+  }
+}
