@@ -245,6 +245,13 @@ fn rewrite(edit script: Script, base: Revision, wanted: Rewrite) -> Outcome {
 }
 
 fn cut(edit script: Script, base: Revision, wanted: Cut) -> Outcome {
+  // A cut of a paragraph that its author has seen doesn't have to wait.
+  claim if (old script.paragraphs).get(wanted.paragraph) is some(was)
+      and was.changed_in <= base <= script.revision
+      and not was.is_heading {
+    succeeds and script.paragraphs[wanted.paragraph].body is not :written(..)
+  }
+
   claim if is_in_order(old script) { is_in_order(script) }
 
   current = find(script, wanted.paragraph)
@@ -259,6 +266,10 @@ fn cut(edit script: Script, base: Revision, wanted: Cut) -> Outcome {
 
 // This replaces nothing, so it only clashes with the omission of its scene.
 fn insert(edit script: Script, base: Revision, wanted: Insert) -> Outcome {
+  claim if (old script.paragraphs).get(wanted.after) is some(was) and was.body is not :omitted {
+    succeeds and result is :merged(_)
+  }
+
   claim if is_in_order(old script) { is_in_order(script) }
   claim if succeeds and is_in_order(old script) and result is :merged(ids) {
     is_in_place(script, :insert(wanted), ids)
@@ -283,6 +294,11 @@ fn insert(edit script: Script, base: Revision, wanted: Insert) -> Outcome {
 
 // The scene goes on the locked page where the one before it ends.
 fn add_scene(edit script: Script, wanted: AddScene) -> Outcome {
+  claim if wanted.after == "start"
+      or any id in old script.order { (old script.paragraphs).get(id)?.scene == wanted.after } {
+    succeeds and result is :merged(_)
+  }
+
   claim if is_in_order(old script) { is_in_order(script) }
   claim if succeeds and is_in_order(old script) and result is :merged(ids) {
     is_in_place(script, :add_scene(wanted), ids)
@@ -309,6 +325,17 @@ fn end_of_scene(script: Script, scene: Str) -> Size {
 
 // This replaces the whole scene, so it clashes with a change to any of its paragraphs.
 fn omit_scene(edit script: Script, base: Revision, wanted: OmitScene) -> Outcome {
+  // Omitting a scene that's as its author saw it doesn't have to wait.
+  claim if base <= script.revision
+      and (any was in old script.paragraphs {
+        was.scene == wanted.scene and was.body is not :omitted
+      })
+      and every was in old script.paragraphs {
+        if was.scene == wanted.scene { was.changed_in <= base }
+      } {
+    succeeds and result is :merged(_)
+  }
+
   claim if succeeds and result is :merged(ids) {
     has_landed(script, :omit_scene(wanted), ids, script.revision + 1)
   }
