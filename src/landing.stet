@@ -21,8 +21,9 @@ pub spec fn count_added(outcome: Outcome) -> Int {
 spec fn says(script: Script, id: Size, wanted: Content, revision: Int) -> Bool {
   script.paragraphs.get(id) is some(now)
     and now.changed_in == revision
-    and now.body is :written(content, _)
+    and now.body is :written(content, rows)
     and content == wanted
+    and typeset.spells(rows, content)
 }
 
 // `added` has the ids that the change was told its new paragraphs have.

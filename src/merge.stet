@@ -2,6 +2,7 @@
 // its author was reading. A change clashes if what it would replace has changed since then.
 import json { Json }
 import ./landing { count_added, has_landed, is_in_place, keeps_omissions, names }
+import ./marks { marks_changes }
 import ./numbering
 import ./outline { has_distinct_scenes, is_in_order }
 import ./script { NewScene, Paragraph, Passage, Script }
@@ -120,6 +121,11 @@ pub fn merge(edit script: Script, base: Revision, changes: [Change]) -> List<Out
     }
   }
 
+  // What changes is marked, whichever earlier revision a reader holds.
+  claim if succeeds {
+    every held in 0..=old script.revision { marks_changes(old script, script, held) }
+  }
+
   // Nothing else is changed or added.
   claim if succeeds { changes_only_named(old script, script, changes, result) }
 
@@ -134,6 +140,7 @@ pub fn merge(edit script: Script, base: Revision, changes: [Change]) -> List<Out
     invariant keeps_order(old script, script)
     invariant outcomes.size == done and script.revision == old script.revision
     invariant keeps_locks(old script, script)
+    invariant every held in 0..=script.revision { marks_changes(old script, script, held) }
     invariant changes_only_named(old script, script, changes, outcomes)
     invariant every i in 0..done {
       if outcomes[i] is :merged(added) {
@@ -167,6 +174,10 @@ pub fn merge(edit script: Script, base: Revision, changes: [Change]) -> List<Out
       if outcomes[i] is :merged(ids) { landing.stays_in_place(was, script, changes[i], ids) }
     }
 
+    prove every held in 0..=script.revision { marks_changes(old script, script, held) } by {
+      marks.marks_add_up(old script, was, script, held)
+    }
+
     outcomes.push(outcome)
   }
 
@@ -192,6 +203,7 @@ fn apply(edit script: Script, base: Revision, change: Change) -> Outcome {
   }
 
   claim keeps_omissions(old script, script)
+  claim every held in 0..=script.revision { marks_changes(old script, script, held) }
   claim if succeeds and is_in_order(old script) and result is :merged(added) {
     is_in_place(script, change, added)
   }

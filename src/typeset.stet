@@ -3,6 +3,7 @@ import diff
 import json { Json }
 import unicode
 import unicode/wrapping
+import ./marks { is_within, marks_rows, unmarked }
 
 pub const page_columns = 60
 
@@ -35,20 +36,61 @@ pub data Row { text: Text, changed_in: Revision }
 // Returns the rows for `content`, as a rewrite of the rows `before`. A row that reads as it did
 // keeps its mark, and the others get `revision`.
 pub fn rows(content: Content, before: [Row], revision: Revision) -> List<Row> {
+  claim spells(result, content)
+  claim every held in 0..revision { marks_rows(before, result, held) }
+
   texts = lines_of(content)
+  marked(texts, before, diff.items(before.map(row => row.text), texts), revision)
+}
+
+pub spec fn spells(printed: [Row], content: Content) -> Bool {
+  if lines_of(content) returns texts { printed.map(row => row.text) == texts }
+}
+
+// The library's diff isn't proved, so this checks each match. A wrong diff could only add marks.
+fn marked(
+  texts: [Text],
+  before: [Row],
+  changes: [diff.ItemChange],
+  revision: Revision,
+) -> List<Row> {
+  claim result.map(row => row.text) == texts
+  claim every held in 0..revision { marks_rows(before, result, held) }
+
   var after = texts.map(text => Row { text, changed_in: revision })
 
   // Where rows are dropped and nothing replaces them, the next row is marked, or else the last.
-  var follows_gap = false
-  for change in diff.items(before.map(row => row.text), texts) {
-    if change is :same(was, now) and not follows_gap {
+  var follows_gap = false, next_old: Size = 0, next_new: Size = 0
+  for change in changes {
+    invariant next_old <= before.size and next_new <= after.size
+    invariant after.size == texts.size and every i in 0..after.size { after[i].text == texts[i] }
+    invariant every i in next_new..after.size { after[i].changed_in == revision }
+    invariant every held in 0..revision { is_within(unmarked(after, held), before[..next_old]) }
+
+    if change is :same(was, now)
+        and not follows_gap
+        and was >= next_old
+        and now >= next_new
+        and before[was].text == texts[now] {
+      proof marks.keeping_a_row(before, after, next_old, was, now, revision)
       after[now].changed_in = before[was].changed_in
+      (next_old, next_new) = (was + 1, now + 1)
     }
 
     follows_gap = change is :removed(_)
   }
 
-  if follows_gap { after[after.size - 1].changed_in = revision }
+  prove every held in 0..revision { is_within(unmarked(after, held), before) } by {
+    marks.within_more(unmarked(after, held), before, next_old, before.size)
+  }
+
+  hides_gap = after.size < before.size and after.all(row => row.changed_in != revision)
+  if follows_gap or hides_gap {
+    spec matched = after
+    after[after.size - 1].changed_in = revision
+    proof marks.marking_the_last(before, matched, revision)
+  }
+
   after
 }
 

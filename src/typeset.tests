@@ -69,3 +69,16 @@ test "any rewrite that shows is marked, and so is each new row" (first: Content,
   expect after.any(row => row.changed_in == 1) == (lines_of(first) != lines_of(second))
   expect after.all(row => row.changed_in == 1 or before.has(row))
 }
+
+// Returns the marks of a rewrite of the rows "a" and "b", by a diff that may be wrong.
+fn marks_by_diff(texts: List<Text>, changes: [diff.ItemChange]) -> List<Int> {
+  before = [Row { text: "a", changed_in: 0 }, Row { text: "b", changed_in: 0 }]
+  marked(texts, before, changes, 1).map(row => row.changed_in)
+}
+
+test "a wrong diff can't hide a change" {
+  expect marks_by_diff(["a", "x"], [:same(0, 0), :same(1, 1)]) == [0, 1]
+  expect marks_by_diff(["a", "a"], [:same(0, 0), :same(0, 1)]) == [0, 1]
+  expect marks_by_diff(["b", "a"], [:same(0, 1), :same(1, 0)]) == [1, 0]
+  expect marks_by_diff(["a"], [:same(0, 0)]) == [1]
+}
