@@ -55,15 +55,44 @@ pub spec fn has_text_of(script: Script, ids: [Size], lines: [Line]) -> Bool {
   lines.flat_map(line => text_on(script, line)) == ids.flat_map(id => text_of(script, id))
 }
 
+// The paragraph whose line stands for `ids[at]`, which has gone. That's its scene's heading, or
+// else the first of the run that has gone.
+pub spec fn stand_in(script: Script, ids: [Size], at: Int) -> Size {
+  require 0 <= at < ids.size
+
+  is_heading = script.paragraphs.get(ids[at])?.is_heading == true
+  if at > 0 and is_gone(script, ids[at - 1]) and not is_heading {
+    stand_in(script, ids, at - 1)
+  } else {
+    ids[at]
+  }
+}
+
+// Each of the first `count` paragraphs that has gone leaves a mark in its place, of that revision
+// or a later one.
+pub spec fn marks_gaps(script: Script, ids: [Size], count: Int, lines: [Line]) -> Bool {
+  every at in 0..min(count, ids.size) {
+    if is_gone(script, ids[at]) {
+      has_mark(lines, stand_in(script, ids, at), script.paragraphs[ids[at]].changed_in)
+    }
+  }
+}
+
+pub spec fn has_mark(lines: [Line], id: Size, since: Int) -> Bool {
+  any line in lines { line.paragraph == id and line.changed_in >= since }
+}
+
 pub spec fn lines_on(paper: [List<Line>]) -> [Line] {
   paper.flat_map(sheet => without_spacing(sheet))
 }
 
 // Whether a locked page's sheets, which include its lettered ones, have its text and no other.
 pub spec fn reads_as(script: Script, page: Size, paper: [List<Line>]) -> Bool {
-  paper.is_empty() == ids_on(script, page).is_empty()
+  ids = ids_on(script, page)
+  paper.is_empty() == ids.is_empty()
     and script.is_own_text(page, paper)
-    and has_text_of(script, ids_on(script, page), lines_on(paper))
+    and has_text_of(script, ids, lines_on(paper))
+    and marks_gaps(script, ids, ids.size, lines_on(paper))
     and every sheet in paper {
       every line in sheet { is_text(script, line) or is_filler(line) }
     }

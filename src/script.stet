@@ -199,12 +199,19 @@ fn Script.lines_of(self, ids: [Size]) -> List<Line> {
   }
 
   claim has_text_of(self, ids, result)
+  claim page_text.marks_gaps(self, ids, ids.size, result)
   claim every line in result { is_text(self, line) or is_filler(line) }
   claim result.is_empty() == ids.is_empty()
 
   var lines = List<Line>(), is_in_gap = false
   for at, id in ids {
     invariant has_text_of(self, ids[..at], lines)
+    invariant page_text.marks_gaps(self, ids, at, lines)
+    invariant is_in_gap == (at > 0 and page_text.is_gone(self, ids[at - 1]))
+    invariant if is_in_gap {
+      lines.last()?.paragraph == page_text.stand_in(self, ids, at - 1)
+    }
+
     invariant if is_in_gap {
       lines.last()?.paragraph is some(last) and page_text.is_gone(self, last)
     }
