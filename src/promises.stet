@@ -1,0 +1,188 @@
+// Joins the claims on merging, printing and issuing into promises about the pages that a reader
+// gets. Nothing calls these, since they're only here to be proved.
+import ./binder { Binder }
+import ./marks { marks_changes }
+import ./merge { dates_changes, keeps_locks, Change }
+import ./numbering { PageNumber }
+import ./outline { is_in_order }
+import ./page_text {
+  has_mark, ids_on, is_gone, is_touched, lines_on, reads_as, stand_in, text_of, text_on,
+}
+import ./script { Paragraph, Script }
+import ./sheets { Line }
+import ./typeset { Revision, Row }
+
+// Whether these sheets are the binder's locked page and all of its lettered pages.
+spec fn holds(binder: Binder, locked: Size, paper: [List<Line>]) -> Bool {
+  every spill: Size {
+    binder.slot(PageNumber { locked, spill }).lines == paper.get(spill)
+  }
+}
+
+// A page that read as the script did still does after any edit, whether or not it was reprinted.
+// `binder.swap_brings_up_to_date` goes on from here.
+pub fn pages_stay_current(
+  edit script: Script,
+  edit binder: Binder,
+  base: Revision,
+  changes: [Change],
+  page: Size,
+  paper: List<List<Line>>,
+) -> ProofOnly<Bool> {
+  proved require is_in_order(script)
+    and holds(binder, page, paper)
+    and reads_as(script, page, paper)
+  claim result
+
+  outcomes = merge.merge(edit script, base, changes) catch _ { return proof_only(true) }
+  if not outcomes.any(outcome => outcome is :merged(_)) { return proof_only(script == old script) }
+
+  printed = script.print_touched_pages()
+  binder.issue(printed, script.revision)
+  proof untouched_page_reads_the_same(old script, script, page, paper)
+  spec current = printed.get(page) else paper
+  proof_only(holds(binder, page, current) and reads_as(script, page, current))
+}
+
+proof fn untouched_page_reads_the_same(was: Script, now: Script, page: Size, paper: [List<Line>]) {
+  require keeps_locks(was, now), dates_changes(was, now, now.revision)
+  require is_in_order(was), now.order_of_first(was.paragraphs.size) == was.order
+  require reads_as(was, page, paper)
+  claim is_touched(now, page) or reads_as(now, page, paper)
+
+  if not is_touched(now, page) {
+    ids = ids_on(now, page)
+    prove every id in ids {
+      id < was.paragraphs.size and now.paragraphs.get(id) == was.paragraphs.get(id)
+    }
+
+    same_ids(was, now, page, now.order)
+    prove ids == ids_on(was, page)
+    prove every sheet in paper {
+      every line in sheet {
+        if line.paragraph is some(id) { ids.has(id) }
+      }
+    }
+
+    prove every line in lines_on(paper) {
+      if line.paragraph is some(id) { ids.has(id) }
+    }
+
+    flat_map_same(ids, id => text_of(was, id), ids, id => text_of(now, id))
+    flat_map_same(
+      lines_on(paper),
+      line => text_on(was, line),
+      lines_on(paper),
+      line => text_on(now, line),
+    )
+    prove every at in 0..ids.size { stand_in(now, ids, at) == stand_in(was, ids, at) } by {
+      same_stand_in(was, now, ids, at)
+    }
+  }
+}
+
+proof fn same_ids(was: Script, now: Script, page: Size, order: [Size]) {
+  require keeps_locks(was, now)
+  require every id in order {
+    if now.paragraphs.get(id)?.page == page { id < was.paragraphs.size }
+  }
+
+  claim order.filter(id => now.paragraphs.get(id)?.page == page)
+    == order
+      .filter(id => id < was.paragraphs.size)
+      .filter(id => was.paragraphs.get(id)?.page == page)
+}
+
+proof fn same_stand_in(was: Script, now: Script, ids: [Size], at: Int) {
+  require 0 <= at < ids.size, every id in ids { now.paragraphs.get(id) == was.paragraphs.get(id) }
+  claim stand_in(now, ids, at) == stand_in(was, ids, at)
+
+  if at > 0 { same_stand_in(was, now, ids, at - 1) }
+}
+
+// An omitted scene's page says OMITTED beside its number.
+pub proof fn placeholder_is_printed(
+  script: Script,
+  id: Size,
+  heading: Paragraph,
+  paper: [List<Line>],
+) {
+  require is_in_order(script), script.paragraphs.get(id) == heading
+  require heading.is_heading, heading.body is :omitted, reads_as(script, heading.page, paper)
+  claim any line in lines_on(paper) { line.text == "OMITTED" and line.scene == heading.scene }
+
+  is_printed(script, id, heading.page, paper, page_text.placeholder(id, heading.scene))
+}
+
+proof fn is_printed(script: Script, id: Size, page: Size, paper: [List<Line>], text: Line) {
+  require is_in_order(script), script.paragraphs.get(id)?.page == page
+  require reads_as(script, page, paper), text_of(script, id).has(text)
+  claim any line in lines_on(paper) { text_on(script, line).has(text) }
+
+  prove ids_on(script, page).has(id)
+  prove ids_on(script, page).flat_map(it => text_of(script, it)).has(text)
+}
+
+// A reader took `copy_had` from the script `had`, in the revision `held`. `merge` and
+// `marks.marks_add_up` give `marks_changes` for any number of edits since.
+pub proof fn changed_lines_are_marked(
+  had: Script,
+  now: Script,
+  held: Int,
+  page: Size,
+  copy_had: [List<Line>],
+  paper: [List<Line>],
+) {
+  require is_in_order(had), keeps_locks(had, now), marks_changes(had, now, held)
+  require reads_as(had, page, copy_had), reads_as(now, page, paper)
+
+  // Each line of text is marked, or else their copy of that locked page has it.
+  claim every line in lines_on(paper) {
+    if line.paragraph is some(id) and not is_gone(now, id) and line.changed_in <= held {
+      lines_on(copy_had).has(line)
+    }
+  } by {
+    if line.paragraph is some(own) {
+      comes_from_its_paragraph(now, own, page, paper, line)
+      was_there(had, now, held, own, line)
+      is_printed(had, own, page, copy_had, line)
+    }
+  }
+
+  // Each paragraph that has gone since then leaves a mark.
+  claim every at, id in ids_on(now, page) {
+    if is_gone(now, id) and now.paragraphs.get(id) != had.paragraphs.get(id) {
+      has_mark(lines_on(paper), stand_in(now, ids_on(now, page), at), held + 1)
+    }
+  }
+}
+
+proof fn comes_from_its_paragraph(
+  script: Script,
+  id: Size,
+  page: Size,
+  paper: [List<Line>],
+  line: Line,
+) {
+  require reads_as(script, page, paper),
+    lines_on(paper).has(line),
+    line.paragraph == id,
+    not is_gone(script, id)
+  claim script.paragraphs.get(id)?.page == page and text_of(script, id).has(line)
+
+  prove script.paragraphs.get(id)?.page == page
+  prove text_on(script, line).has(line)
+  prove lines_on(paper).flat_map(it => text_on(script, it)).has(line)
+  prove any other in ids_on(script, page) { text_of(script, other).has(line) }
+}
+
+proof fn was_there(had: Script, now: Script, held: Int, id: Size, line: Line) {
+  require keeps_locks(had, now), marks_changes(had, now, held)
+  require not is_gone(now, id), text_of(now, id).has(line), line.changed_in <= held
+  claim not is_gone(had, id) and text_of(had, id).has(line)
+
+  row = Row { text: line.text, changed_in: line.changed_in }
+  prove marks.rows_of(now.paragraphs.get(id)).has(row)
+  prove marks.unmarked(marks.rows_of(now.paragraphs.get(id)), held).has(row)
+  prove marks.rows_of(had.paragraphs.get(id)).has(row)
+}
