@@ -18,7 +18,7 @@ pub spec fn count_added(outcome: Outcome) -> Int {
   if outcome is :merged(added) { added.size } else { 0 }
 }
 
-spec fn says(script: Script, id: Size, wanted: Content, revision: Int) -> Bool {
+pub spec fn says(script: Script, id: Size, wanted: Content, revision: Int) -> Bool {
   script.paragraphs.get(id) is some(now)
     and now.changed_in == revision
     and now.body is :written(content, rows)

@@ -8,7 +8,7 @@ import ./outline { is_in_order }
 import ./page_text {
   has_mark, ids_on, is_gone, is_touched, lines_on, reads_as, stand_in, text_of, text_on,
 }
-import ./script { Paragraph, Script }
+import ./script { lock, NewScene, Paragraph, Script }
 import ./sheets { Line }
 import ./typeset { Revision, Row }
 
@@ -17,6 +17,19 @@ spec fn holds(binder: Binder, locked: Size, paper: [List<Line>]) -> Bool {
   every spill: Size {
     binder.slot(PageNumber { locked, spill }).lines == paper.get(spill)
   }
+}
+
+// Every page of a script that has just been locked is issued.
+pub fn pages_start_current(scenes: [NewScene], page: Size) -> ProofOnly<Bool> {
+  claim result
+
+  script = lock(scenes)
+  printed = script.print_touched_pages()
+  var binder = Binder {}
+  binder.issue(printed, script.revision)
+  prove if ids_on(script, page).first() is some(id) { script.paragraphs.get(id)?.changed_in == 0 }
+  spec paper = printed.get(page) else []
+  proof_only(holds(binder, page, paper) and reads_as(script, page, paper))
 }
 
 // A page that read as the script did still does after any edit, whether or not it was reprinted.

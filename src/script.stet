@@ -1,6 +1,7 @@
 // A locked script, and how it's printed. Each paragraph belongs to one locked page for good, and a
 // page is printed from its own paragraphs alone. That's why an edit can't reach the next page.
 import json { Json }
+import ./landing
 import ./outline { fits_in, is_in_order }
 import ./page_text { has_text_of, ids_on, is_filler, is_text, is_touched, reads_as, shows, text_of }
 import ./sheets { Line }
@@ -33,13 +34,13 @@ pub type Passage = Content where it.kind is not :heading, "can't be a heading"
 
 pub data NewScene is Json { heading: Words, paragraphs: List<Passage> = [] }
 
+pub spec fn NewScene.wording(self) -> [Content] {
+  [Content { kind: :heading, text: @heading }] + @paragraphs.map(passage => Content { ..passage })
+}
+
 pub fn NewScene.contents(self) -> List<Content> {
   claim every i in 0..result.size { (result[i].kind is :heading) == (i == 0) }
-  claim result.size == @paragraphs.size + 1
-    and result[0] == Content { kind: :heading, text: @heading }
-  claim every i in 1..result.size {
-    @paragraphs.get(i - 1) is some(passage) and result[i] == passage
-  }
+  claim result == @wording()
 
   var contents: List<Content> = [Content { kind: :heading, text: @heading }]
   for passage in @paragraphs { contents.push(passage) }
@@ -110,9 +111,18 @@ pub fn Script.add(edit self, position: Size, added: [Paragraph]) -> List<Size> {
 
 // Numbers the scenes and the pages from 1, and returns revision 0.
 pub fn lock(scenes: [NewScene]) -> Script {
+  // It has the scenes' text and no other, in order. The store checks its numbers.
+  claim result.is_first_draft_of(scenes.flat_map(scene => scene.wording()))
+
   var script = Script {}
   for index, scene in scenes {
-    for content in scene.contents() {
+    invariant script.is_first_draft_of(scenes[..index].flat_map(it => it.wording()))
+
+    contents = scene.contents()
+    spec done = scenes[..index].flat_map(it => it.wording())
+    for at, content in contents {
+      invariant script.is_first_draft_of(done + contents[..at])
+
       script.order.push(script.paragraphs.size)
       script.paragraphs.push(Paragraph(content, page: 0, scene: "{index + 1}", revision: 0))
     }
@@ -131,6 +141,13 @@ pub fn lock(scenes: [NewScene]) -> Script {
   }
 
   script
+}
+
+pub spec fn Script.is_first_draft_of(self, contents: [Content]) -> Bool {
+  @revision == 0
+    and @paragraphs.size == contents.size
+    and @order == range_list(0, contents.size)
+    and every id in 0..@paragraphs.size { landing.says(self, id, contents[id], 0) }
 }
 
 // For some locked pages, the page's own sheet and then its lettered ones.
