@@ -4,6 +4,7 @@ import tasks
 import server/access_test { Customer }
 import server/request_search
 import server/scenarios { Reply, TestClient, anonymous, as_user, kill, start }
+import server/two_worlds
 import ./author { Author }
 import ./edits { Receipt, Receipts }
 import ./merge { AddScene, Change, Cut, Insert, OmitScene, Rewrite }
@@ -511,6 +512,39 @@ test "each route keeps productions apart" with scenarios {
 
   // People work on several productions, so a coordinator may appoint any account by its name.
   access_test.run(with_server, set_up_customer, [:shared_input("POST /scripts/:id/crew", "name")])
+}
+
+test "a stranger can't tell that a script exists" with scenarios {
+  set_time_limit(5m)
+  two_worlds.run(with_server, worlds => {
+    (cora, rival) = (sign_up("cora"), start_production("rex"))
+    cora_id =
+      rival.coordinator.post("{rival.path}/crew", appointment("cora", "crew")).text_at("member")
+    created = worlds.secretly(
+      owner: cora,
+      outsiders: [rival.coordinator, anonymous()],
+      () => cora.post("/scripts", draft("cora")),
+    )
+
+    _ = rival.coordinator.delete("/scripts/{created.text_at("id")}/crew/{cora_id}")
+    worlds.also_get(["/scripts/:id/replacements?held=0", "/scripts/:id/replacements?held=1"])
+  })
+}
+
+test "the crew can't tell that a change is waiting" with scenarios {
+  set_time_limit(5m)
+  two_worlds.run(with_server, worlds => {
+    film = start_production("cora")
+    _ = film.send(film.writer, 0, [saying(1, "Who's there?")])
+    _ = worlds.secretly(
+      owner: film.writer,
+      outsiders: [film.grip],
+      () => film.send(film.writer, 0, [saying(1, "Go away.")]),
+    )
+
+    _ = film.grip.delete(film.seat("cora-writer", "writer"))
+    worlds.also_get(["/scripts/:id/replacements?held=0", "/scripts/:id/replacements?held=1"])
+  })
 }
 
 // This sends thousands of generated requests, and fails if one breaks a rule in state.stet, causes
