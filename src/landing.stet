@@ -1,5 +1,5 @@
 // What it means for a change to be in a script. Only claims use this.
-import ./merge { keeps_locks, keeps_order, spares_unseen_work, Change, Outcome }
+import ./merge { spares_unseen_work, Change, Outcome }
 import ./outline { is_in_order }
 import ./script { Paragraph, Script }
 import ./typeset { Content }
@@ -117,15 +117,6 @@ pub proof fn stays_landed(
   claim if has_landed(was, change, added, revision) { has_landed(now, change, added, revision) }
 }
 
-pub proof fn stays_in_place(was: Script, now: Script, change: Change, added: [Size]) {
-  require keeps_locks(was, now), keeps_order(was, now), keeps_omissions(was, now)
-  claim if is_in_place(was, change, added) { is_in_place(now, change, added) }
-
-  prove if surroundings(was, added) is not none {
-    surroundings(now, added) == surroundings(was, added)
-  }
-}
-
 pub proof fn surrounds_added(was: Script, now: Script, position: Size, added: [Size]) {
   require position <= was.order.size, not added.is_empty()
   require added == range_list(was.paragraphs.size, now.paragraphs.size)
@@ -139,8 +130,5 @@ pub proof fn surrounds_added(was: Script, now: Script, position: Size, added: [S
   if is_in_order(was) {
     count = added[0] + added.size
     filter_all(now.order, id => id < count)
-    prove now.order_of_first(count) == now.order
-    prove now.order[position] == added[0]
-    prove now.order.find(added[0]) == position
   }
 }

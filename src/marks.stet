@@ -96,6 +96,7 @@ proof fn unmarked_is_within(rows: [Row], held: Int) {
   if not rows.is_empty() { unmarked_is_within(rows[..rows.size - 1], held) }
 }
 
+// The rest are steps of the proof of `typeset.marked`.
 pub proof fn within_more(rows: [Row], whole: [Row], from: Int, to: Int) {
   require 0 <= from <= to <= whole.size, is_within(rows, whole[..from])
   claim is_within(rows, whole[..to])
@@ -120,10 +121,7 @@ pub proof fn keeping_a_row(
     within_more(unmarked(after, held), before, next_old, was)
     filter_none(after[now..], row => row.changed_in <= held)
     filter_none(after[now + 1..], row => row.changed_in <= held)
-    prove after == after[..now] + after[now..]
     prove after.with_item_at(now, before[was]) == after[..now] + [before[was]] + after[now + 1..]
-    prove unmarked(after.with_item_at(now, before[was]), held)
-      == unmarked(after, held) + unmarked([before[was]], held)
   }
 }
 
@@ -135,8 +133,6 @@ pub proof fn marking_the_last(before: [Row], after: [Row], revision: Revision) {
   } by {
     rest = unmarked(after[..after.size - 1], held)
     unmarked_is_within(rest, held)
-    prove unmarked(rest, held) == rest
-    prove is_within(rest, unmarked(after, held))
     within_twice(rest, unmarked(after, held), before)
   }
 }

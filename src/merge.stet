@@ -134,19 +134,9 @@ pub fn merge(edit script: Script, base: Revision, changes: [Change]) -> List<Out
   var outcomes = List<Outcome>()
   for done, change in changes {
     invariant script == old script or outcomes.any(outcome => outcome is :merged(_))
-    invariant dates_changes(old script, script, script.revision + 1)
-    invariant if has_distinct_scenes(old script) { has_distinct_scenes(script) }
     invariant if is_in_order(old script) { is_in_order(script) }
-    invariant keeps_order(old script, script)
     invariant outcomes.size == done and script.revision == old script.revision
-    invariant keeps_locks(old script, script)
     invariant every held in 0..=script.revision { marks_changes(old script, script, held) }
-    invariant changes_only_named(old script, script, changes, outcomes)
-    invariant every i in 0..done {
-      if outcomes[i] is :merged(added) {
-        has_landed(script, changes[i], added, script.revision + 1)
-      }
-    }
 
     invariant every i in 0..done {
       if is_in_order(old script) and outcomes[i] is :merged(added) {
@@ -164,14 +154,6 @@ pub fn merge(edit script: Script, base: Revision, changes: [Change]) -> List<Out
       if outcomes[i] is :merged(ids) {
         landing.stays_landed(was, script, changes[i], ids, base, script.revision + 1)
       }
-    }
-
-    prove every i in 0..done {
-      if is_in_order(old script) and outcomes[i] is :merged(added) {
-        is_in_place(script, changes[i], added)
-      }
-    } by {
-      if outcomes[i] is :merged(ids) { landing.stays_in_place(was, script, changes[i], ids) }
     }
 
     prove every held in 0..=script.revision { marks_changes(old script, script, held) } by {

@@ -74,21 +74,11 @@ pub proof fn adding_keeps_order(
   claim if is_in_order(was) and fits_in(was, position, added) { is_in_order(now) }
 
   if is_in_order(was) and fits_in(was, position, added) {
-    end = position + added.size
-    prove every at in 0..position { now.order[at] == was.order[at] }
-    prove every at in position..end { now.order[at] == was.paragraphs.size + at - position }
-    prove every at in end..now.order.size { now.order[at] == was.order[at - added.size] }
-    prove every id in now.order { id < now.paragraphs.size }
-    prove now.order.all_distinct(id => id)
     prove every id in was.paragraphs.size..now.paragraphs.size {
       now.order[id - was.paragraphs.size + position] == id and now.order.has(id)
     }
 
     prove every id in 0..was.paragraphs.size { now.order.has(id) }
-    prove holds_each_once(now.order, now.paragraphs.size)
-    prove every at in 0..position { place_at(now, at) == place_at(was, at) }
-    prove every at in position..end { place_at(now, at) == place_of(added[at - position]) }
-    prove every at in end..now.order.size { place_at(now, at) == place_at(was, at - added.size) }
     prove every at in 1..now.order.size { may_follow(place_at(now, at - 1), place_at(now, at)) }
   }
 }
@@ -104,7 +94,6 @@ pub proof fn reads_straight_through(script: Script, first: Size, middle: Size, l
       and place_at(script, middle).is_omitted == place_at(script, last).is_omitted
   }
 
-  pages_rise(script, first, last)
   heading_covers(script, first)
   heading_covers(script, last)
 }
@@ -113,13 +102,6 @@ pub spec fn place_at(script: Script, at: Int) -> Place {
   require 0 <= at < script.order.size and script.order[at] < script.paragraphs.size
 
   place_of(script.paragraphs[script.order[at]])
-}
-
-proof fn pages_rise(script: Script, first: Size, last: Size) {
-  require is_in_order(script), first <= last < script.order.size
-  claim place_at(script, first).page <= place_at(script, last).page
-
-  if first < last { pages_rise(script, first, last - 1) }
 }
 
 // The position of the nearest heading at or before `at`.
@@ -160,7 +142,6 @@ pub fn is_sound(order: [Size], places: [Place]) -> Bool {
 
   var is_listed = List.filled(places.size, false)
   for at, id in order {
-    invariant is_listed.size == places.size
     invariant every other in 0..places.size { is_listed[other] == order[..at].has(other) }
     invariant order[..at].all_distinct(it => it)
     invariant runs_on(order[..at], places)

@@ -101,6 +101,4 @@ pub spec fn reads_as(script: Script, page: Size, paper: [List<Line>]) -> Bool {
 pub proof fn spacing_has_no_text(script: Script, lines: [Line]) {
   claim without_spacing(lines).flat_map(line => text_on(script, line))
     == lines.flat_map(line => text_on(script, line))
-
-  filter_flat_map(lines, line => line.paragraph is not none, line => text_on(script, line))
 }

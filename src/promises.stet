@@ -10,7 +10,7 @@ import ./page_text {
 }
 import ./script { lock, NewScene, Paragraph, Script }
 import ./sheets { Line }
-import ./typeset { Revision, Row }
+import ./typeset { Revision }
 
 // Whether these sheets are the binder's locked page and all of its lettered pages.
 spec fn holds(binder: Binder, locked: Size, paper: [List<Line>]) -> Bool {
@@ -65,9 +65,6 @@ proof fn untouched_page_reads_the_same(was: Script, now: Script, page: Size, pap
 
   if not is_touched(now, page) {
     ids = ids_on(now, page)
-    prove every id in ids {
-      id < was.paragraphs.size and now.paragraphs.get(id) == was.paragraphs.get(id)
-    }
 
     same_ids(was, now, page, now.order)
     prove ids == ids_on(was, page)
@@ -88,9 +85,7 @@ proof fn untouched_page_reads_the_same(was: Script, now: Script, page: Size, pap
       lines_on(paper),
       line => text_on(now, line),
     )
-    prove every at in 0..ids.size { stand_in(now, ids, at) == stand_in(was, ids, at) } by {
-      same_stand_in(was, now, ids, at)
-    }
+    prove every at in 0..ids.size { stand_in(now, ids, at) == stand_in(was, ids, at) }
   }
 }
 
@@ -104,13 +99,6 @@ proof fn same_ids(was: Script, now: Script, page: Size, order: [Size]) {
     == order
       .filter(id => id < was.paragraphs.size)
       .filter(id => was.paragraphs.get(id)?.page == page)
-}
-
-proof fn same_stand_in(was: Script, now: Script, ids: [Size], at: Int) {
-  require 0 <= at < ids.size, every id in ids { now.paragraphs.get(id) == was.paragraphs.get(id) }
-  claim stand_in(now, ids, at) == stand_in(was, ids, at)
-
-  if at > 0 { same_stand_in(was, now, ids, at - 1) }
 }
 
 // An omitted scene's page says OMITTED beside its number.
@@ -193,9 +181,4 @@ proof fn was_there(had: Script, now: Script, held: Int, id: Size, line: Line) {
   require keeps_locks(had, now), marks_changes(had, now, held)
   require not is_gone(now, id), text_of(now, id).has(line), line.changed_in <= held
   claim not is_gone(had, id) and text_of(had, id).has(line)
-
-  row = Row { text: line.text, changed_in: line.changed_in }
-  prove marks.rows_of(now.paragraphs.get(id)).has(row)
-  prove marks.unmarked(marks.rows_of(now.paragraphs.get(id)), held).has(row)
-  prove marks.rows_of(had.paragraphs.get(id)).has(row)
 }

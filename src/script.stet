@@ -3,7 +3,7 @@
 import json { Json }
 import ./landing
 import ./outline { fits_in, is_in_order }
-import ./page_text { has_text_of, ids_on, is_filler, is_text, is_touched, reads_as, shows, text_of }
+import ./page_text { has_text_of, ids_on, is_filler, is_text, is_touched, reads_as }
 import ./sheets { Line }
 import ./typeset { Content, Revision, Row, Words }
 
@@ -116,8 +116,6 @@ pub fn lock(scenes: [NewScene]) -> Script {
 
   var script = Script {}
   for index, scene in scenes {
-    invariant script.is_first_draft_of(scenes[..index].flat_map(it => it.wording()))
-
     contents = scene.contents()
     spec done = scenes[..index].flat_map(it => it.wording())
     for at, content in contents {

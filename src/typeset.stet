@@ -62,9 +62,9 @@ fn marked(
   // Where rows are dropped and nothing replaces them, the next row is marked, or else the last.
   var follows_gap = false, next_old: Size = 0, next_new: Size = 0
   for change in changes {
-    invariant next_old <= before.size and next_new <= after.size
-    invariant after.size == texts.size and every i in 0..after.size { after[i].text == texts[i] }
     invariant every i in next_new..after.size { after[i].changed_in == revision }
+
+    // The rows that have kept their marks so far were among the old ones that have been passed.
     invariant every held in 0..revision { is_within(unmarked(after, held), before[..next_old]) }
 
     if change is :same(was, now)
