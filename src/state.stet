@@ -156,9 +156,11 @@ fn is_new_revision(before: State, after: State, reader: Reader, revision: Revisi
   revision == before.next_revision(reader) and after.next_revision(reader) == revision + 1
 }
 
+// This runs for each row that changes, so it reads the cover in place. `get` would copy its order.
 fn State.next_revision(self, reader: Reader) -> Int {
-  stored = @covers.get(reader.owner) else return 0
-  if stored.read(reader) is some(cover) { cover.revision + 1 } else { 0 }
+  @covers.read(reader.owner, stored => {
+    if stored.read(reader) is some(cover) { cover.revision + 1 } else { 0 }
+  }) else 0
 }
 
 fn stays_locked(was: Paragraph?, now: Paragraph?) -> Bool {
@@ -192,8 +194,18 @@ fn guard_order(before: State, after: State, edit tx: Tx) {
 
   tx.guard_rule("a paragraph changes only in a new revision", is_dated)
 
-  is_in_order = after.covers.all_changes(before.covers, (id, _, _) => {
-    after.is_in_order(private_rows.read_as(id))
+  // Rewrites and cuts change nothing that the check looks at, so they're spared it.
+  keeps_places = after.paragraphs.all_changes(before.paragraphs, ((id, _), was, now) => {
+    reader = private_rows.read_as(id)
+    was is some(earlier)
+      and now is some(later)
+      and place_in(earlier, reader) == place_in(later, reader)
+  })
+
+  is_in_order = after.covers.all_changes(before.covers, (id, was, now) => {
+    reader = private_rows.read_as(id)
+    is_same = keeps_places and was?.read(reader)?.order == now?.read(reader)?.order
+    is_same or after.is_in_order(reader)
   })
 
   tx.guard_rule("a script reads in order", is_in_order)
@@ -205,10 +217,14 @@ fn State.is_in_order(self, reader: Reader) -> Bool {
   var places = List<outline.Place>()
   for row in @paragraphs.all().under(reader.owner) {
     if row.key().1 != places.size { return false }
-    places.push(outline.place_of(row.value().read(reader) else return false))
+    places.push(row.read(paragraph => place_in(paragraph, reader)) else return false)
   }
 
   outline.is_sound(cover.order, places)
+}
+
+fn place_in(stored: Private<Paragraph>, reader: Reader) -> outline.Place? {
+  outline.place_of(try stored.read(reader))
 }
 
 fn guard_crew(before: State, after: State, edit tx: Tx) {

@@ -7,12 +7,18 @@ const heading = Paragraph { page: 1, scene: "1", is_heading: true, body: :omitte
 // Returns the rule that this edit breaks, starting from a State that has the script "s". Its
 // crew has one member in each role, whose id is the role's name.
 fn broken_rule(user_id: Str, make_edit: fn(edit State)) -> Text? {
+  broken_rule_after(_ => {}, user_id, make_edit)
+}
+
+// The same, once `prepare` has added to that State.
+fn broken_rule_after(prepare: fn(edit State), user_id: Str, make_edit: fn(edit State)) -> Text? {
   var before = State {}
   before.covers.put("s", Private("s", Cover { ..cover, order: [0] }))
   before.paragraphs.put(("s", 0), Private("s", heading))
   before.clashes.put(("s", "open"), Private("s", clash))
   before.clashes.put(("s", "done"), Private("s", Clash { ..clash, status: :rejected }))
   for role in Role.all { before.seats.put(("s", role.name), role) }
+  prepare(edit before)
   var after = copy before, tx = saved_state.fake_tx(user_id, Moment.epoch())
   make_edit(edit after)
   saved_state.run_rules(before, after, edit tx)
@@ -142,6 +148,29 @@ test "a scene's paragraphs follow its heading, and are omitted along with it" {
 
   expect rule_broken_by_revision([0, 1, 2], [second, Paragraph { ..passage, body: :cut }])
     == out_of_order
+}
+
+test "the order is checked even if a revision adds no paragraph" {
+  standing = Paragraph { ..second, body: :cut }
+  passage = Paragraph { ..standing, is_heading: false }
+  revisions: List<(List<Size>, script.Body, Text?)> = [
+    ([0, 1, 2], :cut, none),
+    ([0, 2, 1], :cut, out_of_order),
+    ([0, 1, 2], :omitted, out_of_order),
+  ]
+
+  for (order, body, rule) in revisions {
+    broken = broken_rule_after(
+      state => revise(edit state, [0, 1, 2], [standing, passage]),
+      "writer",
+      state => {
+        state.covers.put("s", Private("s", Cover { ..cover, revision: 2, order }))
+        state.paragraphs.put(("s", 2), Private("s", Paragraph { ..passage, body, changed_in: 2 }))
+      },
+    )
+
+    expect broken == rule
+  }
 }
 
 test "locked pages start at 1, and never run backward or skip a number" {
