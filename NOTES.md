@@ -21,12 +21,15 @@ SPEC.md leaves these open. Each says what the service does until the owner decid
 5. Every line that has changed since my revision is marked.
 6. Only a script's crew can read it, and each of them can do only what their role allows.
 7. An edit that was acknowledged is never lost.
+8. A script reads in order: each paragraph once, a scene's paragraphs together under its heading, and
+   locked pages counting up from 1. An edit changes and reorders nothing that it doesn't name.
 
 ## Other rules
 ### Pages
 - A page has 55 lines of 60 columns. It breaks between paragraphs, and a heading stays with its
   scene's first paragraph. Only a paragraph that can't fit on a page, with any heading before it, is
-  split. It runs on to a lettered page even in revision 0.
+  split. It runs on to a lettered page even in revision 0. If a scene's first paragraph is cut, the
+  heading stays only with the empty line that it leaves.
 - New text goes on the locked page of the paragraph that it follows. Text is never pulled back to
   fill a short page, and a locked page that loses all of its text says PAGE OMITTED.
 - A page that has changed is in both `remove` and `insert`.
@@ -49,6 +52,7 @@ SPEC.md leaves these open. Each says what the service does until the owner decid
 - Rewriting a paragraph that was cut restores it.
 - An edit is refused whole (422) if one of its changes makes no sense, such as one that names an
   unknown paragraph, edits a scene that was omitted by its base, or changes a paragraph twice.
+  Repeating a rewrite, or cutting or omitting what has already gone, is just `unchanged`.
 - A waiting clash doesn't block other edits. Accepting it gets 409 if the text has changed since the
   coordinator's own base. One in an omitted scene can only be rejected. Settled clashes are kept.
 

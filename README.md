@@ -84,25 +84,44 @@ The reply says whether each change was `merged`, left the script `unchanged`, or
 it clashed. NOTES.md has the finer rules and the limits.
 
 ## What's proved, and what's only tested
-**Proved**
-- After any history of printed pages, the swap for an older copy removes exactly its outdated pages,
-  and inserts exactly the current ones that it lacks. Saving that history, labeling and ordering the
-  pages, and writing the reply are only tested.
-- A merge never moves a paragraph to another locked page or scene, and a locked page and its
-  lettered pages print no other page's text. Splitting a page into sheets loses no text.
-  That each of a page's paragraphs is printed, and that each changed page is reprinted, is only tested.
-- A merge never changes what's omitted, and never gives a new scene a number that the script has.
-  Printing the placeholder is only tested.
-- A merge leaves alone every paragraph that has changed since the edit's base. A rewrite or a cut
-  that's reported as merged is in the merged script. Where insertions and new scenes land, and
+**Proved,** of the code that works on a script in memory. Loading and saving its rows, labeling and
+ordering the pages, and writing the reply are only tested. src/promises.stet joins the main claims.
+- **Swapping.** After any history of printed pages, the swap for an older copy removes exactly its
+  outdated pages, and inserts exactly the current ones that it lacks.
+- **Printing.** Locking keeps the uploaded text in order, and issues every page. After a merge, every
+  touched page is reprinted, and the others are still right. A locked page and its lettered pages
+  have each of its paragraphs once, whole and in order, and no other page's text. That starts from a
+  paragraph's wrapped rows. Wrapping, and where sheets break, are only tested.
+- **Order.** A merge never moves a paragraph to another locked page or scene. If a script was in
+  order, it still is: each paragraph is read once, the old ones keep their order, a scene's
+  paragraphs stay together, and locked pages never run backward. That a new script's scenes and pages
+  are numbered in order is checked when it's saved.
+- **Merging.** Each change that's reported as merged is in the merged script. An insertion goes
+  directly after the paragraph that it names, and a new scene after the scene that it names. No other
+  paragraph is added or changed, and nor is one that has changed since the edit's base. A valid
+  change of any type is merged if nothing that it replaces has changed. The other outcomes, and
   keeping a clash for the coordinator, are only tested.
-- Stored text is opened only for someone on that script's crew, or by the checks below. This trusts
-  sign-in. What each role may do is only tested, apart from those checks.
+- **Scenes.** A merged omission omits its whole scene, whose page then says OMITTED with its number.
+  A merge never changes what's omitted, and never gives a new scene a number that the script has.
+  Which number it gets is only tested.
+- **Marks.** However many edits a reader has missed, each line of a paragraph is marked above their
+  revision, or else their copy of that locked page has it. A paragraph that has lost rows has a
+  marked row, and one that's cut or omitted leaves a mark in its place. That unchanged lines aren't
+  marked, and which row is marked beside dropped ones, are only tested.
+- **Access.** Stored text is opened only for someone on that script's crew, or by the checks below.
+  This trusts sign-in. What each role may do is only tested, apart from those checks.
+
+The proofs cover the calls that return. A panic fails its request, and saves nothing.
 
 **Checked on every write,** which saves nothing if one fails: paragraphs keep their pages and scenes,
-scene numbers are unique, omitted scenes stay omitted, pages change only in a new revision, `crew`
-can't change the script, and only a coordinator settles a clash or changes the crew.
+the reading order holds each paragraph once, scenes stay together and are omitted whole, pages count
+up from 1, scene numbers are unique, omitted scenes stay omitted, pages and paragraphs change only in
+a new revision, `crew` can't change the script, and only a coordinator settles a clash or changes the
+crew.
 
-**Only tested:** wrapping, page breaks and marks, mostly against a plain model of the whole service;
-edits at the same time; crashes, power loss and a full disk; and the largest script, on the built
-server.
+**Only tested**
+- The whole service against a plain model, on edits of several changes to every kind of paragraph.
+  Each receipt, refusal, page break, line and mark has to match.
+- That no reply gives away a script to a stranger, or a waiting clash to `crew`.
+- Edits at the same time; crashes, power loss and a full disk; and the largest script, on the built
+  server.
