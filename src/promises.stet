@@ -124,8 +124,16 @@ proof fn is_printed(script: Script, id: Size, page: Size, paper: [List<Line>], t
   prove ids_on(script, page).flat_map(it => text_of(script, it)).has(text)
 }
 
-// A reader took `copy_had` from the script `had`, in the revision `held`. `merge` and
-// `marks.marks_add_up` give `marks_changes` for any number of edits since.
+// `merge` claims these of one edit, so they hold across any number of edits.
+pub proof fn edits_add_up(first: Script, second: Script, third: Script, held: Int) {
+  require keeps_locks(first, second), marks_changes(first, second, held)
+  require keeps_locks(second, third), marks_changes(second, third, held)
+  claim keeps_locks(first, third) and marks_changes(first, third, held)
+
+  marks.marks_add_up(first, second, third, held)
+}
+
+// A reader took `copy_had` from the script `had`, in the revision `held`.
 pub proof fn changed_lines_are_marked(
   had: Script,
   now: Script,
