@@ -298,6 +298,25 @@ test "a rewrite in a scene that's since been omitted is kept, but can't be accep
   })
 }
 
+test "settling a clash makes room for another to wait" with scenarios {
+  set_time_limit(120s)
+  with_server(() => {
+    film = start_production("cora")
+    _ = film.send(film.writer, 0, [saying(1, "Who's there?")])
+    flood = List.filled(500, saying(1, "Go away."))
+    for _ in 0..20 { expect film.send(film.writer, 0, flood).status() == 200 }
+
+    changes: List<Change> = [saying(1, "Who is it?"), saying(2, "Enter.")]
+    expect film.send(film.writer, 0, changes).status() == 409
+
+    oldest = film.coordinator.get("{film.path}/clashes").text_at("clashes.0.id")
+    expect film.coordinator.post("{film.path}/clashes/{oldest}/reject", "").status() == 200
+    sent = film.send(film.writer, 0, changes)
+    expect sent.status() == 200
+    expect [0, 1].map(at => sent.text_at("changes.{at}.status")) == ["waiting", "merged"]
+  })
+}
+
 // With `only: []` there are no faults, and just the order of the server's tasks changes.
 test "of two rewrites at the same time, one merges and the other waits" with scenarios {
   with_server(() => {
