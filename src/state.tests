@@ -207,6 +207,21 @@ test "a script has at most 10,000 clashes" {
     == "This script can't keep any more clashes, so edit its latest revision."
 }
 
+test "whether a change can wait depends only on what's waiting, whatever was settled before" {
+  settled = Clash { ..clash, status: each(ClashStatus.accepted, :rejected) }
+  (settled_count, waiting_count) = (each(0, 5_000, 9_999), each(1, 5_000, 9_999, 10_000))
+  broken = broken_rule_after(
+    state => {
+      add_clashes(edit state, waiting_count - 1)
+      for i in 0..settled_count { state.clashes.put(("s", "old {i}"), Private("s", settled)) }
+    },
+    "writer",
+    state => state.clashes.put(("s", "latest"), Private("s", clash)),
+  )
+
+  expect (broken is none) == (waiting_count < 10_000)
+}
+
 fn accept(edit state: State, clash_id: Str) {
   state.clashes.put(("s", clash_id), Private("s", Clash { ..clash, status: :accepted }))
 }
