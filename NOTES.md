@@ -54,7 +54,7 @@ SPEC.md leaves these open. Each says what the service does until the owner decid
   unknown paragraph, edits a scene that was omitted by its base, or changes a paragraph twice.
   Repeating a rewrite, or cutting or omitting what has already gone, is just `unchanged`.
 - A waiting clash doesn't block other edits. Accepting it gets 409 if the text has changed since the
-  coordinator's own base. One in an omitted scene can only be rejected. Settled clashes are kept.
+  coordinator's own base. One in an omitted scene can only be rejected.
 
 ### People and limits
 - Anyone can sign up. A coordinator can appoint any member, without asking them, and a script always
@@ -62,6 +62,8 @@ SPEC.md leaves these open. Each says what the service does until the owner decid
 - Scripts and accounts can't be deleted.
 - A text has at most 10,000 bytes, and no line breaks or control characters. A title has at most 500.
 - A script has at most 2,000 scenes and 20,000 paragraphs, counting those that are omitted or cut,
-  and 1,000,000 bytes of text, counting each paragraph's scene number. It keeps at most 10,000
-  clashes and 2,000 people. A member creates at most 1,000 scripts.
+  and 1,000,000 bytes of text, counting each paragraph's scene number. It has at most 2,000 people.
+  A member creates at most 1,000 scripts.
+- At most 10,000 clashes can wait on a script. An edit that would add more is refused whole (409).
+  As many settled ones are kept, and settling another drops the one that was sent first.
 - An upload has at most 4 MB, and an edit at most 1 MB and 500 changes.

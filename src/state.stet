@@ -11,7 +11,9 @@ import ./roles { Action, Role }
 import ./script { Paragraph }
 import ./typeset { Revision }
 
-const max_clashes = 10_000
+// A script's waiting clashes have this much room, and so do its settled ones.
+pub const max_clashes = 10_000
+
 const max_crew = 2_000
 const max_scripts_per_creator = 1_000
 
@@ -50,11 +52,17 @@ pub data Clash {
   status: ClashStatus = :waiting,
 }
 
-pub data ClashIndexes { status: store.Index<(Text, Text)> }
+pub data ClashIndexes {
+  status: store.Index<(Text, Text)>,
+  waiting: store.Index<Text>,
+  settled: store.Index<Text>,
+}
 
 pub ClashIndexes is store.Indexes<(Text, Text), Private<Clash>> {
   fn add_keys(edit self, key: (Text, Text), stored: Private<Clash>) {
-    @status.add((key.0, stored.read_for_index(@status).status.name))
+    clash = stored.read_for_index(@status)
+    @status.add((key.0, clash.status.name))
+    if clash.status is :waiting { @waiting.add(key.0) } else { @settled.add(key.0) }
   }
 }
 
@@ -90,7 +98,7 @@ pub State is saved_state.Stored {
   // This runs after every change, whichever route made it. If a rule is broken, nothing is saved.
   fn rules(before: State, after: State, edit tx: Tx) {
     // A new table won't compile until it's listed here.
-    State { covers, paragraphs, slots, clashes, seats: _ } = after
+    State { covers, paragraphs, slots, clashes: _, seats: _ } = after
 
     is_kept = covers.all_changes(before.covers, (id, _, cover) => cover?.owner == id)
     tx.guard_rule("a script is never removed or given to another crew", is_kept)
@@ -130,23 +138,7 @@ pub State is saved_state.Stored {
     tx.guard_rule("only its editors change a script", by_editor)
 
     guard_order(before, after, edit tx)
-
-    is_settled_fairly = clashes.all_changes(before.clashes, ((id, _), was, now) => {
-      reader = private_rows.read_as(id)
-      may_settle = before.allows(tx.user_id, id, :settle_clashes)
-      is_fair_step(was?.read(reader), now?.read(reader), may_settle)
-    })
-
-    tx.guard_rule("a clash waits until a coordinator settles it, once", is_settled_fairly)
-
-    has_room =
-      clashes.all_changes(before.clashes, ((id, _), _, _) => clashes.count_under(id) <= max_clashes)
-    tx.guard_rule(
-      "a script has at most 10,000 clashes",
-      has_room,
-      message: "This script can't keep any more clashes, so edit its latest revision.",
-    )
-
+    guard_clashes(before, after, edit tx)
     guard_crew(before, after, edit tx)
   }
 }
@@ -171,9 +163,35 @@ fn stays_locked(was: Paragraph?, now: Paragraph?) -> Bool {
     and later.is_heading == earlier.is_heading
 }
 
+fn guard_clashes(before: State, after: State, edit tx: Tx) {
+  is_settled_fairly = after.clashes.all_changes(before.clashes, ((id, _), was, now) => {
+    reader = private_rows.read_as(id)
+    may_settle = before.allows(tx.user_id, id, :settle_clashes)
+    is_fair_step(was?.read(reader), now?.read(reader), may_settle)
+  })
+
+  tx.guard_rule("a clash waits until a coordinator settles it, once", is_settled_fairly)
+
+  has_room = after.clashes.all_changes(before.clashes, ((id, _), _, _) => {
+    after.clashes.count_by(it => it.waiting, id) <= max_clashes
+  })
+
+  tx.guard_rule(
+    "a script's waiting clashes fit their room",
+    has_room,
+    message: "Too many changes are waiting for the coordinator, so edit the latest revision.",
+  )
+
+  is_trimmed = after.clashes.all_changes(before.clashes, ((id, _), _, _) => {
+    after.clashes.count_by(it => it.settled, id) <= max_clashes
+  })
+
+  tx.guard_rule("a script's settled clashes fit their room", is_trimmed)
+}
+
 fn is_fair_step(was: Clash?, now: Clash?, may_settle: Bool) -> Bool {
-  later = now else return false
-  earlier = was else return later.status is :waiting
+  earlier = was else return now?.status == some(:waiting)
+  later = now else return may_settle and earlier.status is not :waiting
   may_settle and earlier == Clash { ..later, status: :waiting }
 }
 

@@ -201,10 +201,11 @@ fn add_clashes(edit state: State, count: Int) {
   for i in 0..count { state.clashes.put(("s", "new {i}"), Private("s", clash)) }
 }
 
-test "a script has at most 10,000 clashes" {
-  expect broken_rule("writer", state => add_clashes(edit state, 9_998)) is none
-  expect broken_rule("writer", state => add_clashes(edit state, 9_999))
-    == "This script can't keep any more clashes, so edit its latest revision."
+const no_room = "Too many changes are waiting for the coordinator, so edit the latest revision."
+
+test "a script has at most 10,000 waiting clashes" {
+  expect broken_rule("writer", state => add_clashes(edit state, 9_999)) is none
+  expect broken_rule("writer", state => add_clashes(edit state, 10_000)) == no_room
 }
 
 test "whether a change can wait depends only on what's waiting, whatever was settled before" {
@@ -233,4 +234,19 @@ test "a clash waits until a coordinator settles it, once" {
   expect broken_rule("coordinator", state => accept(edit state, "done")) == rule
   expect broken_rule("coordinator", state => accept(edit state, "new")) == rule
   expect broken_rule("coordinator", state => state.clashes.remove(("s", "open"))) == rule
+  expect broken_rule("coordinator", state => state.clashes.remove(("s", "done"))) is none
+  expect broken_rule("writer", state => state.clashes.remove(("s", "done"))) == rule
+}
+
+test "a script keeps at most 10,000 settled clashes" {
+  (count, settled) = (each(9_998, 9_999), Private("s", Clash { ..clash, status: :rejected }))
+  broken = broken_rule_after(
+    state => {
+      for i in 0..count { state.clashes.put(("s", "old {i}"), settled) }
+    },
+    "coordinator",
+    state => accept(edit state, "open"),
+  )
+
+  expect broken == if count == 9_998 { none } else { "a script's settled clashes fit their room" }
 }
