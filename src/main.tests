@@ -317,6 +317,26 @@ test "settling a clash makes room for another to wait" with scenarios {
   })
 }
 
+test "ten of the largest changes can wait, and ten are kept once they're settled" with scenarios {
+  set_time_limit(120s)
+  with_server(() => {
+    film = start_production("cora")
+    _ = film.send(film.director, 0, [omitting("1")])
+    largest: Change =
+      :insert(Insert { after: 1, paragraphs: List.filled(99, speech("a".repeat(10_000))) })
+    clashes = List.filled_by(10, _ => film.clash(film.writer, largest))
+    expect film.send(film.writer, 0, [largest]).status() == 409
+
+    for clash in clashes {
+      expect film.coordinator.post("{clash}/reject", "").status() == 200
+    }
+
+    expect film.coordinator.post("{film.clash(film.writer, largest)}/reject", "").status() == 200
+    expect clashes[..2].map(clash => film.coordinator.post("{clash}/reject", "").status())
+      == [404, 409]
+  })
+}
+
 // With `only: []` there are no faults, and just the order of the server's tasks changes.
 test "of two rewrites at the same time, one merges and the other waits" with scenarios {
   with_server(() => {
