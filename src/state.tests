@@ -1,5 +1,6 @@
 // These tests break each rule in `State.rules` on purpose. The routes never do, so nothing else
 // would notice if a rule were weakened or removed.
+import json
 
 const cover = Cover { title: "Tide", creator: "coordinator" }
 const heading = Paragraph { page: 1, scene: "1", is_heading: true, body: :omitted, changed_in: 0 }
@@ -221,6 +222,38 @@ test "whether a change can wait depends only on what's waiting, whatever was set
   )
 
   expect (broken is none) == (waiting_count < 10_000)
+}
+
+// Each place where a change can carry text, and a change that's made of tiny paragraphs.
+fn bulky_changes() -> List<Change> {
+  (long, short) = ("a".repeat(10_000), typeset.Content { kind: :action, text: "a" })
+  speech = typeset.Content { kind: :dialogue, speaker: long, parenthetical: long, text: long }
+  [
+    :rewrite(merge.Rewrite { paragraph: 1, content: speech }),
+    :insert(merge.Insert { after: 1, paragraphs: [speech, speech] }),
+    :insert(merge.Insert { after: 1, paragraphs: List.filled(1_000, script.Passage(short)) }),
+    :add_scene(merge.AddScene { after: "1", scene: script.NewScene { heading: long } }),
+    :omit_scene(merge.OmitScene { scene: long }),
+  ]
+}
+
+test "a script keeps 10 MB of waiting changes and 10 MB of settled ones, whatever their type" {
+  bulky = Clash { ..clash, change: each(bulky_changes()), status: each(ClashStatus.all) }
+  most = (10_000_000 - 2 * json.encode(clash.change).size) / json.encode(bulky.change).size
+  count = most + each(0, 1)
+  broken = broken_rule_after(
+    state => {
+      for i in 0..count { state.clashes.put(("s", "old {i}"), Private("s", bulky)) }
+    },
+    "coordinator",
+    state => if bulky.status is :waiting {
+      add_clashes(edit state, 1)
+    } else {
+      accept(edit state, "open")
+    },
+  )
+
+  expect (broken is none) == (count == most)
 }
 
 fn accept(edit state: State, clash_id: Str) {
