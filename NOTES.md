@@ -64,6 +64,7 @@ SPEC.md leaves these open. Each says what the service does until the owner decid
 - A script has at most 2,000 scenes and 20,000 paragraphs, counting those that are omitted or cut,
   and 1,000,000 bytes of text, counting each paragraph's scene number. It has at most 2,000 people.
   A member creates at most 1,000 scripts.
-- At most 10,000 clashes can wait on a script. An edit that would add more is refused whole (409).
-  As many settled ones are kept, and settling another drops the one that was sent first.
+- At most 10,000 clashes can wait on a script, with 10 MB of changes as JSON. An edit that would add
+  more is refused whole (409). Settled clashes have as much room again, and when that's full,
+  settling another drops those that were sent first.
 - An upload has at most 4 MB, and an edit at most 1 MB and 500 changes.

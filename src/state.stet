@@ -1,5 +1,6 @@
 // The stored data, and the rules that it follows. Rows are kept in memory, and each change is
 // synced to a log on disk before its response is sent.
+import json
 import server/private_rows { Private, Reader }
 import server/saved_state { Tx }
 import server/store
@@ -12,7 +13,8 @@ import ./script { Paragraph }
 import ./typeset { Revision }
 
 // A script's waiting clashes have this much room, and so do its settled ones.
-pub const max_clashes = 10_000
+const max_clashes = 10_000
+const max_clash_bytes = 10_000_000
 
 const max_crew = 2_000
 const max_scripts_per_creator = 1_000
@@ -52,6 +54,10 @@ pub data Clash {
   status: ClashStatus = :waiting,
 }
 
+// What it counts toward a script's room. JSON gives even the shortest paragraph some weight.
+fn Clash.bytes(self) -> Size { json.encode(@change).size }
+
+// The keys of `waiting` and `settled` are scripts, and their amounts are bytes.
 pub data ClashIndexes {
   status: store.Index<(Text, Text)>,
   waiting: store.Index<Text>,
@@ -62,7 +68,8 @@ pub ClashIndexes is store.Indexes<(Text, Text), Private<Clash>> {
   fn add_keys(edit self, key: (Text, Text), stored: Private<Clash>) {
     clash = stored.read_for_index(@status)
     @status.add((key.0, clash.status.name))
-    if clash.status is :waiting { @waiting.add(key.0) } else { @settled.add(key.0) }
+    edit room = if clash.status is :waiting { @waiting } else { @settled }
+    room.add_amount(key.0, clash.bytes())
   }
 }
 
@@ -172,8 +179,13 @@ fn guard_clashes(before: State, after: State, edit tx: Tx) {
 
   tx.guard_rule("a clash waits until a coordinator settles it, once", is_settled_fairly)
 
-  has_room = after.clashes.all_changes(before.clashes, ((id, _), _, _) => {
-    after.clashes.count_by(it => it.waiting, id) <= max_clashes
+  // Each room is checked only when a clash enters it, since older data may have more than fits.
+  has_room = after.clashes.all_changes(before.clashes, ((id, _), was, _) => {
+    was is not none
+      or fits_room(
+        after.clashes.count_by(it => it.waiting, id),
+        after.clashes.sum_by(it => it.waiting, id),
+      )
   })
 
   tx.guard_rule(
@@ -182,11 +194,24 @@ fn guard_clashes(before: State, after: State, edit tx: Tx) {
     message: "Too many changes are waiting for the coordinator, so edit the latest revision.",
   )
 
-  is_trimmed = after.clashes.all_changes(before.clashes, ((id, _), _, _) => {
-    after.clashes.count_by(it => it.settled, id) <= max_clashes
+  is_trimmed = after.clashes.all_changes(before.clashes, ((id, _), was, _) => {
+    was is none
+      or fits_room(
+        after.clashes.count_by(it => it.settled, id),
+        after.clashes.sum_by(it => it.settled, id),
+      )
   })
 
   tx.guard_rule("a script's settled clashes fit their room", is_trimmed)
+}
+
+fn fits_room(count: Int, bytes: Int) -> Bool { count <= max_clashes and bytes <= max_clash_bytes }
+
+pub fn State.has_room_to_settle(self, script_id: Str, clash: Clash) -> Bool {
+  fits_room(
+    @clashes.count_by(it => it.settled, script_id) + 1,
+    @clashes.sum_by(it => it.settled, script_id) + clash.bytes(),
+  )
 }
 
 fn is_fair_step(was: Clash?, now: Clash?, may_settle: Bool) -> Bool {

@@ -256,6 +256,23 @@ test "a script keeps 10 MB of waiting changes and 10 MB of settled ones, whateve
   expect (broken is none) == (count == most)
 }
 
+test "older data that overfills one room doesn't stop a clash from entering the other" {
+  bulky = Clash { ..clash, change: bulky_changes()[0], status: each(ClashStatus.all) }
+  broken = broken_rule_after(
+    state => {
+      for i in 0..400 { state.clashes.put(("s", "old {i}"), Private("s", bulky)) }
+    },
+    "coordinator",
+    state => if bulky.status is :waiting {
+      accept(edit state, "open")
+    } else {
+      add_clashes(edit state, 1)
+    },
+  )
+
+  expect broken is none
+}
+
 fn accept(edit state: State, clash_id: Str) {
   state.clashes.put(("s", clash_id), Private("s", Clash { ..clash, status: :accepted }))
 }
