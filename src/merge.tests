@@ -143,3 +143,9 @@ test "omitting a scene clashes with work on it, whichever comes first" {
   expect merge(edit script, 1, [work]) fails Refused { reason: :scene_omitted, at: 0 }
   expect merge(edit script, 1, [omitting("9")]) fails Refused { reason: :unknown_scene, at: 0 }
 }
+
+test "a heading stays with its scene's text when the first paragraph is cut" {
+  var script = locked([[44], [1, 3]])
+  _ = merge(edit script, 0, [cutting(3), rewriting(4, "b", 8)])
+  expect script.print_touched_pages()[1].map(sheet => sheet.size) == [46, 12]
+}
