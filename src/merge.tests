@@ -149,3 +149,25 @@ test "a heading stays with its scene's text when the first paragraph is cut" {
   _ = merge(edit script, 0, [cutting(3), rewriting(4, "b", 8)])
   expect script.print_touched_pages()[1].map(sheet => sheet.size) == [46, 12]
 }
+
+type Height = Size where 1 <= it <= 60
+
+// Scene 2 has paragraphs of these heights, some of them cut. It's tried at each place on its page.
+test "no sheet ends with a heading whose scene goes on" (paragraphs: [(Height, Bool); 4]) {
+  var script = locked([[1], []])
+  for (height, is_cut) in paragraphs {
+    id = script.paragraphs.size
+    _ = merge(edit script, 0, [
+      :insert(Insert { after: id - 1, paragraphs: [action("b", height)] }),
+    ])
+    if is_cut { _ = merge(edit script, script.revision, [cutting(id)]) }
+  }
+
+  for above in 2..=55 {
+    _ = merge(edit script, script.revision, [rewriting(1, "a", above)])
+    for sheet in script.print_touched_pages()[1] {
+      ends_with_heading = sheet.last_where(line => not line.text.is_empty())?.scene is not none
+      expect not ends_with_heading or paragraphs.all(((_, is_cut)) => is_cut)
+    }
+  }
+}

@@ -296,15 +296,18 @@ fn blocks(entries: [Entry]) -> List<List<Line>> {
 
 const blank = Line { text: "" }
 
-// Fills sheets of 55 lines. A heading and the paragraph under it move to the next sheet together.
+// Fills sheets of 55 lines. A heading and the first text under it move to the next sheet together.
 fn lay_out(paragraphs: [List<Line>]) -> List<List<Line>> {
-  var units = List<List<Line>>()
-  for at, lines in paragraphs {
-    if at > 0 and paragraphs[at - 1][0].scene is not none and lines[0].scene is none {
+  var units = List<List<Line>>(), awaits_text = false
+  for lines in paragraphs {
+    is_heading = lines[0].scene is not none
+    if awaits_text and not is_heading {
       units[units.size - 1] += [blank] + lines
     } else {
       units.push(lines)
     }
+
+    if not lines[0].text.is_empty() { awaits_text = is_heading }
   }
 
   var paper = List<List<Line>>()
