@@ -27,9 +27,8 @@ SPEC.md leaves these open. Each says what the service does until the owner decid
 ## Other rules
 ### Pages
 - A page has 55 lines of 60 columns. It breaks between paragraphs, and a heading stays with its
-  scene's first paragraph. Only a paragraph that can't fit on a page, with any heading before it, is
-  split. It runs on to a lettered page even in revision 0. If a scene's first paragraph is cut, the
-  heading stays only with the empty line that it leaves.
+  scene's first text on that locked page, even across a cut. Only a paragraph that can't fit on a
+  page, with any heading before it, is split. It runs on to a lettered page even in revision 0.
 - New text goes on the locked page of the paragraph that it follows. Text is never pulled back to
   fill a short page, and a locked page that loses all of its text says PAGE OMITTED.
 - A page that has changed is in both `remove` and `insert`.

@@ -55,9 +55,11 @@ fn first_sheet_size(lines: [Line]) -> Size {
   lines_per_sheet
 }
 
-// Whether a break at this line would part a heading from its scene's first paragraph.
+// Whether a break at this line would part a heading from its scene's text. The empty line that
+// cuts leave isn't text, so this looks past it.
 fn strands_heading(lines: [Line], at: Size) -> Bool {
   require 1 <= at < lines.size
 
-  lines[at - 1].scene is not none and lines.get(at + 1) is some(next) and next.scene is none
+  above = if lines[at - 1].text.is_empty() { at - 3 } else { at - 1 }
+  lines.get(above)?.scene is not none and lines.get(at + 1) is some(next) and next.scene is none
 }
