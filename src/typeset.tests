@@ -24,6 +24,10 @@ test "a word that's wider than the page is split, by the columns that it takes" 
   expect lines_of(action("潮".repeat(31))) == ["潮".repeat(30), "潮"]
 }
 
+test "letters that join into one character stay on the page too" {
+  expect lines_of(action("\u{1100}".repeat(31))) == ["\u{1100}".repeat(30), "\u{1100}"]
+}
+
 test "a paragraph is refused if it can't be printed" {
   sent = each(
     `{"kind":"action","text":" "}`,
