@@ -48,6 +48,39 @@ test "wrapping loses no text and stays on the page" (text: Words, copies: u8) {
   expect lines.join("").replace(" ", "") == long.replace(" ", "")
 }
 
+// These join their neighbors, or take more or less than one column.
+const awkward: List<Text> = [
+  "a",
+  " ",
+  "潮",
+  "\u{301}",
+  "\u{600}",
+  "\u{915}",
+  "\u{93f}",
+  "\u{94d}",
+  "\u{1100}",
+  "\u{1161}",
+  "\u{200d}",
+  "\u{2764}",
+  "\u{fe0f}",
+  "\u{ff9e}",
+  "\u{1f1e6}",
+  "\u{1f3fb}",
+  "\u{1f468}",
+]
+
+test "wrapping loses no text and stays on the page, however its characters join" {
+  first = each(awkward)
+  for second in awkward {
+    for third in awkward {
+      long = "{first}{second}{third}".repeat(40)
+      lines = wrap(long, indent: 10, width: 35)
+      expect lines.all(line => unicode.display_width(line) <= 45)
+      expect lines.join("").replace(" ", "") == long.replace(" ", "")
+    }
+  }
+}
+
 // Returns an action with one full row for each letter.
 fn rows_of_letters(letters: Str) -> Content {
   action(letters.char_list().map(letter => "{letter}".repeat(page_columns)).join(" "))
