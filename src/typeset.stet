@@ -121,17 +121,33 @@ fn split_to_fit(line: Str, width: Size) -> List<Text> {
   if unicode.display_width(line) <= width { return [line] }
 
   var pieces = List<Text>(), piece = "", used = 0
-  for grapheme in unicode.graphemes(line) {
-    columns = unicode.display_width(grapheme)
+  for (part, columns) in unbreakable_parts(line, width) {
     if used > 0 and used + columns > width {
       pieces.push(replace(edit piece, ""))
       used = 0
     }
 
-    piece.add(grapheme)
+    piece.add(part)
     used += columns
   }
 
   pieces.push(piece)
   pieces
+}
+
+// Returns a line's graphemes, and the columns that each takes. Any number of letters can join into
+// one, so a grapheme that's wider than a line is taken apart. Each of its characters then counts
+// for a column at least, since one with no width of its own may widen its neighbor.
+fn unbreakable_parts(line: Str, width: Size) -> List<(Text, Int)> {
+  var parts = List<(Text, Int)>()
+  for grapheme in unicode.graphemes(line) {
+    columns = unicode.display_width(grapheme)
+    if columns <= width {
+      parts.push((grapheme, columns))
+    } else {
+      for c in grapheme.chars { parts.push(("{c}", max(unicode.display_width("{c}"), 1))) }
+    }
+  }
+
+  parts
 }

@@ -73,7 +73,7 @@ test "wrapping loses no text and stays on the page, however its characters join"
   first = each(awkward)
   for second in awkward {
     for third in awkward {
-      long = "{first}{second}{third}".repeat(40)
+      long = "{first}{second}{third}".repeat(40) + " {first}{second}{third.repeat(80)}"
       lines = wrap(long, indent: 10, width: 35)
       expect lines.all(line => unicode.display_width(line) <= 45)
       expect lines.join("").replace(" ", "") == long.replace(" ", "")
