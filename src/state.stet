@@ -138,7 +138,8 @@ pub State is saved_state.Stored {
 
     tx.guard_rule("an omitted scene stays omitted", stays_omitted)
 
-    by_editor = paragraphs.all_changes(before.paragraphs, ((id, _), _, _) => {
+    // This covers its pages and paragraphs too, since they change only along with its revision.
+    by_editor = covers.all_changes(before.covers, (id, _, _) => {
       before.allows(tx.user_id, id, :change_text) or before.allows(tx.user_id, id, :change_scenes)
     })
 

@@ -191,6 +191,14 @@ test "only its editors change a script" {
     == "only its editors change a script"
 }
 
+test "nobody else changes a script's pages or its title either" {
+  (member, rule) = (each("crew", "stranger"), "only its editors change a script")
+  expect broken_rule(member, state => reprint(edit state, changed_in: 1, latest: 1)) == rule
+
+  retitled = Private("s", Cover { ..cover, title: "Ebb", order: [0] })
+  expect broken_rule(member, state => state.covers.put("s", retitled)) == rule
+}
+
 const clash = Clash {
   author: "writer",
   sent_at: Moment.epoch(),
