@@ -14,6 +14,38 @@ pub spec fn names(change: Change, id: Int, paragraph: Paragraph) -> Bool {
   }
 }
 
+// Whether the change replaces this paragraph, or was to follow it in a scene that's now omitted.
+pub spec fn stands_in_way(change: Change, id: Int, paragraph: Paragraph) -> Bool {
+  names(change, id, paragraph)
+    or (change is :insert(wanted) and id == wanted.after and paragraph.body is :omitted)
+}
+
+// Whether something in the change's way has changed since its author read the script.
+pub spec fn is_overtaken(script: Script, change: Change, base: Int) -> Bool {
+  any id, paragraph in script.paragraphs {
+    paragraph.changed_in > base and stands_in_way(change, id, paragraph)
+  }
+}
+
+// Whether the change makes sense in this script, and would make a difference to it.
+pub spec fn is_worth_making(script: Script, change: Change) -> Bool {
+  match change {
+    :rewrite(wanted) => script.paragraphs.get(wanted.paragraph) is some(was)
+      and was.body is not :omitted
+      and was.is_heading == (wanted.content.kind is :heading)
+      and was.content() != wanted.content
+    :cut(wanted) => script.paragraphs.get(wanted.paragraph) is some(was)
+      and was.body is :written(..)
+      and not was.is_heading
+    :insert(wanted) => script.paragraphs.get(wanted.after) is some(was) and was.body is not :omitted
+    :add_scene(wanted) => wanted.after == "start"
+      or any id in script.order { script.paragraphs.get(id)?.scene == wanted.after }
+    :omit_scene(wanted) => any was in script.paragraphs {
+      was.scene == wanted.scene and was.body is not :omitted
+    }
+  }
+}
+
 pub spec fn count_added(outcome: Outcome) -> Int {
   if outcome is :merged(added) { added.size } else { 0 }
 }

@@ -1,7 +1,9 @@
 // Merges an edit into a script, paragraph by paragraph. An edit names its `base`, the revision that
 // its author was reading. A change clashes if what it would replace has changed since then.
 import json { Json }
-import ./landing { count_added, has_landed, is_in_place, keeps_omissions, names }
+import ./landing {
+  count_added, has_landed, is_in_place, is_overtaken, is_worth_making, keeps_omissions, names,
+}
 import ./marks { marks_changes }
 import ./numbering
 import ./outline { has_distinct_scenes, is_in_order }
@@ -72,6 +74,12 @@ pub spec fn keeps_order(was: Script, now: Script) -> Bool {
   every count in 0..=was.paragraphs.size { now.order_of_first(count) == was.order_of_first(count) }
 }
 
+spec fn is_clear(script: Script, change: Change, base: Int) -> Bool {
+  base <= script.revision
+    and is_worth_making(script, change)
+    and not is_overtaken(script, change, base)
+}
+
 spec fn changes_only_named(
   was: Script,
   now: Script,
@@ -126,6 +134,18 @@ pub fn merge(edit script: Script, base: Revision, changes: [Change]) -> List<Out
     every held in 0..=old script.revision { marks_changes(old script, script, held) }
   }
 
+  // A change waits only for work that its author hadn't seen. Otherwise, an edit of one sensible
+  // change is merged.
+  claim if succeeds {
+    result.size == changes.size and every i in 0..changes.size {
+      if result[i] is :clashed { is_overtaken(old script, changes[i], base) }
+    }
+  }
+
+  claim if changes.size == 1 and is_clear(old script, changes[0], base) {
+    succeeds and result.first() is some(:merged(_))
+  }
+
   // Nothing else is changed or added.
   claim if succeeds { changes_only_named(old script, script, changes, result) }
 
@@ -143,6 +163,12 @@ pub fn merge(edit script: Script, base: Revision, changes: [Change]) -> List<Out
         is_in_place(script, changes[i], added)
       }
     }
+
+    invariant every i in 0..done {
+      if outcomes[i] is :clashed { is_overtaken(old script, changes[i], base) }
+    }
+
+    invariant if done > 0 and is_clear(old script, changes[0], base) { outcomes[0] is :merged(_) }
 
     spec was = script
     outcome = apply(edit script, base, change) catch reason { fail Refused { reason, at: done } }
@@ -181,6 +207,14 @@ fn apply(edit script: Script, base: Revision, change: Change) -> Outcome {
       has_landed(script, change, added, script.revision + 1)
     } else {
       script == old script
+    }
+  }
+
+  claim if is_clear(old script, change, base) { succeeds and result is :merged(_) }
+  claim if succeeds and result is :clashed {
+    any id, paragraph in script.paragraphs {
+      base < paragraph.changed_in <= script.revision
+        and landing.stands_in_way(change, id, paragraph)
     }
   }
 
