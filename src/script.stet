@@ -111,15 +111,20 @@ pub fn Script.add(edit self, position: Size, added: [Paragraph]) -> List<Size> {
 
 // Numbers the scenes and the pages from 1, and returns revision 0.
 pub fn lock(scenes: [NewScene]) -> Script {
-  // It has the scenes' text and no other, in order. The store checks its numbers.
+  // It has the scenes' text and no other, in order. The store checks its page numbers.
   claim result.is_first_draft_of(scenes.flat_map(scene => scene.wording()))
+  claim result.paragraphs.map(paragraph => paragraph.scene) == numbers_of(scenes)
 
   var script = Script {}
   for index, scene in scenes {
+    invariant script.paragraphs.map(it => it.scene) == numbers_of(scenes[..index])
+
     contents = scene.contents()
     spec done = scenes[..index].flat_map(it => it.wording())
     for at, content in contents {
       invariant script.is_first_draft_of(done + contents[..at])
+      invariant script.paragraphs.map(it => it.scene)
+        == numbers_of(scenes[..index]) + contents[..at].map(_ => "{index + 1}")
 
       script.order.push(script.paragraphs.size)
       script.paragraphs.push(Paragraph(content, page: 0, scene: "{index + 1}", revision: 0))
@@ -130,7 +135,11 @@ pub fn lock(scenes: [NewScene]) -> Script {
   // number of its own, and will be printed as a lettered page.
   var page = 0, placed = 0
   for sheet in sheets.split(script.lines_of(script.order)) {
+    invariant script.paragraphs.map(it => it.scene) == numbers_of(scenes)
+
     for at, line in sheet {
+      invariant script.paragraphs.map(it => it.scene) == numbers_of(scenes)
+
       if line.paragraph != placed { continue }
       if at == 0 { page += 1 }
       script.paragraphs[placed].page = page
@@ -139,6 +148,12 @@ pub fn lock(scenes: [NewScene]) -> Script {
   }
 
   script
+}
+
+// Each paragraph's scene number, when the scenes are counted from 1.
+pub spec fn numbers_of(scenes: [NewScene]) -> [Text] {
+  last = scenes.last() else return []
+  numbers_of(scenes[..scenes.size - 1]) + last.wording().map(_ => "{scenes.size}")
 }
 
 pub spec fn Script.is_first_draft_of(self, contents: [Content]) -> Bool {
