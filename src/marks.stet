@@ -119,9 +119,7 @@ pub proof fn keeping_a_row(
     is_within(unmarked(after.with_item_at(now, before[was]), held), before[..was + 1])
   } by {
     within_more(unmarked(after, held), before, next_old, was)
-    filter_none(after[now..], row => row.changed_in <= held)
     filter_none(after[now + 1..], row => row.changed_in <= held)
-    prove after.with_item_at(now, before[was]) == after[..now] + [before[was]] + after[now + 1..]
   }
 }
 

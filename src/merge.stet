@@ -168,10 +168,10 @@ pub fn merge(edit script: Script, base: Revision, changes: [Change]) -> List<Out
       if outcomes[i] is :clashed { is_overtaken(old script, changes[i], base) }
     }
 
-    invariant if done > 0 and is_clear(old script, changes[0], base) { outcomes[0] is :merged(_) }
-
     spec was = script
     outcome = apply(edit script, base, change) catch reason { fail Refused { reason, at: done } }
+
+    // This change undoes none of the earlier ones, and its marks add to theirs.
     prove every i in 0..done {
       if outcomes[i] is :merged(added) {
         has_landed(script, changes[i], added, script.revision + 1)

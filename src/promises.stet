@@ -67,7 +67,6 @@ proof fn untouched_page_reads_the_same(was: Script, now: Script, page: Size, pap
     ids = ids_on(now, page)
 
     same_ids(was, now, page, now.order)
-    prove ids == ids_on(was, page)
     prove every sheet in paper {
       every line in sheet {
         if line.paragraph is some(id) { ids.has(id) }

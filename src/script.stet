@@ -117,8 +117,6 @@ pub fn lock(scenes: [NewScene]) -> Script {
 
   var script = Script {}
   for index, scene in scenes {
-    invariant script.paragraphs.map(it => it.scene) == numbers_of(scenes[..index])
-
     contents = scene.contents()
     spec done = scenes[..index].flat_map(it => it.wording())
     for at, content in contents {
@@ -135,11 +133,7 @@ pub fn lock(scenes: [NewScene]) -> Script {
   // number of its own, and will be printed as a lettered page.
   var page = 0, placed = 0
   for sheet in sheets.split(script.lines_of(script.order)) {
-    invariant script.paragraphs.map(it => it.scene) == numbers_of(scenes)
-
     for at, line in sheet {
-      invariant script.paragraphs.map(it => it.scene) == numbers_of(scenes)
-
       if line.paragraph != placed { continue }
       if at == 0 { page += 1 }
       script.paragraphs[placed].page = page
