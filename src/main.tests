@@ -221,6 +221,26 @@ test "writers change the text, and assistant directors the scenes" with scenario
   })
 }
 
+// The access test can't make up every type of change by itself.
+test "another production's coordinator can send no type of change" with scenarios {
+  with_server(() => {
+    (film, rival) = (start_production("cora"), start_production("rex"))
+    changes: List<Change> = [
+      saying(1, "Hello."),
+      :insert(Insert { after: 1, paragraphs: [speech("Wait.")] }),
+      :cut(Cut { paragraph: 2 }),
+      :add_scene(AddScene { after: "1", scene: NewScene { heading: "EXT. PIER" } }),
+      omitting("2"),
+    ]
+
+    for change in changes {
+      expect film.send(rival.coordinator, 0, [change]).status() == 404
+    }
+
+    expect film.send(film.coordinator, 0, changes).int_at("revision") == 1
+  })
+}
+
 test "an edit with a bad change saves nothing, and the reply says which it is" with scenarios {
   with_server(() => {
     film = start_production("cora")

@@ -44,6 +44,21 @@ test "making the same change as someone else isn't a clash, or a revision" {
   expect script.revision == 1
 }
 
+test "only a change that merged stops its edit from naming that paragraph again" {
+  var script = two_pages()
+  expect merge(edit script, 0, [rewriting(1, "a", 2), rewriting(1, "b", 2), rewriting(1, "b", 2)])
+    == [:unchanged, merged, :unchanged]
+  expect merge(edit script, 0, [rewriting(1, "c", 2), cutting(1)]) == [:clashed, :clashed]
+}
+
+test "a lettered page stays for the mark of a cut that has no room on its locked page" {
+  var script = two_pages()
+  _ = merge(edit script, 0, [inserting(3, "b")])
+  _ = merge(edit script, 1, [cutting(6)])
+  expect script.print_touched_pages()[1][1].map(line => (line.text[..], line.changed_in))
+    == [("", 2)]
+}
+
 test "insertions at one place are all kept, even after a paragraph that was cut" {
   var script = two_pages()
   _ = merge(edit script, 0, [cutting(1)])
