@@ -2,6 +2,17 @@
 
 ## Open questions
 SPEC.md leaves these open. Each says what the service does until the owner decides.
+- **Who may sign up and create scripts?** Anyone, and the quotas don't protect the server from them.
+  About 40 of the largest scripts fill a server with 1 GB, and then no production can save an edit.
+  The alternative is accounts by invitation, each with a quota that suits the machine.
+- **In what order do several additions at one place go?** The later goes first, even within one
+  edit. So three scenes that are each sent as after 12 read backward, as AA12A, A12A and 12A, and
+  those numbers are for good. The alternative is to keep an edit's own order.
+- **May a change name a paragraph or a scene that's newer than its base?** Yes, so that an author can
+  build on a receipt. But a client that guesses the next id may hit someone else's paragraph, and its
+  insertion then lands there. The alternative is to refuse it, or have it wait.
+- **Is a sheet issued just for a cut's mark?** Yes. If page 12 is full and all of 12A is cut, 12A
+  stays, with one marked empty line. The alternative is to withdraw it and mark page 12's last line.
 - **Is a lettered page locked once it's issued?** No. Text flows among 12, 12A and 12B, and a
   lettered page is withdrawn when it's no longer needed. Only the numbered pages are locked.
 - **Does the coordinator release revisions in batches?** No. Every edit that changes the script is
@@ -41,6 +52,7 @@ SPEC.md leaves these open. Each says what the service does until the owner decid
 - Scenes added after 12 are 12A, 12B and so on. Where that would be out of order, a letter goes in
   front of the next scene's number: A12A is between 12 and 12A, and A1 is before 1.
 - A heading can be rewritten, but not cut.
+- In plain text, a scene number of over five characters pushes its line to the right.
 
 ### Merging
 - A speech, with its speaker and parenthetical, is one paragraph.
@@ -50,16 +62,19 @@ SPEC.md leaves these open. Each says what the service does until the owner decid
 - Insertions don't clash with each other. The later one goes directly after the paragraph it names.
 - Rewriting a paragraph that was cut restores it.
 - An edit is refused whole (422) if one of its changes makes no sense, such as one that names an
-  unknown paragraph, edits a scene that was omitted by its base, or changes a paragraph twice.
-  Repeating a rewrite, or cutting or omitting what has already gone, is just `unchanged`.
+  unknown paragraph, edits a scene that was omitted by its base, or changes what the same edit has
+  already merged. Two changes to one paragraph may both wait. Repeating a rewrite, or cutting or
+  omitting what has already gone, is just `unchanged`.
 - A waiting clash doesn't block other edits. Accepting it gets 409 if the text has changed since the
-  coordinator's own base. One in an omitted scene can only be rejected.
+  coordinator's own base. A rewrite or an insertion in an omitted scene can only be rejected.
 
 ### People and limits
-- Anyone can sign up. A coordinator can appoint any member, without asking them, and a script always
-  has a coordinator. To anyone who isn't on it, a script is a 404.
+- Anyone can sign up. A coordinator can appoint any member, without asking them, and only a
+  coordinator can take them off. A script always has a coordinator. To anyone who isn't on it, a
+  script is a 404.
 - Scripts and accounts can't be deleted.
-- A text has at most 10,000 bytes, and no line breaks or control characters. A title has at most 500.
+- A text has at most 10,000 bytes, and no line breaks or control characters. A title has at most 500,
+  of any characters.
 - A script has at most 2,000 scenes and 20,000 paragraphs, counting those that are omitted or cut,
   and 1,000,000 bytes of text, counting each paragraph's scene number. It has at most 2,000 people.
   A member creates at most 1,000 scripts.

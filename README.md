@@ -81,7 +81,8 @@ coordinator may send any type of change:
 | `omit_scene` | `scene` (its number) | Assistant director |
 
 The reply says whether each change was `merged`, left the script `unchanged`, or is `waiting` because
-it clashed. NOTES.md has the finer rules and the limits.
+it clashed. Take a new paragraph's id or a new scene's number from that reply, since someone else may
+get the next one first. NOTES.md has the finer rules and the limits.
 
 ## What's proved, and what's only tested
 **Proved,** of the code that works on a script in memory. Loading and saving its rows, labeling and
@@ -94,13 +95,14 @@ ordering the pages, and writing the reply are only tested. src/promises.stet joi
   paragraph's wrapped rows. Wrapping, and where sheets break, are only tested.
 - **Order.** A merge never moves a paragraph to another locked page or scene. If a script was in
   order, it still is: each paragraph is read once, the old ones keep their order, a scene's
-  paragraphs stay together, and locked pages never run backward. That a new script's scenes and pages
-  are numbered in order is checked when it's saved.
+  paragraphs stay together, and locked pages never run backward. A new script's scenes are numbered
+  from 1. That its pages are too is checked when it's saved.
 - **Merging.** Each change that's reported as merged is in the merged script. An insertion goes
   directly after the paragraph that it names, and a new scene after the scene that it names. No other
-  paragraph is added or changed, and nor is one that has changed since the edit's base. A valid
-  change of any type is merged if nothing that it replaces has changed. The other outcomes, and
-  keeping a clash for the coordinator, are only tested.
+  paragraph is added or changed, and nor is one that has changed since the edit's base. A change waits
+  only if what it replaces has changed since then, or its scene has been omitted. Otherwise an edit
+  of one valid change is merged, if it makes a difference. Which other changes are refused or
+  `unchanged`, and keeping a clash for the coordinator, are only tested.
 - **Scenes.** A merged omission omits its whole scene, whose page then says OMITTED with its number.
   A merge never changes what's omitted, and never gives a new scene a number that the script has.
   Which number it gets is only tested.
@@ -116,8 +118,8 @@ The proofs cover the calls that return. A panic fails its request, and saves not
 **Checked on every write,** which saves nothing if one fails: paragraphs keep their pages and scenes,
 the reading order holds each paragraph once, scenes stay together and are omitted whole, pages count
 up from 1, scene numbers are unique, omitted scenes stay omitted, pages and paragraphs change only in
-a new revision, `crew` can't change the script, and only a coordinator settles a clash or changes the
-crew.
+a new revision, `crew` can't change the script, only a coordinator settles a clash or changes the
+crew, a waiting clash is never dropped, and a script's clashes stay within their limits.
 
 **Only tested**
 - The whole service against a plain model, on edits of several changes to every kind of paragraph.
