@@ -2,25 +2,11 @@
 
 ## Open questions
 SPEC.md leaves these open. Each says what the service does until the owner decides.
-- **Who may sign up and create scripts?** Anyone, and the quotas don't protect the server from them.
-  About 40 of the largest scripts fill a server with 1 GB, and then no production can save an edit.
-  The alternative is accounts by invitation, each with a quota that suits the machine.
 - **In what order do several additions at one place go?** The later goes first, even within one
   edit. So three scenes that are each sent as after 12 read backward, as AA12A, A12A and 12A, and
   those numbers are for good. The alternative is to keep an edit's own order.
-- **May a change name a paragraph or a scene that's newer than its base?** Yes, so that an author can
-  build on a receipt. But a client that guesses the next id may hit someone else's paragraph, and its
-  insertion then lands there. The alternative is to refuse it, or have it wait.
 - **Is a sheet issued just for a cut's mark?** Yes. If page 12 is full and all of 12A is cut, 12A
   stays, with one marked empty line. The alternative is to withdraw it and mark page 12's last line.
-- **Is a lettered page locked once it's issued?** No. Text flows among 12, 12A and 12B, and a
-  lettered page is withdrawn when it's no longer needed. Only the numbered pages are locked.
-- **Does the coordinator release revisions in batches?** No. Every edit that changes the script is
-  a revision, and the crew can fetch it at once.
-- **Can an omitted scene come back?** No, since that would look like its number being reused. Its
-  text can be added as a new scene.
-- **Does a script arrive with page numbers of its own?** No. The service numbers its scenes and
-  pages when it's uploaded, and they're locked from then on.
 
 ## Rules that must always hold
 1. When I swap in the pages that I'm sent, my copy is identical to the current script, however old
@@ -34,9 +20,13 @@ SPEC.md leaves these open. Each says what the service does until the owner decid
 7. An edit that was acknowledged is never lost.
 8. A script reads in order: each paragraph once, a scene's paragraphs together under its heading, and
    locked pages counting up from 1. An edit changes and reorders nothing that it doesn't name.
+9. When `CREATE_KEY` is set, nobody creates a script without it. It never shows in a reply or the log.
 
 ## Other rules
 ### Pages
+- The service numbers a script's scenes and pages when it's uploaded, and they're locked from then on.
+- Only the numbered pages are locked. Text flows among 12, 12A and 12B, and a lettered page is
+  withdrawn when it's no longer needed.
 - A page has 55 lines of 60 columns. It breaks between paragraphs, and a heading stays with its
   scene's first text on that locked page, even across a cut. Only a paragraph that can't fit on a
   page, with any heading before it, is split. It runs on to a lettered page even in revision 0.
@@ -51,10 +41,14 @@ SPEC.md leaves these open. Each says what the service does until the owner decid
 ### Scenes
 - Scenes added after 12 are 12A, 12B and so on. Where that would be out of order, a letter goes in
   front of the next scene's number: A12A is between 12 and 12A, and A1 is before 1.
+- An omitted scene can't come back. Its text can be added as a new scene.
 - A heading can be rewritten, but not cut.
 - In plain text, a scene number of over five characters pushes its line to the right.
 
 ### Merging
+- Every edit that changes the script is a revision, and the crew can fetch it at once.
+- A change may name a paragraph or a scene that's newer than its base, so that an author can build on
+  a receipt.
 - A speech, with its speaker and parenthetical, is one paragraph.
 - A rewrite or a cut clashes if its paragraph has changed since the base, even by the same person,
   unless it would change nothing. Omitting a scene clashes with any change in it since the base, and
@@ -72,6 +66,7 @@ SPEC.md leaves these open. Each says what the service does until the owner decid
 - Anyone can sign up. A coordinator can appoint any member, without asking them, and only a
   coordinator can take them off. A script always has a coordinator. To anyone who isn't on it, a
   script is a 404.
+- An upload that's malformed gets 400, with or without the key. A retried upload needs the key too.
 - Scripts and accounts can't be deleted.
 - A text has at most 10,000 bytes, and no line breaks or control characters. A title has at most 500,
   of any characters.
