@@ -12,6 +12,7 @@ import ./model { Model }
 import ./pages { PageView, Replacements, WholeCopy }
 import ./samples
 import ./script { NewScene }
+import ./sheets { Line }
 import ./typeset { Content }
 
 fn with_server(scenario: fn()) { scenarios.run(main, scenario) }
@@ -57,9 +58,11 @@ fn draft(name: Str) -> Text {
 }
 
 // `name` goes into every name and text, which is how the access test recognizes a leak.
-fn start_production(name: Str) -> Production {
+fn start_production(name: Str) -> Production { produce(name, draft(name)) }
+
+fn produce(name: Str, upload: Str) -> Production {
   coordinator = sign_up(name)
-  created = coordinator.post("/scripts", draft(name))
+  created = coordinator.post("/scripts", upload)
   path = "/scripts/{created.text_at("id")}"
   Production {
     writer: hire(coordinator, path, "{name}-writer", "writer"),
@@ -218,6 +221,78 @@ test "writers change the text, and assistant directors the scenes" with scenario
       == `[{"status":"merged","paragraphs":[6],"scene":"1A"},{"status":"merged"}]`
     expect film.send(film.writer, 0, [inserting]).json_at("changes.0.paragraphs") == "[7]"
     expect film.grip.get(film.path).json_at("scenes.2.omitted") == "true"
+  })
+}
+
+fn action(text: Str) -> Content { Content { kind: :action, text } }
+
+// Two scenes, each with a heading and an action: paragraphs 0 and 1, and then 2 and 3. They take a
+// line each, apart from paragraph 1.
+fn short_draft(first_height: Size = 1) -> Text {
+  scenes = [
+    NewScene { heading: "INT. HUT - DAY", paragraphs: [samples.action("a", first_height)] },
+    NewScene { heading: "EXT. SHORE - NIGHT", paragraphs: [action("Waves.")] },
+  ]
+
+  json.object().put("title", "Tide").put("scenes", scenes).finish()
+}
+
+fn adding_scene(after: Str, heading: Str) -> Change {
+  :add_scene(AddScene { after, scene: NewScene { heading } })
+}
+
+fn inserting_actions(after: Size, texts: [Str]) -> Change {
+  :insert(Insert { after, paragraphs: texts.map(text => script.Passage(action(text))) })
+}
+
+// Returns the scene numbers on the edit's receipt.
+fn Production.add_scenes(self, base: Int, changes: List<Change>) -> Text {
+  receipts = json.decode<Receipts>(@send(@director, base, changes).body)
+  receipts.changes.filter_map(receipt => receipt.scene).join(" ")
+}
+
+fn Production.printed_lines(self) -> List<Line> {
+  whole_copy(@grip, @path).flat_map(page => page.lines)
+}
+
+fn Production.printed_scenes(self) -> Text {
+  @printed_lines().filter_map(line => line.scene).join(" ")
+}
+
+test "scenes that one edit adds after the same scene read in the order sent" with scenarios {
+  with_server(() => {
+    film = produce("cora", short_draft())
+    first = ["FIRST", "SECOND", "THIRD"].map(heading => adding_scene("1", heading))
+    expect film.add_scenes(0, first) == "1A 1B 1C"
+    expect film.printed_scenes() == "1 1A 1B 1C 2"
+
+    second = ["FOURTH", "FIFTH"].map(heading => adding_scene("1", heading))
+    expect film.add_scenes(1, second) == "A1A B1A"
+    expect film.printed_scenes() == "1 A1A B1A 1A 1B 1C 2"
+  })
+}
+
+test "scenes that one edit adds at the start read in the order sent" with scenarios {
+  with_server(() => {
+    film = produce("cora", short_draft())
+    changes = ["start", "2", "start"].map(after => adding_scene(after, "EXT. PIER"))
+    expect film.add_scenes(0, changes) == "A1 2A B1"
+    expect film.printed_scenes() == "A1 B1 1 2 2A"
+  })
+}
+
+test "what one edit inserts after the same paragraph reads in the order sent" with scenarios {
+  with_server(() => {
+    film = produce("cora", short_draft())
+    _ = film.send(film.writer, 0, [
+      inserting_actions(1, ["One.", "Two."]),
+      :rewrite(Rewrite { paragraph: 3, content: action("Gulls.") }),
+      inserting_actions(1, ["Three."]),
+    ])
+    expect film.printed_lines().filter_map(line => line.paragraph) == [0, 1, 4, 5, 6, 2, 3]
+
+    _ = film.send(film.writer, 0, ["Four.", "Five."].map(text => inserting_actions(1, [text])))
+    expect film.printed_lines().filter_map(line => line.paragraph) == [0, 1, 7, 8, 4, 5, 6, 2, 3]
   })
 }
 
