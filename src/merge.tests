@@ -127,6 +127,40 @@ test "a new scene takes a lettered number, on the page where the one before it e
   expect merge(edit script, 0, [adding("3")]) fails Refused { reason: :unknown_scene, at: 0 }
 }
 
+// Paragraph 6 and scene 1A are the edit's own, so these places are also inside each other's runs.
+fn additions() -> List<Change> {
+  [inserting(1, "b"), inserting(3, "b"), inserting(6, "b"), inserting(7, "b"), inserting(8, "b")]
+    + ["start", "1", "1A", "2"].map(after => adding(after))
+}
+
+type Addition = Size where it < 9
+
+test "whatever one edit adds at one place reads in the order sent" (picks: List<Addition>) {
+  var script = two_pages()
+  changes = [inserting(3, "b"), adding("1")] + picks.map(pick => additions()[pick])
+  outcomes = merge(edit script, 0, changes)
+  for addition in additions() {
+    var sent = List<Size>()
+    for at, outcome in outcomes {
+      :merged(added) = outcome else panic("an addition wasn't merged")
+      if changes[at] == addition { sent += added }
+    }
+
+    expect script.order.filter(id => sent.has(id)) == sent
+  }
+}
+
+test "a later addition directly follows the one before it, ahead of what was put after that" {
+  var script = two_pages()
+  _ = merge(edit script, 0, [inserting(1, "b"), inserting(6, "c"), inserting(1, "d")])
+  expect script.order == [0, 1, 6, 8, 7, 2, 3, 4, 5]
+
+  // Paragraph 13 joins scene 1A, so the next scene comes after it.
+  _ = merge(edit script, 1, [adding("1"), adding("1A"), inserting(10, "e"), adding("1")])
+  expect headings(script) == "1:1 1:1A 1:A1B 1:1B 2:2"
+  expect script.order[7..] == [9, 10, 13, 14, 15, 11, 12, 4, 5]
+}
+
 test "an omitted scene keeps a placeholder, and its number isn't used again" {
   var script = two_pages()
   _ = merge(edit script, 0, [adding("2")])

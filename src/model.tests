@@ -20,6 +20,7 @@ data Entry {
   changed_in: Int,
   is_heading: Bool,
   is_omitted: Bool = false,
+  added_at: Text? = none,  // The place that its change named, until that edit ends.
 }
 
 pub type Model {
@@ -143,6 +144,7 @@ pub fn Model.merge(edit self, base: Int, changes: [Change]) -> Receipts {
   }
 
   if receipts.any(receipt => receipt.status is :merged) {
+    for edit entry in draft.entries { entry.added_at = none }
     draft.reprint()
     self = draft
   }
@@ -203,13 +205,16 @@ fn Model.apply(edit self, change: Change) -> Receipt {
       entry = Entry { ..entry, content: none, lines, changed_in, is_omitted: true }
     }
     :insert(it) => {
-      at = @position(it.after)
+      place = "paragraph {it.after}"
+      at = @entries.find_last_where(entry => entry.added_at == place) else @position(it.after)
       passages = it.paragraphs.map(passage => Content { ..passage })
-      @put(at + 1, @entries[at].page, @entries[at].scene, passages)
+      @put(at + 1, @entries[at].page, @entries[at].scene, passages, place)
     }
     :add_scene(it) => {
-      at = (@entries.find_last_where(entry => entry.scene == it.after) else -1) + 1
-      @put(at, @entries.get(at - 1)?.page else 1, @scene_number_at(at), contents(it.scene))
+      place = "scene {it.after}"
+      after = @entries.last_where(entry => entry.added_at == place)?.scene else it.after
+      at = (@entries.find_last_where(entry => entry.scene == after) else -1) + 1
+      @put(at, @entries.get(at - 1)?.page else 1, @scene_number_at(at), contents(it.scene), place)
     }
   }
 
@@ -234,7 +239,7 @@ fn digits(number: Str) -> Text {
   number.char_list().filter(c => c.is_digit()).map(c => "{c}").join("")
 }
 
-fn Model.put(edit self, at: Size, page: Int, scene: Str, added: [Content]) {
+fn Model.put(edit self, at: Size, page: Int, scene: Str, added: [Content], added_at: Text? = none) {
   for index, content in added {
     @entries.insert(at + index, Entry {
       id: @entries.size,
@@ -244,6 +249,7 @@ fn Model.put(edit self, at: Size, page: Int, scene: Str, added: [Content]) {
       lines: marked(content, [], @revision),
       changed_in: @revision,
       is_heading: content.kind is :heading,
+      added_at,
     })
   }
 }
