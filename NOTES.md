@@ -2,9 +2,6 @@
 
 ## Open questions
 SPEC.md leaves these open. Each says what the service does until the owner decides.
-- **In what order do several additions at one place go?** The later goes first, even within one
-  edit. So three scenes that are each sent as after 12 read backward, as AA12A, A12A and 12A, and
-  those numbers are for good. The alternative is to keep an edit's own order.
 - **Is a sheet issued just for a cut's mark?** Yes. If page 12 is full and all of 12A is cut, 12A
   stays, with one marked empty line. The alternative is to withdraw it and mark page 12's last line.
 
@@ -21,6 +18,7 @@ SPEC.md leaves these open. Each says what the service does until the owner decid
 8. A script reads in order: each paragraph once, a scene's paragraphs together under its heading, and
    locked pages counting up from 1. An edit changes and reorders nothing that it doesn't name.
 9. When `CREATE_KEY` is set, nobody creates a script without it. It never shows in a reply or the log.
+10. What I add at one place in one edit reads in the order that I sent it.
 
 ## Other rules
 ### Pages
@@ -53,7 +51,9 @@ SPEC.md leaves these open. Each says what the service does until the owner decid
 - A rewrite or a cut clashes if its paragraph has changed since the base, even by the same person,
   unless it would change nothing. Omitting a scene clashes with any change in it since the base, and
   a rewrite or an insertion clashes with its scene's omission.
-- Insertions don't clash with each other. The later one goes directly after the paragraph it names.
+- Insertions and new scenes don't clash with each other. An edit's first at a place goes directly
+  after what it names, ahead of those of earlier edits. Each later one that names the same paragraph,
+  the same scene or "start" goes directly after the one before it. Accepting a clash is a separate edit.
 - Rewriting a paragraph that was cut restores it.
 - An edit is refused whole (422) if one of its changes makes no sense, such as one that names an
   unknown paragraph, edits a scene that was omitted by its base, or changes what the same edit has

@@ -97,12 +97,13 @@ ordering the pages, and writing the reply are only tested. src/promises.stet joi
   order, it still is: each paragraph is read once, the old ones keep their order, a scene's
   paragraphs stay together, and locked pages never run backward. A new script's scenes are numbered
   from 1. That its pages are too is checked when it's saved.
-- **Merging.** Each change that's reported as merged is in the merged script. An insertion goes
-  directly after the paragraph that it names, and a new scene after the scene that it names. No other
-  paragraph is added or changed, and nor is one that has changed since the edit's base. A change waits
-  only if what it replaces has changed since then, or its scene has been omitted. Otherwise an edit
-  of one valid change is merged, if it makes a difference. Which other changes are refused or
-  `unchanged`, and keeping a clash for the coordinator, are only tested.
+- **Merging.** Each change that's reported as merged is in the merged script. No other paragraph is
+  added or changed, and nor is one that has changed since the edit's base. A change waits only if
+  what it replaces has changed since then, or its scene has been omitted. Otherwise an edit of one
+  valid change is merged, if it makes a difference. Which other changes are refused or `unchanged`,
+  and keeping a clash for the coordinator, are only tested.
+- **Additions.** An insertion or a new scene goes directly after what it names, or after the one that
+  its edit last added there. Finding that one is only tested.
 - **Scenes.** A merged omission omits its whole scene, whose page then says OMITTED with its number.
   A merge never changes what's omitted, and never gives a new scene a number that the script has.
   Which number it gets is only tested.

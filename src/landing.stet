@@ -80,28 +80,41 @@ pub spec fn has_landed(script: Script, change: Change, added: [Size], revision: 
   }
 }
 
-// Where new paragraphs go, and how far an omission reaches, in a script that's in order.
-pub spec fn is_in_place(script: Script, change: Change, added: [Size]) -> Bool {
+// Where new paragraphs go, and how far an omission reaches, in a script that's in order. `follows`
+// is the last paragraph that the same edit had already added at that place.
+pub spec fn is_in_place(script: Script, change: Change, follows: Size?, added: [Size]) -> Bool {
   match change {
     :rewrite(_) | :cut(_) => true
-    :insert(wanted) => surroundings(script, added) is some((above, _))
-      and above.last() == wanted.after
-      and script.paragraphs.get(wanted.after) is some(anchor)
-      and are_on(script, added, anchor.page)
-    :add_scene(wanted) => surroundings(script, added) is some((above, below))
-      and if wanted.after == "start" {
-        above.is_empty() and are_on(script, added, 1)
-      } else {
-        above.last() is some(last)
-          and script.paragraphs.get(last) is some(previous)
-          and previous.scene == wanted.after
-          and are_on(script, added, previous.page)
-          and every id in below {
-            script.paragraphs.get(id) is some(later) and later.scene != wanted.after
-          }
-      }
+    :insert(wanted) => is_after_paragraph(script, added, follows else wanted.after)
+    :add_scene(wanted) => if follows is some(id) {
+      script.paragraphs.get(id) is some(earlier) and is_after_scene(script, added, earlier.scene)
+    } else if wanted.after == "start" {
+      surroundings(script, added) is some((above, _))
+        and above.is_empty()
+        and are_on(script, added, 1)
+    } else {
+      is_after_scene(script, added, wanted.after)
+    }
     :omit_scene(wanted) => is_omitted(script, wanted.scene)
   }
+}
+
+spec fn is_after_paragraph(script: Script, added: [Size], id: Size) -> Bool {
+  surroundings(script, added) is some((above, _))
+    and above.last() == id
+    and script.paragraphs.get(id) is some(anchor)
+    and are_on(script, added, anchor.page)
+}
+
+spec fn is_after_scene(script: Script, added: [Size], scene: Text) -> Bool {
+  surroundings(script, added) is some((above, below))
+    and above.last() is some(last)
+    and script.paragraphs.get(last) is some(previous)
+    and previous.scene == scene
+    and are_on(script, added, previous.page)
+    and every id in below {
+      script.paragraphs.get(id) is some(later) and later.scene != scene
+    }
 }
 
 // The paragraphs that were already there, before these and after them. It's none unless these were

@@ -296,6 +296,15 @@ test "what one edit inserts after the same paragraph reads in the order sent" wi
   })
 }
 
+test "edits that add at one place at the same time each keep their order" with scenarios {
+  with_server(() => {
+    film = produce("cora", short_draft())
+    changes = ["One.", "Two."].map(text => inserting_actions(1, [text]))
+    _ = simulate(only: [], () => tasks.map_index(2, _ => film.send(film.writer, 0, changes)))
+    expect film.printed_lines().filter_map(line => line.paragraph) == [0, 1, 6, 7, 4, 5, 2, 3]
+  })
+}
+
 // The access test can't make up every type of change by itself.
 test "another production's coordinator can send no type of change" with scenarios {
   with_server(() => {

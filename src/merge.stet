@@ -125,7 +125,9 @@ pub fn merge(edit script: Script, base: Revision, changes: [Change]) -> List<Out
 
   claim if succeeds and is_in_order(old script) {
     result.size == changes.size and every i in 0..changes.size {
-      if result[i] is :merged(added) { is_in_place(script, changes[i], added) }
+      if result[i] is :merged(added) {
+        is_in_place(script, changes[i], last_added_at(changes[i], changes[..i], result[..i]), added)
+      }
     }
   }
 
@@ -160,7 +162,12 @@ pub fn merge(edit script: Script, base: Revision, changes: [Change]) -> List<Out
 
     invariant every i in 0..done {
       if is_in_order(old script) and outcomes[i] is :merged(added) {
-        is_in_place(script, changes[i], added)
+        is_in_place(
+          script,
+          changes[i],
+          last_added_at(changes[i], changes[..i], outcomes[..i]),
+          added,
+        )
       }
     }
 
@@ -169,7 +176,10 @@ pub fn merge(edit script: Script, base: Revision, changes: [Change]) -> List<Out
     }
 
     spec was = script
-    outcome = apply(edit script, base, change) catch reason { fail Refused { reason, at: done } }
+    follows = last_added_at(change, changes[..done], outcomes)
+    outcome = apply(edit script, base, change, follows) catch reason {
+      fail Refused { reason, at: done }
+    }
 
     // This change undoes none of the earlier ones, and its marks add to theirs.
     prove every i in 0..done {
@@ -193,8 +203,32 @@ pub fn merge(edit script: Script, base: Revision, changes: [Change]) -> List<Out
   outcomes
 }
 
-// Dates what it changes with the next revision, which `merge` then makes the current one.
-fn apply(edit script: Script, base: Revision, change: Change) -> Outcome {
+// Returns the last paragraph that an edit's earlier changes added at the place that this one names.
+fn last_added_at(change: Change, earlier: [Change], outcomes: [Outcome]) -> Size? {
+  require outcomes.size == earlier.size
+
+  for at, other in reverse earlier {
+    if add_at_same_place(other, change) and outcomes[at] is :merged(added) { return added.last() }
+  }
+
+  none
+}
+
+fn add_at_same_place(first: Change, second: Change) -> Bool {
+  match first {
+    :insert(one) => second is :insert(other) and one.after == other.after
+    :add_scene(one) => second is :add_scene(other) and one.after == other.after
+    :rewrite(_) | :cut(_) | :omit_scene(_) => false
+  }
+}
+
+// Dates what it changes with the next revision, which `merge` then makes the current one. If the
+// edit has already added at this change's place, `follows` is the paragraph to go on from.
+fn apply(edit script: Script, base: Revision, change: Change, follows: Size?) -> Outcome {
+  proved require if follows is some(id) {
+    script.paragraphs.get(id)?.changed_in == script.revision + 1
+  }
+
   claim script.revision == old script.revision
   claim keeps_locks(old script, script)
   claim spares_unseen_work(old script, script, base)
@@ -210,7 +244,10 @@ fn apply(edit script: Script, base: Revision, change: Change) -> Outcome {
     }
   }
 
-  claim if is_clear(old script, change, base) { succeeds and result is :merged(_) }
+  claim if follows is none and is_clear(old script, change, base) {
+    succeeds and result is :merged(_)
+  }
+
   claim if succeeds and result is :clashed {
     any id, paragraph in script.paragraphs {
       base < paragraph.changed_in <= script.revision
@@ -221,7 +258,7 @@ fn apply(edit script: Script, base: Revision, change: Change) -> Outcome {
   claim keeps_omissions(old script, script)
   claim every held in 0..=script.revision { marks_changes(old script, script, held) }
   claim if succeeds and is_in_order(old script) and result is :merged(added) {
-    is_in_place(script, change, added)
+    is_in_place(script, change, follows, added)
   }
 
   claim if succeeds {
@@ -234,9 +271,9 @@ fn apply(edit script: Script, base: Revision, change: Change) -> Outcome {
 
   match change {
     :rewrite(wanted) => rewrite(edit script, base, wanted)
-    :insert(wanted) => insert(edit script, base, wanted)
+    :insert(wanted) => insert(edit script, base, wanted, follows)
     :cut(wanted) => cut(edit script, base, wanted)
-    :add_scene(wanted) => add_scene(edit script, wanted)
+    :add_scene(wanted) => add_scene(edit script, wanted, follows)
     :omit_scene(wanted) => omit_scene(edit script, base, wanted)
   }
 }
@@ -293,17 +330,19 @@ fn cut(edit script: Script, base: Revision, wanted: Cut) -> Outcome {
 }
 
 // This replaces nothing, so it only clashes with the omission of its scene.
-fn insert(edit script: Script, base: Revision, wanted: Insert) -> Outcome {
-  claim if (old script.paragraphs).get(wanted.after) is some(was) and was.body is not :omitted {
+fn insert(edit script: Script, base: Revision, wanted: Insert, follows: Size?) -> Outcome {
+  claim if (old script.paragraphs).get(follows else wanted.after) is some(was)
+      and was.body is not :omitted {
     succeeds and result is :merged(_)
   }
 
   claim if is_in_order(old script) { is_in_order(script) }
   claim if succeeds and is_in_order(old script) and result is :merged(ids) {
-    is_in_place(script, :insert(wanted), ids)
+    is_in_place(script, :insert(wanted), follows, ids)
   }
 
-  anchor = find(script, wanted.after)
+  after = follows else wanted.after
+  anchor = find(script, after)
   if anchor.body is :omitted {
     if clashes(script, base, anchor) { return :clashed }
     fail Refusal.scene_omitted
@@ -313,7 +352,7 @@ fn insert(edit script: Script, base: Revision, wanted: Insert) -> Outcome {
     Paragraph(passage, anchor.page, anchor.scene, script.revision + 1)
   })
 
-  position = script.order.find(wanted.after) else panic("a paragraph is missing from the order")
+  position = script.order.find(after) else panic("a paragraph is missing from the order")
   prove if is_in_order(script) { outline.fits_in(script, position + 1, added) }
   ids = script.add(position + 1, added)
   proof landing.surrounds_added(old script, script, position + 1, ids)
@@ -321,18 +360,26 @@ fn insert(edit script: Script, base: Revision, wanted: Insert) -> Outcome {
 }
 
 // The scene goes on the locked page where the one before it ends.
-fn add_scene(edit script: Script, wanted: AddScene) -> Outcome {
-  claim if wanted.after == "start"
-      or any id in old script.order { (old script.paragraphs).get(id)?.scene == wanted.after } {
+fn add_scene(edit script: Script, wanted: AddScene, follows: Size?) -> Outcome {
+  claim if (follows is none or any id in old script.order { follows == id })
+      and (wanted.after == "start"
+        or any id in old script.order { (old script.paragraphs).get(id)?.scene == wanted.after }) {
     succeeds and result is :merged(_)
   }
 
   claim if is_in_order(old script) { is_in_order(script) }
   claim if succeeds and is_in_order(old script) and result is :merged(ids) {
-    is_in_place(script, :add_scene(wanted), ids)
+    is_in_place(script, :add_scene(wanted), follows, ids)
   }
 
-  position = if wanted.after == "start" { 0 } else { end_of_scene(script, wanted.after) }
+  position = if follows is some(id) {
+    end_of_scene(script, script.paragraphs[id].scene)
+  } else if wanted.after == "start" {
+    0
+  } else {
+    end_of_scene(script, wanted.after)
+  }
+
   previous = script.at(position - 1)
   number =
     numbering.new_scene_number(previous?.scene, script.at(position)?.scene, script.scene_numbers())
@@ -370,7 +417,7 @@ fn omit_scene(edit script: Script, base: Revision, wanted: OmitScene) -> Outcome
 
   claim if is_in_order(old script) { is_in_order(script) }
   claim if succeeds and is_in_order(old script) and result is :merged(ids) {
-    is_in_place(script, :omit_scene(wanted), ids)
+    is_in_place(script, :omit_scene(wanted), none, ids)
   }
 
   var is_known = false, is_standing = false, is_contested = false
