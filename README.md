@@ -103,7 +103,8 @@ ordering the pages, and writing the reply are only tested. src/promises.stet joi
   valid change is merged, if it makes a difference. Which other changes are refused or `unchanged`,
   and keeping a clash for the coordinator, are only tested.
 - **Additions.** An insertion or a new scene goes directly after what it names, or after the one that
-  its edit last added there. Finding that one is only tested.
+  its edit last added there. All that one edit adds at one place reads in the order that it was sent
+  (src/sequence.stet).
 - **Scenes.** A merged omission omits its whole scene, whose page then says OMITTED with its number.
   A merge never changes what's omitted, and never gives a new scene a number that the script has.
   Which number it gets is only tested.

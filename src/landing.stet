@@ -80,6 +80,47 @@ pub spec fn has_landed(script: Script, change: Change, added: [Size], revision: 
   }
 }
 
+// Whether both insert after the same paragraph, or both add a scene at the same place.
+pub spec fn share_a_place(first: Change, second: Change) -> Bool {
+  (first is :insert(one) and second is :insert(other) and one.after == other.after)
+    or (first is :add_scene(one) and second is :add_scene(other) and one.after == other.after)
+}
+
+// Of the changes that have these outcomes, the last that added at the same place as the next one.
+pub spec fn addition_before(changes: [Change], outcomes: [Outcome]) -> Int? {
+  require outcomes.size < changes.size
+  claim every i in 0..outcomes.size {
+    if share_a_place(changes[i], changes[outcomes.size]) and outcomes[i] is :merged(_) {
+      result is some(last) and i <= last
+    }
+  } by {
+    prove range_list(0, outcomes.size)[i] == i
+  }
+
+  next = changes[outcomes.size]
+  range_list(0, outcomes.size)
+    .find_last_where(i => share_a_place(changes[i], next) and outcomes[i] is :merged(_))
+}
+
+pub spec fn ids_added(outcome: Outcome) -> [Size] {
+  if outcome is :merged(added) { added } else { [] }
+}
+
+// The paragraph that the next change has to go on from.
+pub spec fn predecessor(changes: [Change], outcomes: [Outcome]) -> Size? {
+  require outcomes.size < changes.size
+
+  ids_added(outcomes[try addition_before(changes, outcomes)]).last()
+}
+
+pub spec fn are_in_place(script: Script, changes: [Change], outcomes: [Outcome]) -> Bool {
+  outcomes.size <= changes.size and every i in 0..outcomes.size {
+    if outcomes[i] is :merged(added) {
+      is_in_place(script, changes[i], predecessor(changes, outcomes[..i]), added)
+    }
+  }
+}
+
 // Where new paragraphs go, and how far an omission reaches, in a script that's in order. `follows`
 // is the last paragraph that the same edit had already added at that place.
 pub spec fn is_in_place(script: Script, change: Change, follows: Size?, added: [Size]) -> Bool {
@@ -87,7 +128,10 @@ pub spec fn is_in_place(script: Script, change: Change, follows: Size?, added: [
     :rewrite(_) | :cut(_) => true
     :insert(wanted) => is_after_paragraph(script, added, follows else wanted.after)
     :add_scene(wanted) => if follows is some(id) {
-      script.paragraphs.get(id) is some(earlier) and is_after_scene(script, added, earlier.scene)
+      script.paragraphs.get(id) is some(earlier)
+        and is_after_scene(script, added, earlier.scene)
+        and surroundings(script, added) is some((above, _))
+        and above.has(id)
     } else if wanted.after == "start" {
       surroundings(script, added) is some((above, _))
         and above.is_empty()
@@ -119,7 +163,7 @@ spec fn is_after_scene(script: Script, added: [Size], scene: Text) -> Bool {
 
 // The paragraphs that were already there, before these and after them. It's none unless these were
 // put in as one run.
-spec fn surroundings(script: Script, added: [Size]) -> ([Size], [Size])? {
+pub spec fn surroundings(script: Script, added: [Size]) -> ([Size], [Size])? {
   first = try added.first()
   if first + added.size > script.paragraphs.size { return none }
   order = script.order_of_first(first + added.size)

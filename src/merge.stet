@@ -2,7 +2,8 @@
 // its author was reading. A change clashes if what it would replace has changed since then.
 import json { Json }
 import ./landing {
-  count_added, has_landed, is_in_place, is_overtaken, is_worth_making, keeps_omissions, names,
+  are_in_place, count_added, has_landed, is_in_place, is_overtaken, is_worth_making,
+  keeps_omissions, names,
 }
 import ./marks { marks_changes }
 import ./numbering
@@ -123,13 +124,7 @@ pub fn merge(edit script: Script, base: Revision, changes: [Change]) -> List<Out
     }
   }
 
-  claim if succeeds and is_in_order(old script) {
-    result.size == changes.size and every i in 0..changes.size {
-      if result[i] is :merged(added) {
-        is_in_place(script, changes[i], last_added_at(changes[i], changes[..i], result[..i]), added)
-      }
-    }
-  }
+  claim if succeeds and is_in_order(old script) { are_in_place(script, changes, result) }
 
   // What changes is marked, whichever earlier revision a reader holds.
   claim if succeeds {
@@ -159,24 +154,14 @@ pub fn merge(edit script: Script, base: Revision, changes: [Change]) -> List<Out
     invariant if is_in_order(old script) { is_in_order(script) }
     invariant outcomes.size == done and script.revision == old script.revision
     invariant every held in 0..=script.revision { marks_changes(old script, script, held) }
-
-    invariant every i in 0..done {
-      if is_in_order(old script) and outcomes[i] is :merged(added) {
-        is_in_place(
-          script,
-          changes[i],
-          last_added_at(changes[i], changes[..i], outcomes[..i]),
-          added,
-        )
-      }
-    }
+    invariant if is_in_order(old script) { are_in_place(script, changes, outcomes) }
 
     invariant every i in 0..done {
       if outcomes[i] is :clashed { is_overtaken(old script, changes[i], base) }
     }
 
     spec was = script
-    follows = last_added_at(change, changes[..done], outcomes)
+    follows = last_added_at(changes, outcomes)
     outcome = apply(edit script, base, change, follows) catch reason {
       fail Refused { reason, at: done }
     }
@@ -203,12 +188,19 @@ pub fn merge(edit script: Script, base: Revision, changes: [Change]) -> List<Out
   outcomes
 }
 
-// Returns the last paragraph that an edit's earlier changes added at the place that this one names.
-fn last_added_at(change: Change, earlier: [Change], outcomes: [Outcome]) -> Size? {
-  require outcomes.size == earlier.size
+// Returns the last paragraph that an edit has added so far at the place that its next change names.
+fn last_added_at(changes: [Change], outcomes: [Outcome]) -> Size? {
+  require outcomes.size < changes.size
+  claim result == landing.predecessor(changes, outcomes)
+  claim if result is some(id) {
+    any outcome in outcomes { landing.ids_added(outcome).has(id) }
+  }
 
-  for at, other in reverse earlier {
-    if add_at_same_place(other, change) and outcomes[at] is :merged(added) { return added.last() }
+  next = changes[outcomes.size]
+  for at, outcome in reverse outcomes {
+    invariant (landing.addition_before(changes, outcomes) else -1) < at
+
+    if add_at_same_place(changes[at], next) and outcome is :merged(added) { return added.last() }
   }
 
   none
