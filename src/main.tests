@@ -184,6 +184,28 @@ test "a longer speech spills on to page 1A, which is withdrawn when it's cut" wi
   })
 }
 
+fn texts_and_marks(page: PageView) -> List<(Text, Int)> {
+  page.lines.map(line => (line.text, Int(line.changed_in)))
+}
+
+test "a lettered page whose text is all cut says PAGE OMITTED, until it's withdrawn"
+    with scenarios {
+  with_server(() => {
+    film = produce("cora", short_draft(first_height: 53))
+    _ = film.send(film.writer, 0, [inserting_actions(1, ["Rain."])])
+    _ = film.send(film.writer, 1, [:cut(Cut { paragraph: 4 })])
+    emptied = json.decode<Replacements>(film.replacements(1).body)
+    expect emptied.remove == ["1A"] and emptied.insert.map(page => page.number) == ["1A"]
+    expect texts_and_marks(emptied.insert[0]) == [("PAGE OMITTED", 2)]
+
+    _ = film.send(film.writer, 2, [:rewrite(Rewrite { paragraph: 1, content: action("Hail.") })])
+    withdrawn = json.decode<Replacements>(film.replacements(2).body)
+    expect withdrawn.remove == ["1", "1A"] and withdrawn.insert.map(page => page.number) == ["1"]
+    expect texts_and_marks(withdrawn.insert[0])
+      == [("INT. HUT - DAY", 0), ("", 0), ("Hail.", 3), ("", 0), ("", 2)]
+  })
+}
+
 test "pages print as text, with scene numbers and marks in the margins" with scenarios {
   with_server(() => {
     film = start_production("cora")
