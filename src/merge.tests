@@ -56,7 +56,25 @@ test "a lettered page stays for the mark of a cut that has no room on its locked
   _ = merge(edit script, 0, [inserting(3, "b")])
   _ = merge(edit script, 1, [cutting(6)])
   expect script.print_touched_pages()[1][1].map(line => (line.text[..], line.changed_in))
-    == [("", 2)]
+    == [("PAGE OMITTED", 2)]
+}
+
+// Page 2 starts with what's left of scene 1, so the sheet may be its first, its last or in between.
+test "wherever text goes from, a sheet says PAGE OMITTED just if it has nothing else to say" {
+  var script = locked([[53, 1], [1, 1, 1]])
+  first = each(cutting(2), omitting("1"), rewriting(2, "b", 55))
+  rest = [4, 5, 6].map(id => {
+    height = each(0, 1, 52, 55, 109)
+    if height == 0 { cutting(id) } else { rewriting(id, "b", height) }
+  })
+
+  _ = merge(edit script, 0, [first] + rest)
+  for sheet in script.print_touched_pages()[2] {
+    expect sheet.any(line => not line.text.is_blank())
+    if sheet.any(line => line.text == "PAGE OMITTED") {
+      expect sheet.map(line => line.changed_in) == [1]
+    }
+  }
 }
 
 test "insertions at one place are all kept, even after a paragraph that was cut" {

@@ -291,9 +291,8 @@ fn blocks(entries: [Entry]) -> List<List<Line>> {
     } else if at == 0 or not (entries[at - 1].lines.is_empty() or entries[at - 1].is_omitted) {
       rest = entries[at..]
       run = rest[..rest.find_where(it => not it.lines.is_empty()) else rest.size]
-      text = if run.size == entries.size { "PAGE OMITTED" } else { "" }
       changed_in = run.map(it => it.changed_in).max() else panic("a run is empty")
-      found.push([Line { text, paragraph, changed_in }])
+      found.push([Line { text: "", paragraph, changed_in }])
     }
   }
 
@@ -325,7 +324,7 @@ fn lay_out(paragraphs: [List<Line>]) -> List<List<Line>> {
     }
   }
 
-  paper
+  paper.map(sheet => if sheet is [only] and only.text == "" { [Line { ..only, text: "PAGE OMITTED" }] } else { sheet })
 }
 
 // Does what a reader does with their replacement pages.

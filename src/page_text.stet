@@ -38,6 +38,12 @@ pub spec fn is_text(script: Script, line: Line) -> Bool {
 
 pub spec fn is_filler(line: Line) -> Bool { line.text == "" or line.text == "PAGE OMITTED" }
 
+// A sheet either has some of the script on it or says PAGE OMITTED, and never both.
+pub spec fn explains_itself(script: Script, sheet: [Line]) -> Bool {
+  has_notice = any line in sheet { not is_text(script, line) and line.text == "PAGE OMITTED" }
+  has_notice != any line in sheet { is_text(script, line) }
+}
+
 pub spec fn is_gone(script: Script, id: Size) -> Bool {
   script.paragraphs.get(id) is some(paragraph) and paragraph.body is not :written(..)
 }

@@ -169,6 +169,11 @@ pub fn Script.print_touched_pages(self) -> Printed {
   claim every page: Size { result.has(page) == is_touched(self, page) }
   claim every page, paper in result { reads_as(self, page, paper) }
 
+  // No sheet is blank.
+  claim every _, paper in result {
+    every sheet in paper { page_text.explains_itself(self, sheet) }
+  }
+
   var printed = Printed()
   for page, ids in @ids_by_page() {
     if ids.any(id => @paragraphs[id].changed_in == @revision) { printed[page] = @print(page, ids) }
