@@ -1,10 +1,5 @@
 # Notes
 
-## Open questions
-SPEC.md leaves these open. Each says what the service does until the owner decides.
-- **Is a sheet issued just for a cut's mark?** Yes. If page 12 is full and all of 12A is cut, 12A
-  stays, with one marked empty line. The alternative is to withdraw it and mark page 12's last line.
-
 ## Rules that must always hold
 1. When I swap in the pages that I'm sent, my copy is identical to the current script, however old
    it was. I'm sent no page that I already have.
@@ -19,6 +14,7 @@ SPEC.md leaves these open. Each says what the service does until the owner decid
    locked pages counting up from 1. An edit changes and reorders nothing that it doesn't name.
 9. When `CREATE_KEY` is set, nobody creates a script without it. It never shows in a reply or the log.
 10. What I add at one place in one edit reads in the order that I sent it.
+11. A cut never leaves a newly printed sheet blank.
 
 ## Other rules
 ### Pages
@@ -29,7 +25,10 @@ SPEC.md leaves these open. Each says what the service does until the owner decid
   scene's first text on that locked page, even across a cut. Only a paragraph that can't fit on a
   page, with any heading before it, is split. It runs on to a lettered page even in revision 0.
 - New text goes on the locked page of the paragraph that it follows. Text is never pulled back to
-  fill a short page, and a locked page that loses all of its text says PAGE OMITTED.
+  fill a short page.
+- A sheet, locked or lettered, that would hold only the empty line of a cut or an omission says PAGE
+  OMITTED on that line. The line keeps the cut's mark as those words come and go. A blank sheet that
+  was already issued stays as it is until an edit touches its locked page.
 - A page that has changed is in both `remove` and `insert`.
 - Marks are never cleared, so everyone's copy is the same. A mark above the revision that you held is
   new to you. A line that only moves to or from a lettered page isn't marked again.

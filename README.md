@@ -91,7 +91,8 @@ ordering the pages, and writing the reply are only tested. src/promises.stet joi
   outdated pages, and inserts exactly the current ones that it lacks.
 - **Printing.** Locking keeps the uploaded text in order, and issues every page. After a merge, every
   touched page is reprinted, and the others are still right. A locked page and its lettered pages
-  have each of its paragraphs once, whole and in order, and no other page's text. That starts from a
+  have each of its paragraphs once, whole and in order, and no other page's text. Each sheet that's
+  printed has a row of text or a scene's placeholder, or else says PAGE OMITTED. That starts from a
   paragraph's wrapped rows. Wrapping, and where sheets break, are only tested.
 - **Order.** A merge never moves a paragraph to another locked page or scene. If a script was in
   order, it still is: each paragraph is read once, the old ones keep their order, a scene's

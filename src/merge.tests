@@ -1,3 +1,4 @@
+import ./binder { Binder }
 import ./samples { action, locked }
 
 // Page 1 is full, with paragraphs 0 to 3. Page 2 has scene 2, with paragraphs 4 and 5.
@@ -57,6 +58,24 @@ test "a lettered page stays for the mark of a cut that has no room on its locked
   _ = merge(edit script, 1, [cutting(6)])
   expect script.print_touched_pages()[1][1].map(line => (line.text[..], line.changed_in))
     == [("PAGE OMITTED", 2)]
+}
+
+test "a blank sheet that was already issued stays until an edit touches its locked page" {
+  var script = two_pages(), issued = Binder {}
+  _ = merge(edit script, 0, [inserting(3, "b")])
+  _ = merge(edit script, 1, [cutting(6)])
+  var printed = script.print_touched_pages()
+  printed[1][1][0].text = ""
+  issued.issue(printed, 2)
+
+  _ = merge(edit script, 2, [rewriting(5, "b", 1)])
+  issued.issue(script.print_touched_pages(), 3)
+  expect issued.swap_for(2).insert.map((number, _) => number.label()) == ["2"]
+
+  _ = merge(edit script, 3, [rewriting(1, "b", 2)])
+  issued.issue(script.print_touched_pages(), 4)
+  expect issued.swap_for(3).insert.map((number, page) => "{number.label()} {page.lines[0].text}")
+    == ["1 INT. HUT - DAY", "1A PAGE OMITTED"]
 }
 
 // Page 2 starts with what's left of scene 1, so the sheet may be its first, its last or in between.

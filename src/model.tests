@@ -324,7 +324,11 @@ fn lay_out(paragraphs: [List<Line>]) -> List<List<Line>> {
     }
   }
 
-  paper.map(sheet => if sheet is [only] and only.text == "" { [Line { ..only, text: "PAGE OMITTED" }] } else { sheet })
+  paper.map(sheet => if sheet is [only] and only.text == "" {
+    [Line { ..only, text: "PAGE OMITTED" }]
+  } else {
+    sheet
+  })
 }
 
 // Does what a reader does with their replacement pages.

@@ -108,3 +108,38 @@ pub proof fn spacing_has_no_text(script: Script, lines: [Line]) {
   claim without_spacing(lines).flat_map(line => text_on(script, line))
     == lines.flat_map(line => text_on(script, line))
 }
+
+pub spec fn only_adds_notice(script: Script, was: [Line], now: [Line]) -> Bool {
+  now == was
+    or (was.first() is some(first)
+      and not is_text(script, first)
+      and now == [Line { ..first, text: "PAGE OMITTED" }] + was[1..])
+}
+
+pub proof fn notices_keep_text(script: Script, page: Size, was: [List<Line>], now: [List<Line>]) {
+  require was.size == now.size,
+    every at in 0..was.size { only_adds_notice(script, was[at], now[at]) }
+  require reads_as(script, page, was)
+  claim reads_as(script, page, now)
+
+  notices_keep_lines(script, was, now)
+}
+
+spec fn says_the_same(script: Script, was: [Line], now: [Line]) -> Bool {
+  now.flat_map(line => text_on(script, line)) == was.flat_map(line => text_on(script, line))
+    and every line in was {
+      if line.paragraph is some(id) { has_mark(now, id, line.changed_in) }
+    }
+}
+
+proof fn notices_keep_lines(script: Script, was: [List<Line>], now: [List<Line>]) {
+  require was.size == now.size,
+    every at in 0..was.size { only_adds_notice(script, was[at], now[at]) }
+  claim says_the_same(script, lines_on(was), lines_on(now))
+
+  if not was.is_empty() {
+    last = was.size - 1
+    notices_keep_lines(script, was[..last], now[..last])
+    prove says_the_same(script, without_spacing(was[last]), without_spacing(now[last]))
+  }
+}

@@ -3,7 +3,7 @@
 import json { Json }
 import ./landing
 import ./outline { fits_in, is_in_order }
-import ./page_text { has_text_of, ids_on, is_filler, is_text, is_touched, reads_as }
+import ./page_text { has_text_of, ids_on, is_text, is_touched, reads_as }
 import ./sheets { Line }
 import ./typeset { Content, Revision, Row, Words }
 
@@ -206,10 +206,35 @@ fn Script.print(self, page: Size, ids: [Size]) -> List<List<Line>> {
   proved require ids == ids_on(self, page)
   claim @is_own_text(page, result)
   claim reads_as(self, page, result)
+  claim every sheet in result { page_text.explains_itself(self, sheet) }
 
   lines = @lines_of(ids)
   proof page_text.spacing_has_no_text(self, lines)
-  sheets.split(lines)
+  bare = sheets.split(lines)
+  paper = bare.map(sheet => @with_notice_if_blank(sheet))
+  proof page_text.notices_keep_text(self, page, bare, paper)
+  paper
+}
+
+// A sheet with nothing on it but a cut's mark would look like a printer's failure.
+fn Script.with_notice_if_blank(self, take sheet: List<Line>) -> List<Line> {
+  claim page_text.only_adds_notice(self, old sheet, result)
+  claim if every line in old sheet { is_text(self, line) or line.text == "" } {
+    page_text.explains_itself(self, result)
+  }
+
+  if not sheet.any(line => @has_text_on(line)) { sheet[0].text = "PAGE OMITTED" }
+  sheet
+}
+
+// This is false for spacing, and for the empty line that's left where paragraphs have gone.
+fn Script.has_text_on(self, line: Line) -> Bool {
+  paragraph = @paragraphs[line.paragraph else return false]
+  match paragraph.body {
+    :written(..) => true
+    :omitted => paragraph.is_heading
+    :cut => false
+  }
 }
 
 pub spec fn Script.is_own_text(self, page: Size, paper: [List<Line>]) -> Bool {
@@ -229,7 +254,7 @@ fn Script.lines_of(self, ids: [Size]) -> List<Line> {
 
   claim has_text_of(self, ids, result)
   claim page_text.marks_gaps(self, ids, ids.size, result)
-  claim every line in result { is_text(self, line) or is_filler(line) }
+  claim every line in result { is_text(self, line) or line.text == "" }
   claim result.is_empty() == ids.is_empty()
 
   var lines = List<Line>(), is_in_gap = false
@@ -245,10 +270,7 @@ fn Script.lines_of(self, ids: [Size]) -> List<Line> {
       lines.last()?.paragraph is some(last) and page_text.is_gone(self, last)
     }
 
-    invariant every line in lines { is_text(self, line) or is_filler(line) }
-    invariant if is_in_gap and lines.last() is some(last) and is_text(self, last) {
-      last.text == "OMITTED"
-    }
+    invariant every line in lines { is_text(self, line) or line.text == "" }
 
     paragraph = @paragraphs[id]
     is_gone = paragraph.body is not :written(..)
@@ -263,7 +285,6 @@ fn Script.lines_of(self, ids: [Size]) -> List<Line> {
     is_in_gap = is_gone
   }
 
-  if is_in_gap and lines.size == 1 and lines[0].text.is_empty() { lines[0].text = "PAGE OMITTED" }
   lines
 }
 
