@@ -463,6 +463,46 @@ test "ten of the largest changes can wait, and ten are kept once they're settled
   })
 }
 
+data ListedClash is json.Json { id: Text, change: Change }
+data ClashList is json.Json { clashes: List<ListedClash>, next: Text? }
+
+// A reply holds only a few large clashes, so this follows `next` to the end.
+fn Production.all_clashes(self, status: Str, from: Str = "") -> List<ListedClash> {
+  page = json.decode<ClashList>(@writer.get("{@path}/clashes?status={status}&from={from}").body)
+  next = page.next else return page.clashes
+  page.clashes + @all_clashes(status, next)
+}
+
+test "every rejected clash is kept with its text, and takes no room from waiting ones"
+    with scenarios {
+  set_time_limit(120s)
+  with_server(() => {
+    film = produce("cora", short_draft())
+    _ = film.send(film.director, 0, [omitting("2")])
+    large: Change =
+      :insert(Insert { after: 3, paragraphs: List.filled(100, action("a".repeat(9_000))) })
+    clashes = List.filled_by(12, _ => {
+      clash = film.clash(film.writer, large)
+      expect film.coordinator.post("{clash}/reject", "").status() == 200
+      clash
+    })
+
+    listed = film.all_clashes("rejected")
+    expect listed.size == 12
+    expect listed.map(clash => "{film.path}/clashes/{clash.id}") == clashes
+    expect listed.all(clash => clash.change == large)
+
+    kill()
+    start([])
+    expect film.all_clashes("rejected") == listed
+    for _ in 0..11 {
+      expect film.send(film.writer, 0, [large]).text_at("changes.0.status") == "waiting"
+    }
+
+    expect film.send(film.writer, 0, [large]).status() == 409
+  })
+}
+
 // With `only: []` there are no faults, and just the order of the server's tasks changes.
 test "of two rewrites at the same time, one merges and the other waits" with scenarios {
   with_server(() => {
@@ -548,10 +588,8 @@ fn swapped(reader: TestClient, path: Str, held: Int, pages: [PageView]) -> List<
   )
 }
 
-data Waiting is json.Json { id: Text, change: Change }
-
 // One script, on the server and in the model.
-data Comparison { client: TestClient, path: Text, model: Model, waiting: List<Waiting> = [] }
+data Comparison { client: TestClient, path: Text, model: Model, waiting: List<ListedClash> = [] }
 
 fn Comparison.send(edit self, base: Int, changes: List<Change>) {
   body = json.object().put("base", base).put("changes", changes).finish()
@@ -565,14 +603,14 @@ fn Comparison.send(edit self, base: Int, changes: List<Change>) {
   var receipts = json.decode<Receipts>(reply.body)
   for at, edit receipt in receipts.changes {
     expect (receipt.clash is not none) == (receipt.status is :waiting)
-    if receipt.clash.take() is some(id) { @waiting.push(Waiting { id, change: changes[at] }) }
+    if receipt.clash.take() is some(id) { @waiting.push(ListedClash { id, change: changes[at] }) }
   }
 
   expect receipts == expected
 }
 
 // Tries to accept a clash, which goes on waiting if that's refused.
-fn Comparison.accept(edit self, base: Int, take clash: Waiting) {
+fn Comparison.accept(edit self, base: Int, take clash: ListedClash) {
   reply =
     @client.post("{@path}/clashes/{clash.id}/accept", json.object().put("base", base).finish())
   expected = @model.merge(base, [clash.change]) catch refused {
@@ -621,7 +659,7 @@ test "the server agrees with a plain model, and every older copy catches up" (se
     start([])
     for held, pages in copies { expect swapped(cora, path, held, pages) == both.model.pages }
 
-    listed = json.decode<List<Waiting>>(cora.get("{path}/clashes?limit=200").json_at("clashes"))
+    listed = json.decode<List<ListedClash>>(cora.get("{path}/clashes?limit=200").json_at("clashes"))
     expect listed.sorted_by(clash => clash.id[..]) == both.waiting.sorted_by(clash => clash.id[..])
   })
 }
