@@ -178,7 +178,10 @@ fn guard_clashes(before: State, after: State, edit tx: Tx) {
     is_fair_step(was?.read(reader), now?.read(reader), may_settle)
   })
 
-  tx.guard_rule("a clash waits until a coordinator settles it, once", is_settled_fairly)
+  tx.guard_rule(
+    "a clash is kept for good, and only a coordinator settles it, once",
+    is_settled_fairly,
+  )
 
   // Each room is checked only when a clash enters it, since older data may have more than fits.
   has_room = after.clashes.all_changes(before.clashes, ((id, _), was, _) => {
@@ -216,8 +219,11 @@ pub fn State.has_room_to_settle(self, script_id: Str, clash: Clash) -> Bool {
 }
 
 fn is_fair_step(was: Clash?, now: Clash?, may_settle: Bool) -> Bool {
-  earlier = was else return now?.status == some(:waiting)
-  later = now else return may_settle and earlier.status is not :waiting
+  // A clash is never lost, and nor is any of its text.
+  claim if result and was is some(kept) { now?.change == kept.change }
+
+  later = now else return false
+  earlier = was else return later.status is :waiting
   may_settle and earlier == Clash { ..later, status: :waiting }
 }
 

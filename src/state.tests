@@ -285,15 +285,37 @@ fn accept(edit state: State, clash_id: Str) {
   state.clashes.put(("s", clash_id), Private("s", Clash { ..clash, status: :accepted }))
 }
 
+const unfair_step = "a clash is kept for good, and only a coordinator settles it, once"
+
 test "a clash waits until a coordinator settles it, once" {
-  rule = "a clash waits until a coordinator settles it, once"
   expect broken_rule("coordinator", state => accept(edit state, "open")) is none
-  expect broken_rule("writer", state => accept(edit state, "open")) == rule
-  expect broken_rule("coordinator", state => accept(edit state, "done")) == rule
-  expect broken_rule("coordinator", state => accept(edit state, "new")) == rule
-  expect broken_rule("coordinator", state => state.clashes.remove(("s", "open"))) == rule
-  expect broken_rule("coordinator", state => state.clashes.remove(("s", "done"))) is none
-  expect broken_rule("writer", state => state.clashes.remove(("s", "done"))) == rule
+  expect broken_rule("writer", state => accept(edit state, "open")) == unfair_step
+  expect broken_rule("coordinator", state => accept(edit state, "done")) == unfair_step
+  expect broken_rule("coordinator", state => accept(edit state, "new")) == unfair_step
+}
+
+test "nobody can remove a clash, change its text or give it away, whatever its status" {
+  kept = Clash { ..clash, status: each(ClashStatus.all) }
+  altered = Clash {
+    ..clash,
+    change: :cut(merge.Cut { paragraph: 2 }),
+    status: each(ClashStatus.all),
+  }
+
+  replacements: List<Private<Clash>?> = [none, Private("s", altered), Private("t", kept)]
+  member = each("coordinator", "writer", "assistant_director", "crew", "stranger")
+  for replacement in replacements {
+    broken = broken_rule_after(
+      state => state.clashes.put(("s", "kept"), Private("s", kept)),
+      member,
+      state => {
+        state.clashes.remove(("s", "kept"))
+        if replacement is some(row) { state.clashes.put(("s", "kept"), row) }
+      },
+    )
+
+    expect broken == unfair_step
+  }
 }
 
 test "a script keeps at most 10,000 settled clashes" {
