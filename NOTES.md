@@ -15,6 +15,7 @@
 9. When `CREATE_KEY` is set, nobody creates a script without it. It never shows in a reply or the log.
 10. What I add at one place in one edit reads in the order that I sent it.
 11. A cut never leaves a newly printed sheet blank.
+12. A clash is never lost, whether it's waiting, accepted or rejected.
 
 ## Other rules
 ### Pages
@@ -73,6 +74,5 @@
   and 1,000,000 bytes of text, counting each paragraph's scene number. It has at most 2,000 people.
   A member creates at most 1,000 scripts.
 - At most 10,000 clashes can wait on a script, with 10 MB of changes as JSON. An edit that would add
-  more is refused whole (409). Settled clashes have as much room again, and when that's full,
-  settling another drops those that were sent first.
+  more is refused whole (409).
 - An upload has at most 4 MB, and an edit at most 1 MB and 500 changes.

@@ -67,7 +67,8 @@ an `assistant_director` or `crew`.
 
 Pages are JSON, or plain text with `format=text`. A line's `changed_in` is its mark, which prints as
 `*3` for revision 3. Lists of scripts and clashes take a `limit`, and an earlier reply's `next` as
-`from`. Send an `Idempotency-Key` header to make a write safe to retry.
+`from`. A reply holds fewer than `limit` if they're large, so go on until there's no `next`.
+Send an `Idempotency-Key` header to make a write safe to retry.
 
 A paragraph's `kind` is `action`, `dialogue` or `transition`, or `heading` to rewrite a heading. A
 coordinator may send any type of change:
@@ -83,6 +84,10 @@ coordinator may send any type of change:
 The reply says whether each change was `merged`, left the script `unchanged`, or is `waiting` because
 it clashed. Take a new paragraph's id or a new scene's number from that reply, since someone else may
 get the next one first. NOTES.md has the finer rules and the limits.
+
+Every accepted and rejected clash is kept for good, as it was sent. Only a coordinator can add to
+them, so they have no limit. They take none of the room for waiting clashes, and no edit or settlement
+is refused for their number or size. Like all of the data, they're held in the server's memory.
 
 ## What's proved, and what's only tested
 **Proved,** of the code that works on a script in memory. Loading and saving its rows, labeling and
@@ -122,7 +127,8 @@ The proofs cover the calls that return. A panic fails its request, and saves not
 the reading order holds each paragraph once, scenes stay together and are omitted whole, pages count
 up from 1, scene numbers are unique, omitted scenes stay omitted, pages and paragraphs change only in
 a new revision, `crew` can't change the script, only a coordinator settles a clash or changes the
-crew, a waiting clash is never dropped, and a script's clashes stay within their limits.
+crew, no clash is ever removed or has its text changed, and a script's waiting clashes stay within
+their limits.
 
 **Only tested**
 - The whole service against a plain model, on edits of several changes to every kind of paragraph.

@@ -119,15 +119,6 @@ fn settle(edit state: State, viewer: Viewer, clash_id: Str, status: ClashStatus)
     fail error.conflict("that change was already {clash.status}", code: "already_settled")
   }
 
-  make_room_among_settled(edit state, id, clash)
   state.clashes.put((id, clash_id), Private(id, Clash { ..clash, status }))
   clash.change
-}
-
-// Drops the settled clashes that were sent first, until there's room for this one.
-fn make_room_among_settled(edit state: State, script_id: Str, clash: Clash) {
-  while not state.has_room_to_settle(script_id, clash) {
-    dropped = state.clashes.remove_range_by(it => it.settled, :exactly(script_id), limit: 1)
-    if dropped.is_empty() { panic("one clash is larger than the room for them all") }
-  }
 }

@@ -443,7 +443,7 @@ test "settling a clash makes room for another to wait" with scenarios {
   })
 }
 
-test "ten of the largest changes can wait, and ten are kept once they're settled" with scenarios {
+test "ten of the largest changes can wait, and all are kept once they're settled" with scenarios {
   set_time_limit(120s)
   with_server(() => {
     film = start_production("cora")
@@ -458,8 +458,9 @@ test "ten of the largest changes can wait, and ten are kept once they're settled
     }
 
     expect film.coordinator.post("{film.clash(film.writer, largest)}/reject", "").status() == 200
-    expect clashes[..2].map(clash => film.coordinator.post("{clash}/reject", "").status())
-      == [404, 409]
+    for clash in clashes {
+      expect film.coordinator.post("{clash}/reject", "").text_at("error") == "already_settled"
+    }
   })
 }
 

@@ -12,7 +12,8 @@ import ./roles { Action, Role }
 import ./script { Paragraph }
 import ./typeset { Revision }
 
-// A script's waiting clashes have this much room, and so do its settled ones.
+// A script's waiting clashes have this much room. Settled ones have no limit, since only a
+// coordinator can add to them.
 const max_clashes = 10_000
 const max_clash_bytes = 10_000_000
 
@@ -57,19 +58,14 @@ pub data Clash {
 // What it counts toward a script's room. JSON gives even the shortest paragraph some weight.
 fn Clash.bytes(self) -> Size { json.encode(@change).size }
 
-// The keys of `waiting` and `settled` are scripts, and their amounts are bytes.
-pub data ClashIndexes {
-  status: store.Index<(Text, Text)>,
-  waiting: store.Index<Text>,
-  settled: store.Index<Text>,
-}
+// The keys of `waiting` are scripts, and its amounts are bytes.
+pub data ClashIndexes { status: store.Index<(Text, Text)>, waiting: store.Index<Text> }
 
 pub ClashIndexes is store.Indexes<(Text, Text), Private<Clash>> {
   fn add_keys(edit self, key: (Text, Text), stored: Private<Clash>) {
     clash = stored.read_for_index(@status)
     @status.add((key.0, clash.status.name))
-    edit room = if clash.status is :waiting { @waiting } else { @settled }
-    room.add_amount(key.0, clash.bytes())
+    if clash.status is :waiting { @waiting.add_amount(key.0, clash.bytes()) }
   }
 }
 
@@ -183,13 +179,9 @@ fn guard_clashes(before: State, after: State, edit tx: Tx) {
     is_settled_fairly,
   )
 
-  // Each room is checked only when a clash enters it, since older data may have more than fits.
+  // The room is checked only when a clash enters it, since older data may have more than fits.
   has_room = after.clashes.all_changes(before.clashes, ((id, _), was, _) => {
-    was is not none
-      or fits_room(
-        after.clashes.count_by(it => it.waiting, id),
-        after.clashes.sum_by(it => it.waiting, id),
-      )
+    was is not none or after.waiting_clashes_fit(id)
   })
 
   tx.guard_rule(
@@ -197,25 +189,11 @@ fn guard_clashes(before: State, after: State, edit tx: Tx) {
     has_room,
     message: "Too many changes are waiting for the coordinator, so edit the latest revision.",
   )
-
-  is_trimmed = after.clashes.all_changes(before.clashes, ((id, _), was, _) => {
-    was is none
-      or fits_room(
-        after.clashes.count_by(it => it.settled, id),
-        after.clashes.sum_by(it => it.settled, id),
-      )
-  })
-
-  tx.guard_rule("a script's settled clashes fit their room", is_trimmed)
 }
 
-fn fits_room(count: Int, bytes: Int) -> Bool { count <= max_clashes and bytes <= max_clash_bytes }
-
-pub fn State.has_room_to_settle(self, script_id: Str, clash: Clash) -> Bool {
-  fits_room(
-    @clashes.count_by(it => it.settled, script_id) + 1,
-    @clashes.sum_by(it => it.settled, script_id) + clash.bytes(),
-  )
+fn State.waiting_clashes_fit(self, script_id: Str) -> Bool {
+  @clashes.count_by(it => it.waiting, script_id) <= max_clashes
+    and @clashes.sum_by(it => it.waiting, script_id) <= max_clash_bytes
 }
 
 fn is_fair_step(was: Clash?, now: Clash?, may_settle: Bool) -> Bool {

@@ -245,8 +245,8 @@ fn bulky_changes() -> List<Change> {
   ]
 }
 
-test "a script keeps 10 MB of waiting changes and 10 MB of settled ones, whatever their type" {
-  bulky = Clash { ..clash, change: each(bulky_changes()), status: each(ClashStatus.all) }
+test "10 MB of changes can wait on a script, whatever their type" {
+  bulky = Clash { ..clash, change: each(bulky_changes()) }
   most = (10_000_000 - 2 * json.encode(clash.change).size) / json.encode(bulky.change).size
   count = most + each(0, 1)
   broken = broken_rule_after(
@@ -254,17 +254,13 @@ test "a script keeps 10 MB of waiting changes and 10 MB of settled ones, whateve
       for i in 0..count { state.clashes.put(("s", "old {i}"), Private("s", bulky)) }
     },
     "coordinator",
-    state => if bulky.status is :waiting {
-      add_clashes(edit state, 1)
-    } else {
-      accept(edit state, "open")
-    },
+    state => add_clashes(edit state, 1),
   )
 
   expect (broken is none) == (count == most)
 }
 
-test "older data that overfills one room doesn't stop a clash from entering the other" {
+test "over 10 MB of waiting clashes doesn't stop a settlement, nor of settled ones an edit" {
   bulky = Clash { ..clash, change: bulky_changes()[0], status: each(ClashStatus.all) }
   broken = broken_rule_after(
     state => {
@@ -318,15 +314,19 @@ test "nobody can remove a clash, change its text or give it away, whatever its s
   }
 }
 
-test "a script keeps at most 10,000 settled clashes" {
-  (count, settled) = (each(9_998, 9_999), Private("s", Clash { ..clash, status: :rejected }))
+test "no number or size of settled clashes stops another from waiting or being settled" {
+  (count, change) = each((10_001, clash.change), (400, bulky_changes()[0]))
+  settled = Private("s", Clash { ..clash, change, status: each(ClashStatus.accepted, :rejected) })
   broken = broken_rule_after(
     state => {
       for i in 0..count { state.clashes.put(("s", "old {i}"), settled) }
     },
     "coordinator",
-    state => accept(edit state, "open"),
+    state => {
+      accept(edit state, "open")
+      add_clashes(edit state, 1)
+    },
   )
 
-  expect broken == if count == 9_998 { none } else { "a script's settled clashes fit their room" }
+  expect broken is none
 }
