@@ -5,7 +5,15 @@ and issues only the replacement pages that each reader needs.
 
 ## Running it
 `stet build` writes the server to tmp/main. It listens on `HOST` and `PORT` (127.0.0.1 and 8080),
-and keeps its data in the folder `DATA` (data/). While it runs, try this:
+and keeps its data in the folder `DATA` (data/).
+
+**Set `CREATE_KEY` on any server that strangers can reach.** Anyone can sign up, and without it any
+member can upload scripts until the server is full and no production can save an edit. When it's set,
+`POST /scripts` also needs the header `Create-Key` with exactly that value, or it gets 403
+`create_key_needed`. No other route needs it. Make it long and random, since guesses aren't limited.
+The server doesn't start if it's empty, or has a control character or a space at either end.
+
+While it runs without a key, try this:
 
 ```sh
 url=http://127.0.0.1:8080
@@ -52,7 +60,7 @@ an `assistant_director` or `crew`.
 
 | Route | Who | What it does |
 |-|-|-|
-| `POST /scripts` | Any member | Numbers and locks `{title, scenes}` as revision 0 |
+| `POST /scripts` | Any member, with `Create-Key` if the server has one | Numbers and locks `{title, scenes}` as revision 0 |
 | `GET /scripts` | Any member | Lists the scripts that they're on |
 | `GET /scripts/:id` | Anyone on it | The revision, and the scenes with their paragraphs' ids |
 | `GET /scripts/:id/pages` | Anyone on it | A whole copy |
@@ -134,5 +142,6 @@ their limits.
 - The whole service against a plain model, on edits of several changes to every kind of paragraph.
   Each receipt, refusal, page break, line and mark has to match.
 - That no reply gives away a script to a stranger, or a waiting clash to `crew`.
+- That an upload needs `CREATE_KEY`, and that the key is in no reply, log line or saved data.
 - Edits at the same time; crashes, power loss and a full disk; and the largest script, on the built
   server.

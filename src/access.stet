@@ -1,6 +1,9 @@
 // Who may do what. Handlers look inside rows only through these functions, and don't test the
 // caller themselves.
 import error
+import settings
+import sha256
+import server/config
 import server/http
 import server/private_rows { Private, Reader }
 import ./roles { Action, Role }
@@ -31,4 +34,29 @@ pub fn Viewer.permit(self, action: Action) {
 // Looks inside a row that was found under the viewer's script.
 pub fn Viewer.open<T>(self, row: Private<T>) -> read T {
   row.read(@reader) else panic("a row belongs to another script")
+}
+
+// Who may create scripts. Only the key's hash is kept, so no reply or log line can show the key.
+pub type Creators = any_member | key_holders(key_hash: [u8; 32])
+
+// This fails if CREATE_KEY is empty, or is something that a header can't carry.
+pub fn Creators.from_settings() -> Creators {
+  if settings.has("CREATE_KEY") { return :key_holders(config.secret_hash("CREATE_KEY")) }
+
+  // `settings` takes an empty variable for an absent one, which here would leave uploads open.
+  if Env.names().has("CREATE_KEY") {
+    fail settings.invalid("CREATE_KEY", "it's empty, so give it a value or remove it")
+  }
+
+  :any_member
+}
+
+pub fn Creators.permit(self, request: http.Request) {
+  :key_holders(key_hash) = self else return
+  sent = request.header_bytes("create-key")
+  if sent is some(key) and sha256.constant_time_eq(sha256.sha256(key), key_hash) { return }
+  fail error.forbidden(
+    "creating a script needs this server's Create-Key",
+    code: "create_key_needed",
+  )
 }

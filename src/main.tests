@@ -3,7 +3,10 @@ import json
 import tasks
 import server/access_test { Customer }
 import server/request_search
-import server/scenarios { Reply, TestClient, anonymous, as_user, kill, start }
+import server/scenarios {
+  Reply, TestClient, anonymous, as_user, checkpoint, count_writes_containing, kill, run_command,
+  start, stored_rows,
+}
 import server/two_worlds
 import ./author { Author }
 import ./edits { Receipt, Receipts }
@@ -60,9 +63,15 @@ fn draft(name: Str) -> Text {
 // `name` goes into every name and text, which is how the access test recognizes a leak.
 fn start_production(name: Str) -> Production { produce(name, draft(name)) }
 
-fn produce(name: Str, upload: Str) -> Production {
+fn produce(name: Str, upload: Str, create_key: Str? = none) -> Production {
   coordinator = sign_up(name)
-  created = coordinator.post("/scripts", upload)
+  uploader = if create_key is some(key) {
+    coordinator.with_header("Create-Key", key)
+  } else {
+    coordinator
+  }
+
+  created = uploader.post("/scripts", upload)
   path = "/scripts/{created.text_at("id")}"
   Production {
     writer: hire(coordinator, path, "{name}-writer", "writer"),
@@ -133,6 +142,81 @@ test "a script is refused if it has no scenes, too many, or a heading inside one
     sprawling = json.object().put("title", "Tide").put("scenes", scenes).finish()
     expect cora.post("/scripts", sprawling).text_at("error") == "script_too_large"
     expect cora.get("/scripts").int_at("scripts.size") == 0
+  })
+}
+
+const office_key = "office-key-2027"
+
+fn with_keyed_server(scenario: fn()) {
+  scenarios.run(main, settings: ["CREATE_KEY={office_key}"], scenario)
+}
+
+test "with CREATE_KEY set, an upload without exactly that key saves nothing" with scenarios {
+  with_keyed_server(() => {
+    cora = sign_up("cora")
+    wrong_keys = ["", "office-key-202", "office-key-20277", "OFFICE-KEY-2027", "clé"]
+    for client in [cora] + wrong_keys.map(key => cora.with_header("Create-Key", key)) {
+      refused = client.post("/scripts", short_draft())
+      expect refused.status() == 403 and refused.text_at("error") == "create_key_needed"
+    }
+
+    stranger = anonymous().with_header("Create-Key", office_key)
+    expect stranger.post("/scripts", short_draft()).status() == 401
+    expect cora.post("/scripts", `{"title":"Tide","scenes":[]}`).status() == 400
+    expect cora.get("/scripts").int_at("scripts.size") == 0 and stored_rows("covers").is_empty()
+  })
+}
+
+test "the key lets a member upload, and no other route needs it" with scenarios {
+  with_keyed_server(() => {
+    film = produce("cora", short_draft(), create_key: office_key)
+    expect film.send(film.writer, 0, [saying(1, "Hello.")]).int_at("revision") == 1
+    clash = film.clash(film.writer, saying(1, "Go away."))
+    expect film.coordinator.post("{clash}/accept", `{"base":1}`).status() == 200
+    expect film.replacements(0).contains("Go away.")
+  })
+}
+
+test "a retry needs the key too, and it's never in a reply, the log or the data" with scenarios {
+  with_server(() => {
+    since = checkpoint()
+    start(["CREATE_KEY={office_key}"])
+    cora = sign_up("cora").with_header("Idempotency-Key", "upload-1")
+    holder = cora.with_header("Create-Key", office_key)
+    replies = [
+      holder.post("/scripts", "nonsense"),
+      holder.post("/scripts", short_draft()),
+      holder.post("/scripts", short_draft()),
+      cora.post("/scripts", short_draft()),
+      cora.with_header("Create-Key", "{office_key}!").post("/scripts", short_draft()),
+    ]
+
+    expect replies.map(reply => reply.status()) == [400, 201, 201, 403, 403]
+    expect not replies.any(reply => reply.contains(office_key))
+    expect since.places_reached(office_key).is_empty() and count_writes_containing(office_key) == 0
+  })
+}
+
+test "with CREATE_KEY absent, any member can upload, with or without the header" with scenarios {
+  with_server(() => {
+    cora = sign_up("cora")
+    for client in [
+      cora,
+      cora.with_header("Create-Key", "anything"),
+      cora.with_header("Create-Key", "one").with_header("Create-Key", "two"),
+    ] {
+      expect client.post("/scripts", short_draft()).status() == 201
+    }
+  })
+}
+
+test "the server doesn't start with a CREATE_KEY that's empty, or that nobody could send"
+    with scenarios {
+  (key, reason) = each(("", "empty"), ("office-key-2027 ", "space"))
+  scenarios.run(main, autostart: false, () => {
+    ended = run_command("CREATE_KEY='{key}'")  // In a scene's `settings`, an empty value unsets it.
+    expect ended.exit_code == 2 and ended.stderr.contains("CREATE_KEY")
+    expect ended.stderr.contains(reason) and not ended.stderr.contains(office_key)
   })
 }
 

@@ -1,9 +1,10 @@
 // The routes for scripts as a whole.
 import json { Json }
+import settings
 import server/http { Created, Request, Response, SignedIn }
 import server/private_rows { Private }
 import server/verbs { Verbs }
-import ./access { Viewer }
+import ./access { Creators, Viewer }
 import ./archive
 import ./roles { Role }
 import ./script { NewScene, Script }
@@ -86,6 +87,7 @@ data NewScript is Json { title: Title, scenes: Scenes }
 
 // Locks the script as revision 0. Whoever creates it is its first coordinator.
 fn create(caller: SignedIn<Text>, request: Request, new: NewScript) -> Response {
+  settings.Given<Creators>.get().permit(request)
   locked = request.compute(() => script.lock(new.scenes))
   database.write(request, caller, (state, tx) => {
     id = tx.new_id()
