@@ -8,6 +8,7 @@ import settings
 import web
 import /src/merge { AddScene, Change, Cut, Insert, OmitScene, Rewrite }
 import /src/script { NewScene, Passage }
+import /src/sheets { Line }
 import /src/typeset { Content }
 
 data Joined is Json { token: Text }
@@ -69,6 +70,24 @@ fn edit_everywhere(api: web.Client, id: Str) {
   _ = api.post_json<json.RawJson>("/scripts/{id}/clashes/{clash}/accept", `{"base":5}`)
 }
 
+// Each change goes on from the one before it, so the paragraphs read in the order of their ids.
+fn add_all_at_one_place(api: web.Client) {
+  draft = json.object().put("title", "Ebb").put("scenes", List.filled(1, scene(0))).finish()
+  id = api.post_json<Summary>("/scripts", draft).id
+  _ = send(api, id, "merged", _ => :insert(Insert {
+    after: 0,
+    paragraphs: List.filled(16, speech("a")),
+  }))
+
+  _ = send(api, id, "merged", _ => :add_scene(AddScene { after: "1", scene: scene(16) }))
+
+  pages = api.get_json<WholeCopy>("/scripts/{id}/pages").pages
+  lines = pages.flat_map(page => page.lines.decode<List<Line>>())
+  if not lines.filter_map(line => line.paragraph).is_sorted() {
+    panic("additions are out of order")
+  }
+}
+
 fn swap_in(held: [Page], swap: Replacements) -> List<Page> {
   var binder = Map.of(held, page => (page.number, page))
   for number in swap.remove {
@@ -94,6 +113,7 @@ fn main() {
   current = api.get_json<WholeCopy>("/scripts/{id}/pages").pages
   _ = api.get("/scripts/{id}")
   _ = api.get("/scripts/{id}/pages?format=text")
+  add_all_at_one_place(api)
 
   // The edits are really on the disk.
   _ = exec.stop(server, :kill, 0s)
