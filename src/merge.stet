@@ -198,8 +198,6 @@ fn last_added_at(changes: [Change], outcomes: [Outcome]) -> Size? {
 
   next = changes[outcomes.size]
   for at, outcome in reverse outcomes {
-    invariant (landing.addition_before(changes, outcomes) else -1) < at
-
     if add_at_same_place(changes[at], next) and outcome is :merged(added) { return added.last() }
   }
 
@@ -345,7 +343,6 @@ fn insert(edit script: Script, base: Revision, wanted: Insert, follows: Size?) -
   })
 
   position = script.order.find(after) else panic("a paragraph is missing from the order")
-  prove if is_in_order(script) { outline.fits_in(script, position + 1, added) }
   ids = script.add(position + 1, added)
   proof landing.surrounds_added(old script, script, position + 1, ids)
   :merged(ids)

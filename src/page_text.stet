@@ -109,6 +109,7 @@ pub proof fn spacing_has_no_text(script: Script, lines: [Line]) {
     == lines.flat_map(line => text_on(script, line))
 }
 
+// The rest shows that putting PAGE OMITTED on a sheet loses none of a page's text or marks.
 pub spec fn only_adds_notice(script: Script, was: [Line], now: [Line]) -> Bool {
   now == was
     or (was.first() is some(first)

@@ -65,6 +65,7 @@ proof fn joins_up(order: [Size], firsts: [Size], middle: Size, seconds: [Size]) 
   claim all_precede(order, firsts, seconds)
 }
 
+// A run reads as it was put in, whatever was added inside or around it afterward.
 proof fn run_reads_in_order(script: Script, added: [Size]) {
   require surroundings(script, added) is not none
   claim every at in 0..added.size - 1 { precedes(script.order, added[at], added[added.size - 1]) }
@@ -72,15 +73,7 @@ proof fn run_reads_in_order(script: Script, added: [Size]) {
     all_precede(script.order, above, added)
   }
 
-  count = added[0] + added.size
-  order = script.order_of_first(count)
-  if surroundings(script, added) is some((above, _)) {
-    prove every at in 0..added.size { order[above.size + at] == added[at] }
-    prove all_precede(order, above, added)
-    prove every at in 0..added.size - 1 { precedes(order, added[at], added[added.size - 1]) }
-  }
-
-  filter_keeps_order(script.order, count)
+  filter_keeps_order(script.order, added[0] + added.size)
 }
 
 proof fn filter_keeps_order(order: [Size], count: Int) {
