@@ -81,6 +81,14 @@ spec fn is_clear(script: Script, change: Change, base: Int) -> Bool {
     and not is_overtaken(script, change, base)
 }
 
+// Whether this paragraph, if there is one, was written by the edit that's being merged.
+spec fn is_own_work(script: Script, paragraph: Size?) -> Bool {
+  id = paragraph else return true
+  script.paragraphs.get(id) is some(it)
+    and it.changed_in == script.revision + 1
+    and it.body is :written(..)
+}
+
 spec fn changes_only_named(
   was: Script,
   now: Script,
@@ -162,6 +170,14 @@ pub fn merge(edit script: Script, base: Revision, changes: [Change]) -> List<Out
 
     spec was = script
     follows = last_added_at(changes, outcomes)
+
+    // That paragraph is this edit's own, so nobody else's work can make the change wait.
+    prove is_own_work(script, follows) by {
+      if landing.addition_before(changes, outcomes) is some(i) and outcomes[i] is :merged(ids) {
+        prove has_landed(script, changes[i], ids, script.revision + 1)
+      }
+    }
+
     outcome = apply(edit script, base, change, follows) catch reason {
       fail Refused { reason, at: done }
     }
@@ -192,9 +208,6 @@ pub fn merge(edit script: Script, base: Revision, changes: [Change]) -> List<Out
 fn last_added_at(changes: [Change], outcomes: [Outcome]) -> Size? {
   require outcomes.size < changes.size
   claim result == landing.predecessor(changes, outcomes)
-  claim if result is some(id) {
-    any outcome in outcomes { landing.ids_added(outcome).has(id) }
-  }
 
   next = changes[outcomes.size]
   for at, outcome in reverse outcomes {
@@ -215,10 +228,7 @@ fn add_at_same_place(first: Change, second: Change) -> Bool {
 // Dates what it changes with the next revision, which `merge` then makes the current one. If the
 // edit has already added at this change's place, `follows` is the paragraph to go on from.
 fn apply(edit script: Script, base: Revision, change: Change, follows: Size?) -> Outcome {
-  proved require if follows is some(id) {
-    script.paragraphs.get(id)?.changed_in == script.revision + 1
-  }
-
+  proved require is_own_work(script, follows)
   claim script.revision == old script.revision
   claim keeps_locks(old script, script)
   claim spares_unseen_work(old script, script, base)
@@ -234,7 +244,7 @@ fn apply(edit script: Script, base: Revision, change: Change, follows: Size?) ->
     }
   }
 
-  claim if follows is none and is_clear(old script, change, base) {
+  claim if is_clear(old script, change, base) and (follows is none or is_in_order(old script)) {
     succeeds and result is :merged(_)
   }
 
