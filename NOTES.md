@@ -1,5 +1,11 @@
 # Notes
 
+## Open questions
+- **Should settled clashes move to the disk?** They have no limit, and are held in memory like all
+  other data. So a coordinator who settles many hundreds of 1 MB clashes can fill a server with 1 GB,
+  and then every production's writes get 507. `CREATE_KEY` doesn't stop someone who already
+  coordinates a script. The alternative is a table on disk, which is still experimental in Stet.
+
 ## Rules that must always hold
 1. When I swap in the pages that I'm sent, my copy is identical to the current script, however old
    it was. I'm sent no page that I already have.
@@ -66,7 +72,8 @@
 - Anyone can sign up. A coordinator can appoint any member, without asking them, and only a
   coordinator can take them off. A script always has a coordinator. To anyone who isn't on it, a
   script is a 404.
-- An upload that's malformed gets 400, with or without the key. A retried upload needs the key too.
+- An upload that's malformed gets 400, with or without the key. When `CREATE_KEY` is set, so does one
+  with two `Create-Key` headers, and a retried upload needs the key too.
 - Scripts and accounts can't be deleted.
 - A text has at most 10,000 bytes, and no line breaks or control characters. A title has at most 500,
   of any characters.

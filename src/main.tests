@@ -151,17 +151,30 @@ fn with_keyed_server(scenario: fn()) {
   scenarios.run(main, settings: ["CREATE_KEY={office_key}"], scenario)
 }
 
+// Sends a Create-Key header for each of these. It's written out by hand, since a TestClient can't
+// send two, or an empty one.
+fn upload_with_keys(client: TestClient, keys: [Str]) -> Reply {
+  body = short_draft()
+  var head = "POST /scripts HTTP/1.1\r\nHost: 127.0.0.1\r\nConnection: close\r\n"
+  head.add("Content-Type: application/json\r\nContent-Length: {body.size}\r\n")
+  for (name, value) in client.headers { head.add("{name}: {value}\r\n") }
+  for key in keys { head.add("Create-Key: {key}\r\n") }
+
+  var received = List<u8>()
+  scenarios.exchange(scenarios.port, "{head}\r\n{body}", 65_000, 0, edit received)
+}
+
 test "with CREATE_KEY set, an upload without exactly that key saves nothing" with scenarios {
   with_keyed_server(() => {
     cora = sign_up("cora")
     wrong_keys = ["", "office-key-202", "office-key-20277", "OFFICE-KEY-2027", "clé"]
-    for client in [cora] + wrong_keys.map(key => cora.with_header("Create-Key", key)) {
-      refused = client.post("/scripts", short_draft())
+    for refused in [upload_with_keys(cora, [])]
+        + wrong_keys.map(key => upload_with_keys(cora, [key])) {
       expect refused.status() == 403 and refused.text_at("error") == "create_key_needed"
     }
 
-    stranger = anonymous().with_header("Create-Key", office_key)
-    expect stranger.post("/scripts", short_draft()).status() == 401
+    expect upload_with_keys(cora, ["guess", office_key]).status() == 400
+    expect upload_with_keys(anonymous(), [office_key]).status() == 401
     expect cora.post("/scripts", `{"title":"Tide","scenes":[]}`).status() == 400
     expect cora.get("/scripts").int_at("scripts.size") == 0 and stored_rows("covers").is_empty()
   })
@@ -199,14 +212,8 @@ test "a retry needs the key too, and it's never in a reply, the log or the data"
 
 test "with CREATE_KEY absent, any member can upload, with or without the header" with scenarios {
   with_server(() => {
-    cora = sign_up("cora")
-    for client in [
-      cora,
-      cora.with_header("Create-Key", "anything"),
-      cora.with_header("Create-Key", "one").with_header("Create-Key", "two"),
-    ] {
-      expect client.post("/scripts", short_draft()).status() == 201
-    }
+    (cora, keys) = (sign_up("cora"), ["one", "two"])
+    for count in 0..=2 { expect upload_with_keys(cora, keys[..count]).status() == 201 }
   })
 }
 
