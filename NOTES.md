@@ -1,10 +1,7 @@
 # Notes
 
 ## Open questions
-- **Should settled clashes move to the disk?** They have no limit, and are held in memory like all
-  other data. So a coordinator who settles many hundreds of 1 MB clashes can fill a server with 1 GB,
-  and then every production's writes get 507. `CREATE_KEY` doesn't stop someone who already
-  coordinates a script. The alternative is a table on disk, which is still experimental in Stet.
+None.
 
 ## Rules that must always hold
 1. When I swap in the pages that I'm sent, my copy is identical to the current script, however old
@@ -22,6 +19,10 @@
 10. What I add at one place in one edit reads in the order that I sent it.
 11. A cut never leaves a newly printed sheet blank.
 12. A clash is never lost, whether it's waiting, accepted or rejected.
+13. A released set never changes or disappears, whatever is edited or released afterward.
+14. Swapping takes my copy of any set exactly to any later one, and sends no sheet that I have. Every
+    line that has changed since my set is marked with a later one.
+15. Once a script has a set, `crew` never sees text that hasn't been released.
 
 ## Other rules
 ### Pages
@@ -40,7 +41,25 @@
 - Marks are never cleared, so everyone's copy is the same. A mark above the revision that you held is
   new to you. A line that only moves to or from a lettered page isn't marked again.
 - A cut leaves a marked empty line. If a rewrite only drops lines, the line beside them is marked.
-- Only the current text is kept, so an older revision can't be fetched.
+- Only the current text and the released sets are kept, so an older revision can't be fetched.
+
+### Sets
+- Only a coordinator releases a set, and only of the latest revision. Waiting clashes never stop a
+  release, and it makes no revision. Its date is any real one, even one before the last set's.
+- Sets count from 0, which issues every sheet. They're White, Blue, Pink, Yellow, Green, Goldenrod,
+  Buff, Salmon and Cherry, and then "2nd White" and so on.
+- A set's copy has the script's sheets at that revision, with the same numbers, words and breaks.
+  Each carries the set that last issued it, and takes no new room until it's reissued.
+- If a locked page and its lettered pages read as they did in the last set, they all stay exactly as
+  they were. Otherwise each is issued if it's new, reads differently, or has a line marked with this
+  set. How a sheet reads is its words and scene numbers, line for line, and not its marks or its
+  paragraphs' ids.
+- When a sheet is issued, each line's mark becomes the first set that includes the revision of its
+  mark, so set 0 is clean.
+- A release is refused for its revision first, then for being one too many, and then for having
+  nothing to remove or insert.
+- On a cover, each control character or line break in the title prints as a space. So CR LF is two,
+  and the marks that change the direction of text count as control characters.
 
 ### Scenes
 - Scenes added after 12 are 12A, 12B and so on. Where that would be out of order, a letter goes in
@@ -50,7 +69,8 @@
 - In plain text, a scene number of over five characters pushes its line to the right.
 
 ### Merging
-- Every edit that changes the script is a revision, and the crew can fetch it at once.
+- Every edit that changes the script is a revision. Everyone on it can fetch that at once, except
+  that `crew` reads only sets once it has one. They still see its revision's number in their list.
 - A change may name a paragraph or a scene that's newer than its base, so that an author can build on
   a receipt.
 - A speech, with its speaker and parenthetical, is one paragraph.
@@ -79,7 +99,8 @@
   of any characters.
 - A script has at most 2,000 scenes and 20,000 paragraphs, counting those that are omitted or cut,
   and 1,000,000 bytes of text, counting each paragraph's scene number. It has at most 2,000 people.
-  A member creates at most 1,000 scripts.
+  It has at most 200 sets. A member creates at most 1,000 scripts.
 - At most 10,000 clashes can wait on a script, with 10 MB of changes as JSON. An edit that would add
   more is refused whole (409).
+- Settled clashes have no limit, and stay in memory like all other data.
 - An upload has at most 4 MB, and an edit at most 1 MB and 500 changes.
