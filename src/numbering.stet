@@ -1,4 +1,4 @@
-// The numbers of pages and scenes.
+// The numbers of pages, scenes and sets.
 
 // A locked page, or a lettered page that takes its overflow. 12A has a `spill` of 1.
 pub data PageNumber { locked: Size, spill: Size }
@@ -39,4 +39,27 @@ fn letters(count: Size) -> Text {
   }
 
   text
+}
+
+// Sets count from 0, in the order that they're released.
+pub type SetNumber = Int where it >= 0
+
+const colours: List<Text> = [
+  "White", "Blue", "Pink", "Yellow", "Green", "Goldenrod", "Buff", "Salmon", "Cherry",
+]
+
+// After Cherry the colours come round again, as "2nd White" and so on.
+pub fn colour_of(set: SetNumber) -> Text {
+  (colour, round) = (colours[set % colours.size], set / colours.size + 1)
+  if round == 1 { colour } else { "{round}{ordinal_suffix(round)} {colour}" }
+}
+
+fn ordinal_suffix(count: Int) -> Str {
+  if count % 100 is 11..=13 { return "th" }
+  match count % 10 {
+    1 => "st"
+    2 => "nd"
+    3 => "rd"
+    else => "th"
+  }
 }
