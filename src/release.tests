@@ -1,0 +1,58 @@
+// Locked page 12 and its lettered pages, as they're released again and again.
+data Office { releases: List<Release> = [], last: SetCopy = Map() }
+
+fn line(text: Str, changed_in: Revision = 0) -> Line { Line { text, changed_in } }
+
+// Returns what to swap since the last set.
+fn Office.release(edit self, revision: Revision, paper: [List<Line>]) -> Text {
+  var draft = Draft()
+  for spill, lines in paper {
+    draft[PageNumber { locked: 12, spill }] = Page { revision, lines }
+  }
+
+  next = next_copy(@last, draft, @releases)
+  swap = swap_between(@last, next)
+  @last = next
+  @releases.push(Release { date: time.Date { year: 2027, month: 1, day: 7 }, revision })
+
+  removed = swap.remove.map(number => "-{number.label()}")
+  (removed + swap.insert.map((number, _) => "+{number.label()}")).join(" ")
+}
+
+fn Office.marks(self) -> List<Int> {
+  @last.values().flat_map(sheet => sheet.lines.map(it => Int(it.changed_in)))
+}
+
+test "a mark becomes the first set that includes its revision" {
+  var office = Office {}
+  expect office.release(2, [[line("a"), line("b", 2)]]) == "+12"
+  expect office.marks() == [0, 0]
+
+  _ = office.release(5, [[line("a"), line("b", 2), line("c", 3), line("d", 5)]])
+  _ = office.release(6, [[line("a"), line("b", 2), line("c", 3), line("d", 5), line("e", 6)]])
+  expect office.marks() == [0, 0, 1, 1, 2]
+}
+
+test "a page that reads as it did stays, whatever its marks and its paragraphs' ids" {
+  var office = Office {}
+  _ = office.release(0, [[line("a")], [line("b")]])
+  expect office.release(2, [[line("a", 2)], [Line { text: "b", paragraph: 7 }]]) == ""
+
+  // The mark on 12 is now of an earlier set, so it doesn't bring that sheet out.
+  expect office.release(3, [[line("a", 2)], [line("c", 3)]]) == "-12A +12A"
+  expect office.marks() == [0, 2]
+}
+
+test "a scene's number and a break are part of how a page reads" {
+  var office = Office {}
+  _ = office.release(0, [[line("a"), line("b")]])
+  expect office.release(1, [[line("a")], [line("b")]]) == "-12 +12 +12A"
+  expect office.release(2, [[line("a")], [Line { text: "b", scene: "3" }]]) == "-12A +12A"
+}
+
+test "a sheet with the same words is issued for its mark, if its locked page has changed" {
+  var office = Office {}
+  _ = office.release(0, [[line("a"), line("")], [line("b")], [line("c")]])
+  expect office.release(1, [[line("a"), line("", 1)], [line("b")]]) == "-12 -12B +12"
+  expect office.marks() == [0, 1, 0]
+}
