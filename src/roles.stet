@@ -5,7 +5,13 @@ import ./merge { Change }
 pub type Role = coordinator | writer | assistant_director | crew
 pub Role is Json
 
-pub type Action = change_text | change_scenes | see_clashes | settle_clashes | manage_crew
+pub type Action =
+  | change_text
+  | change_scenes
+  | see_clashes
+  | settle_clashes
+  | manage_crew
+  | release_sets
 
 pub table may(role: Role, action: Action) -> Bool {
   :coordinator        | _                              => true

@@ -8,8 +8,10 @@ import ./binder { Slot }
 import ./merge { Change }
 import ./numbering { PageNumber }
 import ./outline
+import ./release { Release }
 import ./roles { Action, Role }
 import ./script { Paragraph }
+import ./sheets { Line }
 import ./typeset { Revision }
 
 // A script's waiting clashes have this much room. Settled ones have no limit, since only a
@@ -19,6 +21,7 @@ const max_clash_bytes = 10_000_000
 
 const max_crew = 2_000
 const max_scripts_per_creator = 1_000
+pub const max_sets = 200
 
 pub type Title = Text where 1 <= it.size <= 500
 
@@ -79,8 +82,12 @@ pub SeatIndexes is store.Indexes<(Text, Text), Role> {
   }
 }
 
+// What one set did to one page number. `lines` is none if it withdrew a lettered page. A set that
+// leaves a sheet as it was has no row for it.
+pub data Issue { lines: List<Line>? }
+
 // Every key begins with a script's id, and that id is the owner of each `Private` row. The rest of
-// a seat's key is its member's id.
+// a seat's key is its member's id. The keys of `sets` and `issues` end with a set's number.
 pub type State {
   pub covers: store.Table<Text, Private<Cover>, store.InMemory, CoverIndexes> = store.Table(),
   pub paragraphs: store.Table<(Text, Int), Private<Paragraph>, store.InMemory, ParagraphIndexes> =
@@ -89,6 +96,8 @@ pub type State {
   pub clashes: store.Table<(Text, Text), Private<Clash>, store.InMemory, ClashIndexes> =
     store.Table(),
   pub seats: store.Table<(Text, Text), Role, store.InMemory, SeatIndexes> = store.Table(),
+  pub sets: store.Table<(Text, Int), Private<Release>> = store.Table(),
+  pub issues: store.Table<(Text, PageNumber, Int), Private<Issue>> = store.Table(),
 }
 
 pub State is store.Tables
@@ -101,7 +110,7 @@ pub State is saved_state.Stored {
   // This runs after every change, whichever route made it. If a rule is broken, nothing is saved.
   fn rules(before: State, after: State, edit tx: Tx) {
     // A new table won't compile until it's listed here.
-    State { covers, paragraphs, slots, clashes: _, seats: _ } = after
+    State { covers, paragraphs, slots, clashes: _, seats: _, sets: _, issues: _ } = after
 
     is_kept = covers.all_changes(before.covers, (id, _, cover) => cover?.owner == id)
     tx.guard_rule("a script is never removed or given to another crew", is_kept)
@@ -144,6 +153,7 @@ pub State is saved_state.Stored {
     guard_order(before, after, edit tx)
     guard_clashes(before, after, edit tx)
     guard_crew(before, after, edit tx)
+    guard_sets(before, after, edit tx)
   }
 }
 
@@ -277,4 +287,40 @@ fn guard_crew(before: State, after: State, edit tx: Tx) {
   })
 
   tx.guard_rule("a crew has at most 2,000 people", has_room, message: "The crew is full.")
+}
+
+// A set's copy is made of its own issues and those of the earlier sets. So it can't change, as long
+// as rows are only added, and only under the number of the set that's being released.
+fn guard_sets(before: State, after: State, edit tx: Tx) {
+  only_adds_set = after.sets.all_changes(before.sets, ((id, set), was, now) => {
+    was is none and now?.owner == id and is_new_set(before, after, id, set)
+  })
+
+  only_adds_sheets = after.issues.all_changes(before.issues, ((id, _, set), was, now) => {
+    was is none and now?.owner == id and is_new_set(before, after, id, set)
+  })
+
+  tx.guard_rule("a released set never changes", only_adds_set and only_adds_sheets)
+
+  by_coordinator = after.sets.all_changes(before.sets, ((id, _), _, _) => {
+    before.allows(tx.user_id, id, :release_sets)
+  })
+
+  tx.guard_rule("only a coordinator releases a set", by_coordinator)
+
+  // Marks are turned into sets by these revisions.
+  is_of_latest = after.sets.all_changes(before.sets, ((id, _), _, now) => {
+    reader = private_rows.read_as(id)
+    now?.read(reader)?.revision == after.next_revision(reader) - 1
+  })
+
+  tx.guard_rule("a set is of the latest revision", is_of_latest)
+
+  has_room = after.sets.all_changes(before.sets, ((_, set), _, _) => set < max_sets)
+  tx.guard_rule("a script has at most 200 sets", has_room)
+}
+
+// Whether the change from `before` to `after` is the one that releases this set.
+fn is_new_set(before: State, after: State, script_id: Str, set: Int) -> Bool {
+  set == before.sets.count_under(script_id) and after.sets.has((script_id, set))
 }
