@@ -3,8 +3,10 @@ import error
 import server/private_rows { Private }
 import ./access { Viewer }
 import ./binder { Binder }
+import ./numbering { PageNumber, SetNumber }
+import ./release { Release, SetCopy, SetSwap, Sheet }
 import ./script { Script }
-import ./state { Cover, State }
+import ./state { Cover, Issue, State }
 
 // A feature film has about 200 scenes, 2,000 paragraphs and 150 KB of text.
 const max_scenes = 2_000
@@ -62,5 +64,48 @@ pub fn save(edit state: State, viewer: Viewer, script: Script) {
   binder.issue(script.print_touched_pages(), script.revision)
   for number, slot in binder.slots {
     if slot.changed_in == script.revision { state.slots.put((id, number), Private(id, slot)) }
+  }
+}
+
+pub fn load_releases(state: State, viewer: Viewer) -> List<Release> {
+  state.sets.all().under(viewer.script_id()).map(row => viewer.open(row.value()))
+}
+
+// A set's copy has the latest issue of each page, leaving out those of later sets.
+pub fn load_copy(state: State, viewer: Viewer, set: SetNumber) -> SetCopy {
+  id = viewer.script_id()
+  var latest = Map<PageNumber, Int>()
+  for row in state.issues.all().under(id) {
+    (_, number, issued_in) = row.key()
+    if issued_in <= set { latest[number] = issued_in }
+  }
+
+  var sheets = SetCopy()
+  for number, issued_in in latest {
+    stored = state.issues.get((id, number, issued_in)) else panic("a row has gone")
+    if viewer.open(stored).lines is some(lines) { sheets[number] = Sheet { set: issued_in, lines } }
+  }
+
+  sheets
+}
+
+// Saves a new set as the swap from the last one's copy, so it takes room only for what it issues.
+pub fn save_set(
+  edit state: State,
+  viewer: Viewer,
+  set: SetNumber,
+  release: Release,
+  swap: SetSwap,
+) {
+  id = viewer.script_id()
+  state.sets.insert((id, set), Private(id, release))
+  for number, sheet in swap.insert {
+    state.issues.insert((id, number, set), Private(id, Issue { lines: sheet.lines }))
+  }
+
+  for number in swap.remove {
+    if not swap.insert.has(number) {
+      state.issues.insert((id, number, set), Private(id, Issue { lines: none }))
+    }
   }
 }

@@ -17,6 +17,7 @@ import ./crew
 import ./edits
 import ./pages
 import ./scripts
+import ./sets
 import ./state { database }
 
 // A script's rows can only be read for someone on its crew. That takes this claim and the ones on
@@ -30,6 +31,7 @@ fn add_routes(edit router: http.Router<Text>) {
   edits.add_routes(edit router)
   pages.add_routes(edit router)
   scripts.add_routes(edit router)
+  sets.add_routes(edit router)
   router.health("/healthz", () => true)
 }
 

@@ -12,9 +12,11 @@ import ./author { Author }
 import ./edits { Receipt, Receipts }
 import ./merge { AddScene, Change, Cut, Insert, OmitScene, Rewrite }
 import ./model { Model }
+import ./numbering
 import ./pages { PageView, Replacements, WholeCopy }
 import ./samples
 import ./script { NewScene }
+import ./sets { Released, Sets }
 import ./sheets { Line }
 import ./typeset { Content }
 
@@ -669,6 +671,133 @@ test "whatever fails, an acknowledged edit is kept and a retry doesn't repeat it
   })
 }
 
+// Three scenes that each fill a page. Their last lines are paragraphs 2, 5 and 8.
+fn tide(title: Str = "Tide") -> Production {
+  scenes = ["One.", "Two.", "Three."].map(text => NewScene {
+    heading: "INT. HUT - DAY",
+    paragraphs: [samples.action("a", 51), action(text)],
+  })
+
+  produce("cora", json.object().put("title", title).put("scenes", scenes).finish())
+}
+
+fn Production.revision(self) -> Int { @writer.get("/scripts").int_at("scripts.0.revision") }
+
+// Merges an edit of the latest revision.
+fn Production.revise(self, changes: List<Change>) {
+  base = @revision()
+  expect @send(@coordinator, base, changes).int_at("revision") == base + 1
+}
+
+fn rewriting(paragraph: Size, text: Str) -> Change {
+  :rewrite(Rewrite { paragraph, content: action(text) })
+}
+
+fn new_set(revision: Int, date: Str = "2027-01-07") -> Text {
+  json.object().put("revision", revision).put("date", date).finish()
+}
+
+fn Production.try_release(self, revision: Int, date: Str = "2027-01-07") -> Reply {
+  @coordinator.post("{@path}/sets", new_set(revision, date))
+}
+
+// Releases the latest revision, and sums up the reply.
+fn Production.release(self, date: Str = "2027-01-07") -> Text {
+  revision = @revision()
+  reply = @try_release(revision, date)
+  expect reply.status() == 201 and @revision() == revision
+
+  released = json.decode<Released>(reply.body)
+  expect "{released.date}" == date and released.revision == revision
+  swap = released.remove.map(number => "-{number}") + released.insert.map(number => "+{number}")
+  "{released.set} {released.colour}: {swap.join(" ")}"
+}
+
+fn Production.sets(self) -> List<sets.SetView> {
+  json.decode<Sets>(@grip.get("{@path}/sets").body).sets
+}
+
+fn refusal(reply: Reply) -> Text { "{reply.status()} {reply.text_at("error")}" }
+
+test "the first set issues every sheet" with scenarios {
+  with_server(() => {
+    film = tide()
+    film.revise([rewriting(2, "Uno.")])
+    expect film.grip.get("{film.path}/sets").body == `{"sets":[]}`
+
+    white = `"set":0,"colour":"White","date":"2027-01-07","revision":1`
+    expect film.try_release(1).body
+      == "\{{white},\"remove\":[],\"insert\":[\"1\",\"2\",\"3\"],\"waiting\":0}"
+    expect film.grip.get("{film.path}/sets").body == "\{\"sets\":[\{{white}}]}"
+  })
+}
+
+test "a release needs a coordinator, the latest revision, a real date and something new"
+    with scenarios {
+  with_server(() => {
+    film = tide()
+    _ = film.release()
+    film.revise([rewriting(2, "Uno.")])
+    film.revise([rewriting(2, "One.")])
+    expect refusal(film.try_release(2)) == "409 nothing_to_release"
+
+    _ = film.send(film.coordinator, 0, [rewriting(2, "Eins."), omitting("3")])
+    expect refusal(film.try_release(2)) == "409 stale_base"
+    expect refusal(film.try_release(4)) == "422 unknown_revision"
+    for other in [film.writer, film.director, film.grip] {
+      expect refusal(other.post("{film.path}/sets", new_set(3))) == "403 not_allowed"
+    }
+
+    for date in ["2027-02-30", "2100-02-29", "2027-1-8", "2027-01-08T00:00:00Z", ""] {
+      expect film.try_release(3, date).status() == 400
+    }
+
+    retrying = film.coordinator.with_header("Idempotency-Key", "blue")
+    replies = List.filled_by(2, _ => retrying.post("{film.path}/sets", new_set(3, "2027-01-08")))
+    expect replies.all(reply => reply.status() == 201) and replies[0].body == replies[1].body
+    expect json.decode<Released>(replies[0].body)
+      is Released { set: 1, colour: "Blue", remove: ["3"], insert: ["3"], waiting: 1, .. }
+
+    expect film.sets().size == 2
+    expect refusal(film.try_release(3)) == "409 nothing_to_release"
+  })
+}
+
+test "a set may have any real date, even one before the last set's" with scenarios {
+  with_server(() => {
+    film = tide()
+    dates = ["9999-12-31", "2028-02-29", "0001-01-01"]
+    for date in dates {
+      film.revise([rewriting(2, date)])
+      _ = film.release(date)
+    }
+
+    expect film.sets().map(it => "{it.date}") == dates.map(date => copy date)
+  })
+}
+
+test "a script has 200 sets at most, which take room only for the sheets that they issue"
+    with scenarios {
+  set_time_limit(120s)
+  with_server(() => {
+    film = tide()
+    _ = film.release()
+    for set in 1..200 {
+      film.revise([rewriting(2, "Take {set}.")])
+      expect film.release() == "{set} {numbering.colour_of(set)}: -1 +1"
+    }
+
+    expect refusal(film.try_release(199)) == "422 too_many_sets"
+    film.revise([rewriting(2, "Cut.")])
+    expect refusal(film.try_release(200)) == "422 too_many_sets"
+
+    listed = film.sets()
+    expect listed.size == 200 and stored_rows("issues").size == 3 + 199
+    expect [8, 9, 18, 90, 199].map(set => listed[set].colour).join(", ")
+      == "Cherry, 2nd White, 3rd White, 11th White, 23rd Blue"
+  })
+}
+
 fn whole_copy(reader: TestClient, path: Str) -> List<PageView> {
   json.decode<WholeCopy>(reader.get("{path}/pages").body).pages
 }
@@ -806,7 +935,37 @@ test "each route keeps productions apart" with scenarios {
   set_time_limit(5m)
 
   // People work on several productions, so a coordinator may appoint any account by its name.
-  access_test.run(with_server, set_up_customer, [:shared_input("POST /scripts/:id/crew", "name")])
+  access_test.run(with_server, set_up_customer, [
+    :shared_input("POST /scripts/:id/crew", "name"),
+    :untested("/scripts/:id/sets/*"),  // The next test has these.
+  ])
+}
+
+// It has two sets, and an edit that hasn't been released.
+fn set_up_released_customer(name: Str) -> Customer {
+  film = start_production(name)
+  for revision in 0..2 {
+    expect film.try_release(revision).status() == 201
+    film.revise([saying(1, "It's {name}, take {revision}.")])
+  }
+
+  spare = hire(film.coordinator, film.path, "{name}-spare", "coordinator")
+  dismissal = film.coordinator.new_request("DELETE", film.seat("{name}-spare", "coordinator"), "")
+  Customer {
+    people: [film.coordinator, film.writer, film.director, film.grip],
+    leavers: [(spare, dismissal)],
+    refused: [film.writer, film.director, film.grip].map(who => (who, "POST /scripts/:id/sets")),
+  }
+}
+
+test "each route for sets keeps productions apart" with scenarios {
+  set_time_limit(5m)
+  access_test.run(with_server, set_up_released_customer, [
+    :untested("POST /scripts"),
+    :untested("/scripts/:id/edits"),
+    :untested("/scripts/:id/clashes/*"),
+    :untested("/scripts/:id/crew/*"),
+  ])
 }
 
 test "a stranger can't tell that a script exists" with scenarios {
