@@ -16,7 +16,7 @@ import ./numbering
 import ./pages { PageView, Replacements, WholeCopy }
 import ./samples
 import ./script { NewScene }
-import ./sets { Released, Sets }
+import ./sets { Released, SetPages, SetReplacements, SetView, Sets, SheetView }
 import ./sheets { Line }
 import ./typeset { Content }
 
@@ -713,8 +713,23 @@ fn Production.release(self, date: Str = "2027-01-07") -> Text {
   "{released.set} {released.colour}: {swap.join(" ")}"
 }
 
-fn Production.sets(self) -> List<sets.SetView> {
-  json.decode<Sets>(@grip.get("{@path}/sets").body).sets
+fn Production.sets(self) -> List<SetView> { json.decode<Sets>(@grip.get("{@path}/sets").body).sets }
+
+fn Production.set_copy(self, set: Str) -> List<SheetView> {
+  json.decode<SetPages>(@grip.get("{@path}/sets/{set}/pages").body).pages
+}
+
+fn Production.set_swap(self, held: Int, set: Str) -> SetReplacements {
+  json.decode<SetReplacements>(@grip.get("{@path}/sets/{set}/replacements?held={held}").body)
+}
+
+// Sums up each sheet of the latest set by its number, its colour and its marked lines.
+fn Production.marked_sheets(self) -> List<Text> {
+  @set_copy("latest").map(sheet => {
+    marked = sheet.lines.filter(line => line.changed_in > 0)
+    marks = marked.map(line => " [{line.text}]{line.changed_in}")
+    "{sheet.number} {sheet.colour}{marks.join("")}"
+  })
 }
 
 fn refusal(reply: Reply) -> Text { "{reply.status()} {reply.text_at("error")}" }
@@ -724,11 +739,115 @@ test "the first set issues every sheet" with scenarios {
     film = tide()
     film.revise([rewriting(2, "Uno.")])
     expect film.grip.get("{film.path}/sets").body == `{"sets":[]}`
+    expect film.grip.get("{film.path}/sets/latest/pages").status() == 404
 
     white = `"set":0,"colour":"White","date":"2027-01-07","revision":1`
     expect film.try_release(1).body
       == "\{{white},\"remove\":[],\"insert\":[\"1\",\"2\",\"3\"],\"waiting\":0}"
     expect film.grip.get("{film.path}/sets").body == "\{\"sets\":[\{{white}}]}"
+    expect film.marked_sheets() == ["1 White", "2 White", "3 White"]
+    expect film.set_copy("0")[0].lines[54].text == "Uno."
+  })
+}
+
+test "a stranger gets 404 from every route for sets" with scenarios {
+  with_server(() => {
+    (film, rival) = (tide(), start_production("rex"))
+    _ = film.release()
+    for route in ["sets", "sets/0/pages", "sets/latest/pages", "sets/0/replacements?held=0"] {
+      expect film.grip.get("{film.path}/{route}").status() == 200
+      expect rival.coordinator.get("{film.path}/{route}").status() == 404
+    }
+
+    expect rival.coordinator.post("{film.path}/sets", new_set(0)).status() == 404
+  })
+}
+
+test "a set that doesn't exist is a 404, and one that's held can't be a later one" with scenarios {
+  with_server(() => {
+    film = tide()
+    _ = film.release()
+    for set in ["1", "-1", "White", "0.0", "99999999999999999999"] {
+      expect film.grip.get("{film.path}/sets/{set}/pages").status() == 404
+      expect film.grip.get("{film.path}/sets/{set}/replacements?held=0").status() == 404
+    }
+
+    replacements = "{film.path}/sets/latest/replacements"
+    expect film.grip.get("{replacements}?held=0").body
+      == `{"set":0,"remove":[],"insert":[],"order":["1","2","3"]}`
+    expect refusal(film.grip.get("{replacements}?held=1")) == "422 unknown_set"
+    expect ["", "?held=-1"].all(query => film.grip.get(replacements + query).status() == 400)
+  })
+}
+
+// Releases White, and then Blue, which changes page 1 and adds 2A.
+fn Production.release_white_and_blue(self) {
+  _ = @release("2027-01-07")
+  white = @set_copy("0")
+  @revise([rewriting(2, "Uno.")])
+  @revise([inserting_actions(5, ["More."])])
+  expect @set_copy("latest") == white and white.size == 3 and white[0].lines[54].text == "One."
+  expect @release("2027-01-08") == "1 Blue: -1 +1 +2A"
+}
+
+// Releases Pink, which changes page 1's heading. Page 3 is changed and changed back.
+fn Production.release_pink(self) {
+  barn = Content { kind: :heading, text: "INT. BARN - DAY" }
+  @revise([:rewrite(Rewrite { paragraph: 0, content: barn })])
+  @revise([rewriting(8, "Tres.")])
+  @revise([rewriting(8, "Three.")])
+  expect @release("2027-01-09") == "2 Pink: -1 +1"
+}
+
+test "each set issues the sheets that changed, and the earlier sets stay as they were"
+    with scenarios {
+  with_server(() => {
+    film = tide()
+    film.release_white_and_blue()
+    expect film.marked_sheets() == ["1 Blue [Uno.]1", "2 White", "2A Blue [More.]1", "3 White"]
+    expect film.grip.get("{film.path}/sets/1/pages").json_at("pages.2")
+      == `{"number":"2A","set":1,"colour":"Blue","date":"2027-01-08","lines":[`
+        + `{"text":"More.","paragraph":9,"changed_in":1}]}`
+
+    blue_routes = ["pages", "replacements?held=0"].map(route => "{film.path}/sets/1/{route}")
+    blue = blue_routes.map(route => film.grip.get(route).body)
+
+    film.release_pink()
+    expect film.marked_sheets()
+      == ["1 Pink [INT. BARN - DAY]2 [Uno.]1", "2 White", "2A Blue [More.]1", "3 White"]
+
+    film.revise([rewriting(4, "Short.")])
+    expect film.release("2027-01-10") == "3 Yellow: -2 -2A +2"
+    expect film.marked_sheets()[1..] == ["2 Yellow [Short.]3 [More.]1", "3 White"]
+    expect film.sets().map(it => it.revision) == [0, 2, 5, 6]
+
+    from_white = film.set_swap(0, "latest")
+    expect from_white.remove == ["1", "2"] and from_white.insert == film.set_copy("3")[..2]
+    expect film.set_swap(3, "3") is SetReplacements { remove: [], insert: [], .. }
+    expect refusal(film.grip.get("{film.path}/sets/1/replacements?held=2")) == "422 unknown_set"
+    expect film.grip.get("{film.path}/sets/4/pages").status() == 404
+
+    expect blue_routes.map(route => film.grip.get(route).body) == blue
+    kill()
+    start([])
+    expect blue_routes.map(route => film.grip.get(route).body) == blue
+  })
+}
+
+test "a cut from a lettered page reissues the sheet that has its mark" with scenarios {
+  with_server(() => {
+    film = tide()
+    _ = film.release()
+    film.revise([inserting_actions(2, ["More.", "Last."]), :cut(Cut { paragraph: 2 })])
+    expect film.release() == "1 Blue: -1 +1 +1A"
+
+    film.revise([:cut(Cut { paragraph: 9 })])
+    expect film.release() == "2 Pink: -1 -1A +1 +1A"
+    expect film.marked_sheets()[..2] == ["1 Pink []2", "1A Pink [Last.]1"]
+
+    (blue, pink) = (film.set_copy("1"), film.set_copy("2"))
+    expect pink[0].lines.map(line => line.text) == blue[0].lines.map(line => line.text)
+    expect pink[0].lines.last()?.changed_in == 2 and pink[1].lines.size == 1
   })
 }
 
@@ -758,7 +877,7 @@ test "a release needs a coordinator, the latest revision, a real date and someth
     expect json.decode<Released>(replies[0].body)
       is Released { set: 1, colour: "Blue", remove: ["3"], insert: ["3"], waiting: 1, .. }
 
-    expect film.sets().size == 2
+    expect film.sets().size == 2 and film.marked_sheets()[2] == "3 Blue [OMITTED]1"
     expect refusal(film.try_release(3)) == "409 nothing_to_release"
   })
 }

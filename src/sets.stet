@@ -8,11 +8,14 @@ import ./access
 import ./archive
 import ./numbering { colour_of, SetNumber }
 import ./release { Release, SetCopy }
+import ./sheets { Line }
 import ./state { database, max_sets }
 import ./typeset { Revision }
 
 pub fn add_routes(edit router: http.Router<Text>) {
   router.read("GET /scripts/:id/sets", list)
+  router.read("GET /scripts/:id/sets/:set/pages", whole_copy)
+  router.read("GET /scripts/:id/sets/:set/replacements", replacements)
   router.with(http.Options { cpu: 2s }, group => group.write("POST /scripts/:id/sets", create))
 }
 
@@ -30,6 +33,80 @@ fn list(caller: SignedIn<Text>, request: Request, id: Str) -> Sets {
         revision: releases[set].revision,
       }),
     }
+  })
+}
+
+// A path names a set by its number, or as "latest".
+fn find_set(name: Str, releases: [Release]) -> SetNumber {
+  named: Int? = if name == "latest" { releases.size - 1 } else { name.to_int() }
+  set = error.found(named)
+  _ = error.found(releases.get(set))
+  set
+}
+
+pub data SheetView {
+  number: Text,
+  set: SetNumber,
+  colour: Text,
+  date: time.Date,
+  lines: List<Line>,
+}
+
+fn sheet_views(sheets: SetCopy, releases: [Release]) -> List<SheetView> {
+  sheets.map((number, sheet) => SheetView {
+    number: number.label(),
+    set: sheet.set,
+    colour: colour_of(sheet.set),
+    date: releases[sheet.set].date,
+    lines: sheet.lines,
+  })
+}
+
+pub data SetPages is Json { set: SetNumber, pages: List<SheetView> }
+
+fn whole_copy(caller: SignedIn<Text>, request: Request, id: Str, set: Str) -> Response {
+  database.read(request, state => {
+    viewer = access.viewer_for(state, caller, id)
+    releases = archive.load_releases(state, viewer)
+    wanted = find_set(set, releases)
+    sheets = archive.load_copy(state, viewer, wanted)
+    http.json_of(200, SetPages { set: wanted, pages: sheet_views(sheets, releases) })
+  })
+}
+
+data Held is http.Query { held: SetNumber }
+
+// `order` has every page's number, for collating the copy afterward.
+pub data SetReplacements is Json {
+  set: SetNumber,
+  remove: List<Text>,
+  insert: List<SheetView>,
+  order: List<Text>,
+}
+
+fn replacements(
+  caller: SignedIn<Text>,
+  request: Request,
+  id: Str,
+  set: Str,
+  query: Held,
+) -> Response {
+  database.read(request, state => {
+    viewer = access.viewer_for(state, caller, id)
+    releases = archive.load_releases(state, viewer)
+    wanted = find_set(set, releases)
+    if query.held > wanted {
+      fail error.new(422, "the set that's held can't be after set {wanted}", code: "unknown_set")
+    }
+
+    sheets = archive.load_copy(state, viewer, wanted)
+    swap = release.swap_between(archive.load_copy(state, viewer, query.held), sheets)
+    http.json_of(200, SetReplacements {
+      set: wanted,
+      remove: swap.remove.map(number => number.label()),
+      insert: sheet_views(swap.insert, releases),
+      order: sheets.map((number, _) => number.label()),
+    })
   })
 }
 
