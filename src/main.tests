@@ -809,7 +809,9 @@ test "each set issues the sheets that changed, and the earlier sets stay as they
       == `{"number":"2A","set":1,"colour":"Blue","date":"2027-01-08","lines":[`
         + `{"text":"More.","paragraph":9,"changed_in":1}]}`
 
-    blue_routes = ["pages", "replacements?held=0"].map(route => "{film.path}/sets/1/{route}")
+    blue_routes = [
+      "pages", "pages?format=text", "replacements?held=0", "replacements?held=0&format=text",
+    ].map(route => "{film.path}/sets/1/{route}")
     blue = blue_routes.map(route => film.grip.get(route).body)
 
     film.release_pink()
@@ -831,6 +833,76 @@ test "each set issues the sheets that changed, and the earlier sets stay as they
     kill()
     start([])
     expect blue_routes.map(route => film.grip.get(route).body) == blue
+  })
+}
+
+// Returns the sheets of a printout, including any cover.
+fn Production.printed_set(self, route: Str) -> List<Text> {
+  body = @grip.get("{@path}/sets/{route}").body
+  expect body.ends_with("\n\u{c}")
+  body.trim_suffix("\u{c}").split('\u{c}').map(sheet => copy sheet)
+}
+
+// Returns a printout's headings and marked lines, without their padding.
+fn Production.printed_marks(self) -> List<Text> {
+  @printed_set("latest/pages?format=text").map(sheet => {
+    lines = sheet.lines().filter(line => line.size > 66 or line.contains(" 2027-"))
+    lines.map(line => line.words().list().join(" ")).join(" | ")
+  })
+}
+
+test "a set prints with colours and dates, and tells its own marks from earlier sets'"
+    with scenarios {
+  with_server(() => {
+    film = tide()
+    film.release_white_and_blue()
+    expect film.printed_marks() == [
+      "Blue 2027-01-08 1. | Uno. *",
+      "White 2027-01-07 2.",
+      "Blue 2027-01-08 2A. | More. *",
+      "White 2027-01-07 3.",
+    ]
+
+    film.release_pink()
+    expect film.printed_marks()[0] == "Pink 2027-01-09 1. | 1 INT. BARN - DAY * | Uno. (1)"
+    cover = """
+      Tide
+      Pink 2027-01-09, for a copy of White 2027-01-07
+      Remove: 1
+      Insert: 1, 2A
+      White: 2, 3
+      Blue: 2A
+      Pink: 1
+
+      """
+    page_2a = """
+            Blue 2027-01-08                                            2A.
+
+            More.                                                         *
+
+      """
+
+    page_1 = film.printed_set("2/pages?format=text")[0]
+    expect film.printed_set("2/replacements?held=0&format=text") == [cover, page_1, page_2a]
+
+    film.revise([rewriting(4, "Short.")])
+    _ = film.release("2027-01-10")
+    expect film.printed_marks()[1] == "Yellow 2027-01-10 2. | Short. * | More. (1)"
+
+    // No Blue sheet is left.
+    expect film.printed_set("3/replacements?held=3&format=text")
+        .map(it => it.lines()[2..].join("; "))
+      == ["Remove: nothing; Insert: nothing; White: 3; Pink: 1; Yellow: 2"]
+  })
+}
+
+test "a title can't add a line or a page to a cover" with scenarios {
+  with_server(() => {
+    film = tide("Marée\r\nRemove: 3\u{c}a\tb\u{1b}c\u{85}d\u{2028}e\u{0}f")
+    _ = film.release()
+    expect film.printed_set("0/replacements?held=0&format=text")
+        .map(it => it.lines()[..2].join("; "))
+      == ["Marée  Remove: 3 a b c d e f; White 2027-01-07, for a copy of White 2027-01-07"]
   })
 }
 
@@ -878,6 +950,7 @@ test "a release needs a coordinator, the latest revision, a real date and someth
       is Released { set: 1, colour: "Blue", remove: ["3"], insert: ["3"], waiting: 1, .. }
 
     expect film.sets().size == 2 and film.marked_sheets()[2] == "3 Blue [OMITTED]1"
+    expect film.printed_marks()[2] == "Blue 2027-01-08 3. | 3 OMITTED *"
     expect refusal(film.try_release(3)) == "409 nothing_to_release"
   })
 }
@@ -1067,6 +1140,8 @@ fn set_up_released_customer(name: Str) -> Customer {
     expect film.try_release(revision).status() == 201
     film.revise([saying(1, "It's {name}, take {revision}.")])
   }
+
+  expect film.grip.get("{film.path}/sets/1/replacements?held=0").contains(name)
 
   spare = hire(film.coordinator, film.path, "{name}-spare", "coordinator")
   dismissal = film.coordinator.new_request("DELETE", film.seat("{name}-spare", "coordinator"), "")

@@ -17,7 +17,7 @@ pub fn add_routes(edit router: http.Router<Text>) {
   router.read("GET /scripts/:id/replacements", replacements)
 }
 
-type Format = json | text
+pub type Format = json | text
 
 pub data PageView is Json { number: Text, revision: Revision, lines: List<Line> }
 

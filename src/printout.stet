@@ -1,7 +1,8 @@
 // Pages as plain text for a printer, with a form feed after each.
 import unicode
 import ./binder { Page, Swap }
-import ./numbering { PageNumber }
+import ./numbering { colour_of, PageNumber, SetNumber }
+import ./release { Release, SetCopy, SetSwap, Sheet }
 import ./sheets { Line }
 import ./typeset { page_columns, Revision }
 
@@ -28,18 +29,70 @@ fn listed(numbers: [PageNumber]) -> Text {
 
 fn of_page(number: PageNumber, page: Page) -> Text {
   dated = if page.revision == 0 { "" } else { "Revision {page.revision}" }
+  of_lines(number, dated, page.lines, revision => "*{revision}")
+}
+
+pub fn of_set(sheets: SetCopy, releases: [Release]) -> Text {
+  sheets.map((number, sheet) => of_sheet(number, sheet, releases)).join("")
+}
+
+// The cover ends with each set's sheets in the whole copy, to check a binder by.
+pub fn of_set_swap(
+  title: Str,
+  swap: SetSwap,
+  held: SetNumber,
+  wanted: SetNumber,
+  sheets: SetCopy,
+  releases: [Release],
+) -> Text {
+  var cover: List<Text> = [
+    on_one_line(title),
+    "{name_of(wanted, releases)}, for a copy of {name_of(held, releases)}",
+    "Remove: {listed(swap.remove.keys())}",
+    "Insert: {listed(swap.insert.keys())}",
+  ]
+
+  var numbers_by_set = List.filled(wanted + 1, List<PageNumber>())
+  for number, sheet in sheets { numbers_by_set[sheet.set].push(number) }
+  for set, numbers in numbers_by_set {
+    if not numbers.is_empty() { cover.push("{colour_of(set)}: {listed(numbers)}") }
+  }
+
+  "{cover.join("\n")}\n\u{c}{of_set(swap.insert, releases)}"
+}
+
+// A title may have any characters, and mustn't add a line or a page to its cover.
+fn on_one_line(title: Str) -> Text {
+  var line = ""
+  for c in title.chars {
+    line.push_char(if c.is_unsafe_to_print() { ' ' } else { c })
+  }
+
+  line
+}
+
+fn name_of(set: SetNumber, releases: [Release]) -> Text { "{colour_of(set)} {releases[set].date}" }
+
+fn of_sheet(number: PageNumber, sheet: Sheet, releases: [Release]) -> Text {
+  of_lines(number, name_of(sheet.set, releases), sheet.lines, set => {
+    if set == sheet.set { "*" } else { "({set})" }
+  })
+}
+
+// `mark_for` is given the `changed_in` of each line that's marked.
+fn of_lines(number: PageNumber, dated: Str, lines: [Line], mark_for: fn(Int) -> Text) -> Text {
   var text = "{" ".repeat(margin)}{dated.pad_end(page_columns - 1)}{number.label()}.\n\n"
-  for at, line in page.lines {
-    starts_paragraph = page.lines.get(at - 1)?.paragraph != line.paragraph
-    text.add("{of_line(line, starts_paragraph).trim_end()}\n")
+  for at, line in lines {
+    starts_paragraph = lines.get(at - 1)?.paragraph != line.paragraph
+    mark = if line.changed_in == 0 { "" } else { mark_for(line.changed_in) }
+    text.add("{of_line(line, starts_paragraph, mark).trim_end()}\n")
   }
 
   text + "\u{c}"
 }
 
-// A scene's number is in the left margin. A mark is in the right one, as in *3 for revision 3.
-fn of_line(line: Line, starts_paragraph: Bool) -> Text {
+// A scene's number is in the left margin, and a mark is in the right one.
+fn of_line(line: Line, starts_paragraph: Bool, mark: Str) -> Text {
   scene = if starts_paragraph and line.scene is some(number) { "{number} " } else { "" }
-  mark = if line.changed_in == 0 { "" } else { "*{line.changed_in}" }
   "{scene.pad_end(margin)}{unicode.pad_end(line.text, page_columns)}  {mark}"
 }

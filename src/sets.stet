@@ -7,6 +7,8 @@ import server/verbs { Verbs }
 import ./access
 import ./archive
 import ./numbering { colour_of, SetNumber }
+import ./pages { Format }
+import ./printout
 import ./release { Release, SetCopy }
 import ./sheets { Line }
 import ./state { database, max_sets }
@@ -64,17 +66,28 @@ fn sheet_views(sheets: SetCopy, releases: [Release]) -> List<SheetView> {
 
 pub data SetPages is Json { set: SetNumber, pages: List<SheetView> }
 
-fn whole_copy(caller: SignedIn<Text>, request: Request, id: Str, set: Str) -> Response {
+data Wanted is http.Query { format: Format = :json }
+
+fn whole_copy(
+  caller: SignedIn<Text>,
+  request: Request,
+  id: Str,
+  set: Str,
+  query: Wanted,
+) -> Response {
   database.read(request, state => {
     viewer = access.viewer_for(state, caller, id)
     releases = archive.load_releases(state, viewer)
     wanted = find_set(set, releases)
     sheets = archive.load_copy(state, viewer, wanted)
-    http.json_of(200, SetPages { set: wanted, pages: sheet_views(sheets, releases) })
+    match query.format {
+      :text => http.text(200, printout.of_set(sheets, releases))
+      :json => http.json_of(200, SetPages { set: wanted, pages: sheet_views(sheets, releases) })
+    }
   })
 }
 
-data Held is http.Query { held: SetNumber }
+data Held is http.Query { held: SetNumber, format: Format = :json }
 
 // `order` has every page's number, for collating the copy afterward.
 pub data SetReplacements is Json {
@@ -101,12 +114,18 @@ fn replacements(
 
     sheets = archive.load_copy(state, viewer, wanted)
     swap = release.swap_between(archive.load_copy(state, viewer, query.held), sheets)
-    http.json_of(200, SetReplacements {
-      set: wanted,
-      remove: swap.remove.map(number => number.label()),
-      insert: sheet_views(swap.insert, releases),
-      order: sheets.map((number, _) => number.label()),
-    })
+    match query.format {
+      :text => {
+        title = archive.cover(state, viewer).title
+        http.text(200, printout.of_set_swap(title, swap, query.held, wanted, sheets, releases))
+      }
+      :json => http.json_of(200, SetReplacements {
+        set: wanted,
+        remove: swap.remove.map(number => number.label()),
+        insert: sheet_views(swap.insert, releases),
+        order: sheets.map((number, _) => number.label()),
+      })
+    }
   })
 }
 
