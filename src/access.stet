@@ -31,6 +31,14 @@ pub fn Viewer.permit(self, action: Action) {
   }
 }
 
+// A draft is the script as it stands, with any text that hasn't been released. Everyone on a
+// script can read that until it has a set.
+pub fn Viewer.permit_draft(self, state: State) {
+  if not roles.may(@role, :see_drafts) and state.sets.has((@script_id(), 0)) {
+    fail error.forbidden("this script's pages are released in sets", code: "sets_only")
+  }
+}
+
 // Looks inside a row that was found under the viewer's script.
 pub fn Viewer.open<T>(self, row: Private<T>) -> read T {
   row.read(@reader) else panic("a row belongs to another script")

@@ -31,7 +31,9 @@ pub fn cover(state: State, viewer: Viewer) -> Cover {
   viewer.open(state.covers.get(viewer.script_id()) else panic("a crew has no script"))
 }
 
+// Every route gets a draft from this or `load_binder`, so they decide who may read one.
 pub fn load(state: State, viewer: Viewer) -> Script {
+  viewer.permit_draft(state)
   Cover { revision, order, .. } = cover(state, viewer)
   rows = state.paragraphs.all().under(viewer.script_id())
   Script { revision, order, paragraphs: rows.map(row => viewer.open(row.value())) }
@@ -39,6 +41,7 @@ pub fn load(state: State, viewer: Viewer) -> Script {
 
 // Its slots are in the order of their pages.
 pub fn load_binder(state: State, viewer: Viewer) -> Binder {
+  viewer.permit_draft(state)
   var binder = Binder {}
   for row in state.slots.all().under(viewer.script_id()) {
     binder.slots[row.key().1] = viewer.open(row.value())

@@ -750,6 +750,37 @@ test "the first set issues every sheet" with scenarios {
   })
 }
 
+test "once a script has a set, the crew can't read its draft, and its editors still can"
+    with scenarios {
+  with_server(() => {
+    film = tide()
+    film.revise([rewriting(2, "Uno.")])
+    drafts =
+      ["", "/pages", "/pages?format=text", "/replacements?held=0"].map(route => film.path + route)
+    before = drafts.map(path => film.grip.get(path).body)
+    expect before.all(body => body.contains("Uno."))
+
+    _ = film.release()
+    for at, path in drafts {
+      expect refusal(film.grip.get(path)) == "403 sets_only"
+      for editor in [film.coordinator, film.writer, film.director] {
+        expect editor.get(path).body == before[at]
+      }
+    }
+
+    expect refusal(film.replacements(9)) == "403 sets_only"
+    expect whole_copy(film.writer, film.path)[0].lines[54].changed_in == 1
+
+    // Its crew can still read another script that has no set.
+    other = "/scripts/{film.coordinator.post("/scripts", short_draft()).text_at("id")}"
+    _ = film.coordinator.post("{other}/crew", appointment("cora-grip", "crew"))
+    expect film.grip.get(other).status() == 200
+
+    _ = film.seat("cora-writer", "crew")
+    expect refusal(film.writer.get(film.path)) == "403 sets_only"
+  })
+}
+
 test "a stranger gets 404 from every route for sets" with scenarios {
   with_server(() => {
     (film, rival) = (tide(), start_production("rex"))
@@ -1192,6 +1223,27 @@ test "the crew can't tell that a change is waiting" with scenarios {
 
     _ = film.grip.delete(film.seat("cora-writer", "writer"))
     worlds.also_get(["/scripts/:id/replacements?held=0", "/scripts/:id/replacements?held=1"])
+  })
+}
+
+test "the crew can't tell what an edit says until it's released" with scenarios {
+  set_time_limit(5m)
+  two_worlds.run(with_server, worlds => {
+    film = start_production("cora")
+    expect film.try_release(0).status() == 201
+    _ = worlds.secretly_either(
+      owner: film.writer,
+      outsiders: [film.grip],
+      () => film.send(film.writer, 0, [saying(1, "Who's there?")]),
+      () => film.send(film.writer, 0, [inserting_actions(5, ["She drowns."])]),
+    )
+
+    _ = film.grip.delete(film.seat("cora-writer", "writer"))
+    worlds.also_get([
+      "/scripts/:id/replacements?held=0",
+      "/scripts/:id/sets/latest/pages",
+      "/scripts/:id/sets/latest/replacements?held=0&format=text",
+    ])
   })
 }
 

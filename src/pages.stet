@@ -58,12 +58,12 @@ pub data Replacements is Json {
 fn replacements(caller: SignedIn<Text>, request: Request, id: Str, query: Held) -> Response {
   database.read(request, state => {
     viewer = access.viewer_for(state, caller, id)
+    binder = archive.load_binder(state, viewer)
     revision = archive.cover(state, viewer).revision
     if query.held > revision {
       fail error.new(422, "the latest revision is {revision}", code: "unknown_revision")
     }
 
-    binder = archive.load_binder(state, viewer)
     swap = binder.swap_for(query.held)
     match query.format {
       :text => http.text(200, printout.of_swap(swap, query.held, revision))

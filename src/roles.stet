@@ -1,4 +1,4 @@
-// What each job on a production may do. Everyone on the crew can read the script.
+// What each job on a production may do. Everyone on the crew can read the script's sets.
 import json { Json }
 import ./merge { Change }
 
@@ -12,12 +12,13 @@ pub type Action =
   | settle_clashes
   | manage_crew
   | release_sets
+  | see_drafts
 
 pub table may(role: Role, action: Action) -> Bool {
-  :coordinator        | _                              => true
-  :writer             | :change_text or :see_clashes   => true
-  :assistant_director | :change_scenes or :see_clashes => true
-  _                   | _                              => false
+  :coordinator        | _ => true
+  :writer             | :change_text or :see_clashes or :see_drafts => true
+  :assistant_director | :change_scenes or :see_clashes or :see_drafts => true
+  _                   | _ => false
 }
 
 pub fn needed_for(change: Change) -> Action {
