@@ -1,6 +1,7 @@
 // These tests run the real server on a simulated network, disk and clock.
 import json
 import tasks
+import time
 import server/access_test { Customer }
 import server/request_search
 import server/scenarios {
@@ -16,6 +17,7 @@ import ./numbering
 import ./pages { PageView, Replacements, WholeCopy }
 import ./samples
 import ./script { NewScene }
+import ./set_model { SetModel }
 import ./sets { Released, SetPages, SetReplacements, SetView, Sets, SheetView }
 import ./sheets { Line }
 import ./typeset { Content }
@@ -1105,6 +1107,54 @@ test "the server agrees with a plain model, and every older copy catches up" (se
 
     listed = json.decode<List<ListedClash>>(cora.get("{path}/clashes?limit=200").json_at("clashes"))
     expect listed.sorted_by(clash => clash.id[..]) == both.waiting.sorted_by(clash => clash.id[..])
+  })
+}
+
+// Tries a release on the server and in the model.
+fn Comparison.release(self, edit sets: SetModel, date: time.Date) {
+  reply = @client.post("{@path}/sets", new_set(@model.revision, "{date}"))
+  if sets.release(@model.pages, @model.revision, date, @waiting.size) is some(expected) {
+    expect json.decode<Released>(reply.body) == expected
+  } else {
+    expect refusal(reply) == "409 nothing_to_release"
+  }
+}
+
+test "sets agree with a plain model, and any copy swaps to any later one" (seed: u32)
+    with scenarios {
+  set_time_limit(5m)
+  with_server(() => {
+    var author = Author(seed)
+    scenes = List.filled_by(4, _ => author.scene(5))
+    film = produce("cora", json.object().put("title", "Tide").put("scenes", scenes).finish())
+    var both = Comparison { client: film.coordinator, path: film.path, model: model.start(scenes) }
+    var sets = SetModel {}, earlier = both.model
+    for _ in 0..14 {
+      for _ in 0..author.rng.below(3) {
+        base = max(both.model.revision - author.rng.below(2), 0)
+        both.send(base, both.model.make_up_edit(edit author))
+      }
+
+      // This makes pages that read as they did, but have new marks.
+      undoing = both.model.make_up_undo(earlier, edit author)
+      if author.rng.below(2) == 0 and not undoing.is_empty() {
+        both.send(both.model.revision, undoing)
+      }
+
+      both.release(edit sets, time.Date.from_day_number(20_000 + author.rng.below(999)))
+      expect film.set_copy("latest") == sets.copies.last()
+      if author.rng.below(3) > 0 { earlier = both.model }
+    }
+
+    kill()
+    start([])
+    for set, sheets in sets.copies {
+      expect film.set_copy("{set}") == sheets
+      for held, had in sets.copies[..set + 1] {
+        expect set_model.swap_in(had, film.set_swap(held, "{set}")) == sheets
+        set_model.expect_changes_marked(had, sheets, held)
+      }
+    }
   })
 }
 

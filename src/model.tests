@@ -103,6 +103,20 @@ pub fn Model.make_up_edit(self, edit author: Author) -> List<Change> {
   })
 }
 
+// Rewrites some paragraphs to what they said in `earlier`.
+pub fn Model.make_up_undo(self, earlier: Model, edit author: Author) -> List<Change> {
+  var changes = List<Change>()
+  for was in earlier.entries {
+    content = was.content else continue
+    now = @entries[@position(was.id)]
+    if now.content != content and not now.is_omitted and author.rng.below(4) > 0 {
+      changes.push(:rewrite(Rewrite { paragraph: was.id, content }))
+    }
+  }
+
+  changes
+}
+
 fn make_up_change(edit author: Author, target: Entry) -> Change {
   match author.rng.below(20) {
     0 => :omit_scene(OmitScene { scene: target.scene })
