@@ -1023,6 +1023,51 @@ test "a script has 200 sets at most, which take room only for the sheets that th
   })
 }
 
+test "of two releases and an edit at the same time, at most one set goes out, as it was read"
+    with scenarios {
+  with_server(() => {
+    film = tide()
+    _ = film.release()
+    film.revise([rewriting(2, "Uno.")])
+    replies = simulate(only: [], () => tasks.map_index(4, i => match i {
+      0 | 1 => film.try_release(1)
+      2 => film.send(film.writer, 1, [rewriting(5, "Dos.")])
+      else => film.grip.get("{film.path}/sets/latest/pages")
+    }))
+
+    statuses = replies[..2].map(reply => reply.status()).sorted()
+    expect replies[2].status() == 200 and not replies[3].contains("Dos.")
+    expect replies[3].body
+      == film.grip.get("{film.path}/sets/{replies[3].int_at("set")}/pages").body
+    if statuses == [201, 409] {
+      expect film.release() == "2 Pink: -2 +2"
+    } else {
+      expect replies[..2].all(reply => refusal(reply) == "409 stale_base")
+      expect film.release() == "1 Blue: -1 -2 +1 +2"
+    }
+  })
+}
+
+test "whatever fails, a set is saved whole or not at all, and a retry doesn't repeat it"
+    with scenarios {
+  set_time_limit(5m)
+  with_server(() => {
+    film = tide()
+    _ = film.release()
+    white = film.set_copy("0")
+    film.revise([rewriting(2, "Uno."), inserting_actions(5, ["More."])])
+    retrying = film.coordinator.with_header("Idempotency-Key", "blue")
+    first = simulate(() => retrying.post("{film.path}/sets", new_set(1)))
+
+    blue = ["1 Blue [Uno.]1", "2 White", "2A Blue [More.]1", "3 White"].map(sheet => copy sheet)
+    if film.sets().size == 2 { expect film.marked_sheets() == blue }
+    if first.end is :status(201) { expect film.sets().size == 2 }
+
+    expect retrying.post("{film.path}/sets", new_set(1)).status() == 201
+    expect film.sets().size == 2 and film.marked_sheets() == blue and film.set_copy("0") == white
+  })
+}
+
 fn whole_copy(reader: TestClient, path: Str) -> List<PageView> {
   json.decode<WholeCopy>(reader.get("{path}/pages").body).pages
 }
@@ -1302,4 +1347,10 @@ test "the crew can't tell what an edit says until it's released" with scenarios 
 test "no sequence of requests breaks a rule" (seed: request_search.Seed) with scenarios {
   set_time_limit(5m)
   request_search.run(with_server, seed, set_up_customer)
+}
+
+test "no sequence of requests to a script with sets breaks a rule" (seed: request_search.Seed)
+    with scenarios {
+  set_time_limit(5m)
+  request_search.run(with_server, seed, set_up_released_customer)
 }
