@@ -1,5 +1,5 @@
-// Runs the largest script and the largest edits through the built server, with real sockets and
-// files, and then kills it.
+// Runs the largest script and the largest edits and sets through the built server, with real
+// sockets and files, and then kills it.
 //
 // This starts in an empty folder, with the program's path in PROGRAM and its address in URL.
 import exec
@@ -15,7 +15,9 @@ data Joined is Json { token: Text }
 data Summary is Json { id: Text }
 data Receipt is Json { status: Text, clash: Text? }
 data Receipts is Json { revision: Int, changes: List<Receipt> }
-data Page is Json { number: Text, revision: Int, lines: json.RawJson }
+
+// A draft's page has a `revision`, and a set's has a `set`.
+data Page is Json { number: Text, revision: Int?, set: Int?, lines: json.RawJson }
 data WholeCopy is Json { pages: List<Page> }
 data Replacements is Json { remove: List<Text>, insert: List<Page>, order: List<Text> }
 
@@ -88,6 +90,15 @@ fn add_all_at_one_place(api: web.Client) {
   }
 }
 
+// Returns the new set's copy.
+fn release(api: web.Client, id: Str, revision: Int) -> List<Page> {
+  body = json.object().put("revision", revision).put("date", "2027-01-07").finish()
+  began = Clock.monotonic()
+  _ = api.post_json<json.RawJson>("/scripts/{id}/sets", body)
+  Log.line("a release took {Clock.monotonic() - began}")
+  api.get_json<WholeCopy>("/scripts/{id}/sets/latest/pages").pages
+}
+
 fn swap_in(held: [Page], swap: Replacements) -> List<Page> {
   var binder = Map.of(held, page => (page.number, page))
   for number in swap.remove {
@@ -109,17 +120,24 @@ fn main() {
   draft = json.object().put("title", "Tide").put("scenes", scenes).finish()
   id = api.post_json<Summary>("/scripts", draft).id
   held = api.get_json<WholeCopy>("/scripts/{id}/pages").pages
+  white = release(api, id, 0)
   edit_everywhere(api, id)
+  blue = release(api, id, 6)
   current = api.get_json<WholeCopy>("/scripts/{id}/pages").pages
   _ = api.get("/scripts/{id}")
   _ = api.get("/scripts/{id}/pages?format=text")
+  _ = api.get("/scripts/{id}/sets/1/pages?format=text")
+  _ = api.get("/scripts/{id}/sets/1/replacements?held=0&format=text")
   add_all_at_one_place(api)
 
-  // The edits are really on the disk.
+  // The edits and the sets are really on the disk.
   _ = exec.stop(server, :kill, 0s)
   server = start()
   swap = api.get_json<Replacements>("/scripts/{id}/replacements?held=0")
   if held == current or swap_in(held, swap) != current { panic("the old copy didn't catch up") }
+
+  blues = api.get_json<Replacements>("/scripts/{id}/sets/1/replacements?held=0")
+  if white == blue or swap_in(white, blues) != blue { panic("the white copy didn't catch up") }
 
   if exec.stop(server, :term, 10s) is not :exited(0) { panic("the server didn't stop cleanly") }
 }
