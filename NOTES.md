@@ -36,7 +36,8 @@ None.
   fill a short page.
 - A sheet, locked or lettered, that would hold only the empty line of a cut or an omission says PAGE
   OMITTED on that line. The line keeps the cut's mark as those words come and go. A blank sheet that
-  was already issued stays as it is until an edit touches its locked page.
+  was already issued stays so in the draft until an edit touches its locked page. In a set, it says
+  PAGE OMITTED.
 - A page that has changed is in both `remove` and `insert`.
 - Marks are never cleared, so everyone's copy is the same. A mark above the revision that you held is
   new to you. A line that only moves to or from a lettered page isn't marked again.

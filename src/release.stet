@@ -1,6 +1,6 @@
 // What the crew holds once a set is released, and the swap from one set's copy to another's.
 import time
-import ./binder { Page }
+import ./binder { Binder, Page }
 import ./numbering { PageNumber, SetNumber }
 import ./sheets { Line }
 import ./typeset { Revision }
@@ -15,6 +15,19 @@ pub data Sheet { set: SetNumber, lines: List<Line> }
 // Both of these are in the order of their pages. A draft is the script at its latest revision.
 pub type SetCopy = Map<PageNumber, Sheet>
 pub type Draft = Map<PageNumber, Page>
+
+// Data from before PAGE OMITTED may have a sheet with only a cut's empty line. A set prints it
+// anew, and set 0 even clears its mark, so it gets the notice that any new sheet would.
+pub fn draft_of(binder: Binder) -> Draft {
+  var draft = binder.pages()
+  for _, edit page in draft {
+    if page.lines.size == 1 and page.lines[0].text.is_empty() {
+      page.lines[0].text = "PAGE OMITTED"
+    }
+  }
+
+  draft
+}
 
 // Returns the copy of the set that follows those in `earlier`. `last` is the copy of the last one.
 pub fn next_copy(last: SetCopy, draft: Draft, earlier: [Release]) -> SetCopy {

@@ -1,3 +1,5 @@
+import ./script
+
 // Locked page 12 and its lettered pages, as they're released again and again.
 data Office { releases: List<Release> = [], last: SetCopy = Map() }
 
@@ -55,4 +57,12 @@ test "a sheet with the same words is issued for its mark, if its locked page has
   _ = office.release(0, [[line("a"), line("")], [line("b")], [line("c")]])
   expect office.release(1, [[line("a"), line("", 1)], [line("b")]]) == "-12 -12B +12"
   expect office.marks() == [0, 1, 0]
+}
+
+test "a blank sheet from older data goes out as PAGE OMITTED" {
+  var binder = Binder {}, printed = script.Printed()
+  printed[12] = [[line("", 1), line(""), line("a")], [line("", 2)], [line("b")]]
+  binder.issue(printed, 2)
+  expect draft_of(binder).values().map(page => page.lines)
+    == [printed[12][0], [line("PAGE OMITTED", 2)], printed[12][2]]
 }

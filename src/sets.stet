@@ -156,7 +156,7 @@ fn create(caller: SignedIn<Text>, request: Request, id: Str, new: NewSet) -> Res
     }
 
     last = if set == 0 { SetCopy() } else { archive.load_copy(state, viewer, set - 1) }
-    draft = archive.load_binder(state, viewer).pages()
+    draft = release.draft_of(archive.load_binder(state, viewer))
     swap = release.swap_between(last, release.next_copy(last, draft, earlier))
     if swap.remove.is_empty() and swap.insert.is_empty() {
       fail error.conflict("every page reads as it did in the last set", code: "nothing_to_release")
