@@ -31,8 +31,14 @@ pub fn cover(state: State, viewer: Viewer) -> Cover {
   viewer.open(state.covers.get(viewer.script_id()) else panic("a crew has no script"))
 }
 
+spec fn is_kept_to_sets(state: State, viewer: Viewer) -> Bool {
+  viewer.role is :crew and state.sets.row((viewer.script_id(), 0)) is not none
+}
+
 // Every route gets a draft from this or `load_binder`, so they decide who may read one.
 pub fn load(state: State, viewer: Viewer) -> Script {
+  claim if is_kept_to_sets(state, viewer) { fails }
+
   viewer.permit_draft(state)
   Cover { revision, order, .. } = cover(state, viewer)
   rows = state.paragraphs.all().under(viewer.script_id())
@@ -41,6 +47,8 @@ pub fn load(state: State, viewer: Viewer) -> Script {
 
 // Its slots are in the order of their pages.
 pub fn load_binder(state: State, viewer: Viewer) -> Binder {
+  claim if is_kept_to_sets(state, viewer) { fails }
+
   viewer.permit_draft(state)
   var binder = Binder {}
   for row in state.slots.all().under(viewer.script_id()) {

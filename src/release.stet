@@ -2,6 +2,7 @@
 import time
 import ./binder { Binder, Page }
 import ./numbering { PageNumber, SetNumber }
+import ./set_rules
 import ./sheets { Line }
 import ./typeset { Revision }
 
@@ -19,6 +20,10 @@ pub type Draft = Map<PageNumber, Page>
 // Data from before PAGE OMITTED may have a sheet with only a cut's empty line. A set prints it
 // anew, and set 0 even clears its mark, so it gets the notice that any new sheet would.
 pub fn draft_of(binder: Binder) -> Draft {
+  claim every number: PageNumber {
+    set_rules.is_ready(binder.slot(number).lines, result.get(number)?.lines)
+  }
+
   var draft = binder.pages()
   for _, edit page in draft {
     if page.lines.size == 1 and page.lines[0].text.is_empty() {
@@ -31,6 +36,21 @@ pub fn draft_of(binder: Binder) -> Draft {
 
 // Returns the copy of the set that follows those in `earlier`. `last` is the copy of the last one.
 pub fn next_copy(last: SetCopy, draft: Draft, earlier: [Release]) -> SetCopy {
+  // It has the draft's sheets and no others, with the same words.
+  claim every number: PageNumber { result.has(number) == draft.has(number) }
+  claim every number, page in draft {
+    result.get(number) is some(sheet) and set_rules.same_words(sheet.lines, page.lines)
+  }
+
+  // Each of them is issued if it's due, and otherwise stays exactly as it was.
+  claim every number, page in draft {
+    if set_rules.is_due(last, draft, number, earlier) {
+      result.get(number) is some(sheet) and set_rules.is_issue_of(sheet, page, earlier)
+    } else {
+      result.get(number) == last.get(number)
+    }
+  }
+
   changed = changed_pages(last, draft)
   var next = SetCopy()
   for number, page in draft {
@@ -48,13 +68,31 @@ pub fn next_copy(last: SetCopy, draft: Draft, earlier: [Release]) -> SetCopy {
 
 // The locked pages that have gained or lost a sheet, or have one that reads differently.
 fn changed_pages(last: SetCopy, draft: Draft) -> Set<Size> {
+  claim every locked: Size {
+    result.has(locked) == not set_rules.reads_as_before(last, draft, locked)
+  }
+
   var changed = Set<Size>()
   for number, page in draft {
+    invariant every locked in changed { not set_rules.reads_as_before(last, draft, locked) }
+    invariant every seen: PageNumber {
+      if draft.has(seen) and not _rest.has(seen) and not changed.has(seen.locked) {
+        set_rules.sheet_reads_as_before(last, draft, seen)
+      }
+    }
+
     is_same = last.get(number) is some(held) and reads_the_same(held.lines, page.lines)
     if not is_same { changed.add(number.locked) }
   }
 
   for number, _ in last {
+    invariant every locked in changed { not set_rules.reads_as_before(last, draft, locked) }
+    invariant every seen: PageNumber {
+      if (draft.has(seen) or not _rest.has(seen)) and not changed.has(seen.locked) {
+        set_rules.sheet_reads_as_before(last, draft, seen)
+      }
+    }
+
     if not draft.has(number) { changed.add(number.locked) }
   }
 
@@ -68,6 +106,8 @@ fn replaces(fresh: Sheet, held: Sheet) -> Bool {
 }
 
 fn reads_the_same(had: [Line], now: [Line]) -> Bool {
+  claim result == set_rules.same_words(had, now)
+
   if had.size != now.size { return false }
   for at, line in now {
     if line.text != had[at].text or line.scene != had[at].scene { return false }
@@ -77,6 +117,8 @@ fn reads_the_same(had: [Line], now: [Line]) -> Bool {
 }
 
 fn issue(page: Page, earlier: [Release]) -> Sheet {
+  claim set_rules.is_issue_of(result, page, earlier)
+
   lines =
     page.lines.map(line => Line { ..line, changed_in: first_set_with(line.changed_in, earlier) })
 
@@ -92,12 +134,37 @@ fn first_set_with(revision: Revision, earlier: [Release]) -> SetNumber {
 pub data SetSwap { remove: Set<PageNumber> = Set(), insert: SetCopy = Map() }
 
 pub fn swap_between(held: SetCopy, wanted: SetCopy) -> SetSwap {
+  // Swapping turns the one copy into the other.
+  claim every number: PageNumber {
+    kept = if result.remove.has(number) { none } else { held.get(number) }
+    wanted.get(number) == if result.insert.has(number) { result.insert.get(number) } else { kept }
+  }
+
+  // The reader has each sheet that they're told to remove, and none that they're sent. A new sheet
+  // never goes in beside an old one with its number.
+  claim every number in result.remove { held.has(number) }
+  claim every number, sheet in result.insert {
+    held.get(number) != sheet and result.remove.has(number) == held.has(number)
+  }
+
   var swap = SetSwap {}
   for number, sheet in held {
+    invariant swap.insert.is_empty() and every seen: PageNumber {
+      swap.remove.has(seen)
+        == (held.has(seen) and not _rest.has(seen) and wanted.get(seen) != held.get(seen))
+    }
+
     if wanted.get(number) != sheet { swap.remove.add(number) }
   }
 
   for number, sheet in wanted {
+    invariant every seen: PageNumber {
+      differs = wanted.get(seen) != held.get(seen)
+      swap.remove.has(seen) == (differs and held.has(seen))
+        and swap.insert.get(seen)
+          == if differs and not _rest.has(seen) { wanted.get(seen) } else { none }
+    }
+
     if held.get(number) != sheet { swap.insert[number] = sheet }
   }
 

@@ -1,0 +1,126 @@
+// What a set's copy has to be. Only claims use this, and it shares no code with the releasing.
+import ./binder { Page }
+import ./numbering { PageNumber }
+import ./page_text { is_filler }
+import ./release { Draft, Release, SetCopy, Sheet }
+import ./sheets { Line }
+
+// A sheet goes to be released as the script has it, unless it's one empty line.
+pub spec fn is_ready(printed: List<Line>?, ready: List<Line>?) -> Bool {
+  if printed is some([only]) and only.text == "" {
+    ready is some([notice]) and notice == Line { ..only, text: "PAGE OMITTED" }
+  } else {
+    ready == printed
+  }
+}
+
+// They have the same words and scene numbers, line for line.
+pub spec fn same_words(had: [Line], now: [Line]) -> Bool {
+  had.size == now.size and every at in 0..now.size {
+    had[at].text == now[at].text and had[at].scene == now[at].scene
+  }
+}
+
+pub spec fn sheet_reads_as_before(last: SetCopy, draft: Draft, number: PageNumber) -> Bool {
+  page = draft.get(number) else return not last.has(number)
+  last.get(number) is some(sheet) and same_words(sheet.lines, page.lines)
+}
+
+// This is about a locked page along with all of its lettered pages.
+pub spec fn reads_as_before(last: SetCopy, draft: Draft, locked: Size) -> Bool {
+  every number: PageNumber {
+    if number.locked == locked { sheet_reads_as_before(last, draft, number) }
+  }
+}
+
+// No set has included this revision yet.
+spec fn is_unreleased(revision: Int, earlier: [Release]) -> Bool {
+  every release in earlier { release.revision < revision }
+}
+
+// Whether the next set has to issue one of the draft's sheets.
+pub spec fn is_due(last: SetCopy, draft: Draft, number: PageNumber, earlier: [Release]) -> Bool {
+  page = draft.get(number) else return false
+  has_new_mark = any line in page.lines { is_unreleased(line.changed_in, earlier) }
+  not reads_as_before(last, draft, number.locked)
+    and (has_new_mark or not sheet_reads_as_before(last, draft, number))
+}
+
+// Whether this is the first set to include the revision. The next one includes them all.
+spec fn is_first_with(set: Int, revision: Int, earlier: [Release]) -> Bool {
+  0 <= set <= earlier.size
+    and (set == earlier.size or earlier[set].revision >= revision)
+    and every before in 0..set { earlier[before].revision < revision }
+}
+
+// The sheet is the draft's page in the next set, with its marks turned from revisions into sets.
+pub spec fn is_issue_of(sheet: Sheet, page: Page, earlier: [Release]) -> Bool {
+  sheet.set == earlier.size
+    and sheet.lines.size == page.lines.size
+    and every at, line in sheet.lines {
+      drafted = page.lines[at]
+      line == Line { ..drafted, changed_in: line.changed_in }
+        and is_first_with(line.changed_in, drafted.changed_in, earlier)
+    }
+}
+
+// Whether a reader's copy has these words, on this locked page or one of its lettered pages.
+spec fn has_words(had: SetCopy, locked: Size, text: Text, scene: Text?) -> Bool {
+  any number, sheet in had {
+    number.locked == locked
+      and any line in sheet.lines { line.text == text and line.scene == scene }
+  }
+}
+
+// Each line of text is marked above `held`, or else the reader's copy of that locked page has it.
+spec fn marks_news(had: SetCopy, locked: Size, lines: [Line], held: Int) -> Bool {
+  every line in lines {
+    is_filler(line) or line.changed_in > held or has_words(had, locked, line.text, line.scene)
+  }
+}
+
+// The rest is only here to be proved. A reader holds the set `held`, whose copy is `had`. If the
+// draft marks what's new to them, and so did the last set, then so does the next, even on a sheet
+// that it doesn't reissue.
+pub fn changed_lines_stay_marked(
+  had: SetCopy,
+  held: Size,
+  last: SetCopy,
+  draft: Draft,
+  earlier: [Release],
+) -> ProofOnly<Bool> {
+  proved require held < earlier.size
+  proved require every set in 0..held { earlier[set].revision <= earlier[held].revision }
+  proved require every number, page in draft {
+    marks_news(had, number.locked, page.lines, earlier[held].revision)
+  }
+
+  proved require last == had
+    or every number, sheet in last { marks_news(had, number.locked, sheet.lines, held) }
+
+  claim result
+
+  next = release.next_copy(last, draft, earlier)
+  proof_only(every number, sheet in next { marks_news(had, number.locked, sheet.lines, held) })
+}
+
+// If a locked page has changed at all, none of its new marks is left on a sheet that isn't sent.
+pub fn new_marks_are_sent(
+  last: SetCopy,
+  draft: Draft,
+  earlier: [Release],
+  number: PageNumber,
+  at: Size,
+) -> ProofOnly<Bool> {
+  proved require not reads_as_before(last, draft, number.locked)
+  proved require draft.get(number) is some(page)
+    and page.lines.get(at) is some(line)
+    and is_unreleased(line.changed_in, earlier)
+  proved require every _, sheet in last { sheet.set < earlier.size }
+  claim result
+
+  swap = release.swap_between(last, release.next_copy(last, draft, earlier))
+  proof_only(
+    swap.insert.get(number) is some(sent) and sent.lines.get(at)?.changed_in == earlier.size
+  )
+}
