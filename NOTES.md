@@ -1,7 +1,12 @@
 # Notes
 
 ## Open questions
-None.
+- **Is one more reason to reissue a sheet right?** The ticket's rule for issuing can break its rule on
+  marks (14 below). Say that 1A has only "Beat.", Blue adds a second "Beat." at the end of page 1,
+  and Pink pushes that one on to 1A and the first beyond it. 1A reads the same and has no Pink mark,
+  so it would stay, and a holder of White would get both lines unmarked. It's reissued instead. This
+  goes by paragraphs' ids, so it can miss a repeat within one paragraph, or of one that was cut and
+  typed again. To catch those, a sheet would be reissued whenever its marks differ.
 
 ## Rules that must always hold
 1. When I swap in the pages that I'm sent, my copy is identical to the current script, however old
@@ -54,7 +59,8 @@ None.
 - If a locked page and its lettered pages read as they did in the last set, they all stay exactly as
   they were. Otherwise each is issued if it's new, reads differently, or has a line marked with this
   set. How a sheet reads is its words and scene numbers, line for line, and not its marks or its
-  paragraphs' ids.
+  paragraphs' ids. It's also issued if a newer paragraph has repeated one of its lines and taken that
+  line's place, since the newer one's mark would be lost.
 - When a sheet is issued, each line's mark becomes the first set that includes the revision of its
   mark, so set 0 is clean.
 - A release is refused for its revision first, then for being one too many, and then for having

@@ -939,6 +939,31 @@ test "a title can't add a line or a page to a cover" with scenarios {
   })
 }
 
+test "a line that repeats an older one keeps its mark when it moves into that one's place"
+    with scenarios {
+  with_server(() => {
+    film = tide()
+    film.revise([inserting_actions(2, ["Beat."])])
+    expect film.release() == "0 White: +1 +1A +2 +3"
+
+    // A second "Beat." ends page 1.
+    shorter: Change = :rewrite(Rewrite { paragraph: 1, content: samples.action("a", 49) })
+    film.revise([shorter, inserting_actions(2, ["Beat."])])
+    expect film.release() == "1 Blue: -1 +1"
+
+    // It's pushed on to 1A, and the first on to 1C.
+    film.revise([
+      :rewrite(Rewrite { paragraph: 1, content: samples.action("a", 51) }),
+      :insert(Insert { after: 10, paragraphs: [samples.action("b", 55)] }),
+    ])
+
+    swap = film.release()
+    set_model.expect_changes_marked(film.set_copy("0"), film.set_copy("2"), held: 0)
+    expect swap == "2 Pink: -1 -1A +1 +1A +1B +1C"
+    expect film.marked_sheets()[1] == "1A Pink [Beat.]1" and film.marked_sheets()[3] == "1C Pink"
+  })
+}
+
 test "a cut from a lettered page reissues the sheet that has its mark" with scenarios {
   with_server(() => {
     film = tide()

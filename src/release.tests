@@ -66,3 +66,13 @@ test "a blank sheet from older data goes out as PAGE OMITTED" {
   expect draft_of(binder).values().map(page => page.lines)
     == [printed[12][0], [line("PAGE OMITTED", 2)], printed[12][2]]
 }
+
+test "a sheet stays if a newer paragraph has only replaced its line, and not repeated it" {
+  (older, newer) =
+    (Line { text: "b", paragraph: 1 }, Line { text: "b", paragraph: 2, changed_in: 1 })
+  var office = Office {}
+  _ = office.release(0, [[line("a")], [older]])
+  _ = office.release(1, [[line("a"), newer], [older]])
+  expect office.release(2, [[line("c", 2)], [newer], [Line { ..older, text: "d", changed_in: 2 }]])
+    == "-12 +12 +12B"
+}

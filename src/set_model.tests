@@ -33,7 +33,8 @@ pub fn SetModel.release(
     held = last.first_where(it => it.number == sheet.number) else return sheet
     if words(family(last, sheet)) == words(family(fresh, sheet)) { return held }
     is_marked = sheet.lines.any(line => line.changed_in == set)
-    if is_marked or words([held]) != words([sheet]) { sheet } else { held }
+    if is_marked or words([held]) != words([sheet]) { return sheet }
+    if has_pushed_out(sheet, held, family(fresh, sheet)) { sheet } else { held }
   })
 
   if sheets == last { return none }
@@ -42,6 +43,16 @@ pub fn SetModel.release(
   @revisions = revisions
   @copies.push(sheets)
   Released { set, colour, date, revision, remove, insert, waiting }
+}
+
+// Whether a newer paragraph's line is in the place of one that's still on the locked page.
+fn has_pushed_out(sheet: SheetView, held: SheetView, sheets: [SheetView]) -> Bool {
+  lines = sheets.flat_map(it => it.lines)
+  List.filled_by(held.lines.size, at => (held.lines[at], sheet.lines[at])).any(((had, now)) => {
+    now.changed_in > had.changed_in
+      and now.paragraph != had.paragraph
+      and lines.any(line => line.paragraph == had.paragraph and line.text == had.text)
+  })
 }
 
 // This goes as far as the 10th Cherry.

@@ -43,7 +43,27 @@ pub spec fn is_due(last: SetCopy, draft: Draft, number: PageNumber, earlier: [Re
   page = draft.get(number) else return false
   has_new_mark = any line in page.lines { is_unreleased(line.changed_in, earlier) }
   not reads_as_before(last, draft, number.locked)
-    and (has_new_mark or not sheet_reads_as_before(last, draft, number))
+    and (has_new_mark
+      or not sheet_reads_as_before(last, draft, number)
+      or (last.get(number) is some(held) and would_hide_repeat(held, page, draft, earlier)))
+}
+
+pub spec fn has_line(draft: Draft, paragraph: Size?, text: Text) -> Bool {
+  any _, page in draft {
+    any line in page.lines { line.paragraph == paragraph and line.text == text }
+  }
+}
+
+// One of the held sheet's lines is still in the draft, but its place has gone to another
+// paragraph's, which was released later.
+pub spec fn would_hide_repeat(held: Sheet, page: Page, draft: Draft, earlier: [Release]) -> Bool {
+  any at, had in held.lines {
+    page.lines.get(at) is some(line)
+      and line.paragraph != had.paragraph
+      and has_line(draft, had.paragraph, had.text)
+      and had.changed_in < earlier.size
+      and every set in 0..=had.changed_in { earlier[set].revision < line.changed_in }
+  }
 }
 
 // Whether this is the first set to include the revision. The next one includes them all.
