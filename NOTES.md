@@ -7,6 +7,9 @@
   so it would stay, and a holder of White would get both lines unmarked. It's reissued instead. This
   goes by paragraphs' ids, so it can miss a repeat within one paragraph, or of one that was cut and
   typed again. To catch those, a sheet would be reissued whenever its marks differ.
+- **Should released sheets have a quota, or move to the disk?** They're held in memory for good. A set
+  that reissues every sheet of the largest script takes 10 MB, so 200 of those take 2.1 GB. On a
+  smaller server, one coordinator could make every production's writes get 507 that way.
 
 ## Rules that must always hold
 1. When I swap in the pages that I'm sent, my copy is identical to the current script, however old

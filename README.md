@@ -1,7 +1,8 @@
 # Locked Script Revision Pages
 
 An HTTP service that merges edits to a shooting script while its scene and page numbers stay fixed,
-and issues only the replacement pages that each reader needs.
+and issues only the replacement pages that each reader needs. A coordinator releases them to the crew
+in coloured, dated sets.
 
 ## Running it
 `stet build` writes the server to tmp/main. It listens on `HOST` and `PORT` (127.0.0.1 and 8080),
@@ -62,13 +63,17 @@ an `assistant_director` or `crew`.
 |-|-|-|
 | `POST /scripts` | Any member, with `Create-Key` if the server has one | Numbers and locks `{title, scenes}` as revision 0 |
 | `GET /scripts` | Any member | Lists the scripts that they're on |
-| `GET /scripts/:id` | Anyone on it | The revision, and the scenes with their paragraphs' ids |
-| `GET /scripts/:id/pages` | Anyone on it | A whole copy |
-| `GET /scripts/:id/replacements?held=N` | Anyone on it | The pages to `remove`, those to `insert` afterward, and the `order` of them all |
+| `GET /scripts/:id` | Anyone on it, but not `crew` once it has a set | The revision, and the scenes with their paragraphs' ids |
+| `GET /scripts/:id/pages` | The same | A whole copy of the latest revision |
+| `GET /scripts/:id/replacements?held=N` | The same | The pages to `remove`, those to `insert` afterward, and the `order` of them all |
 | `POST /scripts/:id/edits` | See below | Merges `{base, changes}`, where `base` is the revision that its author read |
 | `GET /scripts/:id/clashes` | All but `crew` | The changes that are waiting, each beside the `current` text. `?status=` can be `accepted` or `rejected` |
 | `POST /scripts/:id/clashes/:clash/accept` | Coordinator | Merges the change. Send `{base}`, and `content` to reword a rewrite |
 | `POST /scripts/:id/clashes/:clash/reject` | Coordinator | Turns the change down |
+| `POST /scripts/:id/sets` | Coordinator | Releases `{revision, date}` as the next set. The reply has the page numbers to `remove` and `insert`, and how many clashes are `waiting` |
+| `GET /scripts/:id/sets` | Anyone on it | Lists all of its sets, oldest first |
+| `GET /scripts/:id/sets/:set/pages` | Anyone on it | The whole copy as it stood then. `:set` is a number or `latest` |
+| `GET /scripts/:id/sets/:set/replacements?held=N` | Anyone on it | The `remove`, `insert` and `order` that turn set N's copy into that set's |
 | `GET /scripts/:id/crew` | Anyone on it | Lists the crew |
 | `POST /scripts/:id/crew` | Coordinator | Appoints `{name, role}`, or changes their role |
 | `DELETE /scripts/:id/crew/:member` | Coordinator | Takes someone off the script |
@@ -96,6 +101,51 @@ get the next one first. NOTES.md has the finer rules and the limits.
 Every accepted and rejected clash is kept for good, as it was sent. Only a coordinator can add to
 them, so they have no limit. They take none of the room for waiting clashes, and no edit or settlement
 is refused for their number or size. Like all of the data, they're held in the server's memory.
+
+## Sets
+Until a script has a set, everyone on it reads each edit at once. After that, `crew` reads only sets,
+and gets 403 `sets_only` for the draft. Set 0 is White and has every sheet. Blue, Pink and the rest
+issue only the sheets that have changed. To go on from the example above:
+
+```sh
+post /scripts/$id/sets '{"revision": 1, "date": "2027-01-07"}'
+post /scripts/$id/edits '{"base": 1, "changes": [{"type": "omit_scene", "scene": "1A"}]}'
+post /scripts/$id/sets '{"revision": 2, "date": "2027-01-08"}'
+curl -s "$url/scripts/$id/sets/latest/replacements?held=0&format=text" -H "Authorization: Bearer $token"
+```
+```text
+Tide
+Blue 2027-01-08, for a copy of White 2027-01-07
+Remove: 1
+Insert: 1
+Blue: 1
+
+      Blue 2027-01-08                                            1.
+
+1     INT. HUT - DAY
+
+      Hail on the roof.
+
+                            MARA
+                      (quietly)
+                Come in.
+
+1A    OMITTED                                                       *
+```
+
+The cover ends with the sheets of each colour in the whole copy, to check a binder by. In a set, a
+line's `changed_in` is a set's number. It prints as `*` if that's the sheet's own set, and as `(1)`
+if it's set 1 on a later sheet.
+
+| A set is refused with | If |
+|-|-|
+| 409 `stale_base` or 422 `unknown_revision` | `revision` is before or after the latest |
+| 422 `too_many_sets` | The script has 200 |
+| 409 `nothing_to_release` | No sheet would be removed or inserted |
+| 422 `unknown_set` | Its replacements are asked for with a later set as `held` |
+
+Scripts that were saved before there were sets start with none. Once any set is released, a build from
+before then refuses the data, so take a backup first if you may go back.
 
 ## What's proved, and what's only tested
 **Proved,** of the code that works on a script in memory. Loading and saving its rows, labeling and
@@ -126,8 +176,18 @@ ordering the pages, and writing the reply are only tested. src/promises.stet joi
   revision, or else their copy of that locked page has it. A paragraph that has lost rows has a
   marked row, and one that's cut or omitted leaves a mark in its place. That unchanged lines aren't
   marked, and which row is marked beside dropped ones, are only tested.
+- **Sets.** A set's copy has the script's sheets and no others, with the same words and scene numbers,
+  except that a blank one says PAGE OMITTED. Each is issued exactly when NOTES.md says, with its marks
+  turned into sets, and otherwise stays as it was. The swap between any two copies turns one into the
+  other, and sends no sheet that the reader has. Rebuilding a copy from its saved sheets, colours and
+  refusing a release are only tested.
+- **Marks in sets.** If a locked page has changed, each of its sheets with a new mark is sent. If the
+  draft and the last set mark each line of text whose words my copy of that locked page lacks, so
+  does the next set (src/set_rules.stet). Joining that to the draft's own marks over a whole history,
+  and marking a line that repeats one of mine, are only tested.
 - **Access.** Stored text is opened only for someone on that script's crew, or by the checks below.
-  This trusts sign-in. What each role may do is only tested, apart from those checks.
+  This trusts sign-in. The two functions that load a draft refuse `crew` once the script has a set.
+  Otherwise what each role may do is only tested, apart from those checks.
 
 The proofs cover the calls that return. A panic fails its request, and saves nothing.
 
@@ -136,12 +196,14 @@ the reading order holds each paragraph once, scenes stay together and are omitte
 up from 1, scene numbers are unique, omitted scenes stay omitted, pages and paragraphs change only in
 a new revision, `crew` can't change the script, only a coordinator settles a clash or changes the
 crew, no clash is ever removed or has its text changed, and a script's waiting clashes stay within
-their limits.
+their limits. A released set and its sheets are never changed, added to or removed, and a new set is a
+coordinator's, of the latest revision, and one of at most 200.
 
 **Only tested**
 - The whole service against a plain model, on edits of several changes to every kind of paragraph.
   Each receipt, refusal, page break, line and mark has to match.
-- That no reply gives away a script to a stranger, or a waiting clash to `crew`.
+- Sets against a plain model that keeps every copy whole, with a swap from each set to each later one.
+- That no reply gives away a script to a stranger, or a waiting clash or unreleased text to `crew`.
 - That an upload needs `CREATE_KEY`, and that the key is in no reply, log line or saved data.
-- Edits at the same time; crashes, power loss and a full disk; and the largest script, on the built
-  server.
+- Edits and releases at the same time; crashes, power loss and a full disk; and the largest script, on
+  the built server.
