@@ -1,15 +1,12 @@
 # Notes
 
 ## Open questions
-- **Is one more reason to reissue a sheet right?** The ticket's rule for issuing can break its rule on
-  marks (14 below). Say that 1A has only "Beat.", Blue adds a second "Beat." at the end of page 1,
-  and Pink pushes that one on to 1A and the first beyond it. 1A reads the same and has no Pink mark,
-  so it would stay, and a holder of White would get both lines unmarked. It's reissued instead. This
-  goes by paragraphs' ids, so it can miss a repeat within one paragraph, or of one that was cut and
-  typed again. To catch those, a sheet would be reissued whenever its marks differ.
-- **Should released sheets have a quota, or move to the disk?** They're held in memory for good. A set
-  that reissues every sheet of the largest script takes 10 MB, so 200 of those take 2.1 GB. On a
-  smaller server, one coordinator could make every production's writes get 507 that way.
+- **Should a rename reach the covers of sets that are already released?** The ticket puts the new title
+  on the cover of a set's replacements, but a released set never changes (13 below), and its reprints
+  are byte for byte the same. So a cover keeps the title that its set went out with, and the new one
+  shows from the next set on. Even a typing slip stays on the latest cover until then.
+- **Is a title "text that hasn't been released" (15 below)?** It's taken not to be, since it's on no
+  page. So `crew` sees a new title in their list at once, even if the script has a set.
 
 ## Rules that must always hold
 1. When I swap in the pages that I'm sent, my copy is identical to the current script, however old
@@ -27,10 +24,12 @@
 10. What I add at one place in one edit reads in the order that I sent it.
 11. A cut never leaves a newly printed sheet blank.
 12. A clash is never lost, whether it's waiting, accepted or rejected.
-13. A released set never changes or disappears, whatever is edited or released afterward.
+13. A released set never changes or disappears, whatever is edited, renamed or released afterward.
 14. Swapping takes my copy of any set exactly to any later one, and sends no sheet that I have. Every
     line that has changed since my set is marked with a later one.
 15. Once a script has a set, `crew` never sees text that hasn't been released.
+16. Only a coordinator renames a script.
+17. A rename changes no page, paragraph, mark or revision number.
 
 ## Other rules
 ### Pages
@@ -70,6 +69,12 @@
   nothing to remove or insert.
 - On a cover, each control character or line break in the title prints as a space. So CR LF is two,
   and the marks that change the direction of text count as control characters.
+
+### Titles
+- Any coordinator can rename a script, without `Create-Key`, even to the title that it has. A rename
+  clashes with nothing, and the later of two wins. It isn't enough for a release by itself.
+- The cover of replacements has the title that the script had when the wanted set was released,
+  whichever set is held. Everywhere else, a new title shows at once.
 
 ### Scenes
 - Scenes added after 12 are 12A, 12B and so on. Where that would be out of order, a letter goes in
@@ -113,4 +118,5 @@
 - At most 10,000 clashes can wait on a script, with 10 MB of changes as JSON. An edit that would add
   more is refused whole (409).
 - Settled clashes have no limit, and stay in memory like all other data.
+- Released sheets stay in memory too, with no quota.
 - An upload has at most 4 MB, and an edit at most 1 MB and 500 changes.
