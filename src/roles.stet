@@ -13,6 +13,7 @@ pub type Action =
   | manage_crew
   | release_sets
   | see_drafts
+  | rename
 
 pub table may(role: Role, action: Action) -> Bool {
   :coordinator        | _ => true

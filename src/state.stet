@@ -154,6 +154,7 @@ pub State is saved_state.Stored {
     guard_clashes(before, after, edit tx)
     guard_crew(before, after, edit tx)
     guard_sets(before, after, edit tx)
+    guard_titles(before, after, edit tx)
   }
 }
 
@@ -323,4 +324,27 @@ fn guard_sets(before: State, after: State, edit tx: Tx) {
 // Whether the change from `before` to `after` is the one that releases this set.
 fn is_new_set(before: State, after: State, script_id: Str, set: Int) -> Bool {
   set == before.sets.count_under(script_id) and after.sets.has((script_id, set))
+}
+
+fn guard_titles(before: State, after: State, edit tx: Tx) {
+  by_coordinator = all_renames(before, after, (reader, _, _) => {
+    before.allows(tx.user_id, reader.owner, :rename)
+  })
+
+  tx.guard_rule("only a coordinator renames a script", by_coordinator)
+
+  // This covers its pages and paragraphs too, since they change only along with its revision.
+  only_retitles =
+    all_renames(before, after, (_, was, now) => now == Cover { ..was, title: now.title })
+  tx.guard_rule("a rename changes only the title", only_retitles)
+}
+
+// Tests each script whose title has changed, given its cover before and after.
+fn all_renames(before: State, after: State, holds: fn(Reader, Cover, Cover) -> Bool) -> Bool {
+  after.covers.all_changes(before.covers, (id, was, now) => {
+    reader = private_rows.read_as(id)
+    earlier = was?.read(reader) else return true
+    later = now?.read(reader) else return false
+    later.title == earlier.title or holds(reader, earlier, later)
+  })
 }

@@ -400,3 +400,33 @@ test "a script has at most 200 sets" {
   expect rule_broken_after_sets(200, "coordinator", state => add_set(edit state, 200))
     == "a script has at most 200 sets"
 }
+
+const renamed = Cover { ..cover, title: "Ebb", order: [0] }
+
+fn rename(edit state: State) { state.covers.put("s", Private("s", renamed)) }
+
+test "of a script's editors, only a coordinator renames it" {
+  expect broken_rule("coordinator", rename) is none
+  expect broken_rule(each("writer", "assistant_director"), rename)
+    == "only a coordinator renames a script"
+}
+
+test "a rename can't change a revision, a page or a paragraph" {
+  revised = Private("s", Cover { ..renamed, revision: 1 })
+  expect broken_rule("coordinator", state => state.covers.put("s", revised))
+    == "a rename changes only the title"
+
+  with_page = broken_rule("coordinator", state => {
+    rename(edit state)
+    state.slots.put(("s", page_1), Private("s", Slot { changed_in: each(0, 1) }))
+  })
+
+  expect with_page == "a page changes only in a new revision"
+
+  with_paragraph = broken_rule("coordinator", state => {
+    rename(edit state)
+    state.paragraphs.put(("s", 1), Private("s", Paragraph { ..second, changed_in: each(0, 1) }))
+  })
+
+  expect with_paragraph == "a paragraph changes only in a new revision"
+}
