@@ -6,7 +6,7 @@ import ./binder { Binder }
 import ./numbering { PageNumber, SetNumber }
 import ./release { Release, SetCopy, SetSwap, Sheet }
 import ./script { Script }
-import ./state { Cover, Issue, State }
+import ./state { Cover, Issue, State, Title }
 
 // A feature film has about 200 scenes, 2,000 paragraphs and 150 KB of text.
 const max_scenes = 2_000
@@ -80,6 +80,12 @@ pub fn save(edit state: State, viewer: Viewer, script: Script) {
 
 pub fn load_releases(state: State, viewer: Viewer) -> List<Release> {
   state.sets.all().under(viewer.script_id()).map(row => viewer.open(row.value()))
+}
+
+// The title that the script had when this set was released.
+pub fn title_of_set(state: State, viewer: Viewer, set: SetNumber) -> Title {
+  former = state.former_titles.get((viewer.script_id(), set)) else return cover(state, viewer).title
+  viewer.open(former)
 }
 
 // A set's copy has the latest issue of each page, leaving out those of later sets.

@@ -116,7 +116,7 @@ fn replacements(
     swap = release.swap_between(archive.load_copy(state, viewer, query.held), sheets)
     match query.format {
       :text => {
-        title = archive.cover(state, viewer).title
+        title = archive.title_of_set(state, viewer, wanted)
         http.text(200, printout.of_set_swap(title, swap, query.held, wanted, sheets, releases))
       }
       :json => http.json_of(200, SetReplacements {

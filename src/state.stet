@@ -98,6 +98,10 @@ pub type State {
   pub seats: store.Table<(Text, Text), Role, store.InMemory, SeatIndexes> = store.Table(),
   pub sets: store.Table<(Text, Int), Private<Release>> = store.Table(),
   pub issues: store.Table<(Text, PageNumber, Int), Private<Issue>> = store.Table(),
+
+  // The title that a set went out with, under the set's key. A set has a row here only if its
+  // script has been renamed since.
+  pub former_titles: store.Table<(Text, Int), Private<Title>> = store.Table(),
 }
 
 pub State is store.Tables
@@ -110,7 +114,16 @@ pub State is saved_state.Stored {
   // This runs after every change, whichever route made it. If a rule is broken, nothing is saved.
   fn rules(before: State, after: State, edit tx: Tx) {
     // A new table won't compile until it's listed here.
-    State { covers, paragraphs, slots, clashes: _, seats: _, sets: _, issues: _ } = after
+    State {
+      covers,
+      paragraphs,
+      slots,
+      clashes: _,
+      seats: _,
+      sets: _,
+      issues: _,
+      former_titles: _,
+    } = after
 
     is_kept = covers.all_changes(before.covers, (id, _, cover) => cover?.owner == id)
     tx.guard_rule("a script is never removed or given to another crew", is_kept)
@@ -337,6 +350,28 @@ fn guard_titles(before: State, after: State, edit tx: Tx) {
   only_retitles =
     all_renames(before, after, (_, was, now) => now == Cover { ..was, title: now.title })
   tx.guard_rule("a rename changes only the title", only_retitles)
+
+  // A set's title could change through its script's cover, or through its own row.
+  renames_keep_it = all_renames(before, after, (reader, _, _) => {
+    released = before.sets.all().under(reader.owner)
+    released.all(row => keeps_title(before, after, reader, row.key().1))
+  })
+
+  rows_keep_it = after.former_titles.all_changes(before.former_titles, ((id, set), _, _) => {
+    before.sets.has((id, set)) and keeps_title(before, after, private_rows.read_as(id), set)
+  })
+
+  tx.guard_rule("a released set keeps its title", renames_keep_it and rows_keep_it)
+}
+
+fn keeps_title(before: State, after: State, reader: Reader, set: Int) -> Bool {
+  after.title_of_set(reader, set) == before.title_of_set(reader, set)
+}
+
+// The title that the reader's script had when this set was released.
+fn State.title_of_set(self, reader: Reader, set: Int) -> Title? {
+  if @former_titles.get((reader.owner, set)) is some(former) { return former.read(reader) }
+  try @covers.read(reader.owner, stored => copy stored.read(reader)?.title)
 }
 
 // Tests each script whose title has changed, given its cover before and after.
