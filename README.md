@@ -66,6 +66,7 @@ an `assistant_director` or `crew`.
 | `GET /scripts/:id` | Anyone on it, but not `crew` once it has a set | The revision, and the scenes with their paragraphs' ids |
 | `GET /scripts/:id/pages` | The same | A whole copy of the latest revision |
 | `GET /scripts/:id/replacements?held=N` | The same | The pages to `remove`, those to `insert` afterward, and the `order` of them all |
+| `POST /scripts/:id/title` | Coordinator | Renames the script to `{title}`, which makes no revision. The reply has the same fields as an upload's |
 | `POST /scripts/:id/edits` | See below | Merges `{base, changes}`, where `base` is the revision that its author read |
 | `GET /scripts/:id/clashes` | All but `crew` | The changes that are waiting, each beside the `current` text. `?status=` can be `accepted` or `rejected` |
 | `POST /scripts/:id/clashes/:clash/accept` | Coordinator | Merges the change. Send `{base}`, and `content` to reword a rewrite |
@@ -137,6 +138,10 @@ The cover ends with the sheets of each colour in the whole copy, to check a bind
 line's `changed_in` is a set's number. It prints as `*` if that's the sheet's own set, and as `(1)`
 if it's set 1 on a later sheet.
 
+A cover has the title that its set went out with, so a reprint never changes. After a rename, the
+new title is in everyone's list at once, and on covers from the next set on. A rename isn't enough
+for a release by itself.
+
 | A set is refused with | If |
 |-|-|
 | 409 `stale_base` or 422 `unknown_revision` | `revision` is before or after the latest |
@@ -145,7 +150,8 @@ if it's set 1 on a later sheet.
 | 422 `unknown_set` | Its replacements are asked for with a later set as `held` |
 
 Scripts that were saved before there were sets start with none. Once any set is released, a build from
-before then refuses the data, so take a backup first if you may go back.
+before then refuses the data, so take a backup first if you may go back. The same goes for a build from
+before renaming, once a script that has a set is renamed.
 
 ## What's proved, and what's only tested
 **Proved,** of the code that works on a script in memory. Loading and saving its rows, labeling and

@@ -78,6 +78,20 @@ pub fn save(edit state: State, viewer: Viewer, script: Script) {
   }
 }
 
+// The sets that went out under the old title keep it.
+pub fn rename(edit state: State, viewer: Viewer, title: Title) {
+  (id, was) = (viewer.script_id(), cover(state, viewer))
+  if title == was.title { return }
+
+  for set in 0..state.sets.count_under(id) {
+    if not state.former_titles.has((id, set)) {
+      state.former_titles.insert((id, set), Private(id, was.title))
+    }
+  }
+
+  state.covers.put(id, Private(id, Cover { ..was, title }))
+}
+
 pub fn load_releases(state: State, viewer: Viewer) -> List<Release> {
   state.sets.all().under(viewer.script_id()).map(row => viewer.open(row.value()))
 }

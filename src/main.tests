@@ -1093,6 +1093,156 @@ test "whatever fails, a set is saved whole or not at all, and a retry doesn't re
   })
 }
 
+// One scene, whose action is paragraph 1.
+fn one_scene() -> Text {
+  scenes = [NewScene { heading: "INT. HUT - DAY", paragraphs: [action("One.")] }]
+  json.object().put("title", "Tide").put("scenes", scenes).finish()
+}
+
+fn Production.try_rename(self, client: TestClient, title: Str) -> Reply {
+  client.post("{@path}/title", json.object().put("title", title).finish())
+}
+
+fn Production.rename(self, title: Str) {
+  reply = @try_rename(@coordinator, title)
+  expect reply.status() == 200 and reply.text_at("title") == title
+}
+
+fn Production.title(self) -> Text { @grip.get("/scripts").text_at("scripts.0.title") }
+
+// The cover of a set's replacements, for a copy of White.
+fn Production.cover(self, set: Int) -> Text {
+  @printed_set("{set}/replacements?held=0&format=text")[0]
+}
+
+fn Production.titles_of_sets(self) -> List<Text> {
+  @sets().map(it => copy @cover(it.set).lines()[0])
+}
+
+test "everyone on a script sees its new title, and another script keeps its own" with scenarios {
+  with_server(() => {
+    film = produce("cora", one_scene())
+    other = "/scripts/{film.coordinator.post("/scripts", one_scene()).text_at("id")}"
+    reply = film.try_rename(film.coordinator, "Ebb")
+    id = film.path.trim_prefix("/scripts/")
+    expect reply.status() == 200
+    expect reply.body == `{"id":"` + id + `","title":"Ebb","revision":0,"role":"coordinator"}`
+
+    if each(false, true) {
+      kill()
+      start([])
+    }
+
+    for reader in [film.writer, film.grip] {
+      expect reader.get("/scripts").text_at("scripts.0.title") == "Ebb"
+      expect reader.get(film.path).text_at("title") == "Ebb"
+    }
+
+    expect film.coordinator.get(other).text_at("title") == "Tide"
+  })
+}
+
+test "any coordinator can rename a script, without the key, and nobody else can" with scenarios {
+  with_keyed_server(() => {
+    (film, stranger) = (produce("cora", one_scene(), create_key: office_key), sign_up("rex"))
+    for title in ["Ebb", "Tide"] {
+      for other in [film.writer, film.director, film.grip] {
+        expect refusal(film.try_rename(other, title)) == "403 not_allowed"
+      }
+
+      expect film.try_rename(stranger, title).status() == 404
+      expect film.try_rename(anonymous(), title).status() == 401
+      expect film.title() == "Tide"
+    }
+
+    second = hire(film.coordinator, film.path, "cleo", "coordinator")
+    expect film.try_rename(second, "Ebb").status() == 200 and film.title() == "Ebb"
+  })
+}
+
+test "a new title has 1 to 500 bytes, and may be the old one" with scenarios {
+  with_server(() => {
+    film = produce("cora", one_scene())
+    for title in ["", "a".repeat(501), "é".repeat(250) + "a"] {
+      expect film.try_rename(film.coordinator, title).status() == 400
+    }
+
+    expect film.coordinator.post("{film.path}/title", `{}`).status() == 400
+    expect film.title() == "Tide"
+    for title in ["Tide", "a".repeat(500), "é".repeat(250)] {
+      film.rename(title)
+      expect film.title() == title
+    }
+  })
+}
+
+test "the later rename wins, and neither changes a page or clashes with an edit" with scenarios {
+  with_server(() => {
+    film = produce("cora", one_scene())
+    held = film.grip.get("{film.path}/pages").body
+    film.rename("Ebb")
+    film.rename("Flood")
+    expect film.title() == "Flood" and film.grip.get("{film.path}/pages").body == held
+    expect film.replacements(0).body == `{"revision":0,"remove":[],"insert":[],"order":["1"]}`
+    expect film.send(film.writer, 0, [rewriting(1, "Uno.")]).body
+      == `{"revision":1,"changes":[{"status":"merged"}]}`
+    expect film.title() == "Flood"
+
+    marked = film.grip.get("{film.path}/pages").body
+    expect film.try_rename(film.coordinator, "Neap").int_at("revision") == 1
+    expect film.grip.get("{film.path}/pages").body == marked
+  })
+}
+
+test "a rename isn't enough for a release, and shows on the next set's cover" with scenarios {
+  with_server(() => {
+    film = produce("cora", one_scene())
+    _ = film.release("2027-01-07")
+    film.rename("Ebb")
+    expect refusal(film.try_release(0)) == "409 nothing_to_release" and film.title() == "Ebb"
+
+    film.revise([rewriting(1, "Uno.")])
+    _ = film.release("2027-01-08")
+    expect film.cover(1) == """
+      Ebb
+      Blue 2027-01-08, for a copy of White 2027-01-07
+      Remove: 1
+      Insert: 1
+      Blue: 1
+
+      """
+  })
+}
+
+test "a new title is listed as it was sent, and printed on one line" with scenarios {
+  with_server(() => {
+    film = produce("cora", one_scene())
+    film.rename("Ebb\nTide")
+    _ = film.release()
+    expect film.title() == "Ebb\nTide" and film.titles_of_sets() == ["Ebb Tide"]
+  })
+}
+
+test "a released set reprints as it went out, however often its script is renamed" with scenarios {
+  with_server(() => {
+    film = produce("cora", one_scene())
+    renames: List<List<Text>> = [[], ["Ebb", "Flood"], ["Flood"], ["Tide"], ["Neap"]]
+    var covers = List<Text>()
+    for set, titles in renames {
+      film.revise([rewriting(1, "Take {set}.")])
+      _ = film.release()
+      covers.push(film.cover(set))
+      for title in titles { film.rename(title) }
+    }
+
+    kill()
+    start([])
+    for set, cover in covers { expect film.cover(set) == cover }
+    expect film.titles_of_sets() == ["Tide", "Tide", "Flood", "Flood", "Tide"]
+    expect film.title() == "Neap"
+  })
+}
+
 fn whole_copy(reader: TestClient, path: Str) -> List<PageView> {
   json.decode<WholeCopy>(reader.get("{path}/pages").body).pages
 }
@@ -1299,7 +1449,9 @@ fn set_up_released_customer(name: Str) -> Customer {
   Customer {
     people: [film.coordinator, film.writer, film.director, film.grip],
     leavers: [(spare, dismissal)],
-    refused: [film.writer, film.director, film.grip].map(who => (who, "POST /scripts/:id/sets")),
+    refused: [film.writer, film.director, film.grip].map(
+      who => (who, "POST /scripts/:id/* except /scripts/:id/edits")
+    ),
   }
 }
 

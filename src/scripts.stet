@@ -14,6 +14,7 @@ import ./typeset { Content, Revision }
 pub fn add_routes(edit router: http.Router<Text>) {
   router.read("GET /scripts", list)
   router.read("GET /scripts/:id", show)
+  router.write("POST /scripts/:id/title", rename)
   router.with(
     http.Options { max_body: 4_000_000, cpu: 2s },
     group => group.write("POST /scripts", create),
@@ -96,5 +97,16 @@ fn create(caller: SignedIn<Text>, request: Request, new: NewScript) -> Response 
     viewer = access.viewer_for(state, caller, id)
     archive.save(edit state, viewer, locked)
     Created(summary(state, viewer)).respond()
+  })
+}
+
+data NewTitle is Json { title: Title }
+
+fn rename(caller: SignedIn<Text>, request: Request, id: Str, new: NewTitle) -> Response {
+  database.write(request, caller, (state, _) => {
+    viewer = access.viewer_for(state, caller, id)
+    viewer.permit(:rename)
+    archive.rename(edit state, viewer, new.title)
+    http.json_of(200, summary(state, viewer))
   })
 }
