@@ -1243,6 +1243,47 @@ test "a released set reprints as it went out, however often its script is rename
   })
 }
 
+test "of two renames, an edit and a release at the same time, none undoes another" with scenarios {
+  with_server(() => {
+    film = produce("cora", one_scene())
+    _ = film.release()
+    film.revise([rewriting(1, "Uno.")])
+    second = hire(film.coordinator, film.path, "cleo", "coordinator")
+    replies = simulate(only: [], () => tasks.map_index(4, i => match i {
+      0 => film.try_rename(film.coordinator, "Ebb")
+      1 => film.try_rename(second, "Flood")
+      2 => film.send(film.writer, 1, [rewriting(1, "Eins.")])
+      else => {
+        released = film.try_release(1)
+        expect released.status() == 201 or refusal(released) == "409 stale_base"
+        film.grip.get("{film.path}/sets/latest/replacements?held=0&format=text")
+      }
+    }))
+
+    expect replies.all(reply => reply.status() == 200) and film.title() is "Ebb" | "Flood"
+    expect film.revision() == 2 and film.writer.get("{film.path}/pages").contains("Eins.")
+    expect film.titles_of_sets()[0] == "Tide"
+    expect replies[3].body.starts_with(film.cover(film.sets().size - 1))
+  })
+}
+
+test "whatever fails, an acknowledged rename is kept, and a retry doesn't undo a later one"
+    with scenarios {
+  set_time_limit(5m)
+  with_server(() => {
+    film = produce("cora", one_scene())
+    _ = film.release()
+    retrying = film.coordinator.with_header("Idempotency-Key", "ebb")
+    first = simulate(() => film.try_rename(retrying, "Ebb"))
+    if first.end is :status(200) { expect film.title() == "Ebb" }
+    expect film.titles_of_sets() == ["Tide"]
+
+    expect film.try_rename(retrying, "Ebb").status() == 200 and film.title() == "Ebb"
+    film.rename("Flood")
+    expect film.try_rename(retrying, "Ebb").status() == 200 and film.title() == "Flood"
+  })
+}
+
 fn whole_copy(reader: TestClient, path: Str) -> List<PageView> {
   json.decode<WholeCopy>(reader.get("{path}/pages").body).pages
 }
@@ -1348,7 +1389,7 @@ test "sets agree with a plain model, and any copy swaps to any later one" (seed:
     scenes = List.filled_by(4, _ => author.scene(5))
     film = produce("cora", json.object().put("title", "Tide").put("scenes", scenes).finish())
     var both = Comparison { client: film.coordinator, path: film.path, model: model.start(scenes) }
-    var sets = SetModel {}, earlier = both.model
+    var sets = SetModel { title: "Tide" }, earlier = both.model
     for _ in 0..14 {
       for _ in 0..author.rng.below(3) {
         base = max(both.model.revision - author.rng.below(2), 0)
@@ -1364,10 +1405,16 @@ test "sets agree with a plain model, and any copy swaps to any later one" (seed:
       both.release(edit sets, time.Date.from_day_number(20_000 + author.rng.below(999)))
       expect film.set_copy("latest") == sets.copies.last()
       if author.rng.below(3) > 0 { earlier = both.model }
+
+      for _ in 0..author.rng.below(3) {
+        sets.title = ["Tide", "Ebb", "Flood"][author.rng.below(3)]
+        film.rename(sets.title)
+      }
     }
 
     kill()
     start([])
+    expect film.title() == sets.title and film.titles_of_sets() == sets.titles
     for set, sheets in sets.copies {
       expect film.set_copy("{set}") == sheets
       for held, had in sets.copies[..set + 1] {

@@ -5,7 +5,13 @@ import ./pages { PageView }
 import ./sets { Released, SetReplacements, SheetView }
 import ./sheets { Line }
 
-pub data SetModel { revisions: List<Int> = [], copies: List<List<SheetView>> = [] }
+// `title` is the script's, and the lists have an item for each set.
+pub data SetModel {
+  title: Text,
+  titles: List<Text> = [],
+  revisions: List<Int> = [],
+  copies: List<List<SheetView>> = [],
+}
 
 // Returns the reply that a release should get, or none if there's nothing to release.
 pub fn SetModel.release(
@@ -42,6 +48,7 @@ pub fn SetModel.release(
   insert = sheets.filter(sheet => not last.has(sheet)).map(sheet => sheet.number)
   @revisions = revisions
   @copies.push(sheets)
+  @titles.push(@title)
   Released { set, colour, date, revision, remove, insert, waiting }
 }
 

@@ -13,6 +13,7 @@ import /src/typeset { Content }
 
 data Joined is Json { token: Text }
 data Summary is Json { id: Text }
+data Titled is Json { title: Text }
 data Receipt is Json { status: Text, clash: Text? }
 data Receipts is Json { revision: Int, changes: List<Receipt> }
 
@@ -128,11 +129,15 @@ fn main() {
   _ = api.get("/scripts/{id}/pages?format=text")
   _ = api.get("/scripts/{id}/sets/1/pages?format=text")
   _ = api.get("/scripts/{id}/sets/1/replacements?held=0&format=text")
+  title = "a".repeat(500)
+  _ = api.post_json<Summary>("/scripts/{id}/title", json.object().put("title", title).finish())
   add_all_at_one_place(api)
 
-  // The edits and the sets are really on the disk.
+  // The edits, the sets and the title are really on the disk.
   _ = exec.stop(server, :kill, 0s)
   server = start()
+  if api.get_json<Titled>("/scripts/{id}").title != title { panic("the new title was lost") }
+
   swap = api.get_json<Replacements>("/scripts/{id}/replacements?held=0")
   if held == current or swap_in(held, swap) != current { panic("the old copy didn't catch up") }
 
