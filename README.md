@@ -191,6 +191,8 @@ ordering the pages, and writing the reply are only tested. src/promises.stet joi
   draft and the last set mark each line of text whose words my copy of that locked page lacks, so
   does the next set (src/set_rules.stet). Joining that to the draft's own marks over a whole history,
   and marking a line that repeats one of mine, are only tested.
+- **Renaming.** A rename changes no stored page, paragraph or mark, in the draft or in a set. Which
+  title each reply shows is only tested.
 - **Access.** Stored text is opened only for someone on that script's crew, or by the checks below.
   This trusts sign-in. The two functions that load a draft refuse `crew` once the script has a set.
   Otherwise what each role may do is only tested, apart from those checks.
@@ -203,13 +205,15 @@ up from 1, scene numbers are unique, omitted scenes stay omitted, pages and para
 a new revision, `crew` can't change the script, only a coordinator settles a clash or changes the
 crew, no clash is ever removed or has its text changed, and a script's waiting clashes stay within
 their limits. A released set and its sheets are never changed, added to or removed, and a new set is a
-coordinator's, of the latest revision, and one of at most 200.
+coordinator's, of the latest revision, and one of at most 200. Only a coordinator changes a title.
+That write can't change the script's revision, and no write changes the title of a released set.
 
 **Only tested**
 - The whole service against a plain model, on edits of several changes to every kind of paragraph.
   Each receipt, refusal, page break, line and mark has to match.
-- Sets against a plain model that keeps every copy whole, with a swap from each set to each later one.
+- Sets against a plain model that keeps every copy whole, with a swap from each set to each later one,
+  and renames between them.
 - That no reply gives away a script to a stranger, or a waiting clash or unreleased text to `crew`.
 - That an upload needs `CREATE_KEY`, and that the key is in no reply, log line or saved data.
-- Edits and releases at the same time; crashes, power loss and a full disk; and the largest script, on
-  the built server.
+- Edits, releases and renames at the same time; crashes, power loss and a full disk; and the largest
+  script, on the built server.

@@ -80,6 +80,12 @@ pub fn save(edit state: State, viewer: Viewer, script: Script) {
 
 // The sets that went out under the old title keep it.
 pub fn rename(edit state: State, viewer: Viewer, title: Title) {
+  // It changes no page, paragraph or mark, in the draft or in a set.
+  claim state.paragraphs.contents() == old state.paragraphs.contents()
+  claim state.slots.contents() == old state.slots.contents()
+  claim state.sets.contents() == old state.sets.contents()
+  claim state.issues.contents() == old state.issues.contents()
+
   (id, was) = (viewer.script_id(), cover(state, viewer))
   if title == was.title { return }
 
