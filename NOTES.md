@@ -62,7 +62,8 @@
   they were. Otherwise each is issued if it's new, reads differently, or has a line marked with this
   set. How a sheet reads is its words and scene numbers, line for line, and not its marks or its
   paragraphs' ids. It's also issued if a newer paragraph has repeated one of its lines and taken that
-  line's place, since the newer one's mark would be lost.
+  line's place, since the newer one's mark would be lost. README.md says which repeats that can miss,
+  and the owner has accepted those as exceptions to rule 14.
 - When a sheet is issued, each line's mark becomes the first set that includes the revision of its
   mark, so set 0 is clean.
 - A release is refused for its revision first, then for being one too many, and then for having

@@ -153,6 +153,18 @@ Scripts that were saved before there were sets start with none. Once any set is 
 before then refuses the data, so take a backup first if you may go back. The same goes for a build from
 before renaming, once a script that has a set is renamed.
 
+**Released sheets stay in memory for good, with no quota.** A set takes room only for the sheets that
+it issues. One that reissues every sheet of the largest script takes about 10 MB, so that script's 200
+sets can take 2.1 GB. If they fill the server's memory, every production's writes get 507.
+
+**A repeated line can lose its mark.** Say that 1A has only "Beat.", Blue adds a second "Beat." at the
+end of page 1, and Pink pushes that one on to 1A and the first beyond it. 1A reads the same, but it's
+reissued, so that a holder of White sees Blue's mark. That goes by paragraphs' ids, so it can miss:
+- a line that repeats another in the same paragraph
+- a line that repeats one whose paragraph was cut and typed again
+
+The old sheet then stays. Its words are right, but the repeat isn't marked as new.
+
 ## What's proved, and what's only tested
 **Proved,** of the code that works on a script in memory. Loading and saving its rows, labeling and
 ordering the pages, and writing the reply are only tested. src/promises.stet joins the main claims.
