@@ -179,11 +179,11 @@ ordering the pages, and writing the reply are only tested. src/promises.stet joi
   order, it still is: each paragraph is read once, the old ones keep their order, a scene's
   paragraphs stay together, and locked pages never run backward. A new script's scenes are numbered
   from 1. That its pages are too is checked when it's saved.
-- **Merging.** Each change that's reported as merged is in the merged script. No other paragraph is
-  added or changed, and nor is one that has changed since the edit's base. A change waits only if
-  what it replaces has changed since then, or its scene has been omitted. Otherwise an edit of one
-  valid change is merged, if it makes a difference. Which other changes are refused or `unchanged`,
-  and keeping a clash for the coordinator, are only tested.
+- **Merging.** Each change that's reported as merged is in the merged script, and nothing else is added
+  or changed. A paragraph that has changed since the edit's base is never overwritten. A change waits
+  only if what it replaces has changed since then, or its scene has been omitted. Otherwise an edit of
+  one valid change is merged, if it makes a difference. That a clashing change does wait and is kept
+  for the coordinator, and which other changes are refused or `unchanged`, are only tested.
 - **Additions.** An insertion or a new scene goes directly after what it names, or after the one that
   its edit last added there. All that one edit adds at one place reads in the order that it was sent
   (src/sequence.stet).
@@ -195,19 +195,25 @@ ordering the pages, and writing the reply are only tested. src/promises.stet joi
   marked row, and one that's cut or omitted leaves a mark in its place. That unchanged lines aren't
   marked, and which row is marked beside dropped ones, are only tested.
 - **Sets.** A set's copy has the script's sheets and no others, with the same words and scene numbers,
-  except that a blank one says PAGE OMITTED. Each is issued exactly when NOTES.md says, with its marks
-  turned into sets, and otherwise stays as it was. The swap between any two copies turns one into the
-  other, and sends no sheet that the reader has. Rebuilding a copy from its saved sheets, colours and
-  refusing a release are only tested.
-- **Marks in sets.** If a locked page has changed, each of its sheets with a new mark is sent. If the
-  draft and the last set mark each line of text whose words my copy of that locked page lacks, so
-  does the next set (src/set_rules.stet). Joining that to the draft's own marks over a whole history,
-  and marking a line that repeats one of mine, are only tested.
-- **Renaming.** A rename changes no stored page, paragraph or mark, in the draft or in a set. Which
-  title each reply shows is only tested.
-- **Access.** Stored text is opened only for someone on that script's crew, or by the checks below.
-  This trusts sign-in. The two functions that load a draft refuse `crew` once the script has a set.
-  Otherwise what each role may do is only tested, apart from those checks.
+  except that a blank one says PAGE OMITTED. The swap between any two copies turns one into the other,
+  and sends no sheet that the reader has. Rebuilding a copy from its saved sheets, colours and refusing
+  a release are only tested.
+- **Which sheets a set issues.** If a locked page and its lettered pages read as they did in the last
+  set, they stay as they were. Otherwise each is issued if it's new, reads differently or has a mark
+  made since the last set. It's also issued if a later set's repeat, from another paragraph, has taken
+  a line's place, but only while the older paragraph still prints that line. No other sheet is issued.
+- **Marks in sets.** A sheet that's issued has all of its marks from the draft, turned into sets. If the
+  draft and the last set mark each line whose words my copy of that locked page lacks, so does the next
+  set (src/set_rules.stet). That this holds over a whole history is only tested. **The proof doesn't
+  cover an earlier set's mark on a cut or a repeated line,** and in rare cases that mark is lost: see
+  "Sets" above, and two more cases in REVIEWS.md.
+- **Renaming.** A rename changes no stored page, paragraph or mark, in the draft or in a set. That it's
+  a coordinator's and makes no revision is checked on every write. Which title each reply shows is only
+  tested.
+- **Access.** A script's stored text is opened only for someone who's on it, or for the store's own
+  checks. This trusts sign-in. Loading the draft refuses `crew` once the script has a set. That every
+  route gets the draft that way, and who can list a script's people, are only tested. So is the rest
+  of what each role may do, apart from the checks below.
 
 The proofs cover the calls that return. A panic fails its request, and saves nothing.
 
