@@ -62,3 +62,53 @@ stranger could upload until it was low on memory.
 - A second server on the same data and a journal cut short (both refused), and data behind a link.
 - The largest script as one scene, as one locked page and as 2,000 scenes, and 1 MB each of Japanese,
   Thai, Hindi, flags and combining marks. No request took over 0.2 s. A restart with 200 full sets took 6 s.
+
+## 2027-01-08, of 0144aab
+One new bug, in appointing people. I looked where the review above didn't, and saw no wrong swap, leak
+or panic. The code hasn't changed since, so its two bugs and five questions are still open.
+
+### Bugs
+**1. A member who signs up with an email address can never be put on a script.**
+1. Join as `cora`, and upload any script.
+2. Join as `kim@example.com`. That gets 200 and a token, and so does logging in.
+3. As `cora`, send `POST /scripts/:id/crew` with `{"name": "kim@example.com", "role": "crew"}`.
+
+That should get 200, since NOTES.md says that a coordinator can appoint any member. The program gives
+422 `unknown_member`, "nobody has signed up with that name". Kim gets 404 for the pages, and 409 `taken`
+on signing up again. The sign-up's reply does say `"unconfirmed": true`, but no route confirms a name,
+and neither README.md nor NOTES.md mentions it. `kim@camera` and `Kim @ Camera` fail in the same way,
+while `@kim` works. Such a member can upload a script, and another of its coordinators then gets the same
+422 on changing their role.
+
+### For the owner to decide
+I saw each of these, and each follows the rules as they're written.
+- **Should text that's omitted or overwritten be kept?** One omission of the wrong scene removes its
+  words from the draft for good. NOTES.md says that they can be added as a new scene, but no route gives
+  them back unless they're in a set. Likewise, if "Uno." merges and a clashing "Eins." is then accepted,
+  "Uno." is kept nowhere, though a rejected "Eins." would be.
+- **Should moving a paragraph be one change?** Today it's a cut and an insertion. If two edits from one
+  base move "One." to different places, it's printed twice, and nothing waits for the coordinator. If the
+  scene that it moves to has just been omitted, the cut merges, and the insertion can only be rejected.
+- **Should text that the crew never saw make a sheet for them?** Release White with page 1 full. Insert
+  a line at its end, cut that line, and release. Blue's only sheet is a new 1A that says PAGE OMITTED.
+- **Should names that look alike be refused?** `kim`, and `kіm` with a Cyrillic і (U+0456), are two
+  members. A coordinator who pastes the wrong one appoints a stranger, who looks right in the crew list.
+- **Should a member be able to change their password, or end their other sessions?** No route does
+  either, and logging out leaves a second token working. After a leak, a coordinator of each of their
+  scripts has to take them off.
+
+### What I tried, on the built server
+- Names with capitals, accents, spaces, other alphabets and `@`, through sign-up, login and appointment.
+- Data saved by five older builds (d22cc14, b159dde, f4f7999, 2836bdc and 51f465c), after a kill and
+  after a clean stop. All 100 scripts read as before, and could be released. After more edits, all 4,564
+  swaps were exact. Each older build then refused the newer data, and left it unharmed.
+- Repeated, misspelt and misplaced JSON fields, huge numbers and bad UTF-8, which were all refused.
+  Text with no-break spaces, soft hyphens and joiners.
+- Retries after a new login or a change of role, and one key with another body or from another member.
+- Two coordinators leaving, or taking each other off, at the same time, 100 times. One always stayed.
+- Accepting a clash through another script, from a wrong base or as the wrong kind. Paging through
+  10,000 clashes, through ones that each show a 1 MB scene, and while settling them. None was skipped.
+- A shoot of 4,000 edits and 200 sets on 148 pages, and then 300 members reading and editing at once.
+  Every request succeeded. One member with 300 requests at once got some 503s, with `Retry-After`.
+- A server that was full, at `STET_MEMORY=256M`. An upload, an edit and a release got 507. Reading,
+  logging in and taking someone off still worked, and it restarted under that limit with the same pages.
