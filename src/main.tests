@@ -16,7 +16,7 @@ import ./model { Model }
 import ./numbering
 import ./pages { PageView, Replacements, WholeCopy }
 import ./samples
-import ./script { NewScene }
+import ./script { NewScene, Passage }
 import ./set_model { SetModel }
 import ./sets { Released, SetPages, SetReplacements, SetView, Sets, SheetView }
 import ./sheets { Line }
@@ -359,7 +359,7 @@ fn adding_scene(after: Str, heading: Str) -> Change {
 }
 
 fn inserting_actions(after: Size, texts: [Str]) -> Change {
-  :insert(Insert { after, paragraphs: texts.map(text => script.Passage(action(text))) })
+  :insert(Insert { after, paragraphs: texts.map(text => Passage(action(text))) })
 }
 
 // Returns the scene numbers on the edit's receipt.
@@ -1093,9 +1093,9 @@ test "whatever fails, a set is saved whole or not at all, and a retry doesn't re
   })
 }
 
-// One scene, whose action is paragraph 1.
-fn one_scene() -> Text {
-  scenes = [NewScene { heading: "INT. HUT - DAY", paragraphs: [action("One.")] }]
+// One scene, whose heading is paragraph 0.
+fn one_scene(paragraphs: List<Passage> = [action("One.")]) -> Text {
+  scenes = [NewScene { heading: "INT. HUT - DAY", paragraphs }]
   json.object().put("title", "Tide").put("scenes", scenes).finish()
 }
 
@@ -1281,6 +1281,61 @@ test "whatever fails, an acknowledged rename is kept, and a retry doesn't undo a
     expect film.try_rename(retrying, "Ebb").status() == 200 and film.title() == "Ebb"
     film.rename("Flood")
     expect film.try_rename(retrying, "Ebb").status() == 200 and film.title() == "Flood"
+  })
+}
+
+fn Production.omitted(self, reader: TestClient, scene: Str) -> Reply {
+  reader.get("{@path}/omitted/{scene}")
+}
+
+test "a script's editors can have an omitted scene's words back, and add them as a new scene"
+    with scenarios {
+  with_server(() => {
+    aside = Content { ..speech("Come in."), parenthetical: "quietly" }
+    film = produce("cora", one_scene([action("One."), aside, action("Three.")]))
+    _ = film.release()
+    film.revise([rewriting(1, "Uno."), :cut(Cut { paragraph: 3 })])
+    expect film.send(film.director, 1, [omitting("1")]).int_at("revision") == 2
+
+    if each(false, true) {
+      kill()
+      start([])
+    }
+
+    words = `{"heading":"INT. HUT - DAY","paragraphs":[{"kind":"action","text":"Uno."},`
+      + `{"kind":"dialogue","speaker":"MARA","parenthetical":"quietly","text":"Come in."}]}`
+    for editor in [film.coordinator, film.writer, film.director] {
+      expect film.omitted(editor, "1").body == words
+    }
+
+    expect refusal(film.omitted(film.grip, "1")) == "403 not_allowed"
+
+    adding = `{"base":2,"changes":[{"type":"add_scene","after":"1","scene":` + words + `}]}`
+    expect film.director.post("{film.path}/edits", adding).text_at("changes.0.scene") == "1A"
+    lines = whole_copy(film.writer, film.path).flat_map(page => page.lines)
+    expect lines.map(line => line.text.trim()).join("|")
+      == "OMITTED||INT. HUT - DAY||Uno.||MARA|(quietly)|Come in."
+    expect film.omitted(film.writer, "1").body == words
+  })
+}
+
+test "an omission that waits keeps the scene as it read when that was accepted" with scenarios {
+  with_server(() => {
+    (film, stranger) = (produce("cora", one_scene()), sign_up("rex"))
+    film.revise([rewriting(1, "Uno.")])
+    clash = film.clash(film.director, omitting("1"))
+    expect ["1", "9"].all(scene => film.omitted(film.writer, scene).status() == 404)
+
+    expect film.coordinator.post("{clash}/accept", `{"base":1}`).status() == 200
+    words = `{"heading":"INT. HUT - DAY","paragraphs":[{"kind":"action","text":"Uno."}]}`
+    expect film.omitted(film.writer, "1").body == words
+    expect film.send(film.director, 2, [omitting("1")]).text_at("changes.0.status") == "unchanged"
+    expect film.omitted(film.writer, "1").body == words
+
+    for scene in ["1", "9"] {
+      expect refusal(film.omitted(film.grip, scene)) == "403 not_allowed"
+      expect film.omitted(stranger, scene).status() == 404
+    }
   })
 }
 
