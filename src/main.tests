@@ -1421,6 +1421,15 @@ test "the server agrees with a plain model, and every older copy catches up" (se
     start([])
     for held, pages in copies { expect swapped(cora, path, held, pages) == both.model.pages }
 
+    for scene in both.model.pages.flat_map(page => page.lines).filter_map(line => line.scene) {
+      reply = cora.get("{path}/omitted/{scene}")
+      if both.model.omitted.get(scene) is some(words) {
+        expect json.decode<NewScene>(reply.body) == words
+      } else {
+        expect reply.status() == 404
+      }
+    }
+
     listed = json.decode<List<ListedClash>>(cora.get("{path}/clashes?limit=200").json_at("clashes"))
     expect listed.sorted_by(clash => clash.id[..]) == both.waiting.sorted_by(clash => clash.id[..])
   })

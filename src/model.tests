@@ -4,7 +4,7 @@ import ./author { Author }
 import ./edits { Receipt, Receipts, Status }
 import ./merge { AddScene, Change, Cut, Insert, OmitScene, Rewrite }
 import ./pages { PageView, Replacements }
-import ./script { NewScene }
+import ./script { NewScene, Passage }
 import ./sheets { Line }
 import ./typeset { Content }
 
@@ -27,6 +27,7 @@ pub type Model {
   entries: List<Entry> = [],
   pub readonly revision: Int = 0,
   pub readonly pages: List<PageView> = [],
+  pub readonly omitted: Map<Text, NewScene> = Map(),  // Each as it read just before its omission.
 }
 
 // Locks a script. Each sheet that begins with a new paragraph is a numbered page.
@@ -213,10 +214,16 @@ fn Model.apply(edit self, change: Change) -> Receipt {
       edit entry = @entries[@position(it.paragraph)]
       entry = Entry { ..entry, content: none, lines: [], changed_in }
     }
-    :omit_scene(it) => for edit entry in @entries {
-      if entry.scene != it.scene { continue }
-      lines: List<Marked> = if entry.is_heading { [("OMITTED", changed_in)] } else { [] }
-      entry = Entry { ..entry, content: none, lines, changed_in, is_omitted: true }
+    :omit_scene(it) => {
+      words = @entries.filter(entry => entry.scene == it.scene).filter_map(entry => entry.content)
+      paragraphs = words[1..].map(content => Passage(content))
+      @omitted[it.scene] = NewScene { heading: words[0].text, paragraphs }
+
+      for edit entry in @entries {
+        if entry.scene != it.scene { continue }
+        lines: List<Marked> = if entry.is_heading { [("OMITTED", changed_in)] } else { [] }
+        entry = Entry { ..entry, content: none, lines, changed_in, is_omitted: true }
+      }
     }
     :insert(it) => {
       place = "paragraph {it.after}"

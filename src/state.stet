@@ -12,7 +12,7 @@ import ./release { Release }
 import ./roles { Action, Role }
 import ./script { Paragraph }
 import ./sheets { Line }
-import ./typeset { Revision }
+import ./typeset { Content, Revision }
 
 // A script's waiting clashes have this much room. Settled ones have no limit, since only a
 // coordinator can add to them.
@@ -86,6 +86,9 @@ pub SeatIndexes is store.Indexes<(Text, Text), Role> {
 // leaves a sheet as it was has no row for it.
 pub data Issue { lines: List<Line>? }
 
+// What a paragraph said when its scene was omitted. One that was cut by then has no row.
+pub data OmittedWords { content: Content }
+
 // Every key begins with a script's id, and that id is the owner of each `Private` row. The rest of
 // a seat's key is its member's id. The keys of `sets` and `issues` end with a set's number.
 pub type State {
@@ -102,6 +105,10 @@ pub type State {
   // The title that a set went out with, under the set's key. A set has a row here only if its
   // script has been renamed since.
   pub former_titles: store.Table<(Text, Int), Private<Title>> = store.Table(),
+
+  // These are under their paragraphs' keys. They count toward no limit, so they're kept apart from
+  // the paragraphs, which every edit loads.
+  pub omitted_words: store.Table<(Text, Int), Private<OmittedWords>> = store.Table(),
 }
 
 pub State is store.Tables
@@ -123,6 +130,7 @@ pub State is saved_state.Stored {
       sets: _,
       issues: _,
       former_titles: _,
+      omitted_words: _,
     } = after
 
     is_kept = covers.all_changes(before.covers, (id, _, cover) => cover?.owner == id)
@@ -168,6 +176,7 @@ pub State is saved_state.Stored {
     guard_crew(before, after, edit tx)
     guard_sets(before, after, edit tx)
     guard_titles(before, after, edit tx)
+    guard_omitted_words(before, after, edit tx)
   }
 }
 
@@ -382,4 +391,25 @@ fn all_renames(before: State, after: State, holds: fn(Reader, Cover, Cover) -> B
     later = now?.read(reader) else return false
     later.title == earlier.title or holds(reader, earlier, later)
   })
+}
+
+fn guard_omitted_words(before: State, after: State, edit tx: Tx) {
+  are_kept = after.paragraphs.all_changes(before.paragraphs, (key, was, now) => {
+    content = words_omitted(was, now, private_rows.read_as(key.0)) else return true
+    after.omitted_words.get(key) == Private(key.0, OmittedWords { content })
+  })
+
+  // The first test has checked what such a row says.
+  only_adds_those = after.omitted_words.all_changes(before.omitted_words, (key, _, _) => {
+    reader = private_rows.read_as(key.0)
+    words_omitted(before.paragraphs.get(key), after.paragraphs.get(key), reader) is not none
+  })
+
+  tx.guard_rule("an omitted scene's words are kept as they were", are_kept and only_adds_those)
+}
+
+// What a paragraph said, if this is the change that omits it.
+fn words_omitted(was: Private<Paragraph>?, now: Private<Paragraph>?, reader: Reader) -> Content? {
+  if now?.read(reader)?.body != some(:omitted) { return none }
+  (try was?.read(reader)).content()
 }
