@@ -30,6 +30,7 @@
 15. Once a script has a set, `crew` never sees text that hasn't been released.
 16. Only a coordinator renames a script.
 17. A rename changes no page, paragraph, mark or revision number.
+18. An omitted scene's words can be had back exactly, though never by `crew` or a stranger.
 
 ## Other rules
 ### Pages
@@ -49,7 +50,8 @@
 - Marks are never cleared, so everyone's copy is the same. A mark above the revision that you held is
   new to you. A line that only moves to or from a lettered page isn't marked again.
 - A cut leaves a marked empty line. If a rewrite only drops lines, the line beside them is marked.
-- Only the current text and the released sets are kept, so an older revision can't be fetched.
+- Only the current text, omitted scenes' words and the released sets are kept, so an older revision
+  can't be fetched.
 
 ### Sets
 - Only a coordinator releases a set, and only of the latest revision. Waiting clashes never stop a
@@ -80,7 +82,9 @@
 ### Scenes
 - Scenes added after 12 are 12A, 12B and so on. Where that would be out of order, a letter goes in
   front of the next scene's number: A12A is between 12 and 12A, and A1 is before 1.
-- An omitted scene can't come back. Its text can be added as a new scene.
+- An omitted scene can't come back. Its words are kept as they read just before the omission, without
+  its cut paragraphs, and can be added as a new scene. They count toward no limit, and show only in
+  `omitted/:scene`. That refuses `crew` with 403 for any scene, whether or not there's a set.
 - A heading can be rewritten, but not cut.
 - In plain text, a scene number of over five characters pushes its line to the right.
 
@@ -119,5 +123,5 @@
 - At most 10,000 clashes can wait on a script, with 10 MB of changes as JSON. An edit that would add
   more is refused whole (409).
 - Settled clashes have no limit, and stay in memory like all other data.
-- Released sheets stay in memory too, with no quota.
+- Released sheets and omitted words stay in memory too, with no quota.
 - An upload has at most 4 MB, and an edit at most 1 MB and 500 changes.

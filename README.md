@@ -66,6 +66,7 @@ an `assistant_director` or `crew`.
 | `GET /scripts/:id` | Anyone on it, but not `crew` once it has a set | The revision, and the scenes with their paragraphs' ids |
 | `GET /scripts/:id/pages` | The same | A whole copy of the latest revision |
 | `GET /scripts/:id/replacements?held=N` | The same | The pages to `remove`, those to `insert` afterward, and the `order` of them all |
+| `GET /scripts/:id/omitted/:scene` | All but `crew` | An omitted scene's `{heading, paragraphs}`, to send in an `add_scene` |
 | `POST /scripts/:id/title` | Coordinator | Renames the script to `{title}`, which makes no revision. The reply has the same fields as an upload's |
 | `POST /scripts/:id/edits` | See below | Merges `{base, changes}`, where `base` is the revision that its author read |
 | `GET /scripts/:id/clashes` | All but `crew` | The changes that are waiting, each beside the `current` text. `?status=` can be `accepted` or `rejected` |
@@ -98,6 +99,11 @@ coordinator may send any type of change:
 The reply says whether each change was `merged`, left the script `unchanged`, or is `waiting` because
 it clashed. Take a new paragraph's id or a new scene's number from that reply, since someone else may
 get the next one first. NOTES.md has the finer rules and the limits.
+
+An omitted scene's words are kept as they read just before it was omitted, leaving out cut paragraphs.
+A scene that's unknown or isn't omitted gets 404, and so does one that was omitted by a build that
+didn't keep words. Such a build refuses the data once any are kept, so take a backup first if you may
+go back.
 
 Every accepted and rejected clash is kept for good, as it was sent. Only a coordinator can add to
 them, so they have no limit. They take none of the room for waiting clashes, and no edit or settlement

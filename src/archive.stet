@@ -5,8 +5,8 @@ import ./access { Viewer }
 import ./binder { Binder }
 import ./numbering { PageNumber, SetNumber }
 import ./release { Release, SetCopy, SetSwap, Sheet }
-import ./script { Script }
-import ./state { Cover, Issue, State, Title }
+import ./script { NewScene, Passage, Script }
+import ./state { Cover, Issue, OmittedWords, State, Title }
 
 // A feature film has about 200 scenes, 2,000 paragraphs and 150 KB of text.
 const max_scenes = 2_000
@@ -66,9 +66,9 @@ pub fn save(edit state: State, viewer: Viewer, script: Script) {
   state.covers.put(id, Private(id, updated))
 
   for paragraph_id, paragraph in script.paragraphs {
-    if paragraph.changed_in == script.revision {
-      state.paragraphs.put((id, paragraph_id), Private(id, paragraph))
-    }
+    if paragraph.changed_in != script.revision { continue }
+    if paragraph.body is :omitted { keep_words(edit state, viewer, paragraph_id) }
+    state.paragraphs.put((id, paragraph_id), Private(id, paragraph))
   }
 
   var binder = load_binder(state, viewer)
@@ -76,6 +76,28 @@ pub fn save(edit state: State, viewer: Viewer, script: Script) {
   for number, slot in binder.slots {
     if slot.changed_in == script.revision { state.slots.put((id, number), Private(id, slot)) }
   }
+}
+
+// Sets aside what a stored paragraph says, before its omission is saved over it.
+fn keep_words(edit state: State, viewer: Viewer, paragraph_id: Int) {
+  id = viewer.script_id()
+  stored = state.paragraphs.get((id, paragraph_id)) else panic("a new paragraph is omitted")
+  content = viewer.open(stored).content() else return
+  state.omitted_words.insert((id, paragraph_id), Private(id, OmittedWords { content }))
+}
+
+// A scene as it read just before it was omitted. Older data may have no words for one.
+pub fn load_omitted(state: State, viewer: Viewer, scene: Str) -> NewScene? {
+  claim if viewer.role is :crew { fails }
+
+  viewer.permit(:see_omitted_words)
+  script = load(state, viewer)
+  words = script.order.filter(id => script.paragraphs[id].scene == scene).filter_map(id => {
+    viewer.open(try state.omitted_words.get((viewer.script_id(), id))).content
+  })
+
+  heading = try words.first()
+  NewScene { heading: heading.text, paragraphs: words[1..].map(content => Passage(content)) }
 }
 
 // The sets that went out under the old title keep it.

@@ -49,7 +49,7 @@ fn main() {
 
   http_config = http.Config {
     max_body: 65_536,
-    logged_params: ["id", "member", "clash", "set"],  // These are logged, so can't be secrets.
+    logged_params: ["id", "member", "clash", "set", "scene"],  // These can't be secrets.
   }
 
   // Check the settings first, since opening the data may upgrade it, and that can't be undone.

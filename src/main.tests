@@ -1339,6 +1339,51 @@ test "an omission that waits keeps the scene as it read when that was accepted" 
   })
 }
 
+test "omitted words count toward no limit, and show nowhere else" with scenarios {
+  set_time_limit(120s)
+  with_server(() => {
+    film = produce("cora", one_scene())
+    scene = NewScene {
+      heading: "EXT. PIER",
+      paragraphs: List.filled(90, action("z".repeat(10_000))),
+    }
+
+    for (after, number) in [("1", "1A"), ("1A", "1B")] {
+      film.revise([:add_scene(AddScene { after, scene })])
+      film.revise([omitting(number)])
+      expect json.decode<NewScene>(film.omitted(film.writer, number).body) == scene
+    }
+
+    _ = film.clash(film.writer, rewriting(3, "Gulls."))
+    _ = film.release()
+    for route in ["", "/pages", "/replacements?held=0", "/clashes", "/sets/0/pages"] {
+      reply = film.coordinator.get(film.path + route)
+      expect reply.status() == 200 and not reply.contains("zzz") and not reply.contains("PIER")
+    }
+  })
+}
+
+test "of a rewrite and an omission at the same time, one waits, and no words are lost"
+    with scenarios {
+  with_server(() => {
+    film = produce("cora", one_scene())
+    changes = [rewriting(1, "Uno."), omitting("1")]
+    replies = simulate(only: [], () => tasks.map_index(2, i => film.send(film.coordinator, 0, [
+      changes[i],
+    ])))
+
+    waiting = replies.filter(reply => reply.text_at("changes.0.status") == "waiting")
+    expect waiting.size == 1
+    if replies[0].text_at("changes.0.status") == "merged" {
+      clash = waiting[0].text_at("changes.0.clash")
+      _ = film.coordinator.post("{film.path}/clashes/{clash}/accept", `{"base":1}`)
+      expect film.omitted(film.writer, "1").text_at("paragraphs.0.text") == "Uno."
+    } else {
+      expect film.omitted(film.writer, "1").text_at("paragraphs.0.text") == "One."
+    }
+  })
+}
+
 fn whole_copy(reader: TestClient, path: Str) -> List<PageView> {
   json.decode<WholeCopy>(reader.get("{path}/pages").body).pages
 }
@@ -1508,6 +1553,7 @@ fn set_up_customer(name: Str) -> Customer {
   }
 
   expect film.replacements(0).contains(name)
+  expect film.omitted(film.coordinator, "2").contains(name)
 
   clashes = List.filled_by(6, i => film.clash(film.writer, saying(1, "It's {name}, take {i}.")))
   expect film.coordinator.post("{clashes[0]}/reject", "").status() == 200
@@ -1528,6 +1574,7 @@ fn set_up_customer(name: Str) -> Customer {
     leavers: [(spare, dismissal)],
     refused: [
       (film.grip, "POST DELETE /scripts/:id/*"),
+      (film.grip, "GET /scripts/:id/omitted/*"),
       (film.writer, "POST DELETE /scripts/:id/* except /scripts/:id/edits"),
       (film.director, "POST DELETE /scripts/:id/* except /scripts/:id/edits"),
     ],
@@ -1573,6 +1620,7 @@ test "each route for sets keeps productions apart" with scenarios {
     :untested("/scripts/:id/edits"),
     :untested("/scripts/:id/clashes/*"),
     :untested("/scripts/:id/crew/*"),
+    :untested("/scripts/:id/omitted/*"),
   ])
 }
 
@@ -1624,6 +1672,7 @@ test "the crew can't tell what an edit says until it's released" with scenarios 
     _ = film.grip.delete(film.seat("cora-writer", "writer"))
     worlds.also_get([
       "/scripts/:id/replacements?held=0",
+      "/scripts/:id/omitted/1",
       "/scripts/:id/sets/latest/pages",
       "/scripts/:id/sets/latest/replacements?held=0&format=text",
     ])

@@ -13,12 +13,13 @@ pub type Action =
   | manage_crew
   | release_sets
   | see_drafts
+  | see_omitted_words
   | rename
 
 pub table may(role: Role, action: Action) -> Bool {
   :coordinator        | _ => true
-  :writer             | :change_text or :see_clashes or :see_drafts => true
-  :assistant_director | :change_scenes or :see_clashes or :see_drafts => true
+  :writer             | :change_text or :see_clashes or :see_drafts or :see_omitted_words => true
+  :assistant_director | :change_scenes or :see_clashes or :see_drafts or :see_omitted_words => true
   _                   | _ => false
 }
 

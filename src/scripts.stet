@@ -1,4 +1,5 @@
 // The routes for scripts as a whole.
+import error
 import json { Json }
 import settings
 import server/http { Created, Request, Response, SignedIn }
@@ -14,6 +15,7 @@ import ./typeset { Content, Revision }
 pub fn add_routes(edit router: http.Router<Text>) {
   router.read("GET /scripts", list)
   router.read("GET /scripts/:id", show)
+  router.read("GET /scripts/:id/omitted/:scene", show_omitted)
   router.write("POST /scripts/:id/title", rename)
   router.with(
     http.Options { max_body: 4_000_000, cpu: 2s },
@@ -81,6 +83,12 @@ fn scene_views(script: Script) -> List<SceneView> {
   }
 
   scenes
+}
+
+fn show_omitted(caller: SignedIn<Text>, request: Request, id: Str, scene: Str) -> NewScene {
+  database.read(request, state => {
+    error.found(archive.load_omitted(state, access.viewer_for(state, caller, id), scene))
+  })
 }
 
 type Scenes = List<NewScene> where not it.is_empty(), "needs at least one scene"

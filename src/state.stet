@@ -410,6 +410,6 @@ fn guard_omitted_words(before: State, after: State, edit tx: Tx) {
 
 // What a paragraph said, if this is the change that omits it.
 fn words_omitted(was: Private<Paragraph>?, now: Private<Paragraph>?, reader: Reader) -> Content? {
-  if now?.read(reader)?.body != some(:omitted) { return none }
-  (try was?.read(reader)).content()
+  (earlier, later) = (try was?.read(reader), try now?.read(reader))
+  if later.body is :omitted { earlier.content() } else { none }
 }

@@ -91,6 +91,16 @@ fn add_all_at_one_place(api: web.Client) {
   }
 }
 
+// The most paragraphs that a scene can have come back as they were sent.
+fn omit_the_largest_scene(api: web.Client) {
+  largest = scene(19_999)
+  draft = json.object().put("title", "Neap").put("scenes", List.filled(1, largest)).finish()
+  id = api.post_json<Summary>("/scripts", draft).id
+  omission = `{"base":0,"changes":[{"type":"omit_scene","scene":"1"}]}`
+  _ = api.post_json<Receipts>("/scripts/{id}/edits", omission)
+  if api.get_json<NewScene>("/scripts/{id}/omitted/1") != largest { panic("words were lost") }
+}
+
 // Returns the new set's copy.
 fn release(api: web.Client, id: Str, revision: Int) -> List<Page> {
   body = json.object().put("revision", revision).put("date", "2027-01-07").finish()
@@ -132,6 +142,7 @@ fn main() {
   title = "a".repeat(500)
   _ = api.post_json<Summary>("/scripts/{id}/title", json.object().put("title", title).finish())
   add_all_at_one_place(api)
+  omit_the_largest_scene(api)
 
   // The edits, the sets and the title are really on the disk.
   _ = exec.stop(server, :kill, 0s)
