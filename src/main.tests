@@ -260,6 +260,62 @@ test "only a coordinator appoints people, and the last one can't step down" with
   })
 }
 
+fn appointment_by_id(member: Str, role: Str) -> Text {
+  json.object().put("member", member).put("role", role).finish()
+}
+
+// Signs up or logs in, with a name that may have any characters.
+fn enter(route: Str, name: Str) -> Reply {
+  anonymous()
+    .post(route, json.object().put("name", name).put("password", "a long password").finish())
+}
+
+test "a member who's named by an email address is appointed by their id" with scenarios {
+  with_server(() => {
+    film = start_production("cora")
+    (crew, pages) = ("{film.path}/crew", "{film.path}/pages")
+    joined = enter("/join", "kim@example.com")
+    (kim, id) = (as_user("kim").with_login(joined), joined.text_at("id"))
+    for name in ["kim@example.com", "nobody@example.com"] {
+      refused = film.coordinator.post(crew, appointment(name, "crew"))
+      expect refusal(refused) == "422 member_id_needed"
+      expect refused.text_at("message").contains("`member`")
+    }
+
+    expect refusal(film.writer.post(crew, appointment_by_id(id, "crew"))) == "403 not_allowed"
+    expect kim.post(crew, appointment_by_id(id, "crew")).status() == 404
+    expect kim.get(pages).status() == 404
+
+    for role in ["crew", "writer"] {
+      expect film.coordinator.post(crew, appointment_by_id(id, role)).body
+        == json.object().put("member", id).put("name", "kim@example.com").put("role", role).finish()
+      expect kim.get(pages).status() == 200
+        and kim.get("/scripts").text_at("scripts.0.role") == role
+    }
+  })
+}
+
+test "an appointment needs either a name or an id that someone has" with scenarios {
+  with_server(() => {
+    film = start_production("cora")
+    (crew, id) = ("{film.path}/crew", enter("/join", "@kim").text_at("id"))
+    for unknown in ["nobody", "@kim", "", "m".repeat(60_000)] {
+      expect refusal(film.coordinator.post(crew, appointment_by_id(unknown, "crew")))
+        == "422 unknown_member"
+    }
+
+    both = json.object().put("name", "@kim").put("member", id).put("role", "crew").finish()
+    for body in [both, `{"role":"crew"}`, `{"name":null,"member":null,"role":"crew"}`] {
+      expect film.coordinator.post(crew, body).status() == 400
+    }
+
+    expect film.grip.get(crew).int_at("crew.size") == 4
+    for body in [appointment("@kim", "crew"), appointment_by_id(id, "writer")] {
+      expect film.coordinator.post(crew, body).text_at("member") == id
+    }
+  })
+}
+
 test "a longer speech spills on to page 1A, which is withdrawn when it's cut" with scenarios {
   with_server(() => {
     film = start_production("cora")
