@@ -316,6 +316,30 @@ test "an appointment needs either a name or an id that someone has" with scenari
   })
 }
 
+// This tries each name of three of these characters.
+test "any member can be appointed, and an address never puts its holder on a script"
+    with scenarios {
+  set_time_limit(120s)
+  with_server(() => {
+    film = produce("cora", one_scene())
+    (crew, letters) = ("{film.path}/crew", ["k", "É", "@", "＠", ".", " "])
+    pairs = letters.flat_map(first => letters.map(second => "{first}{second}"))
+    for name in pairs.flat_map(pair => letters.map(third => "{pair}{third}")) {
+      if name != name.trim() { continue }  // Nobody can sign up with it.
+      joined = enter("/join", name)
+      (member, id) = (as_user("kim").with_login(joined), enter("/login", name).text_at("id"))
+      by_name = film.coordinator.post(crew, appointment(name, "crew"))
+      is_address = name.char_list()[1..].has('@')
+      expect member.get(film.path).status() == if is_address { 404 } else { 200 }
+
+      by_id = film.coordinator.post(crew, appointment_by_id(id, "crew"))
+      expect by_id.status() == 200 and member.get(film.path).status() == 200
+      if is_address { expect refusal(by_name) == "422 member_id_needed" }
+      if not is_address { expect by_name.body == by_id.body }
+    }
+  })
+}
+
 test "a longer speech spills on to page 1A, which is withdrawn when it's cut" with scenarios {
   with_server(() => {
     film = start_production("cora")
