@@ -31,6 +31,8 @@
 16. Only a coordinator renames a script.
 17. A rename changes no page, paragraph, mark or revision number.
 18. An omitted scene's words can be had back exactly, though never by `crew` or a stranger.
+19. A coordinator can appoint any member, and nobody gets on a script by signing up with someone
+    else's email address.
 
 ## Other rules
 ### Pages
@@ -112,6 +114,8 @@
 - Anyone can sign up. A coordinator can appoint any member, without asking them, and only a
   coordinator can take them off. A script always has a coordinator. To anyone who isn't on it, a
   script is a 404.
+- An appointment has a `name` or a `member`, and a null counts as left out. Both or neither gets 400.
+  A name with an @ after its first character gets 422 `member_id_needed`, whether or not anyone has it.
 - An upload that's malformed gets 400, with or without the key. When `CREATE_KEY` is set, so does one
   with two `Create-Key` headers, and a retried upload needs the key too.
 - Scripts and accounts can't be deleted.

@@ -55,9 +55,13 @@ Insert: 1
 ```
 
 ## Routes
-`POST /join` and `POST /login` take a `name` and a `password`, and return a token. `POST /logout`
-ends it. Whoever creates a script is its `coordinator`, and can appoint more of those, or a `writer`,
-an `assistant_director` or `crew`.
+`POST /join` and `POST /login` take a `name` and a `password`, and return the member's `id` and a
+`token`. `POST /logout` ends that token. Whoever creates a script is its `coordinator`, and can appoint
+more of those, or a `writer`, an `assistant_director` or `crew`.
+
+Nobody checks who owns an email address, so a name with an @ after its first character can't be
+appointed by name, and gets 422 `member_id_needed`. Ask that person for their `id`, and send it as
+`member`. A name or an id that nobody has gets 422 `unknown_member`.
 
 | Route | Who | What it does |
 |-|-|-|
@@ -77,7 +81,7 @@ an `assistant_director` or `crew`.
 | `GET /scripts/:id/sets/:set/pages` | Anyone on it | The whole copy as it stood then. `:set` is a number or `latest` |
 | `GET /scripts/:id/sets/:set/replacements?held=N` | Anyone on it | The `remove`, `insert` and `order` that turn set N's copy into that set's |
 | `GET /scripts/:id/crew` | Anyone on it | Lists the crew |
-| `POST /scripts/:id/crew` | Coordinator | Appoints `{name, role}`, or changes their role |
+| `POST /scripts/:id/crew` | Coordinator | Appoints `{name, role}` or `{member, role}`, or changes their role |
 | `DELETE /scripts/:id/crew/:member` | Coordinator | Takes someone off the script |
 
 Pages are JSON, or plain text with `format=text`. A line's `changed_in` is its mark, which prints as

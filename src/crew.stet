@@ -2,6 +2,7 @@
 import error
 import json { Json }
 import server/http { Request, Response, SignedIn }
+import server/members { Member, Members }
 import server/verbs { Verbs }
 import ./access
 import ./roles { Role }
@@ -32,14 +33,14 @@ fn list(caller: SignedIn<Text>, request: Request, id: Str) -> Crew {
   })
 }
 
-data Appointment is Json { name: Text, role: Role }
+data Appointment is Json { name: Text?, member: Text?, role: Role }
+  where (name is none) != (member is none), "needs either a name or a member, and not both"
 
 // Adds someone to the crew, or changes their role.
 fn appoint(caller: SignedIn<Text>, request: Request, id: Str, wanted: Appointment) -> Response {
   database.write(request, caller, (state, tx) => {
     access.viewer_for(state, caller, id).permit(:manage_crew)
-    member = tx.members.by_name(wanted.name)
-      else fail error.new(422, "nobody has signed up with that name", code: "unknown_member")
+    member = find_member(tx.members, wanted)
 
     if state.seats.get((id, member.id)) is some(role) and role != wanted.role {
       tx.withhold_stored_responses(member.id)
@@ -48,6 +49,25 @@ fn appoint(caller: SignedIn<Text>, request: Request, id: Str, wanted: Appointmen
     state.seats.put((id, member.id), wanted.role)
     http.json_of(200, Seat { member: member.id, name: member.name, role: wanted.role })
   })
+}
+
+fn find_member(accounts: Members, wanted: Appointment) -> Member {
+  if wanted.member is some(id) {
+    return accounts.get(id) else fail error.new(422, "nobody has that id", code: "unknown_member")
+  }
+
+  // Nobody checks who owns an address, so anyone may have signed up with it.
+  name = wanted.name else panic("an appointment names nobody")
+  if name.find_last('@') is some(at) and at > 0 {
+    fail error.new(
+      422,
+      "anyone can sign up with an email address, so in place of `name` send `member`, with the id that they get on signing up or logging in",
+      code: "member_id_needed",
+    )
+  }
+
+  accounts.by_name(name)
+    else fail error.new(422, "nobody has signed up with that name", code: "unknown_member")
 }
 
 fn dismiss(caller: SignedIn<Text>, request: Request, id: Str, member: Str) -> Response {

@@ -1647,6 +1647,9 @@ fn set_up_customer(name: Str) -> Customer {
     expect film.coordinator.post("{clashes[i + 1]}/accept", blend).status() == 200
   }
 
+  by_id = appointment_by_id(enter("/join", "{name}@example.com").text_at("id"), "crew")
+  expect film.coordinator.post("{film.path}/crew", by_id).status() == 200
+
   spare = hire(film.coordinator, film.path, "{name}-spare", "coordinator")
   dismissal = film.coordinator.new_request("DELETE", film.seat("{name}-spare", "coordinator"), "")
   Customer {
@@ -1665,9 +1668,10 @@ fn set_up_customer(name: Str) -> Customer {
 test "each route keeps productions apart" with scenarios {
   set_time_limit(5m)
 
-  // People work on several productions, so a coordinator may appoint any account by its name.
+  // People work on several productions, so a coordinator may appoint any account.
   access_test.run(with_server, set_up_customer, [
     :shared_input("POST /scripts/:id/crew", "name"),
+    :shared_input("POST /scripts/:id/crew", "member"),
     :untested("/scripts/:id/sets/*"),  // The next test has these.
   ])
 }
