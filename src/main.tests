@@ -1044,6 +1044,55 @@ test "a line that repeats an older one keeps its mark when it moves into that on
   })
 }
 
+fn inserting_tall_action(after: Size, letter: Str, height: Size) -> Change {
+  :insert(Insert { after, paragraphs: [samples.action(letter, height)] })
+}
+
+test "a cut keeps its mark when it moves into an older cut's place" with scenarios {
+  with_server(() => {
+    film = produce("cora", one_scene([samples.action("a", 49), action("One."), action("Keep.")]))
+    film.revise([inserting_actions(3, ["Two."])])
+    film.revise([:cut(Cut { paragraph: 4 })])
+    _ = film.release()
+    film.revise([:cut(Cut { paragraph: 2 })])
+    expect film.release() == "1 Blue: -1 +1"
+
+    film.revise([inserting_tall_action(0, "n", 3), inserting_tall_action(2, "b", 54)])
+    expect film.release() == "2 Pink: -1 -1A +1 +1A +1B +1C"
+    expect film.marked_sheets()[1] == "1A Pink [PAGE OMITTED]1"
+  })
+}
+
+// White ends page 1 with paragraph 2, and has only paragraph 3 on 1A. Blue rewrites paragraph 2.
+fn release_white_with_1a_and_blue(second: Str, third: Str, rewritten: Str) -> Production {
+  film = produce("cora", one_scene([samples.action("a", 51), action(second)]))
+  film.revise([inserting_actions(2, [third])])
+  _ = film.release()
+  film.revise([rewriting(2, rewritten)])
+  expect film.release() == "1 Blue: -1 +1"
+  film
+}
+
+test "a repeat keeps its mark when it moves into the place of a line that's rewritten"
+    with scenarios {
+  with_server(() => {
+    film = release_white_with_1a_and_blue("She fires.", "Beat.", rewritten: "Beat.")
+    longer: Change = :rewrite(Rewrite { paragraph: 3, content: samples.action("b", 54) })
+    film.revise([inserting_actions(0, ["Rain."]), longer])
+    expect film.release() == "2 Pink: -1 -1A +1 +1A +1B"
+    expect film.marked_sheets()[1] == "1A Pink [Beat.]1"
+  })
+}
+
+test "a sheet that already has its marks stays when its lettered page changes" with scenarios {
+  with_server(() => {
+    film = release_white_with_1a_and_blue("One.", "Two.", rewritten: "Uno.")
+    film.revise([rewriting(3, "Dos.")])
+    expect film.release() == "2 Pink: -1A +1A"
+    expect film.marked_sheets() == ["1 Blue [Uno.]1", "1A Pink [Dos.]2"]
+  })
+}
+
 test "a cut from a lettered page reissues the sheet that has its mark" with scenarios {
   with_server(() => {
     film = tide()
