@@ -42,6 +42,12 @@ pub fn next_copy(last: SetCopy, draft: Draft, earlier: [Release]) -> SetCopy {
     result.get(number) is some(sheet) and set_rules.same_words(sheet.lines, page.lines)
   }
 
+  // Where a locked page has changed, the holder of any earlier set sees all that the draft marks.
+  claim every number, page in draft {
+    set_rules.reads_as_before(last, draft, number.locked)
+      or (result.get(number) is some(sheet) and set_rules.keeps_marks(sheet, page, earlier))
+  }
+
   // Each of them is issued if it's due, and otherwise stays exactly as it was.
   claim every number, page in draft {
     if set_rules.is_due(last, draft, number, earlier) {

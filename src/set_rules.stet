@@ -84,6 +84,18 @@ pub spec fn is_issue_of(sheet: Sheet, page: Page, earlier: [Release]) -> Bool {
     }
 }
 
+// A line that the draft marks as changed since some set is marked above that set, in the same
+// place.
+pub spec fn keeps_marks(sheet: Sheet, page: Page, earlier: [Release]) -> Bool {
+  every held in 0..earlier.size {
+    every at, line in page.lines {
+      if every set in 0..=held { earlier[set].revision < line.changed_in } {
+        sheet.lines.get(at) is some(printed) and printed.changed_in > held
+      }
+    }
+  }
+}
+
 // Whether a reader's copy has these words, on this locked page or one of its lettered pages.
 spec fn has_words(had: SetCopy, locked: Size, text: Text, scene: Text?) -> Bool {
   any number, sheet in had {
@@ -142,5 +154,53 @@ pub fn new_marks_are_sent(
   swap = release.swap_between(last, release.next_copy(last, draft, earlier))
   proof_only(
     swap.insert.get(number) is some(sent) and sent.lines.get(at)?.changed_in == earlier.size
+  )
+}
+
+spec fn has_same_sheets(had: SetCopy, now: SetCopy, locked: Size) -> Bool {
+  every number: PageNumber {
+    if number.locked == locked { now.get(number) == had.get(number) }
+  }
+}
+
+// The copy's locked page reads as the draft's does, and each line that the draft marks above the
+// revision `since` is marked above the set `held`.
+spec fn shows_changes(now: SetCopy, draft: Draft, locked: Size, held: Int, since: Int) -> Bool {
+  reads_as_before(now, draft, locked) and every number, page in draft {
+    number.locked != locked or every at, line in page.lines {
+      line.changed_in <= since
+        or (now.get(number) is some(sheet)
+          and sheet.lines.get(at) is some(printed)
+          and printed.changed_in > held)
+    }
+  }
+}
+
+// A reader holds the set `held`, whose copy is `had`, and has missed a set for each of these
+// drafts. Each locked page is then just as they have it, or else shows all that one of those drafts
+// marks since their set. The draft's marks cover cuts and repeats, as promises.stet shows.
+pub fn marks_outlast_later_sets(
+  had: SetCopy,
+  held: Size,
+  missed: [Draft],
+  releases: [Release],
+  locked: Size,
+) -> ProofOnly<Bool> {
+  proved require held + missed.size < releases.size
+  proved require every set in 0..held { releases[set].revision <= releases[held].revision }
+  claim result
+
+  since = releases[held].revision
+  var now = copy had
+  for index, draft in missed {
+    invariant has_same_sheets(had, now, locked)
+      or any i in 0..index { shows_changes(now, missed[i], locked, held, since) }
+
+    now = release.next_copy(now, draft, releases[..held + 1 + index])
+  }
+
+  proof_only(
+    has_same_sheets(had, now, locked)
+      or any draft in missed { shows_changes(now, draft, locked, held, since) }
   )
 }
