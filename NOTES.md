@@ -26,7 +26,7 @@
 12. A clash is never lost, whether it's waiting, accepted or rejected.
 13. A released set never changes or disappears, whatever is edited, renamed or released afterward.
 14. Swapping takes my copy of any set exactly to any later one, and sends no sheet that I have. Every
-    line that has changed since my set is marked with a later one.
+    line that has changed since my set is marked with a later one, cuts and repeats included.
 15. Once a script has a set, `crew` never sees text that hasn't been released.
 16. Only a coordinator renames a script.
 17. A rename changes no page, paragraph, mark or revision number.
@@ -63,11 +63,9 @@
 - A set's copy has the script's sheets at that revision, with the same numbers, words and breaks.
   Each carries the set that last issued it, and takes no new room until it's reissued.
 - If a locked page and its lettered pages read as they did in the last set, they all stay exactly as
-  they were. Otherwise each is issued if it's new, reads differently, or has a line marked with this
-  set. How a sheet reads is its words and scene numbers, line for line, and not its marks or its
-  paragraphs' ids. It's also issued if a newer paragraph has repeated one of its lines and taken that
-  line's place, since the newer one's mark would be lost. README.md says which repeats that can miss,
-  and the owner has accepted those as exceptions to rule 14.
+  they were. Otherwise each is issued if it's new, reads differently, or would give any line a later
+  mark than the line in that place has in the last set's copy. No other sheet is issued. How a sheet
+  reads is its words and scene numbers, line for line, and not its marks or its paragraphs' ids.
 - When a sheet is issued, each line's mark becomes the first set that includes the revision of its
   mark, so set 0 is clean.
 - A release is refused for its revision first, then for being one too many, and then for having

@@ -167,13 +167,10 @@ before renaming, once a script that has a set is renamed.
 it issues. One that reissues every sheet of the largest script takes about 10 MB, so that script's 200
 sets can take 2.1 GB. If they fill the server's memory, every production's writes get 507.
 
-**A repeated line can lose its mark.** Say that 1A has only "Beat.", Blue adds a second "Beat." at the
-end of page 1, and Pink pushes that one on to 1A and the first beyond it. 1A reads the same, but it's
-reissued, so that a holder of White sees Blue's mark. That goes by paragraphs' ids, so it can miss:
-- a line that repeats another in the same paragraph
-- a line that repeats one whose paragraph was cut and typed again
-
-The old sheet then stays. Its words are right, but the repeat isn't marked as new.
+A sheet whose words are the same is reissued if it would show a later mark, as on a cut or a repeated
+line, and something else on its locked page or their lettered pages has changed. Sets that an older
+build released stay as they went out, and may lack such a mark. Later sets show it once that locked
+page changes again.
 
 ## What's proved, and what's only tested
 **Proved,** of the code that works on a script in memory. Loading and saving its rows, labeling and
@@ -209,14 +206,13 @@ ordering the pages, and writing the reply are only tested. src/promises.stet joi
   and sends no sheet that the reader has. Rebuilding a copy from its saved sheets, colours and refusing
   a release are only tested.
 - **Which sheets a set issues.** If a locked page and its lettered pages read as they did in the last
-  set, they stay as they were. Otherwise each is issued if it's new, reads differently or has a mark
-  made since the last set. It's also issued if a later set's repeat, from another paragraph, has taken
-  a line's place, but only while the older paragraph still prints that line. No other sheet is issued.
-- **Marks in sets.** A sheet that's issued has all of its marks from the draft, turned into sets. If the
-  draft and the last set mark each line whose words my copy of that locked page lacks, so does the next
-  set (src/set_rules.stet). That this holds over a whole history is only tested. **The proof doesn't
-  cover an earlier set's mark on a cut or a repeated line,** and in rare cases that mark is lost: see
-  "Sets" above, and two more cases in REVIEWS.md.
+  set, they stay as they were. Otherwise each is issued if it's new, reads differently or would give a
+  line a later mark than its place has in the last set's copy. No other sheet is issued.
+- **Marks in sets.** A sheet that's issued has all of its marks from the draft, turned into sets.
+  However many sets I've missed, each locked page is just as I have it, or else reads as the draft did
+  at one of those sets, and has a later mark than my set wherever that draft had one made since. That
+  includes cuts and repeats (src/set_rules.stet). Joining this to the draft's own marks, above, is
+  only tested.
 - **Renaming.** A rename changes no stored page, paragraph or mark, in the draft or in a set. That it's
   a coordinator's and makes no revision is checked on every write. Which title each reply shows is only
   tested.

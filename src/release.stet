@@ -48,6 +48,11 @@ pub fn next_copy(last: SetCopy, draft: Draft, earlier: [Release]) -> SetCopy {
       or (result.get(number) is some(sheet) and set_rules.keeps_marks(sheet, page, earlier))
   }
 
+  // No mark is of a set that's still to come.
+  claim if set_rules.is_marked_below(last, earlier.size) {
+    set_rules.is_marked_below(result, earlier.size + 1)
+  }
+
   // Each of them is issued if it's due, and otherwise stays exactly as it was.
   claim every number, page in draft {
     if set_rules.is_due(last, draft, number, earlier) {
@@ -57,17 +62,12 @@ pub fn next_copy(last: SetCopy, draft: Draft, earlier: [Release]) -> SetCopy {
     }
   }
 
-  (changed, drafted) = (changed_pages(last, draft), lines_in(draft))
+  changed = changed_pages(last, draft)
   var next = SetCopy()
   for number, page in draft {
     fresh = issue(page, earlier)
-    prove if last.get(number) is some(held) and set_rules.same_words(held.lines, page.lines) {
-      hides_a_repeat(fresh, held, drafted)
-        == set_rules.would_hide_repeat(held, page, draft, earlier)
-    }
-
     next[number] = if last.get(number) is some(held)
-        and not (changed.has(number.locked) and replaces(fresh, held, drafted)) {
+        and not (changed.has(number.locked) and replaces(fresh, held)) {
       held
     } else {
       fresh
@@ -110,52 +110,14 @@ fn changed_pages(last: SetCopy, draft: Draft) -> Set<Size> {
   changed
 }
 
-// A sheet whose words are the same may still have the only mark of a cut on its locked page.
-fn replaces(fresh: Sheet, held: Sheet, drafted: Set<LineKey>) -> Bool {
-  not reads_the_same(held.lines, fresh.lines)
-    or fresh.lines.any(line => line.changed_in == fresh.set)
-    or hides_a_repeat(fresh, held, drafted)
-}
-
-// A newer paragraph may repeat a line, and push it off its sheet. If the sheet stayed, the copy
-// would have the older line twice, and the newer one's mark would be lost.
-fn hides_a_repeat(fresh: Sheet, held: Sheet, drafted: Set<LineKey>) -> Bool {
-  require fresh.lines.size == held.lines.size
-  claim result == any at, had in held.lines {
-    fresh.lines[at].paragraph != had.paragraph
-      and fresh.lines[at].changed_in > had.changed_in
-      and drafted.has(key_of(had))
-  }
-
+// A sheet whose words are the same may still have the only mark of a cut or a repeated line.
+fn replaces(fresh: Sheet, held: Sheet) -> Bool {
+  if not reads_the_same(held.lines, fresh.lines) { return true }
   for at, line in fresh.lines {
-    had = held.lines[at]
-    is_newer = line.paragraph != had.paragraph and line.changed_in > had.changed_in
-    if is_newer and drafted.has(key_of(had)) { return true }
+    if line.changed_in > held.lines[at].changed_in { return true }
   }
 
   false
-}
-
-data LineKey { paragraph: Size?, text: Text }
-
-fn key_of(line: Line) -> LineKey { LineKey { paragraph: line.paragraph, text: line.text } }
-
-fn lines_in(draft: Draft) -> Set<LineKey> {
-  claim every key: LineKey {
-    result.has(key) == set_rules.has_line(draft, key.paragraph, key.text)
-  }
-
-  var keys = Set<LineKey>()
-  for _, page in draft {
-    invariant every key in keys { set_rules.has_line(draft, key.paragraph, key.text) }
-    invariant every number, done in draft {
-      _rest.has(number) or every line in done.lines { keys.has(key_of(line)) }
-    }
-
-    keys.extend(page.lines.map(line => key_of(line)))
-  }
-
-  keys
 }
 
 fn reads_the_same(had: [Line], now: [Line]) -> Bool {

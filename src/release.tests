@@ -40,9 +40,9 @@ test "a page that reads as it did stays, whatever its marks and its paragraphs' 
   _ = office.release(0, [[line("a")], [line("b")]])
   expect office.release(2, [[line("a", 2)], [Line { text: "b", paragraph: 7 }]]) == ""
 
-  // The mark on 12 is now of an earlier set, so it doesn't bring that sheet out.
-  expect office.release(3, [[line("a", 2)], [line("c", 3)]]) == "-12A +12A"
-  expect office.marks() == [0, 2]
+  // Once the locked page changes, 12 goes out for the mark that it lacks.
+  expect office.release(3, [[line("a", 2)], [line("c", 3)]]) == "-12 -12A +12 +12A"
+  expect office.marks() == [1, 2]
 }
 
 test "a scene's number and a break are part of how a page reads" {
@@ -67,12 +67,38 @@ test "a blank sheet from older data goes out as PAGE OMITTED" {
     == [printed[12][0], [line("PAGE OMITTED", 2)], printed[12][2]]
 }
 
-test "a sheet stays if a newer paragraph has only replaced its line, and not repeated it" {
-  (older, newer) =
-    (Line { text: "b", paragraph: 1 }, Line { text: "b", paragraph: 2, changed_in: 1 })
+test "a sheet is issued if a newer line with the same words takes its line's place" {
+  older = Line { text: "b", paragraph: 1 }
+
+  // It may be the same paragraph's.
+  newer = Line { text: "b", paragraph: each(1, 2), changed_in: 1 }
   var office = Office {}
   _ = office.release(0, [[line("a")], [older]])
   _ = office.release(1, [[line("a"), newer], [older]])
   expect office.release(2, [[line("c", 2)], [newer], [Line { ..older, text: "d", changed_in: 2 }]])
-    == "-12 +12 +12B"
+    == "-12 -12A +12 +12A +12B"
+  expect office.marks() == [2, 1, 2]
+}
+
+test "a repeat keeps its mark beside a line that was cut and typed again" {
+  (first, retyped, repeat) = (
+    Line { text: "b", paragraph: 1 },
+    Line { text: "b", paragraph: 2, changed_in: 1 },
+    Line { text: "b", paragraph: 3, changed_in: 2 },
+  )
+
+  var office = Office {}
+  _ = office.release(0, [[line("a")], [first]])
+  _ = office.release(1, [[line("a")], [retyped]])
+  _ = office.release(2, [[line("a"), repeat], [retyped]])
+  _ = office.release(3, [[line("c", 3)], [repeat], [retyped]])
+  expect office.marks() == [3, 2, 1]
+}
+
+test "a sheet stays if its marks would only be earlier ones" {
+  var office = Office {}
+  _ = office.release(0, [[line("a")], [line("b")]])
+  _ = office.release(1, [[line("a")], [line("c", 1)]])
+  expect office.release(2, [[line("d", 2)], [line("c")]]) == "-12 +12"
+  expect office.marks() == [2, 1]
 }

@@ -38,9 +38,10 @@ pub fn SetModel.release(
   sheets = fresh.map(sheet => {
     held = last.first_where(it => it.number == sheet.number) else return sheet
     if words(family(last, sheet)) == words(family(fresh, sheet)) { return held }
-    is_marked = sheet.lines.any(line => line.changed_in == set)
-    if is_marked or words([held]) != words([sheet]) { return sheet }
-    if has_pushed_out(sheet, held, family(fresh, sheet)) { sheet } else { held }
+    if words([held]) != words([sheet]) { return sheet }
+    gains =
+      List.filled_by(held.lines.size, at => sheet.lines[at].changed_in - held.lines[at].changed_in)
+    if gains.any(gain => gain > 0) { sheet } else { held }
   })
 
   if sheets == last { return none }
@@ -50,16 +51,6 @@ pub fn SetModel.release(
   @copies.push(sheets)
   @titles.push(@title)
   Released { set, colour, date, revision, remove, insert, waiting }
-}
-
-// Whether a newer paragraph's line is in the place of one that's still on the locked page.
-fn has_pushed_out(sheet: SheetView, held: SheetView, sheets: [SheetView]) -> Bool {
-  lines = sheets.flat_map(it => it.lines)
-  List.filled_by(held.lines.size, at => (held.lines[at], sheet.lines[at])).any(((had, now)) => {
-    now.changed_in > had.changed_in
-      and now.paragraph != had.paragraph
-      and lines.any(line => line.paragraph == had.paragraph and line.text == had.text)
-  })
 }
 
 // This goes as far as the 10th Cherry.

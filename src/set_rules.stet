@@ -41,28 +41,23 @@ spec fn is_unreleased(revision: Int, earlier: [Release]) -> Bool {
 // Whether the next set has to issue one of the draft's sheets.
 pub spec fn is_due(last: SetCopy, draft: Draft, number: PageNumber, earlier: [Release]) -> Bool {
   page = draft.get(number) else return false
-  has_new_mark = any line in page.lines { is_unreleased(line.changed_in, earlier) }
   not reads_as_before(last, draft, number.locked)
-    and (has_new_mark
-      or not sheet_reads_as_before(last, draft, number)
-      or (last.get(number) is some(held) and would_hide_repeat(held, page, draft, earlier)))
+    and (not sheet_reads_as_before(last, draft, number)
+      or (last.get(number) is some(held) and has_later_mark(held, page, earlier)))
 }
 
-pub spec fn has_line(draft: Draft, paragraph: Size?, text: Text) -> Bool {
-  any _, page in draft {
-    any line in page.lines { line.paragraph == paragraph and line.text == text }
+// One of the page's lines has changed since the set that marks its place on the held sheet.
+spec fn has_later_mark(held: Sheet, page: Page, earlier: [Release]) -> Bool {
+  any at, had in held.lines {
+    page.lines.get(at) is some(line)
+      and had.changed_in < earlier.size
+      and every set in 0..=had.changed_in { earlier[set].revision < line.changed_in }
   }
 }
 
-// One of the held sheet's lines is still in the draft, but its place has gone to another
-// paragraph's, which was released later.
-pub spec fn would_hide_repeat(held: Sheet, page: Page, draft: Draft, earlier: [Release]) -> Bool {
-  any at, had in held.lines {
-    page.lines.get(at) is some(line)
-      and line.paragraph != had.paragraph
-      and has_line(draft, had.paragraph, had.text)
-      and had.changed_in < earlier.size
-      and every set in 0..=had.changed_in { earlier[set].revision < line.changed_in }
+pub spec fn is_marked_below(sheets: SetCopy, set: Int) -> Bool {
+  every _, sheet in sheets {
+    every line in sheet.lines { line.changed_in < set }
   }
 }
 
@@ -149,6 +144,7 @@ pub fn new_marks_are_sent(
     and page.lines.get(at) is some(line)
     and is_unreleased(line.changed_in, earlier)
   proved require every _, sheet in last { sheet.set < earlier.size }
+  proved require is_marked_below(last, earlier.size)
   claim result
 
   swap = release.swap_between(last, release.next_copy(last, draft, earlier))
