@@ -401,6 +401,61 @@ test "pages print as text, with scene numbers and marks in the margins" with sce
   })
 }
 
+fn direction_marks() -> List<Text> { ["\u{200e}", "\u{200f}", "\u{61c}"] }
+
+test "an upload keeps a direction mark as it was sent" with scenarios {
+  with_server(() => {
+    text = "שלום{each(direction_marks())}!"
+    upload = one_scene().replace("One.", text)
+    expect sign_up("rex").post("/scripts", upload).status() == 201
+
+    film = produce("cora", upload)
+    kill()
+    start([])
+    expect film.first_speech() == text and film.printed_lines()[2].text == text
+    expect film.grip.get("{film.path}/pages?format=text").body.contains("      {text}\n")
+  })
+}
+
+test "a direction mark takes no column, in any text of an edit or an accepted clash"
+    with scenarios {
+  with_server(() => {
+    (film, mark) = (produce("cora", one_scene()), each(direction_marks()))
+    full = "{"a".repeat(29)}{mark} {"b".repeat(30)}"
+    aside = Content {
+      kind: :dialogue,
+      speaker: "MARA{mark}",
+      parenthetical: "{mark}quietly",
+      text: "Come in.",
+    }
+
+    film.revise([
+      inserting_actions(1, [full]),
+      :rewrite(Rewrite { paragraph: 1, content: aside }),
+      adding_scene("1", "EXT. PIER{mark}"),
+    ])
+
+    expect film.printed_lines().map(line => line.text.trim()).join("|")
+      == "INT. HUT - DAY||MARA{mark}|({mark}quietly)|Come in.||{full}||EXT. PIER{mark}"
+    expect film.grip.get("{film.path}/pages?format=text").body.contains("      {full}  *1\n")
+
+    clash = film.clash(film.writer, rewriting(1, "Uno.{mark}"))
+    blend = json.object().put("base", 1).put("content", action("{mark}Eins.")).finish()
+    expect film.coordinator.post("{clash}/accept", blend).status() == 200
+    expect film.first_speech() == "{mark}Eins."
+  })
+}
+
+test "a text of only direction marks and spaces is refused, and so are other direction controls"
+    with scenarios {
+  with_server(() => {
+    cora = sign_up("cora")
+    for text in ["\u{200f}", "\u{200f} \u{200e}", "a\u{202e}b"] {
+      expect cora.post("/scripts", one_scene().replace("One.", text)).status() == 400
+    }
+  })
+}
+
 test "writers change the text, and assistant directors the scenes" with scenarios {
   with_server(() => {
     film = start_production("cora")
@@ -1011,11 +1066,11 @@ test "a set prints with colours and dates, and tells its own marks from earlier 
 
 test "a title can't add a line or a page to a cover" with scenarios {
   with_server(() => {
-    film = tide("Marée\r\nRemove: 3\u{c}a\tb\u{1b}c\u{85}d\u{2028}e\u{0}f")
+    film = tide("Marée\r\nRemove: 3\u{c}a\tb\u{1b}c\u{85}d\u{2028}e\u{0}f\u{200f}g")
     _ = film.release()
     expect film.printed_set("0/replacements?held=0&format=text")
         .map(it => it.lines()[..2].join("; "))
-      == ["Marée  Remove: 3 a b c d e f; White 2027-01-07, for a copy of White 2027-01-07"]
+      == ["Marée  Remove: 3 a b c d e f g; White 2027-01-07, for a copy of White 2027-01-07"]
   })
 }
 
