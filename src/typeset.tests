@@ -41,6 +41,17 @@ test "a paragraph is refused if it can't be printed" {
   expect json.try_decode<Content>(sent) is none
 }
 
+test "a text may have any character but a control, a line break or an override of direction" {
+  for code in 0..=0x10_ffff {
+    c = Char.of(u32(code)) else continue
+    is_control = code is 0..=0x1f | 0x7f..=0x9f | 0x2028..=0x202e | 0x2066..=0x2069
+
+    // The library holds bytes that aren't UTF-8 in these.
+    is_raw_byte = code is 0x10_fe80..=0x10_feff
+    expect is_printable("a{c}") == not (is_control or is_raw_byte)
+  }
+}
+
 test "wrapping loses no text and stays on the page" (text: Words, copies: u8) {
   long = text.repeat(copies + 1)
   lines = wrap(long, indent: 10, width: 35)
@@ -77,6 +88,31 @@ test "wrapping loses no text and stays on the page, however its characters join"
       lines = wrap(long, indent: 10, width: 35)
       expect lines.all(line => unicode.display_width(line) <= 45)
       expect lines.join("").replace(" ", "") == long.replace(" ", "")
+    }
+  }
+}
+
+test "a direction mark is kept, and takes neither a column nor a line of its own" {
+  mark = each("\u{200e}", "\u{200f}", "\u{61c}")
+  pieces: List<Text> = [mark, " ", "a", "b".repeat(58), "c".repeat(60)]
+  var texts: List<Text> = [""]
+  for _ in 0..5 {
+    texts = texts.flat_map(text => pieces.map(piece => text + piece))
+  }
+
+  for text in texts {
+    plain = text.replace(mark, "")
+    expect is_printable(text) != plain.is_blank()
+    if plain.is_blank() { continue }
+
+    lines = lines_of(action(text))
+    bare = lines.map(line => line.replace(mark, ""))
+    expect lines.join("").replace(" ", "") == text.replace(" ", "")
+    expect bare.all(line => not line.is_blank() and line.size <= page_columns)
+
+    // Marks that stand alone are a word, and the space beside a word does take a column.
+    if text.words().all(word => word.replace(mark, "") != "") {
+      expect bare == lines_of(action(plain))
     }
   }
 }
