@@ -42,6 +42,8 @@
 - A page has 55 lines of 60 columns. It breaks between paragraphs, and a heading stays with its
   scene's first text on that locked page, even across a cut. Only a paragraph that can't fit on a
   page, with any heading before it, is split. It runs on to a lettered page even in revision 0.
+- A direction mark is kept as it was sent, and takes no column. Marks that would wrap on to a line by
+  themselves join the line before it, or else the next.
 - New text goes on the locked page of the paragraph that it follows. Text is never pulled back to
   fill a short page.
 - A sheet, locked or lettered, that would hold only the empty line of a cut or an omission says PAGE
@@ -117,7 +119,8 @@
 - An upload that's malformed gets 400, with or without the key. When `CREATE_KEY` is set, so does one
   with two `Create-Key` headers, and a retried upload needs the key too.
 - Scripts and accounts can't be deleted.
-- A text has at most 10,000 bytes, and no line breaks or control characters. A title has at most 500,
+- A text has at most 10,000 bytes, and no line breaks or control characters. It may have the direction
+  marks U+200E, U+200F and U+061C, but can't be only those and spaces. A title has at most 500 bytes,
   of any characters.
 - A script has at most 2,000 scenes and 20,000 paragraphs, counting those that are omitted or cut,
   and 1,000,000 bytes of text, counting each paragraph's scene number. It has at most 2,000 people.

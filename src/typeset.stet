@@ -15,8 +15,13 @@ pub type Words = Text
     "must be 1 to 10,000 bytes of text, with no line breaks or control characters"
 
 fn is_printable(text: Str) -> Bool {
-  not unicode.trim(text).is_empty() and not text.chars.any(c => c.is_unsafe_to_print())
+  text.chars.any(c => not c.is_space() and not is_direction_mark(c))
+    and text.chars.all(c => is_direction_mark(c) or not c.is_unsafe_to_print())
 }
+
+// Hebrew and Arabic use these to place punctuation. Unlike the other direction controls, each acts
+// as an unseen letter, and overrides nothing.
+fn is_direction_mark(c: Char) -> Bool { c is '\u{200e}' | '\u{200f}' | '\u{61c}' }
 
 pub type Kind = heading | action | dialogue | transition
 
@@ -111,10 +116,27 @@ fn lines_of(content: Content) -> List<Text> {
 // Breaks at spaces, and inside any word that's wider than a line.
 fn wrap(text: Str, indent: Size, width: Size) -> List<Text> {
   margin = " ".repeat(indent)
-  wrapping
+  lines = wrapping
     .at_spaces(text, F64(width), word => F64(unicode.display_width(word)))
     .flat_map(line => split_to_fit(line, width))
-    .map(line => "{margin}{line}")
+
+  join_lone_marks(lines).map(line => "{margin}{line}")
+}
+
+// A line of only direction marks would look empty, so they join the line before it, or else the
+// next.
+fn join_lone_marks(take lines: List<Text>) -> List<Text> {
+  var joined = List<Text>(), carried = ""
+  for line in take lines {
+    if line.chars.all(c => c == ' ' or is_direction_mark(c)) {
+      edit neighbor = if joined.is_empty() { carried } else { joined[joined.size - 1] }
+      neighbor.add(line.replace(" ", ""))
+    } else {
+      joined.push(replace(edit carried, "") + line)
+    }
+  }
+
+  joined
 }
 
 fn split_to_fit(line: Str, width: Size) -> List<Text> {
