@@ -164,14 +164,22 @@ Scripts that were saved before there were sets start with none. Once any set is 
 before then refuses the data, so take a backup first if you may go back. The same goes for a build from
 before renaming, once a script that has a set is renamed.
 
-**Released sheets stay in memory for good, with no quota.** A set takes room only for the sheets that
-it issues. One that reissues every sheet of the largest script takes about 10 MB, so that script's 200
-sets can take 2.1 GB. If they fill the server's memory, every production's writes get 507.
-
 A sheet whose words are the same is reissued if it would show a later mark, as on a cut or a repeated
 line, and something else on its locked page or their lettered pages has changed. Sets that an older
 build released stay as they went out, and may lack such a mark. Later sets show it once that locked
 page changes again.
+
+## Memory
+**Released sheets and omitted scenes' words stay in memory for good, with no quota.** If they fill the
+server's memory, every production's writes get 507.
+
+A set takes room only for the sheets that it issues, and **each issued sheet costs roughly 6 KB.** As a
+measured example, 200 sets that each reissued all 2,500 pages of a script of short speeches made
+500,000 sheets, and the server took 3.0 GB. That isn't a ceiling, since a sheet with more text costs
+more. One that's full of action took about 9 KB, and one that's padded with characters that take no
+column took 300 KB.
+
+Omitted words cost at least their own size. Omitting 188 MB of long paragraphs took about 200 MB.
 
 ## What's proved, and what's only tested
 **Proved,** of the code that works on a script in memory. Loading and saving its rows, labeling and
