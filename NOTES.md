@@ -1,12 +1,7 @@
 # Notes
 
 ## Open questions
-- **Should a rename reach the covers of sets that are already released?** The ticket puts the new title
-  on the cover of a set's replacements, but a released set never changes (13 below), and its reprints
-  are byte for byte the same. So a cover keeps the title that its set went out with, and the new one
-  shows from the next set on. Even a typing slip stays on the latest cover until then.
-- **Is a title "text that hasn't been released" (15 below)?** It's taken not to be, since it's on no
-  page. So `crew` sees a new title in their list at once, even if the script has a set.
+None.
 
 ## Rules that must always hold
 1. When I swap in the pages that I'm sent, my copy is identical to the current script, however old
@@ -78,8 +73,10 @@
 ### Titles
 - Any coordinator can rename a script, without `Create-Key`, even to the title that it has. A rename
   clashes with nothing, and the later of two wins. It isn't enough for a release by itself.
-- The cover of replacements has the title that the script had when the wanted set was released,
-  whichever set is held. Everywhere else, a new title shows at once.
+- A released cover keeps the title that it went out with, even one with a typing slip. So the cover
+  of replacements has the wanted set's title, whichever set is held.
+- Everywhere else, a new title shows at once. It isn't unreleased text (rule 15), so `crew` sees it in
+  their list, even if the script has a set.
 
 ### Scenes
 - Scenes added after 12 are 12A, 12B and so on. Where that would be out of order, a letter goes in

@@ -181,6 +181,19 @@ column took 300 KB.
 
 Omitted words cost at least their own size. Omitting 188 MB of long paragraphs took about 200 MB.
 
+## Limits
+NOTES.md has the limits on sizes. These are deliberate too:
+- A member can't refuse an appointment, and only a coordinator can leave a script. Once they're taken
+  off any script, or their role changes, their retry of an earlier write gets 409 `already_done`.
+- Names that only look alike, such as `kim` with a Cyrillic і, are different members.
+- A member can't change their password or end their other sessions. After a leak, take them off.
+- Cutting or omitting makes no room in a script that has 20,000 paragraphs.
+- Text that a rewrite replaces or a cut removes isn't kept, unless it's in a set or a clash.
+- A move is a cut and an insertion. Two edits that move the same paragraph leave it printed twice,
+  with no clash. If it's moved to a scene that has just been omitted, only the cut merges.
+- Text that's added and cut between two sets leaves a mark, and can make a sheet that says PAGE OMITTED.
+- Text that can't be seen, such as a zero-width space, is allowed, and can make a sheet look blank.
+
 ## What's proved, and what's only tested
 **Proved,** of the code that works on a script in memory. Loading and saving its rows, labeling and
 ordering the pages, and writing the reply are only tested. src/promises.stet joins the main claims.
