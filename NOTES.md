@@ -63,6 +63,8 @@ None.
   they were. Otherwise each is issued if it's new, reads differently, or would give any line a later
   mark than the line in that place has in the last set's copy. No other sheet is issued. How a sheet
   reads is its words and scene numbers, line for line, and not its marks or its paragraphs' ids.
+- A set that an older build released may lack a cut's or a repeat's mark. It stays as it is, and later
+  sets lack that mark too until its locked page changes.
 - When a sheet is issued, each line's mark becomes the first set that includes the revision of its
   mark, so set 0 is clean.
 - A release is refused for its revision first, then for being one too many, and then for having

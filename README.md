@@ -107,8 +107,9 @@ get the next one first. NOTES.md has the finer rules and the limits.
 
 An omitted scene's words are kept as they read just before it was omitted, leaving out cut paragraphs.
 A scene that's unknown or isn't omitted gets 404, and so does one that was omitted by a build that
-didn't keep words. Such a build refuses the data once any are kept, so take a backup first if you may
-go back.
+didn't keep words. Such a build refuses the data once any are kept, or once a text has a direction
+mark, so take a backup first if you may go back. A scene that's too large for one edit has to be added
+back in parts.
 
 Every accepted and rejected clash is kept for good, as it was sent. Only a coordinator can add to
 them, so they have no limit. They take none of the room for waiting clashes, and no edit or settlement
@@ -239,9 +240,10 @@ ordering the pages, and writing the reply are only tested. src/promises.stet joi
   a coordinator's and makes no revision is checked on every write. Which title each reply shows is only
   tested.
 - **Access.** A script's stored text is opened only for someone who's on it, or for the store's own
-  checks. This trusts sign-in. Loading the draft refuses `crew` once the script has a set. That every
-  route gets the draft that way, and who can list a script's people, are only tested. So is the rest
-  of what each role may do, apart from the checks below.
+  checks. This trusts sign-in. Loading the draft refuses `crew` once the script has a set, and loading
+  an omitted scene's words always does. That every route gets them that way, and who can list a
+  script's people, are only tested. So is the rest of what each role may do, apart from the checks
+  below.
 
 The proofs cover the calls that return. A panic fails its request, and saves nothing.
 
@@ -252,14 +254,17 @@ a new revision, `crew` can't change the script, only a coordinator settles a cla
 crew, no clash is ever removed or has its text changed, and a script's waiting clashes stay within
 their limits. A released set and its sheets are never changed, added to or removed, and a new set is a
 coordinator's, of the latest revision, and one of at most 200. Only a coordinator changes a title.
-That write can't change the script's revision, and no write changes the title of a released set.
+That write can't change the script's revision, and no write changes the title of a released set. An
+omission keeps exactly what each of its paragraphs said, and those words are never changed or removed.
 
 **Only tested**
 - The whole service against a plain model, on edits of several changes to every kind of paragraph.
-  Each receipt, refusal, page break, line and mark has to match.
+  Each receipt, refusal, page break, line and mark has to match, and each omitted scene's words.
 - Sets against a plain model that keeps every copy whole, with a swap from each set to each later one,
   and renames between them.
 - That no reply gives away a script to a stranger, or a waiting clash or unreleased text to `crew`.
+- That any member can be appointed, and that an email address as a name appoints nobody.
+- Which characters a text may have, and that a direction mark takes no column.
 - That an upload needs `CREATE_KEY`, and that the key is in no reply, log line or saved data.
 - Edits, releases and renames at the same time; crashes, power loss and a full disk; and the largest
   script, on the built server.
