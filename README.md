@@ -89,8 +89,8 @@ Pages are JSON, or plain text with `format=text`. A line's `changed_in` is its m
 `from`. A reply holds fewer than `limit` if they're large, so go on until there's no `next`.
 Send an `Idempotency-Key` header to make a write safe to retry.
 
-A paragraph's `kind` is `action`, `dialogue` or `transition`, or `heading` to rewrite a heading. Any
-text may have the direction marks U+200E, U+200F and U+061C, but no other control character. A
+A paragraph's `kind` is `action`, `dialogue` or `transition`, or `heading` to rewrite a heading. Its
+texts may have the direction marks U+200E, U+200F and U+061C, but no other control character. A
 coordinator may send any type of change:
 
 | `type` | Fields | Who else |
