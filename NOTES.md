@@ -4,30 +4,28 @@
 None.
 
 ## Rules that must always hold
-1. When I swap in the pages that I'm sent, my copy is identical to the current script, however old
-   it was. I'm sent no page that I already have.
+1. Swapping in the pages that I'm sent takes my copy of any revision exactly to the current draft, and
+   my copy of any set exactly to any later one. I'm sent no sheet that I already have. Every line that
+   has changed since my revision or my set is marked with a later one, cuts and repeats included.
 2. An edit never pushes text onto another locked page, and no text is lost between pages.
-3. A scene keeps its number. An omitted scene keeps a placeholder, and its number is never reused.
-4. Nobody overwrites my work without having seen it. A change that clashes waits for the
+3. A cut never leaves a newly printed sheet blank.
+4. A scene keeps its number. An omitted scene keeps a placeholder, its number is never reused, and its
+   words can be had back exactly.
+5. A script reads in order: each paragraph once, a scene's paragraphs together under its heading, and
+   locked pages counting up from 1. An edit changes and reorders nothing that it doesn't name, and what
+   it adds at one place reads in the order that it was sent.
+6. Nobody overwrites my work without having seen it. A change that clashes waits for the
    coordinator, and the rest of the edit is merged.
-5. Every line that has changed since my revision is marked.
-6. Only a script's crew can read it, and each of them can do only what their role allows.
-7. An edit that was acknowledged is never lost.
-8. A script reads in order: each paragraph once, a scene's paragraphs together under its heading, and
-   locked pages counting up from 1. An edit changes and reorders nothing that it doesn't name.
-9. When `CREATE_KEY` is set, nobody creates a script without it. It never shows in a reply or the log.
-10. What I add at one place in one edit reads in the order that I sent it.
-11. A cut never leaves a newly printed sheet blank.
-12. A clash is never lost, whether it's waiting, accepted or rejected.
-13. A released set never changes or disappears, whatever is edited, renamed or released afterward.
-14. Swapping takes my copy of any set exactly to any later one, and sends no sheet that I have. Every
-    line that has changed since my set is marked with a later one, cuts and repeats included.
-15. Once a script has a set, `crew` never sees text that hasn't been released.
-16. Only a coordinator renames a script.
-17. A rename changes no page, paragraph, mark or revision number.
-18. An omitted scene's words can be had back exactly, though never by `crew` or a stranger.
-19. A coordinator can appoint any member, and nobody gets on a script by signing up with someone
+7. An edit that was acknowledged is never lost. Nor is a clash, whether it's waiting, accepted or
+   rejected.
+8. A released set never changes or disappears, whatever is edited, renamed or released afterward.
+9. A rename changes no page, paragraph, mark or revision number.
+10. Only the people on a script can read it, and each can do only what their role allows. Only a
+    coordinator renames it. `crew` can't have an omitted scene's words back, and once the script has a
+    set, never sees text that hasn't been released.
+11. A coordinator can appoint any member, and nobody gets on a script by signing up with someone
     else's email address.
+12. When `CREATE_KEY` is set, nobody creates a script without it. It never shows in a reply or the log.
 
 ## Other rules
 ### Pages
@@ -77,7 +75,7 @@ None.
   clashes with nothing, and the later of two wins. It isn't enough for a release by itself.
 - A released cover keeps the title that it went out with, even one with a typing slip. So the cover
   of replacements has the wanted set's title, whichever set is held.
-- Everywhere else, a new title shows at once. It isn't unreleased text (rule 15), so `crew` sees it in
+- Everywhere else, a new title shows at once. It isn't unreleased text (rule 10), so `crew` sees it in
   their list, even if the script has a set.
 
 ### Scenes
