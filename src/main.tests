@@ -11,11 +11,13 @@ import server/scenarios {
 import server/two_worlds
 import ./author { Author }
 import ./edits { Receipt, Receipts }
-import ./merge { AddScene, Change, Cut, Insert, OmitScene, Rewrite }
+import ./merge { Change }
 import ./model { Model }
 import ./numbering
 import ./pages { PageView, Replacements, WholeCopy }
-import ./samples
+import ./samples {
+  action, adding_scene, block, cutting, heading, inserting, omitting, rewriting, speech,
+}
 import ./script { NewScene, Passage }
 import ./set_model { SetModel }
 import ./sets { Released, SetPages, SetReplacements, SetView, Sets, SheetView }
@@ -48,15 +50,13 @@ fn hire(coordinator: TestClient, path: Str, name: Str, role: Str) -> TestClient 
   client
 }
 
-fn speech(text: Str) -> Content { Content { kind: :dialogue, speaker: "MARA", text } }
-
 // Scene 1 fills page 1, with paragraphs 0 to 3, of which 1 and 2 are speeches. Scene 2 is on page
 // 2, with paragraphs 4 and 5.
 fn draft(name: Str) -> Text {
   scenes = [
     NewScene {
       heading: "INT. HUT - DAY",
-      paragraphs: [speech("Is that {name}?"), speech("Come in."), samples.action("a", 47)],
+      paragraphs: [speech("Is that {name}?"), speech("Come in."), block("a", 47)],
     },
     NewScene { heading: "EXT. SHORE - NIGHT", paragraphs: [speech("Goodbye, {name}.")] },
   ]
@@ -99,12 +99,6 @@ fn Production.send(self, editor: TestClient, base: Int, changes: List<Change>) -
 fn Production.replacements(self, held: Int) -> Reply {
   @grip.get("{@path}/replacements?held={held}")
 }
-
-fn saying(paragraph: Size, text: Str) -> Change {
-  :rewrite(Rewrite { paragraph, content: speech(text) })
-}
-
-fn omitting(scene: Str) -> Change { :omit_scene(OmitScene { scene }) }
 
 test "a new script is locked as revision 0" with scenarios {
   with_server(() => {
@@ -187,8 +181,8 @@ test "with CREATE_KEY set, an upload without exactly that key saves nothing" wit
 test "the key lets a member upload, and no other route needs it" with scenarios {
   with_keyed_server(() => {
     film = produce("cora", short_draft(), create_key: office_key)
-    expect film.send(film.writer, 0, [saying(1, "Hello.")]).int_at("revision") == 1
-    clash = film.clash(film.writer, saying(1, "Go away."))
+    expect film.send(film.writer, 0, [rewriting(1, speech("Hello."))]).int_at("revision") == 1
+    clash = film.clash(film.writer, rewriting(1, speech("Go away.")))
     expect film.coordinator.post("{clash}/accept", `{"base":1}`).status() == 200
     expect film.replacements(0).contains("Go away.")
   })
@@ -343,8 +337,9 @@ test "any member can be appointed, and an address never puts its holder on a scr
 test "a longer speech spills on to page 1A, which is withdrawn when it's cut" with scenarios {
   with_server(() => {
     film = start_production("cora")
-    sent =
-      film.send(film.writer, 0, [saying(2, "Come in, and shut the door before the rain does.")])
+    sent = film.send(film.writer, 0, [
+      rewriting(2, speech("Come in, and shut the door before the rain does.")),
+    ])
     expect sent.body == `{"revision":1,"changes":[{"status":"merged"}]}`
 
     swap = film.replacements(0)
@@ -352,7 +347,7 @@ test "a longer speech spills on to page 1A, which is withdrawn when it's cut" wi
     expect swap.int_at("insert.size") == 2 and swap.text_at("insert.1.number") == "1A"
     expect [5, 6, 7].map(at => swap.int_at("insert.0.lines.{at}.changed_in")) == [0, 1, 1]
 
-    _ = film.send(film.writer, 1, [:cut(Cut { paragraph: 2 })])
+    _ = film.send(film.writer, 1, [cutting(2)])
     expect film.replacements(0).json_at("remove") == `["1"]`
     expect film.replacements(1).json_at("remove") == `["1","1A"]`
     expect film.replacements(1).int_at("insert.size") == 1
@@ -367,13 +362,13 @@ test "a lettered page whose text is all cut says PAGE OMITTED, until it's withdr
     with scenarios {
   with_server(() => {
     film = produce("cora", short_draft(first_height: 53))
-    _ = film.send(film.writer, 0, [inserting_actions(1, ["Rain."])])
-    _ = film.send(film.writer, 1, [:cut(Cut { paragraph: 4 })])
+    _ = film.send(film.writer, 0, [inserting(1, [action("Rain.")])])
+    _ = film.send(film.writer, 1, [cutting(4)])
     emptied = json.decode<Replacements>(film.replacements(1).body)
     expect emptied.remove == ["1A"] and emptied.insert.map(page => page.number) == ["1A"]
     expect texts_and_marks(emptied.insert[0]) == [("PAGE OMITTED", 2)]
 
-    _ = film.send(film.writer, 2, [:rewrite(Rewrite { paragraph: 1, content: action("Hail.") })])
+    _ = film.send(film.writer, 2, [rewriting(1, action("Hail."))])
     withdrawn = json.decode<Replacements>(film.replacements(2).body)
     expect withdrawn.remove == ["1", "1A"] and withdrawn.insert.map(page => page.number) == ["1"]
     expect texts_and_marks(withdrawn.insert[0])
@@ -384,7 +379,7 @@ test "a lettered page whose text is all cut says PAGE OMITTED, until it's withdr
 test "pages print as text, with scene numbers and marks in the margins" with scenarios {
   with_server(() => {
     film = start_production("cora")
-    _ = film.send(film.writer, 0, [saying(5, "Good night.")])
+    _ = film.send(film.writer, 0, [rewriting(5, speech("Good night."))])
     page_2 = """
             Revision 1                                                 2.
 
@@ -430,8 +425,8 @@ test "a direction mark takes no column, in any text of an edit or an accepted cl
     }
 
     film.revise([
-      inserting_actions(1, [full]),
-      :rewrite(Rewrite { paragraph: 1, content: aside }),
+      inserting(1, [action(full)]),
+      rewriting(1, aside),
       adding_scene("1", "EXT. PIER{mark}"),
     ])
 
@@ -439,7 +434,7 @@ test "a direction mark takes no column, in any text of an edit or an accepted cl
       == "INT. HUT - DAY||MARA{mark}|({mark}quietly)|Come in.||{full}||EXT. PIER{mark}"
     expect film.grip.get("{film.path}/pages?format=text").body.contains("      {full}  *1\n")
 
-    clash = film.clash(film.writer, rewriting(1, "Uno.{mark}"))
+    clash = film.clash(film.writer, rewriting(1, action("Uno.{mark}")))
     blend = json.object().put("base", 1).put("content", action("{mark}Eins.")).finish()
     expect film.coordinator.post("{clash}/accept", blend).status() == 200
     expect film.first_speech() == "{mark}Eins."
@@ -459,42 +454,32 @@ test "a text of only direction marks and spaces is refused, and so are other dir
 test "writers change the text, and assistant directors the scenes" with scenarios {
   with_server(() => {
     film = start_production("cora")
-    adding: Change = :add_scene(AddScene { after: "1", scene: NewScene { heading: "EXT. PIER" } })
-    inserting: Change = :insert(Insert { after: 1, paragraphs: [speech("Wait.")] })
+    adding = adding_scene("1")
+    insertion = inserting(1, [speech("Wait.")])
     for change in [adding, omitting("2")] {
       expect [film.writer, film.grip].all(who => film.send(who, 0, [change]).status() == 403)
     }
 
-    for change in [inserting, saying(1, "Hello."), :cut(Cut { paragraph: 1 })] {
+    for change in [insertion, rewriting(1, speech("Hello.")), cutting(1)] {
       expect [film.director, film.grip].all(who => film.send(who, 0, [change]).status() == 403)
     }
 
     expect film.send(film.director, 0, [adding, omitting("2")]).json_at("changes")
       == `[{"status":"merged","paragraphs":[6],"scene":"1A"},{"status":"merged"}]`
-    expect film.send(film.writer, 0, [inserting]).json_at("changes.0.paragraphs") == "[7]"
+    expect film.send(film.writer, 0, [insertion]).json_at("changes.0.paragraphs") == "[7]"
     expect film.grip.get(film.path).json_at("scenes.2.omitted") == "true"
   })
 }
-
-fn action(text: Str) -> Content { Content { kind: :action, text } }
 
 // Two scenes, each with a heading and an action: paragraphs 0 and 1, and then 2 and 3. They take a
 // line each, apart from paragraph 1.
 fn short_draft(first_height: Size = 1) -> Text {
   scenes = [
-    NewScene { heading: "INT. HUT - DAY", paragraphs: [samples.action("a", first_height)] },
+    NewScene { heading: "INT. HUT - DAY", paragraphs: [block("a", first_height)] },
     NewScene { heading: "EXT. SHORE - NIGHT", paragraphs: [action("Waves.")] },
   ]
 
   json.object().put("title", "Tide").put("scenes", scenes).finish()
-}
-
-fn adding_scene(after: Str, heading: Str) -> Change {
-  :add_scene(AddScene { after, scene: NewScene { heading } })
-}
-
-fn inserting_actions(after: Size, texts: [Str]) -> Change {
-  :insert(Insert { after, paragraphs: texts.map(text => Passage(action(text))) })
 }
 
 // Returns the scene numbers on the edit's receipt.
@@ -514,11 +499,11 @@ fn Production.printed_scenes(self) -> Text {
 test "scenes that one edit adds after the same scene read in the order sent" with scenarios {
   with_server(() => {
     film = produce("cora", short_draft())
-    first = ["FIRST", "SECOND", "THIRD"].map(heading => adding_scene("1", heading))
+    first = ["FIRST", "SECOND", "THIRD"].map(text => adding_scene("1", text))
     expect film.add_scenes(0, first) == "1A 1B 1C"
     expect film.printed_scenes() == "1 1A 1B 1C 2"
 
-    second = ["FOURTH", "FIFTH"].map(heading => adding_scene("1", heading))
+    second = ["FOURTH", "FIFTH"].map(text => adding_scene("1", text))
     expect film.add_scenes(1, second) == "A1A B1A"
     expect film.printed_scenes() == "1 A1A B1A 1A 1B 1C 2"
   })
@@ -527,7 +512,7 @@ test "scenes that one edit adds after the same scene read in the order sent" wit
 test "scenes that one edit adds at the start read in the order sent" with scenarios {
   with_server(() => {
     film = produce("cora", short_draft())
-    changes = ["start", "2", "start"].map(after => adding_scene(after, "EXT. PIER"))
+    changes = ["start", "2", "start"].map(after => adding_scene(after))
     expect film.add_scenes(0, changes) == "A1 2A B1"
     expect film.printed_scenes() == "A1 B1 1 2 2A"
   })
@@ -537,13 +522,13 @@ test "what one edit inserts after the same paragraph reads in the order sent" wi
   with_server(() => {
     film = produce("cora", short_draft())
     _ = film.send(film.writer, 0, [
-      inserting_actions(1, ["One.", "Two."]),
-      :rewrite(Rewrite { paragraph: 3, content: action("Gulls.") }),
-      inserting_actions(1, ["Three."]),
+      inserting(1, [action("One."), action("Two.")]),
+      rewriting(3, action("Gulls.")),
+      inserting(1, [action("Three.")]),
     ])
     expect film.printed_lines().filter_map(line => line.paragraph) == [0, 1, 4, 5, 6, 2, 3]
 
-    _ = film.send(film.writer, 0, ["Four.", "Five."].map(text => inserting_actions(1, [text])))
+    _ = film.send(film.writer, 0, ["Four.", "Five."].map(text => inserting(1, [action(text)])))
     expect film.printed_lines().filter_map(line => line.paragraph) == [0, 1, 7, 8, 4, 5, 6, 2, 3]
   })
 }
@@ -551,7 +536,7 @@ test "what one edit inserts after the same paragraph reads in the order sent" wi
 test "edits that add at one place at the same time each keep their order" with scenarios {
   with_server(() => {
     film = produce("cora", short_draft())
-    changes = ["One.", "Two."].map(text => inserting_actions(1, [text]))
+    changes = ["One.", "Two."].map(text => inserting(1, [action(text)]))
     _ = simulate(only: [], () => tasks.map_index(2, _ => film.send(film.writer, 0, changes)))
     expect film.printed_lines().filter_map(line => line.paragraph) == [0, 1, 6, 7, 4, 5, 2, 3]
   })
@@ -562,10 +547,10 @@ test "another production's coordinator can send no type of change" with scenario
   with_server(() => {
     (film, rival) = (start_production("cora"), start_production("rex"))
     changes: List<Change> = [
-      saying(1, "Hello."),
-      :insert(Insert { after: 1, paragraphs: [speech("Wait.")] }),
-      :cut(Cut { paragraph: 2 }),
-      :add_scene(AddScene { after: "1", scene: NewScene { heading: "EXT. PIER" } }),
+      rewriting(1, speech("Hello.")),
+      inserting(1, [speech("Wait.")]),
+      cutting(2),
+      adding_scene("1"),
       omitting("2"),
     ]
 
@@ -580,10 +565,11 @@ test "another production's coordinator can send no type of change" with scenario
 test "an edit with a bad change saves nothing, and the reply says which it is" with scenarios {
   with_server(() => {
     film = start_production("cora")
-    refused = film.send(film.writer, 0, [saying(1, "Hello."), saying(99, "Hello.")])
+    refused =
+      film.send(film.writer, 0, [rewriting(1, speech("Hello.")), rewriting(99, speech("Hello."))])
     expect refused.status() == 422 and refused.text_at("error") == "unknown_paragraph"
     expect refused.text_at("field") == "changes[1]"
-    expect film.send(film.writer, 1, [saying(1, "Hello.")]).text_at("field") == "base"
+    expect film.send(film.writer, 1, [rewriting(1, speech("Hello."))]).text_at("field") == "base"
     expect film.send(film.writer, 0, []).status() == 400
     expect film.replacements(0).int_at("revision") == 0
   })
@@ -602,8 +588,8 @@ fn Production.first_speech(self) -> Text {
 test "a clashing rewrite waits for the coordinator, who can accept it once" with scenarios {
   with_server(() => {
     film = start_production("cora")
-    _ = film.send(film.writer, 0, [saying(1, "Who's there?")])
-    clash = film.clash(film.writer, saying(1, "Go away."))
+    _ = film.send(film.writer, 0, [rewriting(1, speech("Who's there?"))])
+    clash = film.clash(film.writer, rewriting(1, speech("Go away.")))
     expect film.replacements(1).json_at("insert") == "[]"
 
     waiting = film.coordinator.get("{film.path}/clashes")
@@ -627,9 +613,9 @@ test "the coordinator can reword a rewrite, but not over text that they haven't 
     with scenarios {
   with_server(() => {
     film = start_production("cora")
-    _ = film.send(film.writer, 0, [saying(1, "Who's there?")])
-    clash = film.clash(film.writer, saying(1, "Go away."))
-    _ = film.send(film.writer, 1, [saying(1, "Who is it?")])
+    _ = film.send(film.writer, 0, [rewriting(1, speech("Who's there?"))])
+    clash = film.clash(film.writer, rewriting(1, speech("Go away.")))
+    _ = film.send(film.writer, 1, [rewriting(1, speech("Who is it?"))])
     expect film.coordinator.post("{clash}/accept", `{"base":1}`).text_at("error") == "stale_base"
 
     blend = json.object().put("base", 2).put("content", speech("Who is it? Go away.")).finish()
@@ -642,12 +628,12 @@ test "a rewrite in a scene that's since been omitted is kept, but can't be accep
     with scenarios {
   with_server(() => {
     film = start_production("cora")
-    _ = film.send(film.writer, 0, [saying(1, "Who's there?")])
+    _ = film.send(film.writer, 0, [rewriting(1, speech("Who's there?"))])
     omission = film.clash(film.director, omitting("1"))
     expect film.coordinator.get("{film.path}/clashes").int_at("clashes.0.current.size") == 4
     expect film.coordinator.post("{omission}/accept", `{"base":1}`).status() == 200
 
-    clash = film.clash(film.writer, saying(2, "Go away."))
+    clash = film.clash(film.writer, rewriting(2, speech("Go away.")))
     expect film.coordinator.post("{clash}/accept", `{"base":2}`).text_at("error") == "scene_omitted"
     expect film.coordinator.post("{clash}/reject", "").body == `{"status":"rejected","revision":2}`
     expect film.writer.get("{film.path}/clashes?status=rejected").contains("Go away.")
@@ -658,11 +644,11 @@ test "settling a clash makes room for another to wait" with scenarios {
   set_time_limit(120s)
   with_server(() => {
     film = start_production("cora")
-    _ = film.send(film.writer, 0, [saying(1, "Who's there?")])
-    flood = List.filled(500, saying(1, "Go away."))
+    _ = film.send(film.writer, 0, [rewriting(1, speech("Who's there?"))])
+    flood = List.filled(500, rewriting(1, speech("Go away.")))
     for _ in 0..20 { expect film.send(film.writer, 0, flood).status() == 200 }
 
-    changes: List<Change> = [saying(1, "Who is it?"), saying(2, "Enter.")]
+    changes: List<Change> = [rewriting(1, speech("Who is it?")), rewriting(2, speech("Enter."))]
     expect film.send(film.writer, 0, changes).status() == 409
 
     oldest = film.coordinator.get("{film.path}/clashes").text_at("clashes.0.id")
@@ -678,8 +664,7 @@ test "ten of the largest changes can wait, and all are kept once they're settled
   with_server(() => {
     film = start_production("cora")
     _ = film.send(film.director, 0, [omitting("1")])
-    largest: Change =
-      :insert(Insert { after: 1, paragraphs: List.filled(99, speech("a".repeat(10_000))) })
+    largest = inserting(1, List.filled(99, speech("a".repeat(10_000))))
     clashes = List.filled_by(10, _ => film.clash(film.writer, largest))
     expect film.send(film.writer, 0, [largest]).status() == 409
 
@@ -710,8 +695,7 @@ test "every rejected clash is kept with its text, and takes no room from waiting
   with_server(() => {
     film = produce("cora", short_draft())
     _ = film.send(film.director, 0, [omitting("2")])
-    large: Change =
-      :insert(Insert { after: 3, paragraphs: List.filled(100, action("a".repeat(9_000))) })
+    large = inserting(3, List.filled(100, action("a".repeat(9_000))))
     clashes = List.filled_by(12, _ => {
       clash = film.clash(film.writer, large)
       expect film.coordinator.post("{clash}/reject", "").status() == 200
@@ -740,7 +724,10 @@ test "of two rewrites at the same time, one merges and the other waits" with sce
     film = start_production("cora")
     (editors, texts) = ([film.writer, film.coordinator], ["Who's there?", "Go away."])
     replies = simulate(only: [], () => tasks.map_index(2, i => {
-      film.send(editors[i], 0, [saying(1, texts[i]), saying([2, 5][i], texts[i])])
+      film.send(editors[i], 0, [
+        rewriting(1, speech(texts[i])),
+        rewriting([2, 5][i], speech(texts[i])),
+      ])
     }))
 
     statuses = replies.map(reply => reply.text_at("changes.0.status"))
@@ -756,7 +743,7 @@ test "scenes added at the same time get different numbers, as a reader keeps up"
   with_server(() => {
     film = start_production("cora")
     held = whole_copy(film.grip, film.path)
-    adding: Change = :add_scene(AddScene { after: "1", scene: NewScene { heading: "EXT. PIER" } })
+    adding = adding_scene("1")
     replies = simulate(only: [], () => tasks.map_index(3, i => {
       if i == 2 { film.replacements(0) } else { film.send(film.director, 0, [adding]) }
     }))
@@ -772,8 +759,8 @@ test "when a clash is accepted and rejected at the same time, only one decision 
     with scenarios {
   with_server(() => {
     film = start_production("cora")
-    _ = film.send(film.writer, 0, [saying(1, "Who's there?")])
-    clash = film.clash(film.writer, saying(1, "Go away."))
+    _ = film.send(film.writer, 0, [rewriting(1, speech("Who's there?"))])
+    clash = film.clash(film.writer, rewriting(1, speech("Go away.")))
     statuses = simulate(only: [], () => tasks.map_index(2, i => {
       film.coordinator.post("{clash}/{["accept", "reject"][i]}", [`{"base":1}`, ""][i]).status()
     }))
@@ -784,9 +771,9 @@ test "when a clash is accepted and rejected at the same time, only one decision 
 }
 
 fn Production.send_take(self, take_number: Int) -> Reply {
-  inserting: Change = :insert(Insert { after: 2, paragraphs: [speech("Take {take_number}.")] })
+  insertion = inserting(2, [speech("Take {take_number}.")])
   writer = @writer.with_header("idempotency-key", "key-{take_number}")
-  @send(writer, 0, [inserting, saying(1, "Rewrite {take_number}.")])
+  @send(writer, 0, [insertion, rewriting(1, speech("Rewrite {take_number}."))])
 }
 
 // This runs many times, each with a different fault: a crash, a power loss, a full disk or a failed
@@ -812,7 +799,7 @@ test "whatever fails, an acknowledged edit is kept and a retry doesn't repeat it
 fn tide(title: Str = "Tide") -> Production {
   scenes = ["One.", "Two.", "Three."].map(text => NewScene {
     heading: "INT. HUT - DAY",
-    paragraphs: [samples.action("a", 51), action(text)],
+    paragraphs: [block("a", 51), action(text)],
   })
 
   produce("cora", json.object().put("title", title).put("scenes", scenes).finish())
@@ -824,10 +811,6 @@ fn Production.revision(self) -> Int { @writer.get("/scripts").int_at("scripts.0.
 fn Production.revise(self, changes: List<Change>) {
   base = @revision()
   expect @send(@coordinator, base, changes).int_at("revision") == base + 1
-}
-
-fn rewriting(paragraph: Size, text: Str) -> Change {
-  :rewrite(Rewrite { paragraph, content: action(text) })
 }
 
 fn new_set(revision: Int, date: Str = "2027-01-07") -> Text {
@@ -874,7 +857,7 @@ fn refusal(reply: Reply) -> Text { "{reply.status()} {reply.text_at("error")}" }
 test "the first set issues every sheet" with scenarios {
   with_server(() => {
     film = tide()
-    film.revise([rewriting(2, "Uno.")])
+    film.revise([rewriting(2, action("Uno."))])
     expect film.grip.get("{film.path}/sets").body == `{"sets":[]}`
     expect film.grip.get("{film.path}/sets/latest/pages").status() == 404
 
@@ -891,7 +874,7 @@ test "once a script has a set, the crew can't read its draft, and its editors st
     with scenarios {
   with_server(() => {
     film = tide()
-    film.revise([rewriting(2, "Uno.")])
+    film.revise([rewriting(2, action("Uno."))])
     drafts =
       ["", "/pages", "/pages?format=text", "/replacements?held=0"].map(route => film.path + route)
     before = drafts.map(path => film.grip.get(path).body)
@@ -952,18 +935,17 @@ test "a set that doesn't exist is a 404, and one that's held can't be a later on
 fn Production.release_white_and_blue(self) {
   _ = @release("2027-01-07")
   white = @set_copy("0")
-  @revise([rewriting(2, "Uno.")])
-  @revise([inserting_actions(5, ["More."])])
+  @revise([rewriting(2, action("Uno."))])
+  @revise([inserting(5, [action("More.")])])
   expect @set_copy("latest") == white and white.size == 3 and white[0].lines[54].text == "One."
   expect @release("2027-01-08") == "1 Blue: -1 +1 +2A"
 }
 
 // Releases Pink, which changes page 1's heading. Page 3 is changed and changed back.
 fn Production.release_pink(self) {
-  barn = Content { kind: :heading, text: "INT. BARN - DAY" }
-  @revise([:rewrite(Rewrite { paragraph: 0, content: barn })])
-  @revise([rewriting(8, "Tres.")])
-  @revise([rewriting(8, "Three.")])
+  @revise([rewriting(0, heading("INT. BARN - DAY"))])
+  @revise([rewriting(8, action("Tres."))])
+  @revise([rewriting(8, action("Three."))])
   expect @release("2027-01-09") == "2 Pink: -1 +1"
 }
 
@@ -986,7 +968,7 @@ test "each set issues the sheets that changed, and the earlier sets stay as they
     expect film.marked_sheets()
       == ["1 Pink [INT. BARN - DAY]2 [Uno.]1", "2 White", "2A Blue [More.]1", "3 White"]
 
-    film.revise([rewriting(4, "Short.")])
+    film.revise([rewriting(4, action("Short."))])
     expect film.release("2027-01-10") == "3 Yellow: -2 -2A +2"
     expect film.marked_sheets()[1..] == ["2 Yellow [Short.]3 [More.]1", "3 White"]
     expect film.sets().map(it => it.revision) == [0, 2, 5, 6]
@@ -1053,7 +1035,7 @@ test "a set prints with colours and dates, and tells its own marks from earlier 
     page_1 = film.printed_set("2/pages?format=text")[0]
     expect film.printed_set("2/replacements?held=0&format=text") == [cover, page_1, page_2a]
 
-    film.revise([rewriting(4, "Short.")])
+    film.revise([rewriting(4, action("Short."))])
     _ = film.release("2027-01-10")
     expect film.printed_marks()[1] == "Yellow 2027-01-10 2. | Short. * | More. (1)"
 
@@ -1078,19 +1060,16 @@ test "a line that repeats an older one keeps its mark when it moves into that on
     with scenarios {
   with_server(() => {
     film = tide()
-    film.revise([inserting_actions(2, ["Beat."])])
+    film.revise([inserting(2, [action("Beat.")])])
     expect film.release() == "0 White: +1 +1A +2 +3"
 
     // A second "Beat." ends page 1.
-    shorter: Change = :rewrite(Rewrite { paragraph: 1, content: samples.action("a", 49) })
-    film.revise([shorter, inserting_actions(2, ["Beat."])])
+    shorter = rewriting(1, block("a", 49))
+    film.revise([shorter, inserting(2, [action("Beat.")])])
     expect film.release() == "1 Blue: -1 +1"
 
     // It's pushed on to 1A, and the first on to 1C.
-    film.revise([
-      :rewrite(Rewrite { paragraph: 1, content: samples.action("a", 51) }),
-      :insert(Insert { after: 10, paragraphs: [samples.action("b", 55)] }),
-    ])
+    film.revise([rewriting(1, block("a", 51)), inserting(10, [block("b", 55)])])
 
     swap = film.release()
     set_model.expect_changes_marked(film.set_copy("0"), film.set_copy("2"), held: 0)
@@ -1099,20 +1078,16 @@ test "a line that repeats an older one keeps its mark when it moves into that on
   })
 }
 
-fn inserting_tall_action(after: Size, letter: Str, height: Size) -> Change {
-  :insert(Insert { after, paragraphs: [samples.action(letter, height)] })
-}
-
 test "a cut keeps its mark when it moves into an older cut's place" with scenarios {
   with_server(() => {
-    film = produce("cora", one_scene([samples.action("a", 49), action("One."), action("Keep.")]))
-    film.revise([inserting_actions(3, ["Two."])])
-    film.revise([:cut(Cut { paragraph: 4 })])
+    film = produce("cora", one_scene([block("a", 49), action("One."), action("Keep.")]))
+    film.revise([inserting(3, [action("Two.")])])
+    film.revise([cutting(4)])
     _ = film.release()
-    film.revise([:cut(Cut { paragraph: 2 })])
+    film.revise([cutting(2)])
     expect film.release() == "1 Blue: -1 +1"
 
-    film.revise([inserting_tall_action(0, "n", 3), inserting_tall_action(2, "b", 54)])
+    film.revise([inserting(0, [block("n", 3)]), inserting(2, [block("b", 54)])])
     expect film.release() == "2 Pink: -1 -1A +1 +1A +1B +1C"
     expect film.marked_sheets()[1] == "1A Pink [PAGE OMITTED]1"
   })
@@ -1120,10 +1095,10 @@ test "a cut keeps its mark when it moves into an older cut's place" with scenari
 
 // White ends page 1 with paragraph 2, and has only paragraph 3 on 1A. Blue rewrites paragraph 2.
 fn release_white_with_1a_and_blue(second: Str, third: Str, rewritten: Str) -> Production {
-  film = produce("cora", one_scene([samples.action("a", 51), action(second)]))
-  film.revise([inserting_actions(2, [third])])
+  film = produce("cora", one_scene([block("a", 51), action(second)]))
+  film.revise([inserting(2, [action(third)])])
   _ = film.release()
-  film.revise([rewriting(2, rewritten)])
+  film.revise([rewriting(2, action(rewritten))])
   expect film.release() == "1 Blue: -1 +1"
   film
 }
@@ -1132,8 +1107,8 @@ test "a repeat keeps its mark when it moves into the place of a line that's rewr
     with scenarios {
   with_server(() => {
     film = release_white_with_1a_and_blue("She fires.", "Beat.", rewritten: "Beat.")
-    longer: Change = :rewrite(Rewrite { paragraph: 3, content: samples.action("b", 54) })
-    film.revise([inserting_actions(0, ["Rain."]), longer])
+    longer = rewriting(3, block("b", 54))
+    film.revise([inserting(0, [action("Rain.")]), longer])
     expect film.release() == "2 Pink: -1 -1A +1 +1A +1B"
     expect film.marked_sheets()[1] == "1A Pink [Beat.]1"
   })
@@ -1142,7 +1117,7 @@ test "a repeat keeps its mark when it moves into the place of a line that's rewr
 test "a sheet that already has its marks stays when its lettered page changes" with scenarios {
   with_server(() => {
     film = release_white_with_1a_and_blue("One.", "Two.", rewritten: "Uno.")
-    film.revise([rewriting(3, "Dos.")])
+    film.revise([rewriting(3, action("Dos."))])
     expect film.release() == "2 Pink: -1A +1A"
     expect film.marked_sheets() == ["1 Blue [Uno.]1", "1A Pink [Dos.]2"]
   })
@@ -1152,10 +1127,10 @@ test "a cut from a lettered page reissues the sheet that has its mark" with scen
   with_server(() => {
     film = tide()
     _ = film.release()
-    film.revise([inserting_actions(2, ["More.", "Last."]), :cut(Cut { paragraph: 2 })])
+    film.revise([inserting(2, [action("More."), action("Last.")]), cutting(2)])
     expect film.release() == "1 Blue: -1 +1 +1A"
 
-    film.revise([:cut(Cut { paragraph: 9 })])
+    film.revise([cutting(9)])
     expect film.release() == "2 Pink: -1 -1A +1 +1A"
     expect film.marked_sheets()[..2] == ["1 Pink []2", "1A Pink [Last.]1"]
 
@@ -1170,11 +1145,11 @@ test "a release needs a coordinator, the latest revision, a real date and someth
   with_server(() => {
     film = tide()
     _ = film.release()
-    film.revise([rewriting(2, "Uno.")])
-    film.revise([rewriting(2, "One.")])
+    film.revise([rewriting(2, action("Uno."))])
+    film.revise([rewriting(2, action("One."))])
     expect refusal(film.try_release(2)) == "409 nothing_to_release"
 
-    _ = film.send(film.coordinator, 0, [rewriting(2, "Eins."), omitting("3")])
+    _ = film.send(film.coordinator, 0, [rewriting(2, action("Eins.")), omitting("3")])
     expect refusal(film.try_release(2)) == "409 stale_base"
     expect refusal(film.try_release(4)) == "422 unknown_revision"
     for other in [film.writer, film.director, film.grip] {
@@ -1202,7 +1177,7 @@ test "a set may have any real date, even one before the last set's" with scenari
     film = tide()
     dates = ["9999-12-31", "2028-02-29", "0001-01-01"]
     for date in dates {
-      film.revise([rewriting(2, date)])
+      film.revise([rewriting(2, action(date))])
       _ = film.release(date)
     }
 
@@ -1217,12 +1192,12 @@ test "a script has 200 sets at most, which take room only for the sheets that th
     film = tide()
     _ = film.release()
     for set in 1..200 {
-      film.revise([rewriting(2, "Take {set}.")])
+      film.revise([rewriting(2, action("Take {set}."))])
       expect film.release() == "{set} {numbering.colour_of(set)}: -1 +1"
     }
 
     expect refusal(film.try_release(199)) == "422 too_many_sets"
-    film.revise([rewriting(2, "Cut.")])
+    film.revise([rewriting(2, action("Cut."))])
     expect refusal(film.try_release(200)) == "422 too_many_sets"
 
     listed = film.sets()
@@ -1237,10 +1212,10 @@ test "of two releases and an edit at the same time, at most one set goes out, as
   with_server(() => {
     film = tide()
     _ = film.release()
-    film.revise([rewriting(2, "Uno.")])
+    film.revise([rewriting(2, action("Uno."))])
     replies = simulate(only: [], () => tasks.map_index(4, i => match i {
       0 | 1 => film.try_release(1)
-      2 => film.send(film.writer, 1, [rewriting(5, "Dos.")])
+      2 => film.send(film.writer, 1, [rewriting(5, action("Dos."))])
       else => film.grip.get("{film.path}/sets/latest/pages")
     }))
 
@@ -1264,7 +1239,7 @@ test "whatever fails, a set is saved whole or not at all, and a retry doesn't re
     film = tide()
     _ = film.release()
     white = film.set_copy("0")
-    film.revise([rewriting(2, "Uno."), inserting_actions(5, ["More."])])
+    film.revise([rewriting(2, action("Uno.")), inserting(5, [action("More.")])])
     retrying = film.coordinator.with_header("Idempotency-Key", "blue")
     first = simulate(() => retrying.post("{film.path}/sets", new_set(1)))
 
@@ -1368,7 +1343,7 @@ test "the later rename wins, and neither changes a page or clashes with an edit"
     film.rename("Flood")
     expect film.title() == "Flood" and film.grip.get("{film.path}/pages").body == held
     expect film.replacements(0).body == `{"revision":0,"remove":[],"insert":[],"order":["1"]}`
-    expect film.send(film.writer, 0, [rewriting(1, "Uno.")]).body
+    expect film.send(film.writer, 0, [rewriting(1, action("Uno."))]).body
       == `{"revision":1,"changes":[{"status":"merged"}]}`
     expect film.title() == "Flood"
 
@@ -1385,7 +1360,7 @@ test "a rename isn't enough for a release, and shows on the next set's cover" wi
     film.rename("Ebb")
     expect refusal(film.try_release(0)) == "409 nothing_to_release" and film.title() == "Ebb"
 
-    film.revise([rewriting(1, "Uno.")])
+    film.revise([rewriting(1, action("Uno."))])
     _ = film.release("2027-01-08")
     expect film.cover(1) == """
       Ebb
@@ -1413,7 +1388,7 @@ test "a released set reprints as it went out, however often its script is rename
     renames: List<List<Text>> = [[], ["Ebb", "Flood"], ["Flood"], ["Tide"], ["Neap"]]
     var covers = List<Text>()
     for set, titles in renames {
-      film.revise([rewriting(1, "Take {set}.")])
+      film.revise([rewriting(1, action("Take {set}."))])
       _ = film.release()
       covers.push(film.cover(set))
       for title in titles { film.rename(title) }
@@ -1431,12 +1406,12 @@ test "of two renames, an edit and a release at the same time, none undoes anothe
   with_server(() => {
     film = produce("cora", one_scene())
     _ = film.release()
-    film.revise([rewriting(1, "Uno.")])
+    film.revise([rewriting(1, action("Uno."))])
     second = hire(film.coordinator, film.path, "cleo", "coordinator")
     replies = simulate(only: [], () => tasks.map_index(4, i => match i {
       0 => film.try_rename(film.coordinator, "Ebb")
       1 => film.try_rename(second, "Flood")
-      2 => film.send(film.writer, 1, [rewriting(1, "Eins.")])
+      2 => film.send(film.writer, 1, [rewriting(1, action("Eins."))])
       else => {
         released = film.try_release(1)
         expect released.status() == 201 or refusal(released) == "409 stale_base"
@@ -1478,7 +1453,7 @@ test "a script's editors can have an omitted scene's words back, and add them as
     aside = Content { ..speech("Come in."), parenthetical: "quietly" }
     film = produce("cora", one_scene([action("One."), aside, action("Three.")]))
     _ = film.release()
-    film.revise([rewriting(1, "Uno."), :cut(Cut { paragraph: 3 })])
+    film.revise([rewriting(1, action("Uno.")), cutting(3)])
     expect film.send(film.director, 1, [omitting("1")]).int_at("revision") == 2
 
     if each(false, true) {
@@ -1506,7 +1481,7 @@ test "a script's editors can have an omitted scene's words back, and add them as
 test "an omission that waits keeps the scene as it read when that was accepted" with scenarios {
   with_server(() => {
     (film, stranger) = (produce("cora", one_scene()), sign_up("rex"))
-    film.revise([rewriting(1, "Uno.")])
+    film.revise([rewriting(1, action("Uno."))])
     clash = film.clash(film.director, omitting("1"))
     expect ["1", "9"].all(scene => film.omitted(film.writer, scene).status() == 404)
 
@@ -1533,12 +1508,12 @@ test "omitted words count toward no limit, and show nowhere else" with scenarios
     }
 
     for (after, number) in [("1", "1A"), ("1A", "1B")] {
-      film.revise([:add_scene(AddScene { after, scene })])
+      film.revise([adding_scene(after, scene.heading, scene.paragraphs)])
       film.revise([omitting(number)])
       expect json.decode<NewScene>(film.omitted(film.writer, number).body) == scene
     }
 
-    _ = film.clash(film.writer, rewriting(3, "Gulls."))
+    _ = film.clash(film.writer, rewriting(3, action("Gulls.")))
     _ = film.release()
     for route in ["", "/pages", "/replacements?held=0", "/clashes", "/sets/0/pages"] {
       reply = film.coordinator.get(film.path + route)
@@ -1551,7 +1526,7 @@ test "of a rewrite and an omission at the same time, one waits, and no words are
     with scenarios {
   with_server(() => {
     film = produce("cora", one_scene())
-    changes = [rewriting(1, "Uno."), omitting("1")]
+    changes = [rewriting(1, action("Uno.")), omitting("1")]
     replies = simulate(only: [], () => tasks.map_index(2, i => film.send(film.coordinator, 0, [
       changes[i],
     ])))
@@ -1722,13 +1697,10 @@ fn set_up_customer(name: Str) -> Customer {
   film = start_production(name)
   aside = Content { kind: :dialogue, speaker: "MARA", parenthetical: "to {name}", text: "Hush." }
   changes: List<Change> = [
-    :rewrite(Rewrite { paragraph: 1, content: aside }),
-    :cut(Cut { paragraph: 2 }),
-    :insert(Insert { after: 3, paragraphs: [aside] }),
-    :add_scene(AddScene {
-      after: "1",
-      scene: NewScene { heading: "EXT. {name}'S PIER", paragraphs: [aside] },
-    }),
+    rewriting(1, aside),
+    cutting(2),
+    inserting(3, [aside]),
+    adding_scene("1", "EXT. {name}'S PIER", [aside]),
     omitting("2"),
   ]
 
@@ -1739,7 +1711,8 @@ fn set_up_customer(name: Str) -> Customer {
   expect film.replacements(0).contains(name)
   expect film.omitted(film.coordinator, "2").contains(name)
 
-  clashes = List.filled_by(6, i => film.clash(film.writer, saying(1, "It's {name}, take {i}.")))
+  clashes =
+    List.filled_by(6, i => film.clash(film.writer, rewriting(1, speech("It's {name}, take {i}."))))
   expect film.coordinator.post("{clashes[0]}/reject", "").status() == 200
   wordings = [
     Content { ..aside, text: name },
@@ -1785,7 +1758,7 @@ fn set_up_released_customer(name: Str) -> Customer {
   film = start_production(name)
   for revision in 0..2 {
     expect film.try_release(revision).status() == 201
-    film.revise([saying(1, "It's {name}, take {revision}.")])
+    film.revise([rewriting(1, speech("It's {name}, take {revision}."))])
   }
 
   expect film.grip.get("{film.path}/sets/1/replacements?held=0").contains(name)
@@ -1833,11 +1806,11 @@ test "the crew can't tell that a change is waiting" with scenarios {
   set_time_limit(5m)
   two_worlds.run(with_server, worlds => {
     film = start_production("cora")
-    _ = film.send(film.writer, 0, [saying(1, "Who's there?")])
+    _ = film.send(film.writer, 0, [rewriting(1, speech("Who's there?"))])
     _ = worlds.secretly(
       owner: film.writer,
       outsiders: [film.grip],
-      () => film.send(film.writer, 0, [saying(1, "Go away.")]),
+      () => film.send(film.writer, 0, [rewriting(1, speech("Go away."))]),
     )
 
     _ = film.grip.delete(film.seat("cora-writer", "writer"))
@@ -1853,8 +1826,8 @@ test "the crew can't tell what an edit says until it's released" with scenarios 
     _ = worlds.secretly_either(
       owner: film.writer,
       outsiders: [film.grip],
-      () => film.send(film.writer, 0, [saying(1, "Who's there?")]),
-      () => film.send(film.writer, 0, [inserting_actions(5, ["She drowns."])]),
+      () => film.send(film.writer, 0, [rewriting(1, speech("Who's there?"))]),
+      () => film.send(film.writer, 0, [inserting(5, [action("She drowns.")])]),
     )
 
     _ = film.grip.delete(film.seat("cora-writer", "writer"))

@@ -1,45 +1,36 @@
 import ./binder { Binder }
-import ./samples { action, locked }
+import ./samples { adding_scene, block, cutting, heading, inserting, locked, omitting, rewriting }
 
 // Page 1 is full, with paragraphs 0 to 3. Page 2 has scene 2, with paragraphs 4 and 5.
 fn two_pages() -> Script { locked([[2, 2, 47], [5]]) }
-
-fn rewriting(paragraph: Size, letter: Str, height: Size) -> Change {
-  :rewrite(Rewrite { paragraph, content: action(letter, height) })
-}
-
-fn inserting(after: Size, letter: Str) -> Change {
-  :insert(Insert { after, paragraphs: [action(letter, 1)] })
-}
-
-fn cutting(paragraph: Size) -> Change { :cut(Cut { paragraph }) }
 
 const merged: Outcome = :merged([])
 
 test "edits to different paragraphs merge, whatever their base" {
   var script = two_pages()
-  expect merge(edit script, 0, [rewriting(1, "b", 2)]) == [merged]
-  expect merge(edit script, 0, [rewriting(2, "c", 2), cutting(5)]) == [merged, merged]
+  expect merge(edit script, 0, [rewriting(1, block("b", 2))]) == [merged]
+  expect merge(edit script, 0, [rewriting(2, block("c", 2)), cutting(5)]) == [merged, merged]
   expect script.revision == 2
-  expect script.paragraphs[1].content() == action("b", 2)
-  expect script.paragraphs[2].content() == action("c", 2)
+  expect script.paragraphs[1].content() == block("b", 2)
+  expect script.paragraphs[2].content() == block("c", 2)
 }
 
 test "a change to a paragraph that has changed clashes, and the rest of its edit merges" {
   var script = two_pages()
-  _ = merge(edit script, 0, [each(rewriting(1, "b", 2), cutting(1))])
+  _ = merge(edit script, 0, [each(rewriting(1, block("b", 2)), cutting(1))])
   first = script.paragraphs[1]
-  expect merge(edit script, 0, [rewriting(1, "c", 2), rewriting(2, "c", 2)]) == [:clashed, merged]
+  expect merge(edit script, 0, [rewriting(1, block("c", 2)), rewriting(2, block("c", 2))])
+    == [:clashed, merged]
   expect script.paragraphs[1] == first
 
-  expect merge(edit script, 1, [rewriting(1, "c", 2)]) == [merged]
+  expect merge(edit script, 1, [rewriting(1, block("c", 2))]) == [merged]
   expect merge(edit script, 2, [cutting(1)]) == [:clashed]
   expect script.revision == 3
 }
 
 test "making the same change as someone else isn't a clash, or a revision" {
   var script = two_pages()
-  change = each(rewriting(1, "b", 2), cutting(1))
+  change = each(rewriting(1, block("b", 2)), cutting(1))
   expect merge(edit script, 0, [change]) == [merged]
   expect merge(edit script, 0, [change]) == [:unchanged]
   expect script.revision == 1
@@ -47,14 +38,17 @@ test "making the same change as someone else isn't a clash, or a revision" {
 
 test "only a change that merged stops its edit from naming that paragraph again" {
   var script = two_pages()
-  expect merge(edit script, 0, [rewriting(1, "a", 2), rewriting(1, "b", 2), rewriting(1, "b", 2)])
-    == [:unchanged, merged, :unchanged]
-  expect merge(edit script, 0, [rewriting(1, "c", 2), cutting(1)]) == [:clashed, :clashed]
+  expect merge(edit script, 0, [
+    rewriting(1, block("a", 2)),
+    rewriting(1, block("b", 2)),
+    rewriting(1, block("b", 2)),
+  ]) == [:unchanged, merged, :unchanged]
+  expect merge(edit script, 0, [rewriting(1, block("c", 2)), cutting(1)]) == [:clashed, :clashed]
 }
 
 test "a lettered page stays for the mark of a cut that has no room on its locked page" {
   var script = two_pages()
-  _ = merge(edit script, 0, [inserting(3, "b")])
+  _ = merge(edit script, 0, [inserting(3, [block("b", 1)])])
   _ = merge(edit script, 1, [cutting(6)])
   expect script.print_touched_pages()[1][1].map(line => (line.text[..], line.changed_in))
     == [("PAGE OMITTED", 2)]
@@ -62,17 +56,17 @@ test "a lettered page stays for the mark of a cut that has no room on its locked
 
 test "a blank sheet that was already issued stays until an edit touches its locked page" {
   var script = two_pages(), issued = Binder {}
-  _ = merge(edit script, 0, [inserting(3, "b")])
+  _ = merge(edit script, 0, [inserting(3, [block("b", 1)])])
   _ = merge(edit script, 1, [cutting(6)])
   var printed = script.print_touched_pages()
   printed[1][1][0].text = ""
   issued.issue(printed, 2)
 
-  _ = merge(edit script, 2, [rewriting(5, "b", 1)])
+  _ = merge(edit script, 2, [rewriting(5, block("b", 1))])
   issued.issue(script.print_touched_pages(), 3)
   expect issued.swap_for(2).insert.map((number, _) => number.label()) == ["2"]
 
-  _ = merge(edit script, 3, [rewriting(1, "b", 2)])
+  _ = merge(edit script, 3, [rewriting(1, block("b", 2))])
   issued.issue(script.print_touched_pages(), 4)
   expect issued.swap_for(3).insert.map((number, page) => "{number.label()} {page.lines[0].text}")
     == ["1 INT. HUT - DAY", "1A PAGE OMITTED"]
@@ -81,10 +75,10 @@ test "a blank sheet that was already issued stays until an edit touches its lock
 // Page 2 starts with what's left of scene 1, so the sheet may be its first, its last or in between.
 test "wherever text goes from, a sheet says PAGE OMITTED just if it has nothing else to say" {
   var script = locked([[53, 1], [1, 1, 1]])
-  first = each(cutting(2), omitting("1"), rewriting(2, "b", 55))
+  first = each(cutting(2), omitting("1"), rewriting(2, block("b", 55)))
   rest = [4, 5, 6].map(id => {
     height = each(0, 1, 52, 55, 109)
-    if height == 0 { cutting(id) } else { rewriting(id, "b", height) }
+    if height == 0 { cutting(id) } else { rewriting(id, block("b", height)) }
   })
 
   _ = merge(edit script, 0, [first] + rest)
@@ -99,14 +93,18 @@ test "wherever text goes from, a sheet says PAGE OMITTED just if it has nothing 
 test "insertions at one place are all kept, even after a paragraph that was cut" {
   var script = two_pages()
   _ = merge(edit script, 0, [cutting(1)])
-  expect merge(edit script, 0, [inserting(1, "b")]) == [:merged([6])]
-  expect merge(edit script, 0, [inserting(1, "c")]) == [:merged([7])]
+  expect merge(edit script, 0, [inserting(1, [block("b", 1)])]) == [:merged([6])]
+  expect merge(edit script, 0, [inserting(1, [block("c", 1)])]) == [:merged([7])]
   expect script.order == [0, 1, 7, 6, 2, 3, 4, 5]
 }
 
 test "extra text spills on to lettered pages, and the next locked page isn't touched" {
   var script = two_pages()
-  _ = merge(edit script, 0, [rewriting(1, "b", 20), inserting(3, "c"), rewriting(2, "d", 40)])
+  _ = merge(edit script, 0, [
+    rewriting(1, block("b", 20)),
+    inserting(3, [block("c", 1)]),
+    rewriting(2, block("d", 40)),
+  ])
   printed = script.print_touched_pages()
   expect printed.keys() == [1] and printed[1].map(sheet => sheet.size) == [22, 40, 49]
 }
@@ -127,28 +125,27 @@ test "a locked page that loses all of its text stays, as a placeholder" {
 
 test "a change that makes no sense is refused" {
   var script = two_pages()
-  heading = Content { kind: :heading, text: "EXT. SHORE" }
   expect merge(edit script, 1, [cutting(1)]) fails Refused { reason: :unknown_revision, at: none }
   expect merge(edit script, 0, [cutting(6)]) fails Refused { reason: :unknown_paragraph, at: 0 }
   expect merge(edit script, 0, [cutting(0)]) fails Refused { reason: :heading_cut, at: 0 }
-  expect merge(edit script, 0, [rewriting(0, "b", 1)]) fails Refused { reason: :wrong_kind, at: 0 }
-  expect merge(edit script, 0, [
-    :rewrite(Rewrite { paragraph: 1, content: heading }),
-  ]) fails Refused { reason: :wrong_kind, at: 0 }
-  expect merge(edit script, 0, [rewriting(1, "b", 1), cutting(1)]) fails Refused {
+  expect merge(edit script, 0, [rewriting(0, block("b", 1))]) fails Refused {
+    reason: :wrong_kind,
+    at: 0,
+  }
+
+  expect merge(edit script, 0, [rewriting(1, heading("EXT. SHORE"))]) fails Refused {
+    reason: :wrong_kind,
+    at: 0,
+  }
+
+  expect merge(edit script, 0, [rewriting(1, block("b", 1)), cutting(1)]) fails Refused {
     reason: :changed_twice,
     at: 1,
   }
 }
 
-fn adding(after: Str) -> Change {
-  :add_scene(AddScene {
-    after,
-    scene: NewScene { heading: "EXT. PIER", paragraphs: [action("n", 1)] },
-  })
-}
-
-fn omitting(scene: Str) -> Change { :omit_scene(OmitScene { scene }) }
+// The scene takes two ids: its heading's and an action's.
+fn adding_pier(after: Str) -> Change { adding_scene(after, paragraphs: [block("n", 1)]) }
 
 // Returns the page and the number of each scene, in reading order.
 fn headings(script: Script) -> Text {
@@ -158,23 +155,28 @@ fn headings(script: Script) -> Text {
 
 test "a new scene takes a lettered number, on the page where the one before it ends" {
   var script = locked([[40, 40], [5]])
-  _ = merge(edit script, 0, [adding("1"), adding("start"), adding("2")])
-  _ = merge(edit script, 0, [adding("1")])
+  _ = merge(edit script, 0, [adding_pier("1"), adding_pier("start"), adding_pier("2")])
+  _ = merge(edit script, 0, [adding_pier("1")])
   expect headings(script) == "1:A1 1:1 2:A1A 2:1A 2:2 2:2A"
-  expect merge(edit script, 0, [adding("3")]) fails Refused { reason: :unknown_scene, at: 0 }
+  expect merge(edit script, 0, [adding_pier("3")]) fails Refused { reason: :unknown_scene, at: 0 }
 }
 
 // Paragraph 6 and scene 1A are the edit's own, so these places are also inside each other's runs.
 fn additions() -> List<Change> {
-  [inserting(1, "b"), inserting(3, "b"), inserting(6, "b"), inserting(7, "b"), inserting(8, "b")]
-    + ["start", "1", "1A", "2"].map(after => adding(after))
+  [
+    inserting(1, [block("b", 1)]),
+    inserting(3, [block("b", 1)]),
+    inserting(6, [block("b", 1)]),
+    inserting(7, [block("b", 1)]),
+    inserting(8, [block("b", 1)]),
+  ] + ["start", "1", "1A", "2"].map(after => adding_pier(after))
 }
 
 type Addition = Size where it < 9
 
 test "whatever one edit adds at one place reads in the order sent" (picks: List<Addition>) {
   var script = two_pages()
-  changes = [inserting(3, "b"), adding("1")] + picks.map(pick => additions()[pick])
+  changes = [inserting(3, [block("b", 1)]), adding_pier("1")] + picks.map(pick => additions()[pick])
   outcomes = merge(edit script, 0, changes)
   for addition in additions() {
     var sent = List<Size>()
@@ -189,24 +191,33 @@ test "whatever one edit adds at one place reads in the order sent" (picks: List<
 
 test "a later addition directly follows the one before it, ahead of what was put after that" {
   var script = two_pages()
-  _ = merge(edit script, 0, [inserting(1, "b"), inserting(6, "c"), inserting(1, "d")])
+  _ = merge(edit script, 0, [
+    inserting(1, [block("b", 1)]),
+    inserting(6, [block("c", 1)]),
+    inserting(1, [block("d", 1)]),
+  ])
   expect script.order == [0, 1, 6, 8, 7, 2, 3, 4, 5]
 
   // Paragraph 13 joins scene 1A, so the next scene comes after it.
-  _ = merge(edit script, 1, [adding("1"), adding("1A"), inserting(10, "e"), adding("1")])
+  _ = merge(edit script, 1, [
+    adding_pier("1"),
+    adding_pier("1A"),
+    inserting(10, [block("e", 1)]),
+    adding_pier("1"),
+  ])
   expect headings(script) == "1:1 1:1A 1:A1B 1:1B 2:2"
   expect script.order[7..] == [9, 10, 13, 14, 15, 11, 12, 4, 5]
 }
 
 test "an omitted scene keeps a placeholder, and its number isn't used again" {
   var script = two_pages()
-  _ = merge(edit script, 0, [adding("2")])
+  _ = merge(edit script, 0, [adding_pier("2")])
   _ = merge(edit script, 1, [omitting("2"), omitting("2A")])
   lines = script.print_touched_pages()[2][0].filter(line => not line.is_spacing())
   expect lines.map(line => "{line.scene else ""} {line.text} {line.changed_in}")
     == ["2 OMITTED 2", "2A OMITTED 2"]
 
-  _ = merge(edit script, 2, [adding("2"), adding("2A")])
+  _ = merge(edit script, 2, [adding_pier("2"), adding_pier("2A")])
   expect headings(script) == "1:1 2:2 2:A2A 2:2A 2:2B"
 }
 
@@ -218,7 +229,7 @@ test "an omitted scene keeps every page that it was on" {
 }
 
 test "omitting a scene clashes with work on it, whichever comes first" {
-  work = each(rewriting(1, "b", 1), inserting(1, "b"))
+  work = each(rewriting(1, block("b", 1)), inserting(1, [block("b", 1)]))
   var script = two_pages()
   _ = merge(edit script, 0, [work])
   expect merge(edit script, 0, [omitting("1")]) == [:clashed]
@@ -232,7 +243,7 @@ test "omitting a scene clashes with work on it, whichever comes first" {
 
 test "a heading stays with its scene's text when the first paragraph is cut" {
   var script = locked([[44], [1, 3]])
-  _ = merge(edit script, 0, [cutting(3), rewriting(4, "b", 8)])
+  _ = merge(edit script, 0, [cutting(3), rewriting(4, block("b", 8))])
   expect script.print_touched_pages()[1].map(sheet => sheet.size) == [46, 12]
 }
 
@@ -243,14 +254,12 @@ test "no sheet ends with a heading whose scene goes on" (paragraphs: [(Height, B
   var script = locked([[1], []])
   for (height, is_cut) in paragraphs {
     id = script.paragraphs.size
-    _ = merge(edit script, 0, [
-      :insert(Insert { after: id - 1, paragraphs: [action("b", height)] }),
-    ])
+    _ = merge(edit script, 0, [inserting(id - 1, [block("b", height)])])
     if is_cut { _ = merge(edit script, script.revision, [cutting(id)]) }
   }
 
   for above in 2..=55 {
-    _ = merge(edit script, script.revision, [rewriting(1, "a", above)])
+    _ = merge(edit script, script.revision, [rewriting(1, block("a", above))])
     for sheet in script.print_touched_pages()[1] {
       ends_with_heading = sheet.last_where(line => not line.text.is_empty())?.scene is not none
       expect not ends_with_heading or paragraphs.all(((_, is_cut)) => is_cut)

@@ -1,4 +1,4 @@
-fn action(text: Words) -> Content { Content { kind: :action, text } }
+import ./samples { action }
 
 test "each kind of paragraph has its own margins" {
   speech = Content {
