@@ -19,6 +19,7 @@ import ./samples {
   action, adding_scene, block, cutting, heading, inserting, omitting, rewriting, speech,
 }
 import ./script { NewScene, Passage }
+import ./server_tests/uploads
 import ./set_model { SetModel }
 import ./sets { Released, SetPages, SetReplacements, SetView, Sets, SheetView }
 import ./sheets { Line }
@@ -50,24 +51,8 @@ fn hire(coordinator: TestClient, path: Str, name: Str, role: Str) -> TestClient 
   client
 }
 
-// Scene 1 fills page 1, with paragraphs 0 to 3, of which 1 and 2 are speeches. Scene 2 is on page
-// 2, with paragraphs 4 and 5.
-fn draft(name: Str) -> Text {
-  scenes = [
-    NewScene {
-      heading: "INT. HUT - DAY",
-      paragraphs: [speech("Is that {name}?"), speech("Come in."), block("a", 47)],
-    },
-    NewScene { heading: "EXT. SHORE - NIGHT", paragraphs: [speech("Goodbye, {name}.")] },
-  ]
-
-  json.object().put("title", "{name}'s Tide").put("scenes", scenes).finish()
-}
-
-// `name` goes into every name and text, which is how the access test recognizes a leak.
-fn start_production(name: Str) -> Production { produce(name, draft(name)) }
-
-fn produce(name: Str, upload: Str, create_key: Str? = none) -> Production {
+// `name` is the coordinator's, and begins the others' names.
+fn produce(upload: Str, name: Str = "cora", create_key: Str? = none) -> Production {
   coordinator = sign_up(name)
   uploader = if create_key is some(key) {
     coordinator.with_header("Create-Key", key)
@@ -102,7 +87,7 @@ fn Production.replacements(self, held: Int) -> Reply {
 
 test "a new script is locked as revision 0" with scenarios {
   with_server(() => {
-    film = start_production("cora")
+    film = produce(uploads.two_pages())
     shown = film.writer.get(film.path)
     expect shown.int_at("revision") == 0 and shown.text_at("scenes.1.number") == "2"
     expect shown.int_at("scenes.0.paragraphs.3.page") == 1
@@ -114,7 +99,7 @@ test "a new script is locked as revision 0" with scenarios {
 
 test "the crew gets the locked pages, and nothing to swap" with scenarios {
   with_server(() => {
-    film = start_production("cora")
+    film = produce(uploads.two_pages())
     printed = film.grip.get("{film.path}/pages")
     expect printed.int_at("pages.size") == 2 and printed.int_at("pages.0.lines.size") == 55
     expect printed.json_at("pages.1.lines.0")
@@ -137,8 +122,7 @@ test "a script is refused if it has no scenes, too many, or a heading inside one
     expect cora.post("/scripts", "\{\"title\":\"Tide\",\"scenes\":{nested}}").status() == 400
 
     scenes = List.filled(2_001, NewScene { heading: "INT. HUT" })
-    sprawling = json.object().put("title", "Tide").put("scenes", scenes).finish()
-    expect cora.post("/scripts", sprawling).text_at("error") == "script_too_large"
+    expect cora.post("/scripts", uploads.of(scenes)).text_at("error") == "script_too_large"
     expect cora.get("/scripts").int_at("scripts.size") == 0
   })
 }
@@ -152,7 +136,7 @@ fn with_keyed_server(scenario: fn()) {
 // Sends a Create-Key header for each of these. It's written out by hand, since a TestClient can't
 // send two, or an empty one.
 fn upload_with_keys(client: TestClient, keys: [Str]) -> Reply {
-  body = short_draft()
+  body = uploads.two_scenes()
   var head = "POST /scripts HTTP/1.1\r\nHost: 127.0.0.1\r\nConnection: close\r\n"
   head.add("Content-Type: application/json\r\nContent-Length: {body.size}\r\n")
   for (name, value) in client.headers { head.add("{name}: {value}\r\n") }
@@ -180,7 +164,7 @@ test "with CREATE_KEY set, an upload without exactly that key saves nothing" wit
 
 test "the key lets a member upload, and no other route needs it" with scenarios {
   with_keyed_server(() => {
-    film = produce("cora", short_draft(), create_key: office_key)
+    film = produce(uploads.two_scenes(), create_key: office_key)
     expect film.send(film.writer, 0, [rewriting(1, speech("Hello."))]).int_at("revision") == 1
     clash = film.clash(film.writer, rewriting(1, speech("Go away.")))
     expect film.coordinator.post("{clash}/accept", `{"base":1}`).status() == 200
@@ -196,10 +180,10 @@ test "a retry needs the key too, and it's never in a reply, the log or the data"
     holder = cora.with_header("Create-Key", office_key)
     replies = [
       holder.post("/scripts", "nonsense"),
-      holder.post("/scripts", short_draft()),
-      holder.post("/scripts", short_draft()),
-      cora.post("/scripts", short_draft()),
-      cora.with_header("Create-Key", "{office_key}!").post("/scripts", short_draft()),
+      holder.post("/scripts", uploads.two_scenes()),
+      holder.post("/scripts", uploads.two_scenes()),
+      cora.post("/scripts", uploads.two_scenes()),
+      cora.with_header("Create-Key", "{office_key}!").post("/scripts", uploads.two_scenes()),
     ]
 
     expect replies.map(reply => reply.status()) == [400, 201, 201, 403, 403]
@@ -227,7 +211,7 @@ test "the server doesn't start with a CREATE_KEY that's empty, or that nobody co
 
 test "a script is only listed for its crew" with scenarios {
   with_server(() => {
-    film = start_production("cora")
+    film = produce(uploads.two_pages())
     expect film.grip.get("/scripts").text_at("scripts.0.title") == "cora's Tide"
     expect film.grip.get("/scripts").text_at("scripts.0.role") == "crew"
     expect film.grip.get("{film.path}/crew").int_at("crew.size") == 4
@@ -241,7 +225,7 @@ test "a script is only listed for its crew" with scenarios {
 
 test "only a coordinator appoints people, and the last one can't step down" with scenarios {
   with_server(() => {
-    film = start_production("cora")
+    film = produce(uploads.two_pages())
     crew = "{film.path}/crew"
     expect film.writer.post(crew, appointment("cora-writer", "coordinator")).status() == 403
     expect film.coordinator.post(crew, appointment("nobody", "crew")).status() == 422
@@ -266,7 +250,7 @@ fn enter(route: Str, name: Str) -> Reply {
 
 test "a member who's named by an email address is appointed by their id" with scenarios {
   with_server(() => {
-    film = start_production("cora")
+    film = produce(uploads.two_pages())
     (crew, pages) = ("{film.path}/crew", "{film.path}/pages")
     joined = enter("/join", "kim@example.com")
     (kim, id) = (as_user("kim").with_login(joined), joined.text_at("id"))
@@ -291,7 +275,7 @@ test "a member who's named by an email address is appointed by their id" with sc
 
 test "an appointment needs either a name or an id that someone has" with scenarios {
   with_server(() => {
-    film = start_production("cora")
+    film = produce(uploads.two_pages())
     (crew, id) = ("{film.path}/crew", enter("/join", "@kim").text_at("id"))
     for unknown in ["nobody", "@kim", "", "m".repeat(60_000)] {
       expect refusal(film.coordinator.post(crew, appointment_by_id(unknown, "crew")))
@@ -315,7 +299,7 @@ test "any member can be appointed, and an address never puts its holder on a scr
     with scenarios {
   set_time_limit(120s)
   with_server(() => {
-    film = produce("cora", one_scene())
+    film = produce(uploads.one_scene())
     (crew, letters) = ("{film.path}/crew", ["k", "É", "@", "＠", ".", " "])
     pairs = letters.flat_map(first => letters.map(second => "{first}{second}"))
     for name in pairs.flat_map(pair => letters.map(third => "{pair}{third}")) {
@@ -336,7 +320,7 @@ test "any member can be appointed, and an address never puts its holder on a scr
 
 test "a longer speech spills on to page 1A, which is withdrawn when it's cut" with scenarios {
   with_server(() => {
-    film = start_production("cora")
+    film = produce(uploads.two_pages())
     sent = film.send(film.writer, 0, [
       rewriting(2, speech("Come in, and shut the door before the rain does.")),
     ])
@@ -361,7 +345,7 @@ fn texts_and_marks(page: PageView) -> List<(Text, Int)> {
 test "a lettered page whose text is all cut says PAGE OMITTED, until it's withdrawn"
     with scenarios {
   with_server(() => {
-    film = produce("cora", short_draft(first_height: 53))
+    film = produce(uploads.two_scenes(first_height: 53))
     _ = film.send(film.writer, 0, [inserting(1, [action("Rain.")])])
     _ = film.send(film.writer, 1, [cutting(4)])
     emptied = json.decode<Replacements>(film.replacements(1).body)
@@ -378,7 +362,7 @@ test "a lettered page whose text is all cut says PAGE OMITTED, until it's withdr
 
 test "pages print as text, with scene numbers and marks in the margins" with scenarios {
   with_server(() => {
-    film = start_production("cora")
+    film = produce(uploads.two_pages())
     _ = film.send(film.writer, 0, [rewriting(5, speech("Good night."))])
     page_2 = """
             Revision 1                                                 2.
@@ -401,13 +385,13 @@ fn direction_marks() -> List<Text> { ["\u{200e}", "\u{200f}", "\u{61c}"] }
 test "an upload keeps a direction mark as it was sent" with scenarios {
   with_server(() => {
     text = "שלום{each(direction_marks())}!"
-    upload = one_scene().replace("One.", text)
+    upload = uploads.one_scene().replace("One.", text)
     expect sign_up("rex").post("/scripts", upload).status() == 201
 
-    film = produce("cora", upload)
+    film = produce(upload)
     kill()
     start([])
-    expect film.first_speech() == text and film.printed_lines()[2].text == text
+    expect film.opening_text() == text and film.printed_lines()[2].text == text
     expect film.grip.get("{film.path}/pages?format=text").body.contains("      {text}\n")
   })
 }
@@ -415,7 +399,7 @@ test "an upload keeps a direction mark as it was sent" with scenarios {
 test "a direction mark takes no column, in any text of an edit or an accepted clash"
     with scenarios {
   with_server(() => {
-    (film, mark) = (produce("cora", one_scene()), each(direction_marks()))
+    (film, mark) = (produce(uploads.one_scene()), each(direction_marks()))
     full = "{"a".repeat(29)}{mark} {"b".repeat(30)}"
     aside = Content {
       kind: :dialogue,
@@ -437,7 +421,7 @@ test "a direction mark takes no column, in any text of an edit or an accepted cl
     clash = film.clash(film.writer, rewriting(1, action("Uno.{mark}")))
     blend = json.object().put("base", 1).put("content", action("{mark}Eins.")).finish()
     expect film.coordinator.post("{clash}/accept", blend).status() == 200
-    expect film.first_speech() == "{mark}Eins."
+    expect film.opening_text() == "{mark}Eins."
   })
 }
 
@@ -446,14 +430,14 @@ test "a text of only direction marks and spaces is refused, and so are other dir
   with_server(() => {
     cora = sign_up("cora")
     for text in ["\u{200f}", "\u{200f} \u{200e}", "a\u{202e}b"] {
-      expect cora.post("/scripts", one_scene().replace("One.", text)).status() == 400
+      expect cora.post("/scripts", uploads.one_scene().replace("One.", text)).status() == 400
     }
   })
 }
 
 test "writers change the text, and assistant directors the scenes" with scenarios {
   with_server(() => {
-    film = start_production("cora")
+    film = produce(uploads.two_pages())
     adding = adding_scene("1")
     insertion = inserting(1, [speech("Wait.")])
     for change in [adding, omitting("2")] {
@@ -469,17 +453,6 @@ test "writers change the text, and assistant directors the scenes" with scenario
     expect film.send(film.writer, 0, [insertion]).json_at("changes.0.paragraphs") == "[7]"
     expect film.grip.get(film.path).json_at("scenes.2.omitted") == "true"
   })
-}
-
-// Two scenes, each with a heading and an action: paragraphs 0 and 1, and then 2 and 3. They take a
-// line each, apart from paragraph 1.
-fn short_draft(first_height: Size = 1) -> Text {
-  scenes = [
-    NewScene { heading: "INT. HUT - DAY", paragraphs: [block("a", first_height)] },
-    NewScene { heading: "EXT. SHORE - NIGHT", paragraphs: [action("Waves.")] },
-  ]
-
-  json.object().put("title", "Tide").put("scenes", scenes).finish()
 }
 
 // Returns the scene numbers on the edit's receipt.
@@ -498,7 +471,7 @@ fn Production.printed_scenes(self) -> Text {
 
 test "scenes that one edit adds after the same scene read in the order sent" with scenarios {
   with_server(() => {
-    film = produce("cora", short_draft())
+    film = produce(uploads.two_scenes())
     first = ["FIRST", "SECOND", "THIRD"].map(text => adding_scene("1", text))
     expect film.add_scenes(0, first) == "1A 1B 1C"
     expect film.printed_scenes() == "1 1A 1B 1C 2"
@@ -511,7 +484,7 @@ test "scenes that one edit adds after the same scene read in the order sent" wit
 
 test "scenes that one edit adds at the start read in the order sent" with scenarios {
   with_server(() => {
-    film = produce("cora", short_draft())
+    film = produce(uploads.two_scenes())
     changes = ["start", "2", "start"].map(after => adding_scene(after))
     expect film.add_scenes(0, changes) == "A1 2A B1"
     expect film.printed_scenes() == "A1 B1 1 2 2A"
@@ -520,7 +493,7 @@ test "scenes that one edit adds at the start read in the order sent" with scenar
 
 test "what one edit inserts after the same paragraph reads in the order sent" with scenarios {
   with_server(() => {
-    film = produce("cora", short_draft())
+    film = produce(uploads.two_scenes())
     _ = film.send(film.writer, 0, [
       inserting(1, [action("One."), action("Two.")]),
       rewriting(3, action("Gulls.")),
@@ -535,7 +508,7 @@ test "what one edit inserts after the same paragraph reads in the order sent" wi
 
 test "edits that add at one place at the same time each keep their order" with scenarios {
   with_server(() => {
-    film = produce("cora", short_draft())
+    film = produce(uploads.two_scenes())
     changes = ["One.", "Two."].map(text => inserting(1, [action(text)]))
     _ = simulate(only: [], () => tasks.map_index(2, _ => film.send(film.writer, 0, changes)))
     expect film.printed_lines().filter_map(line => line.paragraph) == [0, 1, 6, 7, 4, 5, 2, 3]
@@ -545,7 +518,7 @@ test "edits that add at one place at the same time each keep their order" with s
 // The access test can't make up every type of change by itself.
 test "another production's coordinator can send no type of change" with scenarios {
   with_server(() => {
-    (film, rival) = (start_production("cora"), start_production("rex"))
+    (film, rival) = (produce(uploads.two_pages()), produce(uploads.two_pages("rex"), "rex"))
     changes: List<Change> = [
       rewriting(1, speech("Hello.")),
       inserting(1, [speech("Wait.")]),
@@ -564,7 +537,7 @@ test "another production's coordinator can send no type of change" with scenario
 
 test "an edit with a bad change saves nothing, and the reply says which it is" with scenarios {
   with_server(() => {
-    film = start_production("cora")
+    film = produce(uploads.two_pages())
     refused =
       film.send(film.writer, 0, [rewriting(1, speech("Hello.")), rewriting(99, speech("Hello."))])
     expect refused.status() == 422 and refused.text_at("error") == "unknown_paragraph"
@@ -580,14 +553,14 @@ fn Production.clash(self, editor: TestClient, change: Change) -> Text {
   "{@path}/clashes/{@send(editor, 0, [change]).text_at("changes.0.clash")}"
 }
 
-// What paragraph 1 says now.
-fn Production.first_speech(self) -> Text {
+// What the paragraph under the first heading says now.
+fn Production.opening_text(self) -> Text {
   @grip.get(@path).text_at("scenes.0.paragraphs.1.content.text")
 }
 
 test "a clashing rewrite waits for the coordinator, who can accept it once" with scenarios {
   with_server(() => {
-    film = start_production("cora")
+    film = produce(uploads.two_pages())
     _ = film.send(film.writer, 0, [rewriting(1, speech("Who's there?"))])
     clash = film.clash(film.writer, rewriting(1, speech("Go away.")))
     expect film.replacements(1).json_at("insert") == "[]"
@@ -602,7 +575,7 @@ test "a clashing rewrite waits for the coordinator, who can accept it once" with
     }
 
     expect film.coordinator.post("{clash}/accept", `{"base":1}`).int_at("revision") == 2
-    expect film.first_speech() == "Go away." and film.replacements(1).contains("Go away.")
+    expect film.opening_text() == "Go away." and film.replacements(1).contains("Go away.")
     expect film.coordinator.post("{clash}/reject", "").text_at("error") == "already_settled"
     expect film.writer.get("{film.path}/clashes").int_at("clashes.size") == 0
     expect film.writer.get("{film.path}/clashes?status=accepted").int_at("clashes.size") == 1
@@ -612,7 +585,7 @@ test "a clashing rewrite waits for the coordinator, who can accept it once" with
 test "the coordinator can reword a rewrite, but not over text that they haven't seen"
     with scenarios {
   with_server(() => {
-    film = start_production("cora")
+    film = produce(uploads.two_pages())
     _ = film.send(film.writer, 0, [rewriting(1, speech("Who's there?"))])
     clash = film.clash(film.writer, rewriting(1, speech("Go away.")))
     _ = film.send(film.writer, 1, [rewriting(1, speech("Who is it?"))])
@@ -620,14 +593,14 @@ test "the coordinator can reword a rewrite, but not over text that they haven't 
 
     blend = json.object().put("base", 2).put("content", speech("Who is it? Go away.")).finish()
     expect film.coordinator.post("{clash}/accept", blend).status() == 200
-    expect film.first_speech() == "Who is it? Go away."
+    expect film.opening_text() == "Who is it? Go away."
   })
 }
 
 test "a rewrite in a scene that's since been omitted is kept, but can't be accepted"
     with scenarios {
   with_server(() => {
-    film = start_production("cora")
+    film = produce(uploads.two_pages())
     _ = film.send(film.writer, 0, [rewriting(1, speech("Who's there?"))])
     omission = film.clash(film.director, omitting("1"))
     expect film.coordinator.get("{film.path}/clashes").int_at("clashes.0.current.size") == 4
@@ -643,7 +616,7 @@ test "a rewrite in a scene that's since been omitted is kept, but can't be accep
 test "settling a clash makes room for another to wait" with scenarios {
   set_time_limit(120s)
   with_server(() => {
-    film = start_production("cora")
+    film = produce(uploads.two_pages())
     _ = film.send(film.writer, 0, [rewriting(1, speech("Who's there?"))])
     flood = List.filled(500, rewriting(1, speech("Go away.")))
     for _ in 0..20 { expect film.send(film.writer, 0, flood).status() == 200 }
@@ -662,7 +635,7 @@ test "settling a clash makes room for another to wait" with scenarios {
 test "ten of the largest changes can wait, and all are kept once they're settled" with scenarios {
   set_time_limit(120s)
   with_server(() => {
-    film = start_production("cora")
+    film = produce(uploads.two_pages())
     _ = film.send(film.director, 0, [omitting("1")])
     largest = inserting(1, List.filled(99, speech("a".repeat(10_000))))
     clashes = List.filled_by(10, _ => film.clash(film.writer, largest))
@@ -693,7 +666,7 @@ test "every rejected clash is kept with its text, and takes no room from waiting
     with scenarios {
   set_time_limit(120s)
   with_server(() => {
-    film = produce("cora", short_draft())
+    film = produce(uploads.two_scenes())
     _ = film.send(film.director, 0, [omitting("2")])
     large = inserting(3, List.filled(100, action("a".repeat(9_000))))
     clashes = List.filled_by(12, _ => {
@@ -721,7 +694,7 @@ test "every rejected clash is kept with its text, and takes no room from waiting
 // With `only: []` there are no faults, and just the order of the server's tasks changes.
 test "of two rewrites at the same time, one merges and the other waits" with scenarios {
   with_server(() => {
-    film = start_production("cora")
+    film = produce(uploads.two_pages())
     (editors, texts) = ([film.writer, film.coordinator], ["Who's there?", "Go away."])
     replies = simulate(only: [], () => tasks.map_index(2, i => {
       film.send(editors[i], 0, [
@@ -732,7 +705,7 @@ test "of two rewrites at the same time, one merges and the other waits" with sce
 
     statuses = replies.map(reply => reply.text_at("changes.0.status"))
     winner = statuses.find("merged") else panic("neither merged")
-    expect statuses[1 - winner] == "waiting" and film.first_speech() == texts[winner]
+    expect statuses[1 - winner] == "waiting" and film.opening_text() == texts[winner]
     expect replies.all(reply => reply.text_at("changes.1.status") == "merged")
     expect film.writer.get("{film.path}/clashes").text_at("clashes.0.change.content.text")
       == texts[1 - winner]
@@ -741,7 +714,7 @@ test "of two rewrites at the same time, one merges and the other waits" with sce
 
 test "scenes added at the same time get different numbers, as a reader keeps up" with scenarios {
   with_server(() => {
-    film = start_production("cora")
+    film = produce(uploads.two_pages())
     held = whole_copy(film.grip, film.path)
     adding = adding_scene("1")
     replies = simulate(only: [], () => tasks.map_index(3, i => {
@@ -758,7 +731,7 @@ test "scenes added at the same time get different numbers, as a reader keeps up"
 test "when a clash is accepted and rejected at the same time, only one decision counts"
     with scenarios {
   with_server(() => {
-    film = start_production("cora")
+    film = produce(uploads.two_pages())
     _ = film.send(film.writer, 0, [rewriting(1, speech("Who's there?"))])
     clash = film.clash(film.writer, rewriting(1, speech("Go away.")))
     statuses = simulate(only: [], () => tasks.map_index(2, i => {
@@ -766,7 +739,7 @@ test "when a clash is accepted and rejected at the same time, only one decision 
     }))
 
     expect statuses.sorted() == [200, 409]
-    expect film.first_speech() == if statuses[0] == 200 { "Go away." } else { "Who's there?" }
+    expect film.opening_text() == if statuses[0] == 200 { "Go away." } else { "Who's there?" }
   })
 }
 
@@ -781,7 +754,7 @@ fn Production.send_take(self, take_number: Int) -> Reply {
 test "whatever fails, an acknowledged edit is kept and a retry doesn't repeat it" with scenarios {
   set_time_limit(5m)
   with_server(() => {
-    film = start_production("cora")
+    film = produce(uploads.two_pages())
     held = whole_copy(film.grip, film.path)
     replies = simulate(() => tasks.map_index(2, i => film.send_take(i)))
     for i, reply in replies {
@@ -793,16 +766,6 @@ test "whatever fails, an acknowledged edit is kept and a retry doesn't repeat it
     expect film.writer.get("{film.path}/clashes").int_at("clashes.size") == 1
     expect swapped(film.grip, film.path, 0, held) == whole_copy(film.grip, film.path)
   })
-}
-
-// Three scenes that each fill a page. Their last lines are paragraphs 2, 5 and 8.
-fn tide(title: Str = "Tide") -> Production {
-  scenes = ["One.", "Two.", "Three."].map(text => NewScene {
-    heading: "INT. HUT - DAY",
-    paragraphs: [block("a", 51), action(text)],
-  })
-
-  produce("cora", json.object().put("title", title).put("scenes", scenes).finish())
 }
 
 fn Production.revision(self) -> Int { @writer.get("/scripts").int_at("scripts.0.revision") }
@@ -856,7 +819,7 @@ fn refusal(reply: Reply) -> Text { "{reply.status()} {reply.text_at("error")}" }
 
 test "the first set issues every sheet" with scenarios {
   with_server(() => {
-    film = tide()
+    film = produce(uploads.three_pages())
     film.revise([rewriting(2, action("Uno."))])
     expect film.grip.get("{film.path}/sets").body == `{"sets":[]}`
     expect film.grip.get("{film.path}/sets/latest/pages").status() == 404
@@ -873,7 +836,7 @@ test "the first set issues every sheet" with scenarios {
 test "once a script has a set, the crew can't read its draft, and its editors still can"
     with scenarios {
   with_server(() => {
-    film = tide()
+    film = produce(uploads.three_pages())
     film.revise([rewriting(2, action("Uno."))])
     drafts =
       ["", "/pages", "/pages?format=text", "/replacements?held=0"].map(route => film.path + route)
@@ -892,7 +855,7 @@ test "once a script has a set, the crew can't read its draft, and its editors st
     expect whole_copy(film.writer, film.path)[0].lines[54].changed_in == 1
 
     // Its crew can still read another script that has no set.
-    other = "/scripts/{film.coordinator.post("/scripts", short_draft()).text_at("id")}"
+    other = "/scripts/{film.coordinator.post("/scripts", uploads.two_scenes()).text_at("id")}"
     _ = film.coordinator.post("{other}/crew", appointment("cora-grip", "crew"))
     expect film.grip.get(other).status() == 200
 
@@ -903,7 +866,7 @@ test "once a script has a set, the crew can't read its draft, and its editors st
 
 test "a stranger gets 404 from every route for sets" with scenarios {
   with_server(() => {
-    (film, rival) = (tide(), start_production("rex"))
+    (film, rival) = (produce(uploads.three_pages()), produce(uploads.two_pages("rex"), "rex"))
     _ = film.release()
     for route in ["sets", "sets/0/pages", "sets/latest/pages", "sets/0/replacements?held=0"] {
       expect film.grip.get("{film.path}/{route}").status() == 200
@@ -916,7 +879,7 @@ test "a stranger gets 404 from every route for sets" with scenarios {
 
 test "a set that doesn't exist is a 404, and one that's held can't be a later one" with scenarios {
   with_server(() => {
-    film = tide()
+    film = produce(uploads.three_pages())
     _ = film.release()
     for set in ["1", "-1", "White", "0.0", "99999999999999999999"] {
       expect film.grip.get("{film.path}/sets/{set}/pages").status() == 404
@@ -952,7 +915,7 @@ fn Production.release_pink(self) {
 test "each set issues the sheets that changed, and the earlier sets stay as they were"
     with scenarios {
   with_server(() => {
-    film = tide()
+    film = produce(uploads.three_pages())
     film.release_white_and_blue()
     expect film.marked_sheets() == ["1 Blue [Uno.]1", "2 White", "2A Blue [More.]1", "3 White"]
     expect film.grip.get("{film.path}/sets/1/pages").json_at("pages.2")
@@ -1004,7 +967,7 @@ fn Production.printed_marks(self) -> List<Text> {
 test "a set prints with colours and dates, and tells its own marks from earlier sets'"
     with scenarios {
   with_server(() => {
-    film = tide()
+    film = produce(uploads.three_pages())
     film.release_white_and_blue()
     expect film.printed_marks() == [
       "Blue 2027-01-08 1. | Uno. *",
@@ -1048,7 +1011,9 @@ test "a set prints with colours and dates, and tells its own marks from earlier 
 
 test "a title can't add a line or a page to a cover" with scenarios {
   with_server(() => {
-    film = tide("Marée\r\nRemove: 3\u{c}a\tb\u{1b}c\u{85}d\u{2028}e\u{0}f\u{200f}g")
+    film = produce(
+      uploads.three_pages("Marée\r\nRemove: 3\u{c}a\tb\u{1b}c\u{85}d\u{2028}e\u{0}f\u{200f}g")
+    )
     _ = film.release()
     expect film.printed_set("0/replacements?held=0&format=text")
         .map(it => it.lines()[..2].join("; "))
@@ -1059,7 +1024,7 @@ test "a title can't add a line or a page to a cover" with scenarios {
 test "a line that repeats an older one keeps its mark when it moves into that one's place"
     with scenarios {
   with_server(() => {
-    film = tide()
+    film = produce(uploads.three_pages())
     film.revise([inserting(2, [action("Beat.")])])
     expect film.release() == "0 White: +1 +1A +2 +3"
 
@@ -1080,7 +1045,7 @@ test "a line that repeats an older one keeps its mark when it moves into that on
 
 test "a cut keeps its mark when it moves into an older cut's place" with scenarios {
   with_server(() => {
-    film = produce("cora", one_scene([block("a", 49), action("One."), action("Keep.")]))
+    film = produce(uploads.one_scene([block("a", 49), action("One."), action("Keep.")]))
     film.revise([inserting(3, [action("Two.")])])
     film.revise([cutting(4)])
     _ = film.release()
@@ -1095,7 +1060,7 @@ test "a cut keeps its mark when it moves into an older cut's place" with scenari
 
 // White ends page 1 with paragraph 2, and has only paragraph 3 on 1A. Blue rewrites paragraph 2.
 fn release_white_with_1a_and_blue(second: Str, third: Str, rewritten: Str) -> Production {
-  film = produce("cora", one_scene([block("a", 51), action(second)]))
+  film = produce(uploads.one_scene([block("a", 51), action(second)]))
   film.revise([inserting(2, [action(third)])])
   _ = film.release()
   film.revise([rewriting(2, action(rewritten))])
@@ -1125,7 +1090,7 @@ test "a sheet that already has its marks stays when its lettered page changes" w
 
 test "a cut from a lettered page reissues the sheet that has its mark" with scenarios {
   with_server(() => {
-    film = tide()
+    film = produce(uploads.three_pages())
     _ = film.release()
     film.revise([inserting(2, [action("More."), action("Last.")]), cutting(2)])
     expect film.release() == "1 Blue: -1 +1 +1A"
@@ -1143,7 +1108,7 @@ test "a cut from a lettered page reissues the sheet that has its mark" with scen
 test "a release needs a coordinator, the latest revision, a real date and something new"
     with scenarios {
   with_server(() => {
-    film = tide()
+    film = produce(uploads.three_pages())
     _ = film.release()
     film.revise([rewriting(2, action("Uno."))])
     film.revise([rewriting(2, action("One."))])
@@ -1174,7 +1139,7 @@ test "a release needs a coordinator, the latest revision, a real date and someth
 
 test "a set may have any real date, even one before the last set's" with scenarios {
   with_server(() => {
-    film = tide()
+    film = produce(uploads.three_pages())
     dates = ["9999-12-31", "2028-02-29", "0001-01-01"]
     for date in dates {
       film.revise([rewriting(2, action(date))])
@@ -1189,7 +1154,7 @@ test "a script has 200 sets at most, which take room only for the sheets that th
     with scenarios {
   set_time_limit(120s)
   with_server(() => {
-    film = tide()
+    film = produce(uploads.three_pages())
     _ = film.release()
     for set in 1..200 {
       film.revise([rewriting(2, action("Take {set}."))])
@@ -1210,7 +1175,7 @@ test "a script has 200 sets at most, which take room only for the sheets that th
 test "of two releases and an edit at the same time, at most one set goes out, as it was read"
     with scenarios {
   with_server(() => {
-    film = tide()
+    film = produce(uploads.three_pages())
     _ = film.release()
     film.revise([rewriting(2, action("Uno."))])
     replies = simulate(only: [], () => tasks.map_index(4, i => match i {
@@ -1236,7 +1201,7 @@ test "whatever fails, a set is saved whole or not at all, and a retry doesn't re
     with scenarios {
   set_time_limit(5m)
   with_server(() => {
-    film = tide()
+    film = produce(uploads.three_pages())
     _ = film.release()
     white = film.set_copy("0")
     film.revise([rewriting(2, action("Uno.")), inserting(5, [action("More.")])])
@@ -1250,12 +1215,6 @@ test "whatever fails, a set is saved whole or not at all, and a retry doesn't re
     expect retrying.post("{film.path}/sets", new_set(1)).status() == 201
     expect film.sets().size == 2 and film.marked_sheets() == blue and film.set_copy("0") == white
   })
-}
-
-// One scene, whose heading is paragraph 0.
-fn one_scene(paragraphs: List<Passage> = [action("One.")]) -> Text {
-  scenes = [NewScene { heading: "INT. HUT - DAY", paragraphs }]
-  json.object().put("title", "Tide").put("scenes", scenes).finish()
 }
 
 fn Production.try_rename(self, client: TestClient, title: Str) -> Reply {
@@ -1280,8 +1239,8 @@ fn Production.titles_of_sets(self) -> List<Text> {
 
 test "everyone on a script sees its new title, and another script keeps its own" with scenarios {
   with_server(() => {
-    film = produce("cora", one_scene())
-    other = "/scripts/{film.coordinator.post("/scripts", one_scene()).text_at("id")}"
+    film = produce(uploads.one_scene())
+    other = "/scripts/{film.coordinator.post("/scripts", uploads.one_scene()).text_at("id")}"
     reply = film.try_rename(film.coordinator, "Ebb")
     id = film.path.trim_prefix("/scripts/")
     expect reply.status() == 200
@@ -1303,7 +1262,7 @@ test "everyone on a script sees its new title, and another script keeps its own"
 
 test "any coordinator can rename a script, without the key, and nobody else can" with scenarios {
   with_keyed_server(() => {
-    (film, stranger) = (produce("cora", one_scene(), create_key: office_key), sign_up("rex"))
+    (film, stranger) = (produce(uploads.one_scene(), create_key: office_key), sign_up("rex"))
     for title in ["Ebb", "Tide"] {
       for other in [film.writer, film.director, film.grip] {
         expect refusal(film.try_rename(other, title)) == "403 not_allowed"
@@ -1321,7 +1280,7 @@ test "any coordinator can rename a script, without the key, and nobody else can"
 
 test "a new title has 1 to 500 bytes, and may be the old one" with scenarios {
   with_server(() => {
-    film = produce("cora", one_scene())
+    film = produce(uploads.one_scene())
     for title in ["", "a".repeat(501), "é".repeat(250) + "a"] {
       expect film.try_rename(film.coordinator, title).status() == 400
     }
@@ -1337,7 +1296,7 @@ test "a new title has 1 to 500 bytes, and may be the old one" with scenarios {
 
 test "the later rename wins, and neither changes a page or clashes with an edit" with scenarios {
   with_server(() => {
-    film = produce("cora", one_scene())
+    film = produce(uploads.one_scene())
     held = film.grip.get("{film.path}/pages").body
     film.rename("Ebb")
     film.rename("Flood")
@@ -1355,7 +1314,7 @@ test "the later rename wins, and neither changes a page or clashes with an edit"
 
 test "a rename isn't enough for a release, and shows on the next set's cover" with scenarios {
   with_server(() => {
-    film = produce("cora", one_scene())
+    film = produce(uploads.one_scene())
     _ = film.release("2027-01-07")
     film.rename("Ebb")
     expect refusal(film.try_release(0)) == "409 nothing_to_release" and film.title() == "Ebb"
@@ -1375,7 +1334,7 @@ test "a rename isn't enough for a release, and shows on the next set's cover" wi
 
 test "a new title is listed as it was sent, and printed on one line" with scenarios {
   with_server(() => {
-    film = produce("cora", one_scene())
+    film = produce(uploads.one_scene())
     film.rename("Ebb\nTide")
     _ = film.release()
     expect film.title() == "Ebb\nTide" and film.titles_of_sets() == ["Ebb Tide"]
@@ -1384,7 +1343,7 @@ test "a new title is listed as it was sent, and printed on one line" with scenar
 
 test "a released set reprints as it went out, however often its script is renamed" with scenarios {
   with_server(() => {
-    film = produce("cora", one_scene())
+    film = produce(uploads.one_scene())
     renames: List<List<Text>> = [[], ["Ebb", "Flood"], ["Flood"], ["Tide"], ["Neap"]]
     var covers = List<Text>()
     for set, titles in renames {
@@ -1404,7 +1363,7 @@ test "a released set reprints as it went out, however often its script is rename
 
 test "of two renames, an edit and a release at the same time, none undoes another" with scenarios {
   with_server(() => {
-    film = produce("cora", one_scene())
+    film = produce(uploads.one_scene())
     _ = film.release()
     film.revise([rewriting(1, action("Uno."))])
     second = hire(film.coordinator, film.path, "cleo", "coordinator")
@@ -1430,7 +1389,7 @@ test "whatever fails, an acknowledged rename is kept, and a retry doesn't undo a
     with scenarios {
   set_time_limit(5m)
   with_server(() => {
-    film = produce("cora", one_scene())
+    film = produce(uploads.one_scene())
     _ = film.release()
     retrying = film.coordinator.with_header("Idempotency-Key", "ebb")
     first = simulate(() => film.try_rename(retrying, "Ebb"))
@@ -1451,7 +1410,7 @@ test "a script's editors can have an omitted scene's words back, and add them as
     with scenarios {
   with_server(() => {
     aside = Content { ..speech("Come in."), parenthetical: "quietly" }
-    film = produce("cora", one_scene([action("One."), aside, action("Three.")]))
+    film = produce(uploads.one_scene([action("One."), aside, action("Three.")]))
     _ = film.release()
     film.revise([rewriting(1, action("Uno.")), cutting(3)])
     expect film.send(film.director, 1, [omitting("1")]).int_at("revision") == 2
@@ -1480,7 +1439,7 @@ test "a script's editors can have an omitted scene's words back, and add them as
 
 test "an omission that waits keeps the scene as it read when that was accepted" with scenarios {
   with_server(() => {
-    (film, stranger) = (produce("cora", one_scene()), sign_up("rex"))
+    (film, stranger) = (produce(uploads.one_scene()), sign_up("rex"))
     film.revise([rewriting(1, action("Uno."))])
     clash = film.clash(film.director, omitting("1"))
     expect ["1", "9"].all(scene => film.omitted(film.writer, scene).status() == 404)
@@ -1501,7 +1460,7 @@ test "an omission that waits keeps the scene as it read when that was accepted" 
 test "omitted words count toward no limit, and show nowhere else" with scenarios {
   set_time_limit(120s)
   with_server(() => {
-    film = produce("cora", one_scene())
+    film = produce(uploads.one_scene())
     scene = NewScene {
       heading: "EXT. PIER",
       paragraphs: List.filled(90, action("z".repeat(10_000))),
@@ -1525,7 +1484,7 @@ test "omitted words count toward no limit, and show nowhere else" with scenarios
 test "of a rewrite and an omission at the same time, one waits, and no words are lost"
     with scenarios {
   with_server(() => {
-    film = produce("cora", one_scene())
+    film = produce(uploads.one_scene())
     changes = [rewriting(1, action("Uno.")), omitting("1")]
     replies = simulate(only: [], () => tasks.map_index(2, i => film.send(film.coordinator, 0, [
       changes[i],
@@ -1599,8 +1558,7 @@ test "the server agrees with a plain model, and every older copy catches up" (se
     var author = Author(seed)
     scenes = List.filled_by(5, _ => author.scene(6))
     cora = sign_up("cora")
-    created =
-      cora.post("/scripts", json.object().put("title", "Tide").put("scenes", scenes).finish())
+    created = cora.post("/scripts", uploads.of(scenes))
     path = "/scripts/{created.text_at("id")}"
 
     var both = Comparison { client: cora, path, model: model.start(scenes) }
@@ -1655,7 +1613,7 @@ test "sets agree with a plain model, and any copy swaps to any later one" (seed:
   with_server(() => {
     var author = Author(seed)
     scenes = List.filled_by(4, _ => author.scene(5))
-    film = produce("cora", json.object().put("title", "Tide").put("scenes", scenes).finish())
+    film = produce(uploads.of(scenes))
     var both = Comparison { client: film.coordinator, path: film.path, model: model.start(scenes) }
     var sets = SetModel { title: "Tide" }, earlier = both.model
     for _ in 0..14 {
@@ -1694,7 +1652,7 @@ test "sets agree with a plain model, and any copy swaps to any later one" (seed:
 }
 
 fn set_up_customer(name: Str) -> Customer {
-  film = start_production(name)
+  film = produce(uploads.two_pages(name), name)
   aside = Content { kind: :dialogue, speaker: "MARA", parenthetical: "to {name}", text: "Hush." }
   changes: List<Change> = [
     rewriting(1, aside),
@@ -1755,7 +1713,7 @@ test "each route keeps productions apart" with scenarios {
 
 // It has two sets, and an edit that hasn't been released.
 fn set_up_released_customer(name: Str) -> Customer {
-  film = start_production(name)
+  film = produce(uploads.two_pages(name), name)
   for revision in 0..2 {
     expect film.try_release(revision).status() == 201
     film.revise([rewriting(1, speech("It's {name}, take {revision}."))])
@@ -1788,13 +1746,13 @@ test "each route for sets keeps productions apart" with scenarios {
 test "a stranger can't tell that a script exists" with scenarios {
   set_time_limit(5m)
   two_worlds.run(with_server, worlds => {
-    (cora, rival) = (sign_up("cora"), start_production("rex"))
+    (cora, rival) = (sign_up("cora"), produce(uploads.two_pages("rex"), "rex"))
     cora_id =
       rival.coordinator.post("{rival.path}/crew", appointment("cora", "crew")).text_at("member")
     created = worlds.secretly(
       owner: cora,
       outsiders: [rival.coordinator, anonymous()],
-      () => cora.post("/scripts", draft("cora")),
+      () => cora.post("/scripts", uploads.two_pages()),
     )
 
     _ = rival.coordinator.delete("/scripts/{created.text_at("id")}/crew/{cora_id}")
@@ -1805,7 +1763,7 @@ test "a stranger can't tell that a script exists" with scenarios {
 test "the crew can't tell that a change is waiting" with scenarios {
   set_time_limit(5m)
   two_worlds.run(with_server, worlds => {
-    film = start_production("cora")
+    film = produce(uploads.two_pages())
     _ = film.send(film.writer, 0, [rewriting(1, speech("Who's there?"))])
     _ = worlds.secretly(
       owner: film.writer,
@@ -1821,7 +1779,7 @@ test "the crew can't tell that a change is waiting" with scenarios {
 test "the crew can't tell what an edit says until it's released" with scenarios {
   set_time_limit(5m)
   two_worlds.run(with_server, worlds => {
-    film = start_production("cora")
+    film = produce(uploads.two_pages())
     expect film.try_release(0).status() == 201
     _ = worlds.secretly_either(
       owner: film.writer,
