@@ -15,6 +15,7 @@ import ./merge { Change }
 import ./model { Model }
 import ./numbering
 import ./pages { PageView, Replacements, WholeCopy }
+import ./reader { describe_swap, swap_in }
 import ./samples {
   action, adding_scene, block, cutting, heading, inserting, omitting, rewriting, speech,
 }
@@ -723,7 +724,8 @@ test "scenes added at the same time get different numbers, as a reader keeps up"
 
     expect replies[..2].map(reply => reply.text_at("changes.0.scene")).sorted() == ["1A", "A1A"]
     swap = json.decode<Replacements>(replies[2].body)
-    expect swapped(film.grip, film.path, swap.revision, model.swap_in(held, swap))
+    caught_up = swap_in(held, swap.remove, swap.insert, swap.order, it => it.number)
+    expect swapped(film.grip, film.path, swap.revision, caught_up)
       == whole_copy(film.grip, film.path)
   })
 }
@@ -792,8 +794,7 @@ fn Production.release(self, date: Str = "2027-01-07") -> Text {
 
   released = json.decode<Released>(reply.body)
   expect "{released.date}" == date and released.revision == revision
-  swap = released.remove.map(number => "-{number}") + released.insert.map(number => "+{number}")
-  "{released.set} {released.colour}: {swap.join(" ")}"
+  "{released.set} {released.colour}: {describe_swap(released.remove, released.insert)}"
 }
 
 fn Production.sets(self) -> List<SetView> { json.decode<Sets>(@grip.get("{@path}/sets").body).sets }
@@ -1507,10 +1508,8 @@ fn whole_copy(reader: TestClient, path: Str) -> List<PageView> {
 }
 
 fn swapped(reader: TestClient, path: Str, held: Int, pages: [PageView]) -> List<PageView> {
-  model.swap_in(
-    pages,
-    json.decode<Replacements>(reader.get("{path}/replacements?held={held}").body),
-  )
+  swap = json.decode<Replacements>(reader.get("{path}/replacements?held={held}").body)
+  swap_in(pages, swap.remove, swap.insert, swap.order, it => it.number)
 }
 
 // One script, on the server and in the model.
@@ -1644,7 +1643,8 @@ test "sets agree with a plain model, and any copy swaps to any later one" (seed:
     for set, sheets in sets.copies {
       expect film.set_copy("{set}") == sheets
       for held, had in sets.copies[..set + 1] {
-        expect set_model.swap_in(had, film.set_swap(held, "{set}")) == sheets
+        swap = film.set_swap(held, "{set}")
+        expect swap_in(had, swap.remove, swap.insert, swap.order, it => it.number) == sheets
         set_model.expect_changes_marked(had, sheets, held)
       }
     }

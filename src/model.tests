@@ -3,7 +3,8 @@
 import ./author { Author }
 import ./edits { Receipt, Receipts, Status }
 import ./merge { AddScene, Change, Cut, Insert, OmitScene, Rewrite }
-import ./pages { PageView, Replacements }
+import ./pages { PageView }
+import ./reader { digits }
 import ./script { NewScene, Passage }
 import ./sheets { Line }
 import ./typeset { Content }
@@ -256,10 +257,6 @@ fn Model.scene_number_at(self, at: Int) -> Text {
     else panic("every number is taken")
 }
 
-fn digits(number: Str) -> Text {
-  number.char_list().filter(c => c.is_digit()).map(c => "{c}").join("")
-}
-
 fn Model.put(edit self, at: Size, page: Int, scene: Str, added: [Content], added_at: Text? = none) {
   for index, content in added {
     @entries.insert(at + index, Entry {
@@ -350,17 +347,4 @@ fn lay_out(paragraphs: [List<Line>]) -> List<List<Line>> {
   } else {
     sheet
   })
-}
-
-// Does what a reader does with their replacement pages.
-pub fn swap_in(held: [PageView], swap: Replacements) -> List<PageView> {
-  var binder = Map.of(held, page => (page.number, page))
-  for number in swap.remove { expect binder.swap_remove(number) is not none }
-  for page in swap.insert {
-    expect not binder.has(page.number) and not held.has(page)
-    binder[page.number] = page
-  }
-
-  expect binder.size == swap.order.size
-  swap.order.map(number => binder[number])
 }

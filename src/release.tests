@@ -1,3 +1,4 @@
+import ./reader { describe_swap }
 import ./script
 
 // Locked page 12 and its lettered pages, as they're released again and again.
@@ -16,9 +17,7 @@ fn Office.release(edit self, revision: Revision, paper: [List<Line>]) -> Text {
   swap = swap_between(@last, next)
   @last = next
   @releases.push(Release { date: time.Date { year: 2027, month: 1, day: 7 }, revision })
-
-  removed = swap.remove.map(number => "-{number.label()}")
-  (removed + swap.insert.map((number, _) => "+{number.label()}")).join(" ")
+  describe_swap(swap.remove.map(it => it.label()), swap.insert.map((it, _) => it.label()))
 }
 
 fn Office.marks(self) -> List<Int> {

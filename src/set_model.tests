@@ -2,7 +2,8 @@
 // types for replies.
 import time
 import ./pages { PageView }
-import ./sets { Released, SetReplacements, SheetView }
+import ./reader { digits }
+import ./sets { Released, SheetView }
 import ./sheets { Line }
 
 // `title` is the script's, and the lists have an item for each set.
@@ -65,23 +66,8 @@ fn family(sheets: [SheetView], member: SheetView) -> List<SheetView> {
   sheets.filter(sheet => digits(sheet.number) == digits(member.number))
 }
 
-fn digits(number: Str) -> List<Char> { number.char_list().filter(c => c.is_digit()) }
-
 fn words(sheets: [SheetView]) -> List<List<(Text, Text?)>> {
   sheets.map(sheet => sheet.lines.map(line => (line.text, line.scene)))
-}
-
-// Does what a reader does with their replacement pages.
-pub fn swap_in(held: [SheetView], swap: SetReplacements) -> List<SheetView> {
-  var binder = Map.of(held, sheet => (sheet.number, sheet))
-  for number in swap.remove { expect binder.swap_remove(number) is not none }
-  for sheet in swap.insert {
-    expect not binder.has(sheet.number) and not held.has(sheet)
-    binder[sheet.number] = sheet
-  }
-
-  expect binder.size == swap.order.size
-  swap.order.map(number => binder[number])
 }
 
 // Looks as a reader does who holds the set `held`, without knowing how sheets are issued. A locked
