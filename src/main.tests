@@ -5,86 +5,31 @@ import time
 import server/access_test { Customer }
 import server/request_search
 import server/scenarios {
-  Reply, TestClient, anonymous, as_user, checkpoint, count_writes_containing, kill, run_command,
-  start, stored_rows,
+  Reply, TestClient, anonymous, as_user, checkpoint, count_writes_containing, run_command, start,
+  stored_rows,
 }
 import server/two_worlds
 import ./author { Author }
-import ./edits { Receipt, Receipts }
+import ./edits { Receipts }
 import ./merge { Change }
 import ./model { Model }
 import ./numbering
-import ./pages { PageView, Replacements, WholeCopy }
-import ./reader { describe_swap, swap_in }
+import ./pages { PageView, Replacements }
+import ./reader { swap_in }
 import ./samples {
   action, adding_scene, block, cutting, heading, inserting, omitting, rewriting, speech,
 }
-import ./script { NewScene, Passage }
-import ./server_tests/uploads
+import ./script { NewScene }
 import ./set_model { SetModel }
-import ./sets { Released, SetPages, SetReplacements, SetView, Sets, SheetView }
-import ./sheets { Line }
+import ./sets { Released, SetReplacements }
 import ./typeset { Content }
+import ./server_tests/production {
+  ClashList, ListedClash, Production, appointment, appointment_by_id, enter, hire, kill_and_restart,
+  new_edit, new_set, produce, refusal, sign_up, swapped, whole_copy,
+}
+import ./server_tests/uploads
 
 fn with_server(scenario: fn()) { scenarios.run(main, scenario) }
-
-fn sign_up(name: Str) -> TestClient {
-  as_user(name).with_login(anonymous().post("/join", "name={name}&password={name}+password", :form))
-}
-
-// A script, and a client for each job on its crew.
-data Production {
-  path: Text,
-  coordinator: TestClient,
-  writer: TestClient,
-  director: TestClient,  // The assistant director.
-  grip: TestClient,
-}
-
-fn appointment(name: Str, role: Str) -> Text {
-  json.object().put("name", name).put("role", role).finish()
-}
-
-// Signs someone up, and has the coordinator put them on the crew.
-fn hire(coordinator: TestClient, path: Str, name: Str, role: Str) -> TestClient {
-  client = sign_up(name)
-  expect coordinator.post("{path}/crew", appointment(name, role)).status() == 200
-  client
-}
-
-// `name` is the coordinator's, and begins the others' names.
-fn produce(upload: Str, name: Str = "cora", create_key: Str? = none) -> Production {
-  coordinator = sign_up(name)
-  uploader = if create_key is some(key) {
-    coordinator.with_header("Create-Key", key)
-  } else {
-    coordinator
-  }
-
-  created = uploader.post("/scripts", upload)
-  path = "/scripts/{created.text_at("id")}"
-  Production {
-    writer: hire(coordinator, path, "{name}-writer", "writer"),
-    director: hire(coordinator, path, "{name}-director", "assistant_director"),
-    grip: hire(coordinator, path, "{name}-grip", "crew"),
-    coordinator,
-    path,
-  }
-}
-
-// Returns the path of a seat on the crew, after giving it this role.
-fn Production.seat(self, name: Str, role: Str) -> Text {
-  appointed = @coordinator.post("{@path}/crew", appointment(name, role))
-  "{@path}/crew/{appointed.text_at("member")}"
-}
-
-fn Production.send(self, editor: TestClient, base: Int, changes: List<Change>) -> Reply {
-  editor.post("{@path}/edits", json.object().put("base", base).put("changes", changes).finish())
-}
-
-fn Production.replacements(self, held: Int) -> Reply {
-  @grip.get("{@path}/replacements?held={held}")
-}
 
 test "a new script is locked as revision 0" with scenarios {
   with_server(() => {
@@ -239,16 +184,6 @@ test "only a coordinator appoints people, and the last one can't step down" with
   })
 }
 
-fn appointment_by_id(member: Str, role: Str) -> Text {
-  json.object().put("member", member).put("role", role).finish()
-}
-
-// Signs up or logs in, with a name that may have any characters.
-fn enter(route: Str, name: Str) -> Reply {
-  anonymous()
-    .post(route, json.object().put("name", name).put("password", "a long password").finish())
-}
-
 test "a member who's named by an email address is appointed by their id" with scenarios {
   with_server(() => {
     film = produce(uploads.two_pages())
@@ -390,8 +325,7 @@ test "an upload keeps a direction mark as it was sent" with scenarios {
     expect sign_up("rex").post("/scripts", upload).status() == 201
 
     film = produce(upload)
-    kill()
-    start([])
+    kill_and_restart()
     expect film.opening_text() == text and film.printed_lines()[2].text == text
     expect film.grip.get("{film.path}/pages?format=text").body.contains("      {text}\n")
   })
@@ -460,10 +394,6 @@ test "writers change the text, and assistant directors the scenes" with scenario
 fn Production.add_scenes(self, base: Int, changes: List<Change>) -> Text {
   receipts = json.decode<Receipts>(@send(@director, base, changes).body)
   receipts.changes.filter_map(receipt => receipt.scene).join(" ")
-}
-
-fn Production.printed_lines(self) -> List<Line> {
-  whole_copy(@grip, @path).flat_map(page => page.lines)
 }
 
 fn Production.printed_scenes(self) -> Text {
@@ -547,16 +477,6 @@ test "an edit with a bad change saves nothing, and the reply says which it is" w
     expect film.send(film.writer, 0, []).status() == 400
     expect film.replacements(0).int_at("revision") == 0
   })
-}
-
-// Sends a change that clashes, and returns the clash's path.
-fn Production.clash(self, editor: TestClient, change: Change) -> Text {
-  "{@path}/clashes/{@send(editor, 0, [change]).text_at("changes.0.clash")}"
-}
-
-// What the paragraph under the first heading says now.
-fn Production.opening_text(self) -> Text {
-  @grip.get(@path).text_at("scenes.0.paragraphs.1.content.text")
 }
 
 test "a clashing rewrite waits for the coordinator, who can accept it once" with scenarios {
@@ -653,9 +573,6 @@ test "ten of the largest changes can wait, and all are kept once they're settled
   })
 }
 
-data ListedClash is json.Json { id: Text, change: Change }
-data ClashList is json.Json { clashes: List<ListedClash>, next: Text? }
-
 // A reply holds only a few large clashes, so this follows `next` to the end.
 fn Production.all_clashes(self, status: Str, from: Str = "") -> List<ListedClash> {
   page = json.decode<ClashList>(@writer.get("{@path}/clashes?status={status}&from={from}").body)
@@ -681,8 +598,7 @@ test "every rejected clash is kept with its text, and takes no room from waiting
     expect listed.map(clash => "{film.path}/clashes/{clash.id}") == clashes
     expect listed.all(clash => clash.change == large)
 
-    kill()
-    start([])
+    kill_and_restart()
     expect film.all_clashes("rejected") == listed
     for _ in 0..11 {
       expect film.send(film.writer, 0, [large]).text_at("changes.0.status") == "waiting"
@@ -769,54 +685,6 @@ test "whatever fails, an acknowledged edit is kept and a retry doesn't repeat it
     expect swapped(film.grip, film.path, 0, held) == whole_copy(film.grip, film.path)
   })
 }
-
-fn Production.revision(self) -> Int { @writer.get("/scripts").int_at("scripts.0.revision") }
-
-// Merges an edit of the latest revision.
-fn Production.revise(self, changes: List<Change>) {
-  base = @revision()
-  expect @send(@coordinator, base, changes).int_at("revision") == base + 1
-}
-
-fn new_set(revision: Int, date: Str = "2027-01-07") -> Text {
-  json.object().put("revision", revision).put("date", date).finish()
-}
-
-fn Production.try_release(self, revision: Int, date: Str = "2027-01-07") -> Reply {
-  @coordinator.post("{@path}/sets", new_set(revision, date))
-}
-
-// Releases the latest revision, and sums up the reply.
-fn Production.release(self, date: Str = "2027-01-07") -> Text {
-  revision = @revision()
-  reply = @try_release(revision, date)
-  expect reply.status() == 201 and @revision() == revision
-
-  released = json.decode<Released>(reply.body)
-  expect "{released.date}" == date and released.revision == revision
-  "{released.set} {released.colour}: {describe_swap(released.remove, released.insert)}"
-}
-
-fn Production.sets(self) -> List<SetView> { json.decode<Sets>(@grip.get("{@path}/sets").body).sets }
-
-fn Production.set_copy(self, set: Str) -> List<SheetView> {
-  json.decode<SetPages>(@grip.get("{@path}/sets/{set}/pages").body).pages
-}
-
-fn Production.set_swap(self, held: Int, set: Str) -> SetReplacements {
-  json.decode<SetReplacements>(@grip.get("{@path}/sets/{set}/replacements?held={held}").body)
-}
-
-// Sums up each sheet of the latest set by its number, its colour and its marked lines.
-fn Production.marked_sheets(self) -> List<Text> {
-  @set_copy("latest").map(sheet => {
-    marked = sheet.lines.filter(line => line.changed_in > 0)
-    marks = marked.map(line => " [{line.text}]{line.changed_in}")
-    "{sheet.number} {sheet.colour}{marks.join("")}"
-  })
-}
-
-fn refusal(reply: Reply) -> Text { "{reply.status()} {reply.text_at("error")}" }
 
 test "the first set issues every sheet" with scenarios {
   with_server(() => {
@@ -944,17 +812,9 @@ test "each set issues the sheets that changed, and the earlier sets stay as they
     expect film.grip.get("{film.path}/sets/4/pages").status() == 404
 
     expect blue_routes.map(route => film.grip.get(route).body) == blue
-    kill()
-    start([])
+    kill_and_restart()
     expect blue_routes.map(route => film.grip.get(route).body) == blue
   })
-}
-
-// Returns the sheets of a printout, including any cover.
-fn Production.printed_set(self, route: Str) -> List<Text> {
-  body = @grip.get("{@path}/sets/{route}").body
-  expect body.ends_with("\n\u{c}")
-  body.trim_suffix("\u{c}").split('\u{c}').map(sheet => copy sheet)
 }
 
 // Returns a printout's headings and marked lines, without their padding.
@@ -1218,26 +1078,6 @@ test "whatever fails, a set is saved whole or not at all, and a retry doesn't re
   })
 }
 
-fn Production.try_rename(self, client: TestClient, title: Str) -> Reply {
-  client.post("{@path}/title", json.object().put("title", title).finish())
-}
-
-fn Production.rename(self, title: Str) {
-  reply = @try_rename(@coordinator, title)
-  expect reply.status() == 200 and reply.text_at("title") == title
-}
-
-fn Production.title(self) -> Text { @grip.get("/scripts").text_at("scripts.0.title") }
-
-// The cover of a set's replacements, for a copy of White.
-fn Production.cover(self, set: Int) -> Text {
-  @printed_set("{set}/replacements?held=0&format=text")[0]
-}
-
-fn Production.titles_of_sets(self) -> List<Text> {
-  @sets().map(it => copy @cover(it.set).lines()[0])
-}
-
 test "everyone on a script sees its new title, and another script keeps its own" with scenarios {
   with_server(() => {
     film = produce(uploads.one_scene())
@@ -1247,10 +1087,7 @@ test "everyone on a script sees its new title, and another script keeps its own"
     expect reply.status() == 200
     expect reply.body == `{"id":"` + id + `","title":"Ebb","revision":0,"role":"coordinator"}`
 
-    if each(false, true) {
-      kill()
-      start([])
-    }
+    if each(false, true) { kill_and_restart() }
 
     for reader in [film.writer, film.grip] {
       expect reader.get("/scripts").text_at("scripts.0.title") == "Ebb"
@@ -1354,8 +1191,7 @@ test "a released set reprints as it went out, however often its script is rename
       for title in titles { film.rename(title) }
     }
 
-    kill()
-    start([])
+    kill_and_restart()
     for set, cover in covers { expect film.cover(set) == cover }
     expect film.titles_of_sets() == ["Tide", "Tide", "Flood", "Flood", "Tide"]
     expect film.title() == "Neap"
@@ -1403,10 +1239,6 @@ test "whatever fails, an acknowledged rename is kept, and a retry doesn't undo a
   })
 }
 
-fn Production.omitted(self, reader: TestClient, scene: Str) -> Reply {
-  reader.get("{@path}/omitted/{scene}")
-}
-
 test "a script's editors can have an omitted scene's words back, and add them as a new scene"
     with scenarios {
   with_server(() => {
@@ -1416,10 +1248,7 @@ test "a script's editors can have an omitted scene's words back, and add them as
     film.revise([rewriting(1, action("Uno.")), cutting(3)])
     expect film.send(film.director, 1, [omitting("1")]).int_at("revision") == 2
 
-    if each(false, true) {
-      kill()
-      start([])
-    }
+    if each(false, true) { kill_and_restart() }
 
     words = `{"heading":"INT. HUT - DAY","paragraphs":[{"kind":"action","text":"Uno."},`
       + `{"kind":"dialogue","speaker":"MARA","parenthetical":"quietly","text":"Come in."}]}`
@@ -1503,21 +1332,11 @@ test "of a rewrite and an omission at the same time, one waits, and no words are
   })
 }
 
-fn whole_copy(reader: TestClient, path: Str) -> List<PageView> {
-  json.decode<WholeCopy>(reader.get("{path}/pages").body).pages
-}
-
-fn swapped(reader: TestClient, path: Str, held: Int, pages: [PageView]) -> List<PageView> {
-  swap = json.decode<Replacements>(reader.get("{path}/replacements?held={held}").body)
-  swap_in(pages, swap.remove, swap.insert, swap.order, it => it.number)
-}
-
 // One script, on the server and in the model.
 data Comparison { client: TestClient, path: Text, model: Model, waiting: List<ListedClash> = [] }
 
 fn Comparison.send(edit self, base: Int, changes: List<Change>) {
-  body = json.object().put("base", base).put("changes", changes).finish()
-  reply = @client.post("{@path}/edits", body)
+  reply = @client.post("{@path}/edits", new_edit(base, changes))
   expected = @model.merge(base, changes) catch refused {
     expect reply.status() == 422 and reply.text_at("error") == refused.code
     expect reply.text_at("field") == "changes[{refused.at}]"
@@ -1578,8 +1397,7 @@ test "the server agrees with a plain model, and every older copy catches up" (se
       expect swapped(cora, path, held, copies[held]) == current
     }
 
-    kill()
-    start([])
+    kill_and_restart()
     for held, pages in copies { expect swapped(cora, path, held, pages) == both.model.pages }
 
     for scene in both.model.pages.flat_map(page => page.lines).filter_map(line => line.scene) {
@@ -1637,8 +1455,7 @@ test "sets agree with a plain model, and any copy swaps to any later one" (seed:
       }
     }
 
-    kill()
-    start([])
+    kill_and_restart()
     expect film.title() == sets.title and film.titles_of_sets() == sets.titles
     for set, sheets in sets.copies {
       expect film.set_copy("{set}") == sheets
