@@ -4,10 +4,7 @@ import tasks
 import time
 import server/access_test { Customer }
 import server/request_search
-import server/scenarios {
-  Reply, TestClient, anonymous, as_user, checkpoint, count_writes_containing, run_command, start,
-  stored_rows,
-}
+import server/scenarios { Reply, TestClient, anonymous, stored_rows }
 import server/two_worlds
 import ./author { Author }
 import ./edits { Receipts }
@@ -29,18 +26,15 @@ import ./server_tests/production {
 }
 import ./server_tests/uploads
 
-fn with_server(scenario: fn()) { scenarios.run(main, scenario) }
+pub fn with_server(scenario: fn()) { scenarios.run(main, scenario) }
 
-test "a new script is locked as revision 0" with scenarios {
-  with_server(() => {
-    film = produce(uploads.two_pages())
-    shown = film.writer.get(film.path)
-    expect shown.int_at("revision") == 0 and shown.text_at("scenes.1.number") == "2"
-    expect shown.int_at("scenes.0.paragraphs.3.page") == 1
-    expect shown.int_at("scenes.1.paragraphs.1.id") == 5
-    expect shown.int_at("scenes.1.paragraphs.1.page") == 2
-    expect shown.text_at("scenes.1.paragraphs.1.content.text") == "Goodbye, cora."
-  })
+// The scenario starts the server itself.
+pub fn with_stopped_server(scenario: fn()) { scenarios.run(main, autostart: false, scenario) }
+
+pub const office_key = "office-key-2027"
+
+pub fn with_keyed_server(scenario: fn()) {
+  scenarios.run(main, settings: ["CREATE_KEY={office_key}"], scenario)
 }
 
 test "the crew gets the locked pages, and nothing to swap" with scenarios {
@@ -56,201 +50,6 @@ test "the crew gets the locked pages, and nothing to swap" with scenarios {
     expect film.grip.get("{film.path}/replacements?held=1").text_at("error") == "unknown_revision"
     expect film.grip.get("{film.path}/replacements?held=-1").status() == 400
     expect film.grip.get("{film.path}/replacements").status() == 400
-  })
-}
-
-test "a script is refused if it has no scenes, too many, or a heading inside one" with scenarios {
-  with_server(() => {
-    cora = sign_up("cora")
-    expect cora.post("/scripts", `{"title":"Tide","scenes":[]}`).status() == 400
-
-    nested = `[{"heading":"INT. HUT","paragraphs":[{"kind":"heading","text":"EXT. SHORE"}]}]`
-    expect cora.post("/scripts", "\{\"title\":\"Tide\",\"scenes\":{nested}}").status() == 400
-
-    scenes = List.filled(2_001, NewScene { heading: "INT. HUT" })
-    expect cora.post("/scripts", uploads.of(scenes)).text_at("error") == "script_too_large"
-    expect cora.get("/scripts").int_at("scripts.size") == 0
-  })
-}
-
-const office_key = "office-key-2027"
-
-fn with_keyed_server(scenario: fn()) {
-  scenarios.run(main, settings: ["CREATE_KEY={office_key}"], scenario)
-}
-
-// Sends a Create-Key header for each of these. It's written out by hand, since a TestClient can't
-// send two, or an empty one.
-fn upload_with_keys(client: TestClient, keys: [Str]) -> Reply {
-  body = uploads.two_scenes()
-  var head = "POST /scripts HTTP/1.1\r\nHost: 127.0.0.1\r\nConnection: close\r\n"
-  head.add("Content-Type: application/json\r\nContent-Length: {body.size}\r\n")
-  for (name, value) in client.headers { head.add("{name}: {value}\r\n") }
-  for key in keys { head.add("Create-Key: {key}\r\n") }
-
-  var received = List<u8>()
-  scenarios.exchange(scenarios.port, "{head}\r\n{body}", 65_000, 0, edit received)
-}
-
-test "with CREATE_KEY set, an upload without exactly that key saves nothing" with scenarios {
-  with_keyed_server(() => {
-    cora = sign_up("cora")
-    wrong_keys = ["", "office-key-202", "office-key-20277", "OFFICE-KEY-2027", "clé"]
-    for refused in [upload_with_keys(cora, [])]
-        + wrong_keys.map(key => upload_with_keys(cora, [key])) {
-      expect refused.status() == 403 and refused.text_at("error") == "create_key_needed"
-    }
-
-    expect upload_with_keys(cora, ["guess", office_key]).status() == 400
-    expect upload_with_keys(anonymous(), [office_key]).status() == 401
-    expect cora.post("/scripts", `{"title":"Tide","scenes":[]}`).status() == 400
-    expect cora.get("/scripts").int_at("scripts.size") == 0 and stored_rows("covers").is_empty()
-  })
-}
-
-test "the key lets a member upload, and no other route needs it" with scenarios {
-  with_keyed_server(() => {
-    film = produce(uploads.two_scenes(), create_key: office_key)
-    expect film.send(film.writer, 0, [rewriting(1, speech("Hello."))]).int_at("revision") == 1
-    clash = film.clash(film.writer, rewriting(1, speech("Go away.")))
-    expect film.coordinator.post("{clash}/accept", `{"base":1}`).status() == 200
-    expect film.replacements(0).contains("Go away.")
-  })
-}
-
-test "a retry needs the key too, and it's never in a reply, the log or the data" with scenarios {
-  with_server(() => {
-    since = checkpoint()
-    start(["CREATE_KEY={office_key}"])
-    cora = sign_up("cora").with_header("Idempotency-Key", "upload-1")
-    holder = cora.with_header("Create-Key", office_key)
-    replies = [
-      holder.post("/scripts", "nonsense"),
-      holder.post("/scripts", uploads.two_scenes()),
-      holder.post("/scripts", uploads.two_scenes()),
-      cora.post("/scripts", uploads.two_scenes()),
-      cora.with_header("Create-Key", "{office_key}!").post("/scripts", uploads.two_scenes()),
-    ]
-
-    expect replies.map(reply => reply.status()) == [400, 201, 201, 403, 403]
-    expect not replies.any(reply => reply.contains(office_key))
-    expect since.places_reached(office_key).is_empty() and count_writes_containing(office_key) == 0
-  })
-}
-
-test "with CREATE_KEY absent, any member can upload, with or without the header" with scenarios {
-  with_server(() => {
-    (cora, keys) = (sign_up("cora"), ["one", "two"])
-    for count in 0..=2 { expect upload_with_keys(cora, keys[..count]).status() == 201 }
-  })
-}
-
-test "the server doesn't start with a CREATE_KEY that's empty, or that nobody could send"
-    with scenarios {
-  (key, reason) = each(("", "empty"), ("office-key-2027 ", "space"))
-  scenarios.run(main, autostart: false, () => {
-    ended = run_command("CREATE_KEY='{key}'")  // In a scene's `settings`, an empty value unsets it.
-    expect ended.exit_code == 2 and ended.stderr.contains("CREATE_KEY")
-    expect ended.stderr.contains(reason) and not ended.stderr.contains(office_key)
-  })
-}
-
-test "a script is only listed for its crew" with scenarios {
-  with_server(() => {
-    film = produce(uploads.two_pages())
-    expect film.grip.get("/scripts").text_at("scripts.0.title") == "cora's Tide"
-    expect film.grip.get("/scripts").text_at("scripts.0.role") == "crew"
-    expect film.grip.get("{film.path}/crew").int_at("crew.size") == 4
-    expect anonymous().get("/scripts").status() == 401
-
-    expect film.coordinator.delete(film.seat("cora-grip", "crew")).status() == 204
-    expect film.grip.get("/scripts").int_at("scripts.size") == 0
-    expect film.grip.get("{film.path}/crew").status() == 404
-  })
-}
-
-test "only a coordinator appoints people, and the last one can't step down" with scenarios {
-  with_server(() => {
-    film = produce(uploads.two_pages())
-    crew = "{film.path}/crew"
-    expect film.writer.post(crew, appointment("cora-writer", "coordinator")).status() == 403
-    expect film.coordinator.post(crew, appointment("nobody", "crew")).status() == 422
-    expect film.coordinator.post(crew, appointment("cora", "crew")).status() == 409
-
-    own_seat = film.seat("cora", "coordinator")
-    expect film.coordinator.delete(own_seat).status() == 409
-    _ = film.seat("cora-writer", "coordinator")
-    expect film.coordinator.delete(own_seat).status() == 204
-  })
-}
-
-test "a member who's named by an email address is appointed by their id" with scenarios {
-  with_server(() => {
-    film = produce(uploads.two_pages())
-    (crew, pages) = ("{film.path}/crew", "{film.path}/pages")
-    joined = enter("/join", "kim@example.com")
-    (kim, id) = (as_user("kim").with_login(joined), joined.text_at("id"))
-    for name in ["kim@example.com", "nobody@example.com"] {
-      refused = film.coordinator.post(crew, appointment(name, "crew"))
-      expect refusal(refused) == "422 member_id_needed"
-      expect refused.text_at("message").contains("`member`")
-    }
-
-    expect refusal(film.writer.post(crew, appointment_by_id(id, "crew"))) == "403 not_allowed"
-    expect kim.post(crew, appointment_by_id(id, "crew")).status() == 404
-    expect kim.get(pages).status() == 404
-
-    for role in ["crew", "writer"] {
-      expect film.coordinator.post(crew, appointment_by_id(id, role)).body
-        == json.object().put("member", id).put("name", "kim@example.com").put("role", role).finish()
-      expect kim.get(pages).status() == 200
-        and kim.get("/scripts").text_at("scripts.0.role") == role
-    }
-  })
-}
-
-test "an appointment needs either a name or an id that someone has" with scenarios {
-  with_server(() => {
-    film = produce(uploads.two_pages())
-    (crew, id) = ("{film.path}/crew", enter("/join", "@kim").text_at("id"))
-    for unknown in ["nobody", "@kim", "", "m".repeat(60_000)] {
-      expect refusal(film.coordinator.post(crew, appointment_by_id(unknown, "crew")))
-        == "422 unknown_member"
-    }
-
-    both = json.object().put("name", "@kim").put("member", id).put("role", "crew").finish()
-    for body in [both, `{"role":"crew"}`, `{"name":null,"member":null,"role":"crew"}`] {
-      expect film.coordinator.post(crew, body).status() == 400
-    }
-
-    expect film.grip.get(crew).int_at("crew.size") == 4
-    for body in [appointment("@kim", "crew"), appointment_by_id(id, "writer")] {
-      expect film.coordinator.post(crew, body).text_at("member") == id
-    }
-  })
-}
-
-// This tries each name of three of these characters.
-test "any member can be appointed, and an address never puts its holder on a script"
-    with scenarios {
-  set_time_limit(120s)
-  with_server(() => {
-    film = produce(uploads.one_scene())
-    (crew, letters) = ("{film.path}/crew", ["k", "É", "@", "＠", ".", " "])
-    pairs = letters.flat_map(first => letters.map(second => "{first}{second}"))
-    for name in pairs.flat_map(pair => letters.map(third => "{pair}{third}")) {
-      if name != name.trim() { continue }  // Nobody can sign up with it.
-      joined = enter("/join", name)
-      (member, id) = (as_user("kim").with_login(joined), enter("/login", name).text_at("id"))
-      by_name = film.coordinator.post(crew, appointment(name, "crew"))
-      is_address = name.char_list()[1..].has('@')
-      expect member.get(film.path).status() == if is_address { 404 } else { 200 }
-
-      by_id = film.coordinator.post(crew, appointment_by_id(id, "crew"))
-      expect by_id.status() == 200 and member.get(film.path).status() == 200
-      if is_address { expect refusal(by_name) == "422 member_id_needed" }
-      if not is_address { expect by_name.body == by_id.body }
-    }
   })
 }
 
