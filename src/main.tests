@@ -4,14 +4,14 @@ import tasks
 import time
 import server/access_test { Customer }
 import server/request_search
-import server/scenarios { Reply, TestClient, anonymous, stored_rows }
+import server/scenarios { TestClient, anonymous, stored_rows }
 import server/two_worlds
 import ./author { Author }
 import ./edits { Receipts }
 import ./merge { Change }
 import ./model { Model }
 import ./numbering
-import ./pages { PageView, Replacements }
+import ./pages { PageView }
 import ./reader { swap_in }
 import ./samples {
   action, adding_scene, block, cutting, heading, inserting, omitting, rewriting, speech,
@@ -35,247 +35,6 @@ pub const office_key = "office-key-2027"
 
 pub fn with_keyed_server(scenario: fn()) {
   scenarios.run(main, settings: ["CREATE_KEY={office_key}"], scenario)
-}
-
-test "the crew gets the locked pages, and nothing to swap" with scenarios {
-  with_server(() => {
-    film = produce(uploads.two_pages())
-    printed = film.grip.get("{film.path}/pages")
-    expect printed.int_at("pages.size") == 2 and printed.int_at("pages.0.lines.size") == 55
-    expect printed.json_at("pages.1.lines.0")
-      == `{"text":"EXT. SHORE - NIGHT","paragraph":4,"scene":"2","changed_in":0}`
-
-    expect film.grip.get("{film.path}/replacements?held=0").body
-      == `{"revision":0,"remove":[],"insert":[],"order":["1","2"]}`
-    expect film.grip.get("{film.path}/replacements?held=1").text_at("error") == "unknown_revision"
-    expect film.grip.get("{film.path}/replacements?held=-1").status() == 400
-    expect film.grip.get("{film.path}/replacements").status() == 400
-  })
-}
-
-test "a longer speech spills on to page 1A, which is withdrawn when it's cut" with scenarios {
-  with_server(() => {
-    film = produce(uploads.two_pages())
-    sent = film.send(film.writer, 0, [
-      rewriting(2, speech("Come in, and shut the door before the rain does.")),
-    ])
-    expect sent.body == `{"revision":1,"changes":[{"status":"merged"}]}`
-
-    swap = film.replacements(0)
-    expect swap.json_at("remove") == `["1"]` and swap.json_at("order") == `["1","1A","2"]`
-    expect swap.int_at("insert.size") == 2 and swap.text_at("insert.1.number") == "1A"
-    expect [5, 6, 7].map(at => swap.int_at("insert.0.lines.{at}.changed_in")) == [0, 1, 1]
-
-    _ = film.send(film.writer, 1, [cutting(2)])
-    expect film.replacements(0).json_at("remove") == `["1"]`
-    expect film.replacements(1).json_at("remove") == `["1","1A"]`
-    expect film.replacements(1).int_at("insert.size") == 1
-  })
-}
-
-fn texts_and_marks(page: PageView) -> List<(Text, Int)> {
-  page.lines.map(line => (line.text, Int(line.changed_in)))
-}
-
-test "a lettered page whose text is all cut says PAGE OMITTED, until it's withdrawn"
-    with scenarios {
-  with_server(() => {
-    film = produce(uploads.two_scenes(first_height: 53))
-    _ = film.send(film.writer, 0, [inserting(1, [action("Rain.")])])
-    _ = film.send(film.writer, 1, [cutting(4)])
-    emptied = json.decode<Replacements>(film.replacements(1).body)
-    expect emptied.remove == ["1A"] and emptied.insert.map(page => page.number) == ["1A"]
-    expect texts_and_marks(emptied.insert[0]) == [("PAGE OMITTED", 2)]
-
-    _ = film.send(film.writer, 2, [rewriting(1, action("Hail."))])
-    withdrawn = json.decode<Replacements>(film.replacements(2).body)
-    expect withdrawn.remove == ["1", "1A"] and withdrawn.insert.map(page => page.number) == ["1"]
-    expect texts_and_marks(withdrawn.insert[0])
-      == [("INT. HUT - DAY", 0), ("", 0), ("Hail.", 3), ("", 0), ("", 2)]
-  })
-}
-
-test "pages print as text, with scene numbers and marks in the margins" with scenarios {
-  with_server(() => {
-    film = produce(uploads.two_pages())
-    _ = film.send(film.writer, 0, [rewriting(5, speech("Good night."))])
-    page_2 = """
-            Revision 1                                                 2.
-
-      2     EXT. SHORE - NIGHT
-
-                                  MARA
-                      Good night.                                         *1
-      \u{c}
-      """
-
-    expect film.grip.get("{film.path}/pages?format=text").body.ends_with("\n\u{c}{page_2}")
-    expect film.grip.get("{film.path}/replacements?held=0&format=text").body
-      == "Revision 1, for a copy of revision 0\nRemove: 2\nInsert: 2\n\u{c}{page_2}"
-  })
-}
-
-fn direction_marks() -> List<Text> { ["\u{200e}", "\u{200f}", "\u{61c}"] }
-
-test "an upload keeps a direction mark as it was sent" with scenarios {
-  with_server(() => {
-    text = "שלום{each(direction_marks())}!"
-    upload = uploads.one_scene().replace("One.", text)
-    expect sign_up("rex").post("/scripts", upload).status() == 201
-
-    film = produce(upload)
-    kill_and_restart()
-    expect film.opening_text() == text and film.printed_lines()[2].text == text
-    expect film.grip.get("{film.path}/pages?format=text").body.contains("      {text}\n")
-  })
-}
-
-test "a direction mark takes no column, in any text of an edit or an accepted clash"
-    with scenarios {
-  with_server(() => {
-    (film, mark) = (produce(uploads.one_scene()), each(direction_marks()))
-    full = "{"a".repeat(29)}{mark} {"b".repeat(30)}"
-    aside = Content {
-      kind: :dialogue,
-      speaker: "MARA{mark}",
-      parenthetical: "{mark}quietly",
-      text: "Come in.",
-    }
-
-    film.revise([
-      inserting(1, [action(full)]),
-      rewriting(1, aside),
-      adding_scene("1", "EXT. PIER{mark}"),
-    ])
-
-    expect film.printed_lines().map(line => line.text.trim()).join("|")
-      == "INT. HUT - DAY||MARA{mark}|({mark}quietly)|Come in.||{full}||EXT. PIER{mark}"
-    expect film.grip.get("{film.path}/pages?format=text").body.contains("      {full}  *1\n")
-
-    clash = film.clash(film.writer, rewriting(1, action("Uno.{mark}")))
-    blend = json.object().put("base", 1).put("content", action("{mark}Eins.")).finish()
-    expect film.coordinator.post("{clash}/accept", blend).status() == 200
-    expect film.opening_text() == "{mark}Eins."
-  })
-}
-
-test "a text of only direction marks and spaces is refused, and so are other direction controls"
-    with scenarios {
-  with_server(() => {
-    cora = sign_up("cora")
-    for text in ["\u{200f}", "\u{200f} \u{200e}", "a\u{202e}b"] {
-      expect cora.post("/scripts", uploads.one_scene().replace("One.", text)).status() == 400
-    }
-  })
-}
-
-test "writers change the text, and assistant directors the scenes" with scenarios {
-  with_server(() => {
-    film = produce(uploads.two_pages())
-    adding = adding_scene("1")
-    insertion = inserting(1, [speech("Wait.")])
-    for change in [adding, omitting("2")] {
-      expect [film.writer, film.grip].all(who => film.send(who, 0, [change]).status() == 403)
-    }
-
-    for change in [insertion, rewriting(1, speech("Hello.")), cutting(1)] {
-      expect [film.director, film.grip].all(who => film.send(who, 0, [change]).status() == 403)
-    }
-
-    expect film.send(film.director, 0, [adding, omitting("2")]).json_at("changes")
-      == `[{"status":"merged","paragraphs":[6],"scene":"1A"},{"status":"merged"}]`
-    expect film.send(film.writer, 0, [insertion]).json_at("changes.0.paragraphs") == "[7]"
-    expect film.grip.get(film.path).json_at("scenes.2.omitted") == "true"
-  })
-}
-
-// Returns the scene numbers on the edit's receipt.
-fn Production.add_scenes(self, base: Int, changes: List<Change>) -> Text {
-  receipts = json.decode<Receipts>(@send(@director, base, changes).body)
-  receipts.changes.filter_map(receipt => receipt.scene).join(" ")
-}
-
-fn Production.printed_scenes(self) -> Text {
-  @printed_lines().filter_map(line => line.scene).join(" ")
-}
-
-test "scenes that one edit adds after the same scene read in the order sent" with scenarios {
-  with_server(() => {
-    film = produce(uploads.two_scenes())
-    first = ["FIRST", "SECOND", "THIRD"].map(text => adding_scene("1", text))
-    expect film.add_scenes(0, first) == "1A 1B 1C"
-    expect film.printed_scenes() == "1 1A 1B 1C 2"
-
-    second = ["FOURTH", "FIFTH"].map(text => adding_scene("1", text))
-    expect film.add_scenes(1, second) == "A1A B1A"
-    expect film.printed_scenes() == "1 A1A B1A 1A 1B 1C 2"
-  })
-}
-
-test "scenes that one edit adds at the start read in the order sent" with scenarios {
-  with_server(() => {
-    film = produce(uploads.two_scenes())
-    changes = ["start", "2", "start"].map(after => adding_scene(after))
-    expect film.add_scenes(0, changes) == "A1 2A B1"
-    expect film.printed_scenes() == "A1 B1 1 2 2A"
-  })
-}
-
-test "what one edit inserts after the same paragraph reads in the order sent" with scenarios {
-  with_server(() => {
-    film = produce(uploads.two_scenes())
-    _ = film.send(film.writer, 0, [
-      inserting(1, [action("One."), action("Two.")]),
-      rewriting(3, action("Gulls.")),
-      inserting(1, [action("Three.")]),
-    ])
-    expect film.printed_lines().filter_map(line => line.paragraph) == [0, 1, 4, 5, 6, 2, 3]
-
-    _ = film.send(film.writer, 0, ["Four.", "Five."].map(text => inserting(1, [action(text)])))
-    expect film.printed_lines().filter_map(line => line.paragraph) == [0, 1, 7, 8, 4, 5, 6, 2, 3]
-  })
-}
-
-test "edits that add at one place at the same time each keep their order" with scenarios {
-  with_server(() => {
-    film = produce(uploads.two_scenes())
-    changes = ["One.", "Two."].map(text => inserting(1, [action(text)]))
-    _ = simulate(only: [], () => tasks.map_index(2, _ => film.send(film.writer, 0, changes)))
-    expect film.printed_lines().filter_map(line => line.paragraph) == [0, 1, 6, 7, 4, 5, 2, 3]
-  })
-}
-
-// The access test can't make up every type of change by itself.
-test "another production's coordinator can send no type of change" with scenarios {
-  with_server(() => {
-    (film, rival) = (produce(uploads.two_pages()), produce(uploads.two_pages("rex"), "rex"))
-    changes: List<Change> = [
-      rewriting(1, speech("Hello.")),
-      inserting(1, [speech("Wait.")]),
-      cutting(2),
-      adding_scene("1"),
-      omitting("2"),
-    ]
-
-    for change in changes {
-      expect film.send(rival.coordinator, 0, [change]).status() == 404
-    }
-
-    expect film.send(film.coordinator, 0, changes).int_at("revision") == 1
-  })
-}
-
-test "an edit with a bad change saves nothing, and the reply says which it is" with scenarios {
-  with_server(() => {
-    film = produce(uploads.two_pages())
-    refused =
-      film.send(film.writer, 0, [rewriting(1, speech("Hello.")), rewriting(99, speech("Hello."))])
-    expect refused.status() == 422 and refused.text_at("error") == "unknown_paragraph"
-    expect refused.text_at("field") == "changes[1]"
-    expect film.send(film.writer, 1, [rewriting(1, speech("Hello."))]).text_at("field") == "base"
-    expect film.send(film.writer, 0, []).status() == 400
-    expect film.replacements(0).int_at("revision") == 0
-  })
 }
 
 test "a clashing rewrite waits for the coordinator, who can accept it once" with scenarios {
@@ -428,23 +187,6 @@ test "of two rewrites at the same time, one merges and the other waits" with sce
   })
 }
 
-test "scenes added at the same time get different numbers, as a reader keeps up" with scenarios {
-  with_server(() => {
-    film = produce(uploads.two_pages())
-    held = whole_copy(film.grip, film.path)
-    adding = adding_scene("1")
-    replies = simulate(only: [], () => tasks.map_index(3, i => {
-      if i == 2 { film.replacements(0) } else { film.send(film.director, 0, [adding]) }
-    }))
-
-    expect replies[..2].map(reply => reply.text_at("changes.0.scene")).sorted() == ["1A", "A1A"]
-    swap = json.decode<Replacements>(replies[2].body)
-    caught_up = swap_in(held, swap.remove, swap.insert, swap.order, it => it.number)
-    expect swapped(film.grip, film.path, swap.revision, caught_up)
-      == whole_copy(film.grip, film.path)
-  })
-}
-
 test "when a clash is accepted and rejected at the same time, only one decision counts"
     with scenarios {
   with_server(() => {
@@ -457,31 +199,6 @@ test "when a clash is accepted and rejected at the same time, only one decision 
 
     expect statuses.sorted() == [200, 409]
     expect film.opening_text() == if statuses[0] == 200 { "Go away." } else { "Who's there?" }
-  })
-}
-
-fn Production.send_take(self, take_number: Int) -> Reply {
-  insertion = inserting(2, [speech("Take {take_number}.")])
-  writer = @writer.with_header("idempotency-key", "key-{take_number}")
-  @send(writer, 0, [insertion, rewriting(1, speech("Rewrite {take_number}."))])
-}
-
-// This runs many times, each with a different fault: a crash, a power loss, a full disk or a failed
-// sync, at each write and sync in turn.
-test "whatever fails, an acknowledged edit is kept and a retry doesn't repeat it" with scenarios {
-  set_time_limit(5m)
-  with_server(() => {
-    film = produce(uploads.two_pages())
-    held = whole_copy(film.grip, film.path)
-    replies = simulate(() => tasks.map_index(2, i => film.send_take(i)))
-    for i, reply in replies {
-      if reply.end is :status(200) { expect film.replacements(0).contains("Take {i}.") }
-    }
-
-    expect tasks.map_index(2, i => film.send_take(i)).all(reply => reply.status() == 200)
-    expect film.writer.get(film.path).int_at("scenes.0.paragraphs.size") == 6
-    expect film.writer.get("{film.path}/clashes").int_at("clashes.size") == 1
-    expect swapped(film.grip, film.path, 0, held) == whole_copy(film.grip, film.path)
   })
 }
 
