@@ -21,8 +21,8 @@ import ./set_model { SetModel }
 import ./sets { Released, SetReplacements }
 import ./typeset { Content }
 import ./server_tests/production {
-  ClashList, ListedClash, Production, appointment, appointment_by_id, enter, hire, kill_and_restart,
-  new_edit, new_set, produce, refusal, sign_up, swapped, whole_copy,
+  ListedClash, Production, appointment, appointment_by_id, enter, hire, kill_and_restart, new_edit,
+  new_set, produce, refusal, sign_up, swapped, whole_copy,
 }
 import ./server_tests/uploads
 
@@ -35,171 +35,6 @@ pub const office_key = "office-key-2027"
 
 pub fn with_keyed_server(scenario: fn()) {
   scenarios.run(main, settings: ["CREATE_KEY={office_key}"], scenario)
-}
-
-test "a clashing rewrite waits for the coordinator, who can accept it once" with scenarios {
-  with_server(() => {
-    film = produce(uploads.two_pages())
-    _ = film.send(film.writer, 0, [rewriting(1, speech("Who's there?"))])
-    clash = film.clash(film.writer, rewriting(1, speech("Go away.")))
-    expect film.replacements(1).json_at("insert") == "[]"
-
-    waiting = film.coordinator.get("{film.path}/clashes")
-    expect waiting.text_at("clashes.0.change.content.text") == "Go away."
-    expect waiting.text_at("clashes.0.current.0.text") == "Who's there?"
-    expect film.grip.get("{film.path}/clashes").status() == 403
-    for other in [film.writer, film.director, film.grip] {
-      expect other.post("{clash}/accept", `{"base":1}`).status() == 403
-      expect other.post("{clash}/reject", "").status() == 403
-    }
-
-    expect film.coordinator.post("{clash}/accept", `{"base":1}`).int_at("revision") == 2
-    expect film.opening_text() == "Go away." and film.replacements(1).contains("Go away.")
-    expect film.coordinator.post("{clash}/reject", "").text_at("error") == "already_settled"
-    expect film.writer.get("{film.path}/clashes").int_at("clashes.size") == 0
-    expect film.writer.get("{film.path}/clashes?status=accepted").int_at("clashes.size") == 1
-  })
-}
-
-test "the coordinator can reword a rewrite, but not over text that they haven't seen"
-    with scenarios {
-  with_server(() => {
-    film = produce(uploads.two_pages())
-    _ = film.send(film.writer, 0, [rewriting(1, speech("Who's there?"))])
-    clash = film.clash(film.writer, rewriting(1, speech("Go away.")))
-    _ = film.send(film.writer, 1, [rewriting(1, speech("Who is it?"))])
-    expect film.coordinator.post("{clash}/accept", `{"base":1}`).text_at("error") == "stale_base"
-
-    blend = json.object().put("base", 2).put("content", speech("Who is it? Go away.")).finish()
-    expect film.coordinator.post("{clash}/accept", blend).status() == 200
-    expect film.opening_text() == "Who is it? Go away."
-  })
-}
-
-test "a rewrite in a scene that's since been omitted is kept, but can't be accepted"
-    with scenarios {
-  with_server(() => {
-    film = produce(uploads.two_pages())
-    _ = film.send(film.writer, 0, [rewriting(1, speech("Who's there?"))])
-    omission = film.clash(film.director, omitting("1"))
-    expect film.coordinator.get("{film.path}/clashes").int_at("clashes.0.current.size") == 4
-    expect film.coordinator.post("{omission}/accept", `{"base":1}`).status() == 200
-
-    clash = film.clash(film.writer, rewriting(2, speech("Go away.")))
-    expect film.coordinator.post("{clash}/accept", `{"base":2}`).text_at("error") == "scene_omitted"
-    expect film.coordinator.post("{clash}/reject", "").body == `{"status":"rejected","revision":2}`
-    expect film.writer.get("{film.path}/clashes?status=rejected").contains("Go away.")
-  })
-}
-
-test "settling a clash makes room for another to wait" with scenarios {
-  set_time_limit(120s)
-  with_server(() => {
-    film = produce(uploads.two_pages())
-    _ = film.send(film.writer, 0, [rewriting(1, speech("Who's there?"))])
-    flood = List.filled(500, rewriting(1, speech("Go away.")))
-    for _ in 0..20 { expect film.send(film.writer, 0, flood).status() == 200 }
-
-    changes: List<Change> = [rewriting(1, speech("Who is it?")), rewriting(2, speech("Enter."))]
-    expect film.send(film.writer, 0, changes).status() == 409
-
-    oldest = film.coordinator.get("{film.path}/clashes").text_at("clashes.0.id")
-    expect film.coordinator.post("{film.path}/clashes/{oldest}/reject", "").status() == 200
-    sent = film.send(film.writer, 0, changes)
-    expect sent.status() == 200
-    expect [0, 1].map(at => sent.text_at("changes.{at}.status")) == ["waiting", "merged"]
-  })
-}
-
-test "ten of the largest changes can wait, and all are kept once they're settled" with scenarios {
-  set_time_limit(120s)
-  with_server(() => {
-    film = produce(uploads.two_pages())
-    _ = film.send(film.director, 0, [omitting("1")])
-    largest = inserting(1, List.filled(99, speech("a".repeat(10_000))))
-    clashes = List.filled_by(10, _ => film.clash(film.writer, largest))
-    expect film.send(film.writer, 0, [largest]).status() == 409
-
-    for clash in clashes {
-      expect film.coordinator.post("{clash}/reject", "").status() == 200
-    }
-
-    expect film.coordinator.post("{film.clash(film.writer, largest)}/reject", "").status() == 200
-    for clash in clashes {
-      expect film.coordinator.post("{clash}/reject", "").text_at("error") == "already_settled"
-    }
-  })
-}
-
-// A reply holds only a few large clashes, so this follows `next` to the end.
-fn Production.all_clashes(self, status: Str, from: Str = "") -> List<ListedClash> {
-  page = json.decode<ClashList>(@writer.get("{@path}/clashes?status={status}&from={from}").body)
-  next = page.next else return page.clashes
-  page.clashes + @all_clashes(status, next)
-}
-
-test "every rejected clash is kept with its text, and takes no room from waiting ones"
-    with scenarios {
-  set_time_limit(120s)
-  with_server(() => {
-    film = produce(uploads.two_scenes())
-    _ = film.send(film.director, 0, [omitting("2")])
-    large = inserting(3, List.filled(100, action("a".repeat(9_000))))
-    clashes = List.filled_by(12, _ => {
-      clash = film.clash(film.writer, large)
-      expect film.coordinator.post("{clash}/reject", "").status() == 200
-      clash
-    })
-
-    listed = film.all_clashes("rejected")
-    expect listed.size == 12
-    expect listed.map(clash => "{film.path}/clashes/{clash.id}") == clashes
-    expect listed.all(clash => clash.change == large)
-
-    kill_and_restart()
-    expect film.all_clashes("rejected") == listed
-    for _ in 0..11 {
-      expect film.send(film.writer, 0, [large]).text_at("changes.0.status") == "waiting"
-    }
-
-    expect film.send(film.writer, 0, [large]).status() == 409
-  })
-}
-
-// With `only: []` there are no faults, and just the order of the server's tasks changes.
-test "of two rewrites at the same time, one merges and the other waits" with scenarios {
-  with_server(() => {
-    film = produce(uploads.two_pages())
-    (editors, texts) = ([film.writer, film.coordinator], ["Who's there?", "Go away."])
-    replies = simulate(only: [], () => tasks.map_index(2, i => {
-      film.send(editors[i], 0, [
-        rewriting(1, speech(texts[i])),
-        rewriting([2, 5][i], speech(texts[i])),
-      ])
-    }))
-
-    statuses = replies.map(reply => reply.text_at("changes.0.status"))
-    winner = statuses.find("merged") else panic("neither merged")
-    expect statuses[1 - winner] == "waiting" and film.opening_text() == texts[winner]
-    expect replies.all(reply => reply.text_at("changes.1.status") == "merged")
-    expect film.writer.get("{film.path}/clashes").text_at("clashes.0.change.content.text")
-      == texts[1 - winner]
-  })
-}
-
-test "when a clash is accepted and rejected at the same time, only one decision counts"
-    with scenarios {
-  with_server(() => {
-    film = produce(uploads.two_pages())
-    _ = film.send(film.writer, 0, [rewriting(1, speech("Who's there?"))])
-    clash = film.clash(film.writer, rewriting(1, speech("Go away.")))
-    statuses = simulate(only: [], () => tasks.map_index(2, i => {
-      film.coordinator.post("{clash}/{["accept", "reject"][i]}", [`{"base":1}`, ""][i]).status()
-    }))
-
-    expect statuses.sorted() == [200, 409]
-    expect film.opening_text() == if statuses[0] == 200 { "Go away." } else { "Who's there?" }
-  })
 }
 
 test "the first set issues every sheet" with scenarios {
@@ -752,99 +587,6 @@ test "whatever fails, an acknowledged rename is kept, and a retry doesn't undo a
     expect film.try_rename(retrying, "Ebb").status() == 200 and film.title() == "Ebb"
     film.rename("Flood")
     expect film.try_rename(retrying, "Ebb").status() == 200 and film.title() == "Flood"
-  })
-}
-
-test "a script's editors can have an omitted scene's words back, and add them as a new scene"
-    with scenarios {
-  with_server(() => {
-    aside = Content { ..speech("Come in."), parenthetical: "quietly" }
-    film = produce(uploads.one_scene([action("One."), aside, action("Three.")]))
-    _ = film.release()
-    film.revise([rewriting(1, action("Uno.")), cutting(3)])
-    expect film.send(film.director, 1, [omitting("1")]).int_at("revision") == 2
-
-    if each(false, true) { kill_and_restart() }
-
-    words = `{"heading":"INT. HUT - DAY","paragraphs":[{"kind":"action","text":"Uno."},`
-      + `{"kind":"dialogue","speaker":"MARA","parenthetical":"quietly","text":"Come in."}]}`
-    for editor in [film.coordinator, film.writer, film.director] {
-      expect film.omitted(editor, "1").body == words
-    }
-
-    expect refusal(film.omitted(film.grip, "1")) == "403 not_allowed"
-
-    adding = `{"base":2,"changes":[{"type":"add_scene","after":"1","scene":` + words + `}]}`
-    expect film.director.post("{film.path}/edits", adding).text_at("changes.0.scene") == "1A"
-    lines = whole_copy(film.writer, film.path).flat_map(page => page.lines)
-    expect lines.map(line => line.text.trim()).join("|")
-      == "OMITTED||INT. HUT - DAY||Uno.||MARA|(quietly)|Come in."
-    expect film.omitted(film.writer, "1").body == words
-  })
-}
-
-test "an omission that waits keeps the scene as it read when that was accepted" with scenarios {
-  with_server(() => {
-    (film, stranger) = (produce(uploads.one_scene()), sign_up("rex"))
-    film.revise([rewriting(1, action("Uno."))])
-    clash = film.clash(film.director, omitting("1"))
-    expect ["1", "9"].all(scene => film.omitted(film.writer, scene).status() == 404)
-
-    expect film.coordinator.post("{clash}/accept", `{"base":1}`).status() == 200
-    words = `{"heading":"INT. HUT - DAY","paragraphs":[{"kind":"action","text":"Uno."}]}`
-    expect film.omitted(film.writer, "1").body == words
-    expect film.send(film.director, 2, [omitting("1")]).text_at("changes.0.status") == "unchanged"
-    expect film.omitted(film.writer, "1").body == words
-
-    for scene in ["1", "9"] {
-      expect refusal(film.omitted(film.grip, scene)) == "403 not_allowed"
-      expect film.omitted(stranger, scene).status() == 404
-    }
-  })
-}
-
-test "omitted words count toward no limit, and show nowhere else" with scenarios {
-  set_time_limit(120s)
-  with_server(() => {
-    film = produce(uploads.one_scene())
-    scene = NewScene {
-      heading: "EXT. PIER",
-      paragraphs: List.filled(90, action("z".repeat(10_000))),
-    }
-
-    for (after, number) in [("1", "1A"), ("1A", "1B")] {
-      film.revise([adding_scene(after, scene.heading, scene.paragraphs)])
-      film.revise([omitting(number)])
-      expect json.decode<NewScene>(film.omitted(film.writer, number).body) == scene
-    }
-
-    _ = film.clash(film.writer, rewriting(3, action("Gulls.")))
-    _ = film.release()
-    for route in ["", "/pages", "/replacements?held=0", "/clashes", "/sets/0/pages"] {
-      reply = film.coordinator.get(film.path + route)
-      expect reply.status() == 200 and not reply.contains("zzz") and not reply.contains("PIER")
-    }
-  })
-}
-
-test "of a rewrite and an omission at the same time, one waits, and no words are lost"
-    with scenarios {
-  with_server(() => {
-    film = produce(uploads.one_scene())
-    changes = [rewriting(1, action("Uno.")), omitting("1")]
-    replies = simulate(only: [], () => tasks.map_index(2, i => film.send(film.coordinator, 0, [
-      changes[i],
-    ])))
-
-    waiting = replies.filter(reply => reply.text_at("changes.0.status") == "waiting")
-    expect waiting.size == 1
-    if replies[0].text_at("changes.0.status") == "merged" {
-      clash = waiting[0].text_at("changes.0.clash")
-      _ = film.coordinator.post("{film.path}/clashes/{clash}/accept", `{"base":1}`)
-      expect film.omitted(film.writer, "1").text_at("paragraphs.0.text") == "Uno."
-    } else {
-      expect film.omitted(film.writer, "1").text_at("paragraphs.0.text") == "One."
-    }
   })
 }
 

@@ -98,7 +98,6 @@ pub fn Production.clash(self, editor: TestClient, change: Change) -> Text {
 }
 
 pub data ListedClash is json.Json { id: Text, change: Change }
-pub data ClashList is json.Json { clashes: List<ListedClash>, next: Text? }
 
 // What the paragraph under the first heading says now.
 pub fn Production.opening_text(self) -> Text {
