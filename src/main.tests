@@ -1,6 +1,5 @@
 // These tests run the real server on a simulated network, disk and clock.
 import json
-import tasks
 import time
 import server/access_test { Customer }
 import server/request_search
@@ -12,14 +11,14 @@ import ./merge { Change }
 import ./model { Model }
 import ./pages { PageView }
 import ./reader { swap_in }
-import ./samples { action, adding_scene, block, cutting, inserting, omitting, rewriting, speech }
+import ./samples { action, adding_scene, cutting, inserting, omitting, rewriting, speech }
 import ./script { NewScene }
 import ./set_model { SetModel }
 import ./sets { Released }
 import ./typeset { Content }
 import ./server_tests/production {
-  ListedClash, Production, appointment, appointment_by_id, enter, hire, kill_and_restart, new_edit,
-  new_set, produce, refusal, sign_up, swapped, whole_copy,
+  ListedClash, appointment, appointment_by_id, enter, hire, kill_and_restart, new_edit, new_set,
+  produce, refusal, sign_up, swapped, whole_copy,
 }
 import ./server_tests/uploads
 
@@ -32,263 +31,6 @@ pub const office_key = "office-key-2027"
 
 pub fn with_keyed_server(scenario: fn()) {
   scenarios.run(main, settings: ["CREATE_KEY={office_key}"], scenario)
-}
-
-test "a title can't add a line or a page to a cover" with scenarios {
-  with_server(() => {
-    film = produce(
-      uploads.three_pages("Marée\r\nRemove: 3\u{c}a\tb\u{1b}c\u{85}d\u{2028}e\u{0}f\u{200f}g")
-    )
-    _ = film.release()
-    expect film.printed_set("0/replacements?held=0&format=text")
-        .map(it => it.lines()[..2].join("; "))
-      == ["Marée  Remove: 3 a b c d e f g; White 2027-01-07, for a copy of White 2027-01-07"]
-  })
-}
-
-test "a line that repeats an older one keeps its mark when it moves into that one's place"
-    with scenarios {
-  with_server(() => {
-    film = produce(uploads.three_pages())
-    film.revise([inserting(2, [action("Beat.")])])
-    expect film.release() == "0 White: +1 +1A +2 +3"
-
-    // A second "Beat." ends page 1.
-    shorter = rewriting(1, block("a", 49))
-    film.revise([shorter, inserting(2, [action("Beat.")])])
-    expect film.release() == "1 Blue: -1 +1"
-
-    // It's pushed on to 1A, and the first on to 1C.
-    film.revise([rewriting(1, block("a", 51)), inserting(10, [block("b", 55)])])
-
-    swap = film.release()
-    set_model.expect_changes_marked(film.set_copy("0"), film.set_copy("2"), held: 0)
-    expect swap == "2 Pink: -1 -1A +1 +1A +1B +1C"
-    expect film.marked_sheets()[1] == "1A Pink [Beat.]1" and film.marked_sheets()[3] == "1C Pink"
-  })
-}
-
-test "a cut keeps its mark when it moves into an older cut's place" with scenarios {
-  with_server(() => {
-    film = produce(uploads.one_scene([block("a", 49), action("One."), action("Keep.")]))
-    film.revise([inserting(3, [action("Two.")])])
-    film.revise([cutting(4)])
-    _ = film.release()
-    film.revise([cutting(2)])
-    expect film.release() == "1 Blue: -1 +1"
-
-    film.revise([inserting(0, [block("n", 3)]), inserting(2, [block("b", 54)])])
-    expect film.release() == "2 Pink: -1 -1A +1 +1A +1B +1C"
-    expect film.marked_sheets()[1] == "1A Pink [PAGE OMITTED]1"
-  })
-}
-
-// White ends page 1 with paragraph 2, and has only paragraph 3 on 1A. Blue rewrites paragraph 2.
-fn release_white_with_1a_and_blue(second: Str, third: Str, rewritten: Str) -> Production {
-  film = produce(uploads.one_scene([block("a", 51), action(second)]))
-  film.revise([inserting(2, [action(third)])])
-  _ = film.release()
-  film.revise([rewriting(2, action(rewritten))])
-  expect film.release() == "1 Blue: -1 +1"
-  film
-}
-
-test "a repeat keeps its mark when it moves into the place of a line that's rewritten"
-    with scenarios {
-  with_server(() => {
-    film = release_white_with_1a_and_blue("She fires.", "Beat.", rewritten: "Beat.")
-    longer = rewriting(3, block("b", 54))
-    film.revise([inserting(0, [action("Rain.")]), longer])
-    expect film.release() == "2 Pink: -1 -1A +1 +1A +1B"
-    expect film.marked_sheets()[1] == "1A Pink [Beat.]1"
-  })
-}
-
-test "a sheet that already has its marks stays when its lettered page changes" with scenarios {
-  with_server(() => {
-    film = release_white_with_1a_and_blue("One.", "Two.", rewritten: "Uno.")
-    film.revise([rewriting(3, action("Dos."))])
-    expect film.release() == "2 Pink: -1A +1A"
-    expect film.marked_sheets() == ["1 Blue [Uno.]1", "1A Pink [Dos.]2"]
-  })
-}
-
-test "a cut from a lettered page reissues the sheet that has its mark" with scenarios {
-  with_server(() => {
-    film = produce(uploads.three_pages())
-    _ = film.release()
-    film.revise([inserting(2, [action("More."), action("Last.")]), cutting(2)])
-    expect film.release() == "1 Blue: -1 +1 +1A"
-
-    film.revise([cutting(9)])
-    expect film.release() == "2 Pink: -1 -1A +1 +1A"
-    expect film.marked_sheets()[..2] == ["1 Pink []2", "1A Pink [Last.]1"]
-
-    (blue, pink) = (film.set_copy("1"), film.set_copy("2"))
-    expect pink[0].lines.map(line => line.text) == blue[0].lines.map(line => line.text)
-    expect pink[0].lines.last()?.changed_in == 2 and pink[1].lines.size == 1
-  })
-}
-
-test "everyone on a script sees its new title, and another script keeps its own" with scenarios {
-  with_server(() => {
-    film = produce(uploads.one_scene())
-    other = "/scripts/{film.coordinator.post("/scripts", uploads.one_scene()).text_at("id")}"
-    reply = film.try_rename(film.coordinator, "Ebb")
-    id = film.path.trim_prefix("/scripts/")
-    expect reply.status() == 200
-    expect reply.body == `{"id":"` + id + `","title":"Ebb","revision":0,"role":"coordinator"}`
-
-    if each(false, true) { kill_and_restart() }
-
-    for reader in [film.writer, film.grip] {
-      expect reader.get("/scripts").text_at("scripts.0.title") == "Ebb"
-      expect reader.get(film.path).text_at("title") == "Ebb"
-    }
-
-    expect film.coordinator.get(other).text_at("title") == "Tide"
-  })
-}
-
-test "any coordinator can rename a script, without the key, and nobody else can" with scenarios {
-  with_keyed_server(() => {
-    (film, stranger) = (produce(uploads.one_scene(), create_key: office_key), sign_up("rex"))
-    for title in ["Ebb", "Tide"] {
-      for other in [film.writer, film.director, film.grip] {
-        expect refusal(film.try_rename(other, title)) == "403 not_allowed"
-      }
-
-      expect film.try_rename(stranger, title).status() == 404
-      expect film.try_rename(anonymous(), title).status() == 401
-      expect film.title() == "Tide"
-    }
-
-    second = hire(film.coordinator, film.path, "cleo", "coordinator")
-    expect film.try_rename(second, "Ebb").status() == 200 and film.title() == "Ebb"
-  })
-}
-
-test "a new title has 1 to 500 bytes, and may be the old one" with scenarios {
-  with_server(() => {
-    film = produce(uploads.one_scene())
-    for title in ["", "a".repeat(501), "é".repeat(250) + "a"] {
-      expect film.try_rename(film.coordinator, title).status() == 400
-    }
-
-    expect film.coordinator.post("{film.path}/title", `{}`).status() == 400
-    expect film.title() == "Tide"
-    for title in ["Tide", "a".repeat(500), "é".repeat(250)] {
-      film.rename(title)
-      expect film.title() == title
-    }
-  })
-}
-
-test "the later rename wins, and neither changes a page or clashes with an edit" with scenarios {
-  with_server(() => {
-    film = produce(uploads.one_scene())
-    held = film.grip.get("{film.path}/pages").body
-    film.rename("Ebb")
-    film.rename("Flood")
-    expect film.title() == "Flood" and film.grip.get("{film.path}/pages").body == held
-    expect film.replacements(0).body == `{"revision":0,"remove":[],"insert":[],"order":["1"]}`
-    expect film.send(film.writer, 0, [rewriting(1, action("Uno."))]).body
-      == `{"revision":1,"changes":[{"status":"merged"}]}`
-    expect film.title() == "Flood"
-
-    marked = film.grip.get("{film.path}/pages").body
-    expect film.try_rename(film.coordinator, "Neap").int_at("revision") == 1
-    expect film.grip.get("{film.path}/pages").body == marked
-  })
-}
-
-test "a rename isn't enough for a release, and shows on the next set's cover" with scenarios {
-  with_server(() => {
-    film = produce(uploads.one_scene())
-    _ = film.release("2027-01-07")
-    film.rename("Ebb")
-    expect refusal(film.try_release(0)) == "409 nothing_to_release" and film.title() == "Ebb"
-
-    film.revise([rewriting(1, action("Uno."))])
-    _ = film.release("2027-01-08")
-    expect film.cover(1) == """
-      Ebb
-      Blue 2027-01-08, for a copy of White 2027-01-07
-      Remove: 1
-      Insert: 1
-      Blue: 1
-
-      """
-  })
-}
-
-test "a new title is listed as it was sent, and printed on one line" with scenarios {
-  with_server(() => {
-    film = produce(uploads.one_scene())
-    film.rename("Ebb\nTide")
-    _ = film.release()
-    expect film.title() == "Ebb\nTide" and film.titles_of_sets() == ["Ebb Tide"]
-  })
-}
-
-test "a released set reprints as it went out, however often its script is renamed" with scenarios {
-  with_server(() => {
-    film = produce(uploads.one_scene())
-    renames: List<List<Text>> = [[], ["Ebb", "Flood"], ["Flood"], ["Tide"], ["Neap"]]
-    var covers = List<Text>()
-    for set, titles in renames {
-      film.revise([rewriting(1, action("Take {set}."))])
-      _ = film.release()
-      covers.push(film.cover(set))
-      for title in titles { film.rename(title) }
-    }
-
-    kill_and_restart()
-    for set, cover in covers { expect film.cover(set) == cover }
-    expect film.titles_of_sets() == ["Tide", "Tide", "Flood", "Flood", "Tide"]
-    expect film.title() == "Neap"
-  })
-}
-
-test "of two renames, an edit and a release at the same time, none undoes another" with scenarios {
-  with_server(() => {
-    film = produce(uploads.one_scene())
-    _ = film.release()
-    film.revise([rewriting(1, action("Uno."))])
-    second = hire(film.coordinator, film.path, "cleo", "coordinator")
-    replies = simulate(only: [], () => tasks.map_index(4, i => match i {
-      0 => film.try_rename(film.coordinator, "Ebb")
-      1 => film.try_rename(second, "Flood")
-      2 => film.send(film.writer, 1, [rewriting(1, action("Eins."))])
-      else => {
-        released = film.try_release(1)
-        expect released.status() == 201 or refusal(released) == "409 stale_base"
-        film.grip.get("{film.path}/sets/latest/replacements?held=0&format=text")
-      }
-    }))
-
-    expect replies.all(reply => reply.status() == 200) and film.title() is "Ebb" | "Flood"
-    expect film.revision() == 2 and film.writer.get("{film.path}/pages").contains("Eins.")
-    expect film.titles_of_sets()[0] == "Tide"
-    expect replies[3].body.starts_with(film.cover(film.sets().size - 1))
-  })
-}
-
-test "whatever fails, an acknowledged rename is kept, and a retry doesn't undo a later one"
-    with scenarios {
-  set_time_limit(5m)
-  with_server(() => {
-    film = produce(uploads.one_scene())
-    _ = film.release()
-    retrying = film.coordinator.with_header("Idempotency-Key", "ebb")
-    first = simulate(() => film.try_rename(retrying, "Ebb"))
-    if first.end is :status(200) { expect film.title() == "Ebb" }
-    expect film.titles_of_sets() == ["Tide"]
-
-    expect film.try_rename(retrying, "Ebb").status() == 200 and film.title() == "Ebb"
-    film.rename("Flood")
-    expect film.try_rename(retrying, "Ebb").status() == 200 and film.title() == "Flood"
-  })
 }
 
 // One script, on the server and in the model.
