@@ -4,8 +4,8 @@ import tasks
 import server/scenarios
 import ../main { with_server }
 import ../merge { Change }
-import ../samples { action, inserting, omitting, rewriting, speech }
-import ./production { ListedClash, Production, kill_and_restart, produce }
+import ../samples { action, cutting, inserting, omitting, rewriting, speech }
+import ./production { ListedClash, Production, kill_and_restart, produce, refusal }
 import ./uploads
 
 with scenarios
@@ -54,6 +54,31 @@ test "the coordinator can reword a rewrite, but not over text that they haven't 
     blend = json.object().put("base", 2).put("content", speech("Who is it? Go away.")).finish()
     expect film.coordinator.post("{clash}/accept", blend).status() == 200
     expect film.opening_text() == "Who is it? Go away."
+  })
+}
+
+test "only a rewrite can be reworded, and any other clash goes on waiting" {
+  with_server(() => {
+    film = produce(uploads.one_scene())
+    film.revise([rewriting(1, action("Uno."))])
+    clash = film.clash(film.writer, cutting(1))
+    blend = json.object().put("base", 1).put("content", action("Eins.")).finish()
+    expect refusal(film.coordinator.post("{clash}/accept", blend)) == "422 not_a_rewrite"
+    expect film.all_clashes("waiting").map(it => it.change) == [cutting(1)]
+    expect film.coordinator.post("{clash}/accept", `{"base":1}`).body
+      == `{"status":"accepted","revision":2}`
+  })
+}
+
+test "accepting a clash that changes no text settles it, and makes no revision" {
+  with_server(() => {
+    (film, change) = (produce(uploads.one_scene()), rewriting(1, action("Eins.")))
+    film.revise([rewriting(1, action("Uno."))])
+    clash = film.clash(film.writer, change)
+    film.revise([change])
+    expect film.coordinator.post("{clash}/accept", `{"base":1}`).body
+      == `{"status":"accepted","revision":2}`
+    expect film.all_clashes("accepted").map(it => it.change) == [change] and film.revision() == 2
   })
 }
 

@@ -3,8 +3,8 @@ import json
 import server/scenarios
 import ../main { with_server }
 import ../pages { PageView, Replacements }
-import ../samples { action, cutting, inserting, rewriting, speech }
-import ./production { produce }
+import ../samples { action, adding_scene, cutting, inserting, rewriting, speech }
+import ./production { produce, refusal }
 import ./uploads
 
 with scenarios
@@ -83,5 +83,31 @@ test "pages print as text, with scene numbers and marks in the margins" {
     expect film.grip.get("{film.path}/pages?format=text").body.ends_with("\n\u{c}{page_2}")
     expect film.grip.get("{film.path}/replacements?held=0&format=text").body
       == "Revision 1, for a copy of revision 0\nRemove: 2\nInsert: 2\n\u{c}{page_2}"
+  })
+}
+
+test "a scene number of over five characters pushes its line to the right" {
+  with_server(() => {
+    film = produce(uploads.one_scene())
+    numbers = List.filled_by(5, base => {
+      film.send(film.director, base, [adding_scene("start")]).text_at("changes.0.scene")
+    })
+
+    expect numbers == ["A1", "AA1", "AAA1", "AAAA1", "AAAAA1"]
+    printout = film.grip.get("{film.path}/pages?format=text").body
+    expect printout.lines()[2] == "AAAAA1 EXT. PIER{" ".repeat(53)}*5"
+    expect printout.lines()[4] == "AAAA1 EXT. PIER{" ".repeat(53)}*4"
+  })
+}
+
+test "a rewrite that prints the same is a revision, with nothing to swap or release" {
+  with_server(() => {
+    film = produce(uploads.one_scene())
+    _ = film.release()
+    expect film.send(film.writer, 0, [rewriting(1, action("One. "))]).body
+      == `{"revision":1,"changes":[{"status":"merged"}]}`
+    expect film.writer.get("{film.path}/replacements?held=0&format=text").body
+      == "Revision 1, for a copy of revision 0\nRemove: nothing\nInsert: nothing\n\u{c}"
+    expect refusal(film.try_release(1)) == "409 nothing_to_release"
   })
 }

@@ -2,6 +2,7 @@
 import json
 import server/scenarios { as_user }
 import ../main { with_server }
+import ../samples { action, inserting }
 import ./production { appointment, appointment_by_id, enter, produce, refusal }
 import ./uploads
 
@@ -88,5 +89,30 @@ test "any member can be appointed, and an address never puts its holder on a scr
       if is_address { expect refusal(by_name) == "422 member_id_needed" }
       if not is_address { expect by_name.body == by_id.body }
     }
+  })
+}
+
+test "a retry gets its receipt until its sender's role changes, and never repeats the edit" {
+  with_server(() => {
+    (film, change) = (produce(uploads.one_scene()), inserting(1, [action("Two.")]))
+    retrying = film.writer.with_header("Idempotency-Key", "two")
+    first = film.send(retrying, 0, [change])
+    expect first.status() == 200
+
+    _ = film.seat("cora-writer", "writer")
+    expect film.send(retrying, 0, [change]).body == first.body
+
+    _ = film.seat("cora-writer", "coordinator")
+    expect refusal(film.send(retrying, 0, [change])) == "409 already_done"
+    expect film.revision() == 1
+  })
+}
+
+test "logging out ends only the token that it's sent with" {
+  with_server(() => {
+    joined = as_user("kim").with_login(enter("/join", "kim"))
+    logged_in = as_user("kim").with_login(enter("/login", "kim"))
+    expect joined.post("/logout", "").status() == 204
+    expect joined.get("/scripts").status() == 401 and logged_in.get("/scripts").status() == 200
   })
 }

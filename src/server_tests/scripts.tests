@@ -46,3 +46,25 @@ test "a script is only listed for its crew" {
     expect film.grip.get("{film.path}/crew").status() == 404
   })
 }
+
+test "a list stops at its limit, and goes on from its `next`" {
+  with_server(() => {
+    cora = sign_up("cora")
+    ids = List.filled_by(3, _ => cora.post("/scripts", uploads.one_scene()).text_at("id"))
+    first = cora.get("/scripts?limit=2")
+    rest = cora.get("/scripts?limit=2&from={first.text_at("next")}")
+    expect first.int_at("scripts.size") == 2 and rest.int_at("scripts.size") == 1
+    expect ids.all(id => first.contains(id) != rest.contains(id))
+    expect not rest.body.contains(`"next"`)
+  })
+}
+
+test "a list of scripts or of clashes takes a limit of 1 to 200" {
+  with_server(() => {
+    film = produce(uploads.one_scene())
+    for route in ["/scripts", "{film.path}/clashes"] {
+      expect [0, 1, 200, 201].map(limit => film.writer.get("{route}?limit={limit}").status())
+        == [400, 200, 200, 400]
+    }
+  })
+}
