@@ -160,7 +160,7 @@ test "the crew can't tell what an edit says until it's released" {
   })
 }
 
-// This sends thousands of generated requests, and fails if one breaks a rule in state.stet, causes
+// This sends thousands of generated requests, and fails if one breaks a rule of the store, causes
 // a panic or gets a 500.
 test "no sequence of requests breaks a rule" (seed: request_search.Seed) {
   set_time_limit(5m)
