@@ -6,7 +6,7 @@ import ./binder { Binder }
 import ./numbering { PageNumber, SetNumber }
 import ./release { Release, SetCopy, SetSwap, Sheet }
 import ./script { NewScene, Passage, Script }
-import ./state { Cover, Issue, OmittedWords, State, Title }
+import ./state { ScriptRecord, Issue, OmittedWords, State, Title }
 
 // A feature film has about 200 scenes, 2,000 paragraphs and 150 KB of text.
 const max_scenes = 2_000
@@ -27,8 +27,8 @@ pub fn check_size(script: Script) {
   }
 }
 
-pub fn cover(state: State, viewer: Viewer) -> Cover {
-  viewer.open(state.covers.get(viewer.script_id()) else panic("a crew has no script"))
+pub fn record(state: State, viewer: Viewer) -> ScriptRecord {
+  viewer.open(state.scripts.get(viewer.script_id()) else panic("a crew has no script"))
 }
 
 spec fn is_kept_to_sets(state: State, viewer: Viewer) -> Bool {
@@ -40,7 +40,7 @@ pub fn load(state: State, viewer: Viewer) -> Script {
   claim if is_kept_to_sets(state, viewer) { fails }
 
   viewer.permit_draft(state)
-  Cover { revision, order, .. } = cover(state, viewer)
+  ScriptRecord { revision, order, .. } = record(state, viewer)
   rows = state.paragraphs.all().under(viewer.script_id())
   Script { revision, order, paragraphs: rows.map(row => viewer.open(row.value())) }
 }
@@ -62,8 +62,8 @@ pub fn load_binder(state: State, viewer: Viewer) -> Binder {
 pub fn save(edit state: State, viewer: Viewer, script: Script) {
   check_size(script)
   id = viewer.script_id()
-  updated = Cover { ..cover(state, viewer), revision: script.revision, order: script.order }
-  state.covers.put(id, Private(id, updated))
+  updated = ScriptRecord { ..record(state, viewer), revision: script.revision, order: script.order }
+  state.scripts.put(id, Private(id, updated))
 
   for paragraph_id, paragraph in script.paragraphs {
     if paragraph.changed_in != script.revision { continue }
@@ -108,7 +108,7 @@ pub fn rename(edit state: State, viewer: Viewer, title: Title) {
   claim state.sets.contents() == old state.sets.contents()
   claim state.issues.contents() == old state.issues.contents()
 
-  (id, was) = (viewer.script_id(), cover(state, viewer))
+  (id, was) = (viewer.script_id(), record(state, viewer))
   if title == was.title { return }
 
   for set in 0..state.sets.count_under(id) {
@@ -117,7 +117,7 @@ pub fn rename(edit state: State, viewer: Viewer, title: Title) {
     }
   }
 
-  state.covers.put(id, Private(id, Cover { ..was, title }))
+  state.scripts.put(id, Private(id, ScriptRecord { ..was, title }))
 }
 
 pub fn load_releases(state: State, viewer: Viewer) -> List<Release> {
@@ -126,7 +126,8 @@ pub fn load_releases(state: State, viewer: Viewer) -> List<Release> {
 
 // The title that the script had when this set was released.
 pub fn title_of_set(state: State, viewer: Viewer, set: SetNumber) -> Title {
-  former = state.former_titles.get((viewer.script_id(), set)) else return cover(state, viewer).title
+  former =
+    state.former_titles.get((viewer.script_id(), set)) else return record(state, viewer).title
   viewer.open(former)
 }
 

@@ -105,7 +105,7 @@ fn reject(caller: SignedIn<Text>, request: Request, id: Str, clash: Str) -> Resp
     _ = settle(edit state, viewer, clash, :rejected)
     http.json_of(200, Settled {
       status: :rejected,
-      revision: archive.cover(state, viewer).revision,
+      revision: archive.record(state, viewer).revision,
     })
   })
 }

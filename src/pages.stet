@@ -36,7 +36,7 @@ data Wanted is http.Query { format: Format = :json }
 fn whole_copy(caller: SignedIn<Text>, request: Request, id: Str, query: Wanted) -> Response {
   database.read(request, state => {
     viewer = access.viewer_for(state, caller, id)
-    revision = archive.cover(state, viewer).revision
+    revision = archive.record(state, viewer).revision
     pages = archive.load_binder(state, viewer).pages()
     match query.format {
       :text => http.text(200, printout.of_pages(pages))
@@ -59,7 +59,7 @@ fn replacements(caller: SignedIn<Text>, request: Request, id: Str, query: Held) 
   database.read(request, state => {
     viewer = access.viewer_for(state, caller, id)
     binder = archive.load_binder(state, viewer)
-    revision = archive.cover(state, viewer).revision
+    revision = archive.record(state, viewer).revision
     if query.held > revision {
       fail error.new(422, "the latest revision is {revision}", code: "unknown_revision")
     }

@@ -9,7 +9,7 @@ import ./access { Creators, Viewer }
 import ./archive
 import ./roles { Role }
 import ./script { NewScene, Script }
-import ./state { database, Cover, State, Title }
+import ./state { database, ScriptRecord, State, Title }
 import ./typeset { Content, Revision }
 
 pub fn add_routes(edit router: http.Router<Text>) {
@@ -26,11 +26,11 @@ pub fn add_routes(edit router: http.Router<Text>) {
 data Summary is Json { id: Text, title: Text, revision: Revision, role: Role }
 
 fn summary(state: State, viewer: Viewer) -> Summary {
-  cover = archive.cover(state, viewer)
+  record = archive.record(state, viewer)
   Summary {
     id: viewer.script_id(),
-    title: cover.title,
-    revision: cover.revision,
+    title: record.title,
+    revision: record.revision,
     role: viewer.role,
   }
 }
@@ -60,7 +60,7 @@ fn show(caller: SignedIn<Text>, request: Request, id: Str) -> ScriptView {
   database.read(request, state => {
     viewer = access.viewer_for(state, caller, id)
     script = archive.load(state, viewer)
-    title = archive.cover(state, viewer).title
+    title = archive.record(state, viewer).title
     ScriptView { title, revision: script.revision, scenes: scene_views(script) }
   })
 }
@@ -100,7 +100,7 @@ fn create(caller: SignedIn<Text>, request: Request, new: NewScript) -> Response 
   locked = request.compute(() => script.lock(new.scenes))
   database.write(request, caller, (state, tx) => {
     id = tx.new_id()
-    state.covers.insert(id, Private(id, Cover { title: new.title, creator: caller.id }))
+    state.scripts.insert(id, Private(id, ScriptRecord { title: new.title, creator: caller.id }))
     state.seats.insert((id, caller.id), :coordinator)
     viewer = access.viewer_for(state, caller, id)
     archive.save(edit state, viewer, locked)

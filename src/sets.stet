@@ -147,7 +147,7 @@ fn create(caller: SignedIn<Text>, request: Request, id: Str, new: NewSet) -> Res
   database.write(request, caller, (state, _) => {
     viewer = access.viewer_for(state, caller, id)
     viewer.permit(:release_sets)
-    check_is_latest(revision, archive.cover(state, viewer).revision)
+    check_is_latest(revision, archive.record(state, viewer).revision)
 
     earlier = archive.load_releases(state, viewer)
     set = earlier.size

@@ -22,7 +22,8 @@ import ./typeset { Content, Revision }
 // Every key begins with a script's id, and that id is the owner of each `Private` row. The rest of
 // a seat's key is its member's id. The keys of `sets` and `issues` end with a set's number.
 pub type State {
-  pub covers: store.Table<Text, Private<Cover>, store.InMemory, CoverIndexes> = store.Table(),
+  pub scripts: store.Table<Text, Private<ScriptRecord>, store.InMemory, ScriptIndexes> =
+    store.Table(),
   pub paragraphs: store.Table<(Text, Int), Private<Paragraph>, store.InMemory, ParagraphIndexes> =
     store.Table(),
   pub slots: store.Table<(Text, PageNumber), Private<Slot>> = store.Table(),
@@ -41,7 +42,8 @@ pub type State {
   pub omitted_words: store.Table<(Text, Int), Private<OmittedWords>> = store.Table(),
 }
 
-pub State is store.Tables
+// The data on disk keeps the name that each table was first saved under.
+pub State is store.Tables { scripts as "covers" }
 
 pub const database = saved_state.Database<State>.new()
 
@@ -52,7 +54,7 @@ pub State is saved_state.Stored {
   fn rules(before: State, after: State, edit tx: Tx) {
     // A new table won't compile until it's listed here, as a reminder to give it rules.
     State {
-      covers: _,
+      scripts: _,
       paragraphs: _,
       slots: _,
       clashes: _,
@@ -78,12 +80,17 @@ pub State is saved_state.Stored {
 pub type Title = Text where 1 <= it.size <= 500
 
 // What's stored about a script as a whole.
-pub data Cover { title: Title, creator: Text, revision: Revision = 0, order: List<Size> = [] }
+pub data ScriptRecord {
+  title: Title,
+  creator: Text,
+  revision: Revision = 0,
+  order: List<Size> = [],
+}
 
-pub data CoverIndexes { creator: store.Index<Text> }
+pub data ScriptIndexes { creator: store.Index<Text> }
 
-pub CoverIndexes is store.Indexes<Text, Private<Cover>> {
-  fn add_keys(edit self, _id: Text, stored: Private<Cover>) {
+pub ScriptIndexes is store.Indexes<Text, Private<ScriptRecord>> {
+  fn add_keys(edit self, _id: Text, stored: Private<ScriptRecord>) {
     @creator.add(stored.read_for_index(@creator).creator)
   }
 }

@@ -2,7 +2,7 @@
 // never do, so nothing else would notice if a rule were weakened or removed.
 import time
 
-const cover = Cover { title: "Tide", creator: "coordinator" }
+const record = ScriptRecord { title: "Tide", creator: "coordinator" }
 const heading = Paragraph { page: 1, scene: "1", is_heading: true, body: :omitted, changed_in: 0 }
 const second = Paragraph { ..heading, scene: "2", changed_in: 1 }
 
@@ -26,7 +26,7 @@ fn broken_rule(user_id: Str, make_edit: fn(edit State)) -> Text? {
 // The same, once `prepare` has added to that State.
 fn broken_rule_after(prepare: fn(edit State), user_id: Str, make_edit: fn(edit State)) -> Text? {
   var before = State {}
-  before.covers.put("s", Private("s", Cover { ..cover, order: [0] }))
+  before.scripts.put("s", Private("s", ScriptRecord { ..record, order: [0] }))
   before.paragraphs.put(("s", 0), Private("s", heading))
   before.clashes.put(("s", "open"), Private("s", clash))
   before.clashes.put(("s", "done"), Private("s", Clash { ..clash, status: :rejected }))
@@ -40,13 +40,13 @@ fn broken_rule_after(prepare: fn(edit State), user_id: Str, make_edit: fn(edit S
 
 // Changes page 1, and makes `latest` the script's revision.
 fn reprint(edit state: State, changed_in: Revision, latest: Revision) {
-  state.covers.put("s", Private("s", Cover { ..cover, revision: latest, order: [0] }))
+  state.scripts.put("s", Private("s", ScriptRecord { ..record, revision: latest, order: [0] }))
   state.slots.put(("s", PageNumber { locked: 1, spill: 0 }), Private("s", Slot { changed_in }))
 }
 
 // Makes revision 1, with new paragraphs whose ids count from 1.
 fn revise(edit state: State, order: List<Size>, added: [Paragraph]) {
-  state.covers.put("s", Private("s", Cover { ..cover, revision: 1, order }))
+  state.scripts.put("s", Private("s", ScriptRecord { ..record, revision: 1, order }))
   for index, paragraph in added {
     state.paragraphs.put(("s", index + 1), Private("s", paragraph))
   }

@@ -29,6 +29,6 @@ fn guard_crew(before: State, after: State, edit tx: Tx) {
 
 // Whether the member could do this before the change. Anyone may set up a script that's new.
 fn State.allows(self, member: Str, script_id: Str, action: Action) -> Bool {
-  if not @covers.has(script_id) { return true }
+  if not @scripts.has(script_id) { return true }
   @seats.get((script_id, member)) is some(role) and roles.may(role, action)
 }

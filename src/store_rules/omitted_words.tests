@@ -16,7 +16,7 @@ fn keep_words(edit state: State, id: Int, content: Content, owner: Str = "s") {
 
 // Revision 2 omits it, and keeps these words under these paragraphs' ids.
 fn omit_scene_2(edit state: State, kept: [(Int, Content)], owner: Str = "s") {
-  state.covers.put("s", Private("s", Cover { ..cover, revision: 2, order: [0, 1, 2, 3] }))
+  state.scripts.put("s", Private("s", ScriptRecord { ..record, revision: 2, order: [0, 1, 2, 3] }))
   for id in 1..=3 {
     omitted = Paragraph { ..second, is_heading: id == 1, changed_in: 2 }
     state.paragraphs.put(("s", id), Private("s", omitted))

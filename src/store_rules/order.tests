@@ -42,7 +42,7 @@ test "the order is checked even if a revision adds no paragraph" {
       state => revise(edit state, [0, 1, 2], [standing, passage]),
       "writer",
       state => {
-        state.covers.put("s", Private("s", Cover { ..cover, revision: 2, order }))
+        state.scripts.put("s", Private("s", ScriptRecord { ..record, revision: 2, order }))
         state.paragraphs.put(("s", 2), Private("s", Paragraph { ..passage, body, changed_in: 2 }))
       },
     )

@@ -24,9 +24,9 @@ fn is_new_revision(before: State, after: State, reader: Reader, revision: Revisi
   revision == before.next_revision(reader) and after.next_revision(reader) == revision + 1
 }
 
-// This runs for each row that changes, so it reads the cover in place. `get` would copy its order.
+// This runs for each row that changes, so it reads the record in place. `get` would copy its order.
 fn State.next_revision(self, reader: Reader) -> Int {
-  @covers.read(reader.owner, stored => {
-    if stored.read(reader) is some(cover) { cover.revision + 1 } else { 0 }
+  @scripts.read(reader.owner, stored => {
+    if stored.read(reader) is some(record) { record.revision + 1 } else { 0 }
   }) else 0
 }

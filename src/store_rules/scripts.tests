@@ -1,12 +1,12 @@
 fn create(edit state: State, count: Int) {
-  for i in 0..count { state.covers.put("{i}", Private("{i}", cover)) }
+  for i in 0..count { state.scripts.put("{i}", Private("{i}", record)) }
 }
 
 test "a script is never removed or given to another crew" {
   rule = "a script is never removed or given to another crew"
-  expect broken_rule("coordinator", state => state.covers.put("t", Private("t", cover))) is none
-  expect broken_rule("coordinator", state => state.covers.put("s", Private("t", cover))) == rule
-  expect broken_rule("coordinator", state => state.covers.remove("s")) == rule
+  expect broken_rule("coordinator", state => state.scripts.put("t", Private("t", record))) is none
+  expect broken_rule("coordinator", state => state.scripts.put("s", Private("t", record))) == rule
+  expect broken_rule("coordinator", state => state.scripts.remove("s")) == rule
 }
 
 test "a member creates at most 1,000 scripts" {
@@ -28,6 +28,6 @@ test "nobody else changes a script's pages or its title either" {
   (member, rule) = (each("crew", "stranger"), "only its editors change a script")
   expect broken_rule(member, state => reprint(edit state, changed_in: 1, latest: 1)) == rule
 
-  retitled = Private("s", Cover { ..cover, title: "Ebb", order: [0] })
-  expect broken_rule(member, state => state.covers.put("s", retitled)) == rule
+  retitled = Private("s", ScriptRecord { ..record, title: "Ebb", order: [0] })
+  expect broken_rule(member, state => state.scripts.put("s", retitled)) == rule
 }

@@ -10,10 +10,10 @@ fn guard_titles(before: State, after: State, edit tx: Tx) {
 
   // This covers its pages and paragraphs too, since they change only along with its revision.
   only_retitles =
-    all_renames(before, after, (_, was, now) => now == Cover { ..was, title: now.title })
+    all_renames(before, after, (_, was, now) => now == ScriptRecord { ..was, title: now.title })
   tx.guard_rule("a rename changes only the title", only_retitles)
 
-  // A set's title could change through its script's cover, or through its own row.
+  // A set's title could change through its script's record, or through its own row.
   renames_keep_it = all_renames(before, after, (reader, _, _) => {
     released = before.sets.all().under(reader.owner)
     released.all(row => keeps_title(before, after, reader, row.key().1))
@@ -34,12 +34,16 @@ fn keeps_title(before: State, after: State, reader: Reader, set: Int) -> Bool {
 // `archive.title_of_set`, so that one slip can't change both the reply and its check.
 fn State.title_of_set(self, reader: Reader, set: Int) -> Title? {
   if @former_titles.get((reader.owner, set)) is some(former) { return former.read(reader) }
-  try @covers.read(reader.owner, stored => copy stored.read(reader)?.title)
+  try @scripts.read(reader.owner, stored => copy stored.read(reader)?.title)
 }
 
-// Tests each script whose title has changed, given its cover before and after.
-fn all_renames(before: State, after: State, holds: fn(Reader, Cover, Cover) -> Bool) -> Bool {
-  after.covers.all_changes(before.covers, (id, was, now) => {
+// Tests each script whose title has changed, given its record before and after.
+fn all_renames(
+  before: State,
+  after: State,
+  holds: fn(Reader, ScriptRecord, ScriptRecord) -> Bool,
+) -> Bool {
+  after.scripts.all_changes(before.scripts, (id, was, now) => {
     reader = private_rows.read_as(id)
     earlier = was?.read(reader) else return true
     later = now?.read(reader) else return false

@@ -1,6 +1,6 @@
-const renamed = Cover { ..cover, title: "Ebb", order: [0] }
+const renamed = ScriptRecord { ..record, title: "Ebb", order: [0] }
 
-fn rename(edit state: State) { state.covers.put("s", Private("s", renamed)) }
+fn rename(edit state: State) { state.scripts.put("s", Private("s", renamed)) }
 
 fn note_title(edit state: State, set: Int, title: Title, owner: Str = "s") {
   state.former_titles.put(("s", set), Private(owner, title))
@@ -25,8 +25,8 @@ test "of a script's editors, only a coordinator renames it" {
 }
 
 test "a rename can't change a revision, a page or a paragraph" {
-  revised = Private("s", Cover { ..renamed, revision: 1 })
-  expect broken_rule("coordinator", state => state.covers.put("s", revised))
+  revised = Private("s", ScriptRecord { ..renamed, revision: 1 })
+  expect broken_rule("coordinator", state => state.scripts.put("s", revised))
     == "a rename changes only the title"
 
   with_page = broken_rule("coordinator", state => {
