@@ -6,7 +6,7 @@ import ./binder { Binder }
 import ./numbering { PageNumber, SetNumber }
 import ./release { Release, SetCopy, SetSwap, Sheet }
 import ./script { NewScene, Passage, Script }
-import ./state { ScriptRecord, Issue, OmittedWords, State, Title }
+import ./state { ScriptRecord, SheetChange, OmittedWords, State, Title }
 
 // A feature film has about 200 scenes, 2,000 paragraphs and 150 KB of text.
 const max_scenes = 2_000
@@ -58,7 +58,7 @@ pub fn load_binder(state: State, viewer: Viewer) -> Binder {
   binder
 }
 
-// Saves a revision that has just been made, and issues its pages.
+// Saves a revision that has just been made, and files its pages.
 pub fn save(edit state: State, viewer: Viewer, script: Script) {
   check_size(script)
   id = viewer.script_id()
@@ -72,7 +72,7 @@ pub fn save(edit state: State, viewer: Viewer, script: Script) {
   }
 
   var binder = load_binder(state, viewer)
-  binder.issue(script.print_touched_pages(), script.revision)
+  binder.file(script.print_touched_pages(), script.revision)
   for number, slot in binder.slots {
     if slot.changed_in == script.revision { state.slots.put((id, number), Private(id, slot)) }
   }
@@ -106,7 +106,7 @@ pub fn rename(edit state: State, viewer: Viewer, title: Title) {
   claim state.paragraphs.contents() == old state.paragraphs.contents()
   claim state.slots.contents() == old state.slots.contents()
   claim state.sets.contents() == old state.sets.contents()
-  claim state.issues.contents() == old state.issues.contents()
+  claim state.sheet_changes.contents() == old state.sheet_changes.contents()
 
   (id, was) = (viewer.script_id(), record(state, viewer))
   if title == was.title { return }
@@ -131,19 +131,21 @@ pub fn title_of_set(state: State, viewer: Viewer, set: SetNumber) -> Title {
   viewer.open(former)
 }
 
-// A set's copy has the latest issue of each page, leaving out those of later sets.
+// A set's copy has the latest change to each sheet, leaving out those of later sets.
 pub fn load_copy(state: State, viewer: Viewer, set: SetNumber) -> SetCopy {
   id = viewer.script_id()
   var latest = Map<PageNumber, Int>()
-  for row in state.issues.all().under(id) {
-    (_, number, issued_in) = row.key()
-    if issued_in <= set { latest[number] = issued_in }
+  for row in state.sheet_changes.all().under(id) {
+    (_, number, changed_in) = row.key()
+    if changed_in <= set { latest[number] = changed_in }
   }
 
   var sheets = SetCopy()
-  for number, issued_in in latest {
-    stored = state.issues.get((id, number, issued_in)) else panic("a row has gone")
-    if viewer.open(stored).lines is some(lines) { sheets[number] = Sheet { set: issued_in, lines } }
+  for number, changed_in in latest {
+    stored = state.sheet_changes.get((id, number, changed_in)) else panic("a row has gone")
+    if viewer.open(stored).lines is some(lines) {
+      sheets[number] = Sheet { set: changed_in, lines }
+    }
   }
 
   sheets
@@ -160,12 +162,12 @@ pub fn save_set(
   id = viewer.script_id()
   state.sets.insert((id, set), Private(id, release))
   for number, sheet in swap.insert {
-    state.issues.insert((id, number, set), Private(id, Issue { lines: sheet.lines }))
+    state.sheet_changes.insert((id, number, set), Private(id, SheetChange { lines: sheet.lines }))
   }
 
   for number in swap.remove {
     if not swap.insert.has(number) {
-      state.issues.insert((id, number, set), Private(id, Issue { lines: none }))
+      state.sheet_changes.insert((id, number, set), Private(id, SheetChange { lines: none }))
     }
   }
 }

@@ -52,10 +52,10 @@ pub fn Binder.pages(self) -> Map<PageNumber, Page> {
 }
 
 // Files the locked pages that a new revision printed, along with their lettered pages.
-pub fn Binder.issue(edit self, printed: Printed, revision: Revision) {
+pub fn Binder.file(edit self, printed: Printed, revision: Revision) {
   // Each of those pages reads as it was printed, and no other page changes.
   claim every number: PageNumber {
-    is_issued((old self).slot(number), @slot(number), number, printed, revision)
+    is_filed((old self).slot(number), @slot(number), number, printed, revision)
   }
 
   for locked, sheets in printed {
@@ -78,7 +78,7 @@ pub fn Binder.issue(edit self, printed: Printed, revision: Revision) {
   }
 }
 
-spec fn is_issued(
+spec fn is_filed(
   was: Slot,
   now: Slot,
   number: PageNumber,
@@ -137,7 +137,7 @@ pub fn swap_brings_up_to_date(
   for revision, printed in seen {
     invariant is_settled(binder.slot(number), max(revision - 1, 0))
 
-    binder.issue(printed, revision)
+    binder.file(printed, revision)
   }
 
   held = seen.size - 1
@@ -146,7 +146,7 @@ pub fn swap_brings_up_to_date(
   for index, printed in missed {
     invariant remembers(binder.slot(number), had, held)
 
-    binder.issue(printed, seen.size + index)
+    binder.file(printed, seen.size + index)
   }
 
   spec current = binder.slot(number).page()

@@ -19,15 +19,15 @@ fn Binder.describe_swap_for(self, held: Revision) -> Text {
 
 test "a lettered page that comes and goes is only removed from the copies that have it" {
   var binder = Binder {}
-  binder.issue(printing(12, ["a"]), 0)
-  binder.issue(printing(12, ["a", "b"]), 1)
+  binder.file(printing(12, ["a"]), 0)
+  binder.file(printing(12, ["a", "b"]), 1)
   expect binder.describe_swap_for(0) == "+12A"
 
-  binder.issue(printing(12, ["a"]), 2)
+  binder.file(printing(12, ["a"]), 2)
   expect binder.describe_swap_for(0) == ""
   expect binder.describe_swap_for(1) == "-12A"
 
-  binder.issue(printing(12, ["c", "b"]), 3)
+  binder.file(printing(12, ["c", "b"]), 3)
   expect binder.describe_swap_for(1) == "-12 -12A +12 +12A"
   expect binder.describe_swap_for(2) == "-12 +12 +12A"
   expect binder.describe_swap_for(3) == ""

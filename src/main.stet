@@ -1,4 +1,4 @@
-// A service that merges edits to a locked shooting script, and issues replacement pages.
+// A service that merges edits to a locked shooting script, and sends replacement pages.
 // NOTES.md lists the rules that must always hold, and README.md says how each is checked.
 
 import cores

@@ -54,21 +54,21 @@ test "a lettered page stays for the mark of a cut that has no room on its locked
     == [("PAGE OMITTED", 2)]
 }
 
-test "a blank sheet that was already issued stays until an edit touches its locked page" {
-  var script = two_pages(), issued = Binder {}
+test "a blank sheet that was already filed stays until an edit touches its locked page" {
+  var script = two_pages(), binder = Binder {}
   _ = merge(edit script, 0, [inserting(3, [block("b", 1)])])
   _ = merge(edit script, 1, [cutting(6)])
   var printed = script.print_touched_pages()
   printed[1][1][0].text = ""
-  issued.issue(printed, 2)
+  binder.file(printed, 2)
 
   _ = merge(edit script, 2, [rewriting(5, block("b", 1))])
-  issued.issue(script.print_touched_pages(), 3)
-  expect issued.swap_for(2).insert.map((number, _) => number.label()) == ["2"]
+  binder.file(script.print_touched_pages(), 3)
+  expect binder.swap_for(2).insert.map((number, _) => number.label()) == ["2"]
 
   _ = merge(edit script, 3, [rewriting(1, block("b", 2))])
-  issued.issue(script.print_touched_pages(), 4)
-  expect issued.swap_for(3).insert.map((number, page) => "{number.label()} {page.lines[0].text}")
+  binder.file(script.print_touched_pages(), 4)
+  expect binder.swap_for(3).insert.map((number, page) => "{number.label()} {page.lines[0].text}")
     == ["1 INT. HUT - DAY", "1A PAGE OMITTED"]
 }
 

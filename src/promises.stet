@@ -1,4 +1,4 @@
-// Joins the claims on merging, printing and issuing into promises about the pages that a reader
+// Joins the claims on merging, printing and filing into promises about the pages that a reader
 // gets. Nothing calls these, since they're only here to be proved.
 import ./binder { Binder }
 import ./marks { marks_changes }
@@ -19,14 +19,14 @@ spec fn holds(binder: Binder, locked: Size, paper: [List<Line>]) -> Bool {
   }
 }
 
-// Every page of a script that has just been locked is issued.
+// Every page of a script that has just been locked is filed.
 pub fn pages_start_current(scenes: [NewScene], page: Size) -> ProofOnly<Bool> {
   claim result
 
   script = lock(scenes)
   printed = script.print_touched_pages()
   var binder = Binder {}
-  binder.issue(printed, script.revision)
+  binder.file(printed, script.revision)
   prove if ids_on(script, page).first() is some(id) { script.paragraphs.get(id)?.changed_in == 0 }
   spec paper = printed.get(page) else []
   proof_only(holds(binder, page, paper) and reads_as(script, page, paper))
@@ -51,7 +51,7 @@ pub fn pages_stay_current(
   if not outcomes.any(outcome => outcome is :merged(_)) { return proof_only(script == old script) }
 
   printed = script.print_touched_pages()
-  binder.issue(printed, script.revision)
+  binder.file(printed, script.revision)
   proof untouched_page_reads_the_same(old script, script, page, paper)
   spec current = printed.get(page) else paper
   proof_only(holds(binder, page, current) and reads_as(script, page, current))

@@ -131,6 +131,7 @@ fn reads_the_same(had: [Line], now: [Line]) -> Bool {
   true
 }
 
+// Returns the sheet that the next set would issue for this page of the draft.
 fn issue(page: Page, earlier: [Release]) -> Sheet {
   claim set_rules.is_issue_of(result, page, earlier)
 

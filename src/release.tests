@@ -61,7 +61,7 @@ test "a sheet with the same words is issued for its mark, if its locked page has
 test "a blank sheet from older data goes out as PAGE OMITTED" {
   var binder = Binder {}, printed = script.Printed()
   printed[12] = [[line("", 1), line(""), line("a")], [line("", 2)], [line("b")]]
-  binder.issue(printed, 2)
+  binder.file(printed, 2)
   expect draft_of(binder).values().map(page => page.lines)
     == [printed[12][0], [line("PAGE OMITTED", 2)], printed[12][2]]
 }

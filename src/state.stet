@@ -31,7 +31,7 @@ pub type State {
     store.Table(),
   pub seats: store.Table<(Text, Text), Role, store.InMemory, SeatIndexes> = store.Table(),
   pub sets: store.Table<(Text, Int), Private<Release>> = store.Table(),
-  pub issues: store.Table<(Text, PageNumber, Int), Private<Issue>> = store.Table(),
+  pub sheet_changes: store.Table<(Text, PageNumber, Int), Private<SheetChange>> = store.Table(),
 
   // The title that a set went out with, under the set's key. A set has a row here only if its
   // script has been renamed since.
@@ -43,7 +43,10 @@ pub type State {
 }
 
 // The data on disk keeps the name that each table was first saved under.
-pub State is store.Tables { scripts as "covers" }
+pub State is store.Tables {
+  scripts as "covers"
+  sheet_changes as "issues"
+}
 
 pub const database = saved_state.Database<State>.new()
 
@@ -60,7 +63,7 @@ pub State is saved_state.Stored {
       clashes: _,
       seats: _,
       sets: _,
-      issues: _,
+      sheet_changes: _,
       former_titles: _,
       omitted_words: _,
     } = after
@@ -143,7 +146,7 @@ pub SeatIndexes is store.Indexes<(Text, Text), Role> {
 
 // What one set did to one page number. `lines` is none if it withdrew a lettered page. A set that
 // leaves a sheet as it was has no row for it.
-pub data Issue { lines: List<Line>? }
+pub data SheetChange { lines: List<Line>? }
 
 // What a paragraph said when its scene was omitted. One that was cut by then has no row.
 pub data OmittedWords { content: Content }

@@ -56,11 +56,13 @@ fn rule_broken_by_revision(order: List<Size>, added: [Paragraph]) -> Text? {
   broken_rule("writer", state => revise(edit state, order, added))
 }
 
-fn add_issue(edit state: State, number: PageNumber, set: Int, owner: Str = "s") {
-  state.issues.put(("s", number, set), Private(owner, Issue { lines: [Line { text: "a" }] }))
+fn add_sheet(edit state: State, number: PageNumber, set: Int, owner: Str = "s") {
+  state.sheet_changes.put(("s", number, set), Private(owner, SheetChange {
+    lines: [Line { text: "a" }],
+  }))
 }
 
 fn add_set(edit state: State, set: Int) {
   state.sets.put(("s", set), Private("s", white))
-  add_issue(edit state, page_1, set)
+  add_sheet(edit state, page_1, set)
 }

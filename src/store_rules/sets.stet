@@ -3,16 +3,19 @@ part of state
 
 pub const max_sets = 200
 
-// A set's copy is made of its own issues and those of the earlier sets. So it can't change, as long
-// as rows are only added, and only under the number of the set that's being released.
+// A set's copy is made of its own sheet changes and those of the earlier sets. So it can't change,
+// as long as rows are only added, and only under the number of the set that's being released.
 fn guard_sets(before: State, after: State, edit tx: Tx) {
   only_adds_set = after.sets.all_changes(before.sets, ((id, set), was, now) => {
     was is none and now?.owner == id and is_new_set(before, after, id, set)
   })
 
-  only_adds_sheets = after.issues.all_changes(before.issues, ((id, _, set), was, now) => {
-    was is none and now?.owner == id and is_new_set(before, after, id, set)
-  })
+  only_adds_sheets = after.sheet_changes.all_changes(
+    before.sheet_changes,
+    ((id, _, set), was, now) => {
+      was is none and now?.owner == id and is_new_set(before, after, id, set)
+    },
+  )
 
   tx.guard_rule("a released set never changes", only_adds_set and only_adds_sheets)
 

@@ -13,22 +13,22 @@ test "a released set can't be removed or redated, nor lose, gain or change a she
   redated = Release { ..white, date: white.date.with_day(8) }
   expect changes_a_set(state => state.sets.remove(("s", set)))
   expect changes_a_set(state => state.sets.put(("s", set), Private("s", redated)))
-  expect changes_a_set(state => state.issues.remove(("s", page_1, set)))
-  expect changes_a_set(state => add_issue(edit state, page_1a, set))
+  expect changes_a_set(state => state.sheet_changes.remove(("s", page_1, set)))
+  expect changes_a_set(state => add_sheet(edit state, page_1a, set))
   expect changes_a_set(state => {
     add_set(edit state, 2)
-    state.issues.put(("s", page_1, set), Private("s", Issue { lines: none }))
+    state.sheet_changes.put(("s", page_1, set), Private("s", SheetChange { lines: none }))
   })
 }
 
 test "a new set takes the next number, and its rows are its own script's" {
   expect rule_broken_after_sets(2, "coordinator", state => add_set(edit state, 2)) is none
   expect changes_a_set(state => add_set(edit state, each(-1, 3)))
-  expect changes_a_set(state => add_issue(edit state, page_1, 2))
+  expect changes_a_set(state => add_sheet(edit state, page_1, 2))
   expect changes_a_set(state => state.sets.put(("s", 2), Private("t", white)))
   expect changes_a_set(state => {
     add_set(edit state, 2)
-    add_issue(edit state, page_1a, 2, owner: "t")
+    add_sheet(edit state, page_1a, 2, owner: "t")
   })
 }
 
