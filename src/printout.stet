@@ -3,7 +3,7 @@ import unicode
 import ./binder { Page, Swap }
 import ./numbering { colour_of, PageNumber, SetNumber }
 import ./release { Release, SetCopy, SetSwap, Sheet }
-import ./sheets { Line }
+import ./sheets { Line, Mark }
 import ./typeset { page_columns, Revision }
 
 const margin = 6
@@ -79,12 +79,12 @@ fn of_sheet(number: PageNumber, sheet: Sheet, releases: [Release]) -> Text {
   })
 }
 
-// `mark_for` is given the `changed_in` of each line that's marked.
-fn of_lines(number: PageNumber, dated: Str, lines: [Line], mark_for: fn(Int) -> Text) -> Text {
+// `symbol_for` says how a line's mark is printed.
+fn of_lines(number: PageNumber, dated: Str, lines: [Line], symbol_for: fn(Mark) -> Text) -> Text {
   var text = "{" ".repeat(margin)}{dated.pad_end(page_columns - 1)}{number.label()}.\n\n"
   for at, line in lines {
     starts_paragraph = lines.get(at - 1)?.paragraph != line.paragraph
-    mark = if line.changed_in == 0 { "" } else { mark_for(line.changed_in) }
+    mark = if line.changed_in == 0 { "" } else { symbol_for(line.changed_in) }
     text.add("{of_line(line, starts_paragraph, mark).trim_end()}\n")
   }
 

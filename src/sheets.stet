@@ -1,14 +1,17 @@
 // Splits printed lines into sheets of paper.
 import json { Json }
-import ./typeset { Revision }
 
 pub const lines_per_sheet = 55
 
+// When a line last changed. That's a revision in the draft, and a set's number in a set. Either
+// way, 0 means that the line isn't marked.
+pub type Mark = Int where it >= 0
+
 pub data Line {
   text: Text,
-  paragraph: Size? = none,   // This is none on the blank line between two paragraphs.
-  scene: Text? = none,       // The scene's number, on its heading or its placeholder.
-  changed_in: Revision = 0,  // The line's mark, which is the revision that last changed it.
+  paragraph: Size? = none,  // This is none on the blank line between two paragraphs.
+  scene: Text? = none,      // The scene's number, on its heading or its placeholder.
+  changed_in: Mark = 0,
 }
 
 pub Line is Json

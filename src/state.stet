@@ -20,7 +20,7 @@ import ./sheets { Line }
 import ./typeset { Content, Revision }
 
 // Every key begins with a script's id, and that id is the owner of each `Private` row. The rest of
-// a seat's key is its member's id. The keys of `sets` and `issues` end with a set's number.
+// a seat's key is its member's id. The keys of `sets` and `sheet_changes` end with a set's number.
 pub type State {
   pub scripts: store.Table<Text, Private<ScriptRecord>, store.InMemory, ScriptIndexes> =
     store.Table(),

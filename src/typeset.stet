@@ -120,12 +120,12 @@ fn wrap(text: Str, indent: Size, width: Size) -> List<Text> {
     .at_spaces(text, F64(width), word => F64(unicode.display_width(word)))
     .flat_map(line => split_to_fit(line, width))
 
-  join_lone_marks(lines).map(line => "{margin}{line}")
+  join_lone_direction_marks(lines).map(line => "{margin}{line}")
 }
 
 // A line of only direction marks would look empty, so they join the line before it, or else the
 // next.
-fn join_lone_marks(take lines: List<Text>) -> List<Text> {
+fn join_lone_direction_marks(take lines: List<Text>) -> List<Text> {
   var joined = List<Text>(), carried = ""
   for line in take lines {
     if line.chars.all(c => c == ' ' or is_direction_mark(c)) {
