@@ -4,9 +4,10 @@ import server/private_rows { Private }
 import ./access { Viewer }
 import ./binder { Binder }
 import ./numbering { PageNumber, SetNumber }
-import ./release { Release, SetCopy, SetSwap, Sheet }
+import ./release { Release, SetCopy, Sheet }
 import ./script { NewScene, Passage, Script }
 import ./state { ScriptRecord, SheetChange, OmittedWords, State, Title }
+import ./swaps { Swap }
 
 // A feature film has about 200 scenes, 2,000 paragraphs and 150 KB of text.
 const max_scenes = 2_000
@@ -157,7 +158,7 @@ pub fn save_set(
   viewer: Viewer,
   set: SetNumber,
   release: Release,
-  swap: SetSwap,
+  swap: Swap<Sheet>,
 ) {
   id = viewer.script_id()
   state.sets.insert((id, set), Private(id, release))

@@ -3,6 +3,7 @@
 import ./numbering { PageNumber }
 import ./script { Printed }
 import ./sheets { Line }
+import ./swaps { Swap }
 import ./typeset { Revision }
 
 // A sheet as a reader holds it. `revision` is the one that last changed it.
@@ -103,17 +104,14 @@ fn Binder.make_room(edit self, locked: Size, sheet_count: Size) {
   }
 }
 
-// A reader takes out the pages in `remove`, and then puts in those in `insert`.
-pub data Swap { remove: Set<PageNumber> = Set(), insert: Map<PageNumber, Page> = Map() }
-
-pub fn Binder.swap_for(self, held: Revision) -> Swap {
+pub fn Binder.swap_for(self, held: Revision) -> Swap<Page> {
   claim every number: PageNumber {
     slot = @slot(number)
     result.remove.has(number) == (slot.changed_in > held and slot.existed_in(held))
       and result.insert.get(number) == if slot.changed_in > held { slot.page() } else { none }
   }
 
-  var swap = Swap {}
+  var swap = Swap<Page> {}
   for number, slot in @slots {
     if slot.changed_in <= held { continue }
     if slot.existed_in(held) { swap.remove.add(number) }

@@ -14,7 +14,7 @@ fn printing(page: Size, texts: [Str]) -> Printed {
 
 fn Binder.describe_swap_for(self, held: Revision) -> Text {
   swap = @swap_for(held)
-  describe_swap(swap.remove.map(it => it.label()), swap.insert.map((it, _) => it.label()))
+  describe_swap(swap.labels_to_remove(), swap.labels_to_insert())
 }
 
 test "a lettered page that comes and goes is only removed from the copies that have it" {

@@ -64,7 +64,7 @@ test "a blank sheet that was already filed stays until an edit touches its locke
 
   _ = merge(edit script, 2, [rewriting(5, block("b", 1))])
   binder.file(script.print_touched_pages(), 3)
-  expect binder.swap_for(2).insert.map((number, _) => number.label()) == ["2"]
+  expect binder.swap_for(2).labels_to_insert() == ["2"]
 
   _ = merge(edit script, 3, [rewriting(1, block("b", 2))])
   binder.file(script.print_touched_pages(), 4)

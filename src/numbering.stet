@@ -6,6 +6,8 @@ pub PageNumber is Ordered
 
 pub fn PageNumber.label(self) -> Text { "{@locked}{letters(@spill)}" }
 
+pub fn labels(numbers: [PageNumber]) -> List<Text> { numbers.map(number => number.label()) }
+
 // Returns a number for a new scene between two others, of which one may be missing. After scene 12
 // come 12A and 12B. Where that would be out of order, the letter goes in front of the next scene's
 // number, so A1 is before 1, and A12A is between 12 and 12A.

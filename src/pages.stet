@@ -6,7 +6,7 @@ import server/verbs { Verbs }
 import ./access
 import ./archive
 import ./binder { Page }
-import ./numbering { PageNumber }
+import ./numbering { labels, PageNumber }
 import ./printout
 import ./sheets { Line }
 import ./state { database }
@@ -69,9 +69,9 @@ fn replacements(caller: SignedIn<Text>, request: Request, id: Str, query: Held) 
       :text => http.text(200, printout.of_swap(swap, query.held, revision))
       :json => http.json_of(200, Replacements {
         revision,
-        remove: swap.remove.map(number => number.label()),
+        remove: swap.labels_to_remove(),
         insert: page_views(swap.insert),
-        order: binder.pages().map((number, _) => number.label()),
+        order: labels(binder.pages().keys()),
       })
     }
   })

@@ -1,9 +1,10 @@
 // Pages as plain text for a printer, with a form feed after each.
 import unicode
-import ./binder { Page, Swap }
+import ./binder { Page }
 import ./numbering { colour_of, PageNumber, SetNumber }
-import ./release { Release, SetCopy, SetSwap, Sheet }
+import ./release { Release, SetCopy, Sheet }
 import ./sheets { Line, Mark }
+import ./swaps { Swap }
 import ./typeset { page_columns, Revision }
 
 const margin = 6
@@ -13,18 +14,19 @@ pub fn of_pages(pages: Map<PageNumber, Page>) -> Text {
 }
 
 // The new pages, behind a cover sheet that says what to do with them.
-pub fn of_swap(swap: Swap, held: Revision, latest: Revision) -> Text {
-  cover = [
-    "Revision {latest}, for a copy of revision {held}",
-    "Remove: {listed(swap.remove.keys())}",
-    "Insert: {listed(swap.insert.keys())}",
-  ]
-
-  "{cover.join("\n")}\n\u{c}{of_pages(swap.insert)}"
+pub fn of_swap(swap: Swap<Page>, held: Revision, latest: Revision) -> Text {
+  cover = ["Revision {latest}, for a copy of revision {held}"] + instructions(swap)
+  of_cover(cover) + of_pages(swap.insert)
 }
 
-fn listed(numbers: [PageNumber]) -> Text {
-  if numbers.is_empty() { "nothing" } else { numbers.map(number => number.label()).join(", ") }
+fn of_cover(lines: [Text]) -> Text { "{lines.join("\n")}\n\u{c}" }
+
+fn instructions<T>(swap: Swap<T>) -> List<Text> {
+  ["Remove: {listed(swap.labels_to_remove())}", "Insert: {listed(swap.labels_to_insert())}"]
+}
+
+fn listed(labels: [Text]) -> Text {
+  if labels.is_empty() { "nothing" } else { labels.join(", ") }
 }
 
 fn of_page(number: PageNumber, page: Page) -> Text {
@@ -39,7 +41,7 @@ pub fn of_set(sheets: SetCopy, releases: [Release]) -> Text {
 // The cover ends with each set's sheets in the whole copy, to check a binder by.
 pub fn of_set_swap(
   title: Str,
-  swap: SetSwap,
+  swap: Swap<Sheet>,
   held: SetNumber,
   wanted: SetNumber,
   sheets: SetCopy,
@@ -48,17 +50,17 @@ pub fn of_set_swap(
   var cover: List<Text> = [
     on_one_line(title),
     "{name_of(wanted, releases)}, for a copy of {name_of(held, releases)}",
-    "Remove: {listed(swap.remove.keys())}",
-    "Insert: {listed(swap.insert.keys())}",
-  ]
+  ] + instructions(swap)
 
   var numbers_by_set = List.filled(wanted + 1, List<PageNumber>())
   for number, sheet in sheets { numbers_by_set[sheet.set].push(number) }
   for set, numbers in numbers_by_set {
-    if not numbers.is_empty() { cover.push("{colour_of(set)}: {listed(numbers)}") }
+    if not numbers.is_empty() {
+      cover.push("{colour_of(set)}: {listed(numbering.labels(numbers))}")
+    }
   }
 
-  "{cover.join("\n")}\n\u{c}{of_set(swap.insert, releases)}"
+  of_cover(cover) + of_set(swap.insert, releases)
 }
 
 // A title may have any characters, and mustn't add a line or a page to its cover.

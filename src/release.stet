@@ -4,6 +4,7 @@ import ./binder { Binder, Page }
 import ./numbering { PageNumber, SetNumber }
 import ./set_rules
 import ./sheets { Line }
+import ./swaps { Swap }
 import ./typeset { Revision }
 
 // When a set went out, and of which revision. A script's releases are listed in the order of their
@@ -146,10 +147,7 @@ fn first_set_with(revision: Revision, earlier: [Release]) -> SetNumber {
   earlier.find_where(release => release.revision >= revision) else earlier.size
 }
 
-// A reader takes out the sheets in `remove`, and then puts in those in `insert`.
-pub data SetSwap { remove: Set<PageNumber> = Set(), insert: SetCopy = Map() }
-
-pub fn swap_between(held: SetCopy, wanted: SetCopy) -> SetSwap {
+pub fn swap_between(held: SetCopy, wanted: SetCopy) -> Swap<Sheet> {
   // Swapping turns the one copy into the other.
   claim every number: PageNumber {
     kept = if result.remove.has(number) { none } else { held.get(number) }
@@ -163,7 +161,7 @@ pub fn swap_between(held: SetCopy, wanted: SetCopy) -> SetSwap {
     held.get(number) != sheet and result.remove.has(number) == held.has(number)
   }
 
-  var swap = SetSwap {}
+  var swap = Swap<Sheet> {}
   for number, sheet in held {
     invariant swap.insert.is_empty() and every seen: PageNumber {
       swap.remove.has(seen)

@@ -17,7 +17,7 @@ fn Office.release(edit self, revision: Revision, paper: [List<Line>]) -> Text {
   swap = swap_between(@last, next)
   @last = next
   @releases.push(Release { date: time.Date { year: 2027, month: 1, day: 7 }, revision })
-  describe_swap(swap.remove.map(it => it.label()), swap.insert.map((it, _) => it.label()))
+  describe_swap(swap.labels_to_remove(), swap.labels_to_insert())
 }
 
 fn Office.marks(self) -> List<Int> {

@@ -6,7 +6,7 @@ import server/http { Created, Request, Response, SignedIn }
 import server/verbs { Verbs }
 import ./access
 import ./archive
-import ./numbering { colour_of, SetNumber }
+import ./numbering { colour_of, labels, SetNumber }
 import ./pages { Format }
 import ./printout
 import ./release { Release, SetCopy }
@@ -121,9 +121,9 @@ fn replacements(
       }
       :json => http.json_of(200, SetReplacements {
         set: wanted,
-        remove: swap.remove.map(number => number.label()),
+        remove: swap.labels_to_remove(),
         insert: sheet_views(swap.insert, releases),
-        order: sheets.map((number, _) => number.label()),
+        order: labels(sheets.keys()),
       })
     }
   })
@@ -158,7 +158,7 @@ fn create(caller: SignedIn<Text>, request: Request, id: Str, new: NewSet) -> Res
     last = if set == 0 { SetCopy() } else { archive.load_copy(state, viewer, set - 1) }
     draft = release.draft_of(archive.load_binder(state, viewer))
     swap = release.swap_between(last, release.next_copy(last, draft, earlier))
-    if swap.remove.is_empty() and swap.insert.is_empty() {
+    if swap.is_empty() {
       fail error.conflict("every page reads as it did in the last set", code: "nothing_to_release")
     }
 
@@ -168,8 +168,8 @@ fn create(caller: SignedIn<Text>, request: Request, id: Str, new: NewSet) -> Res
       colour: colour_of(set),
       date,
       revision,
-      remove: swap.remove.map(number => number.label()),
-      insert: swap.insert.map((number, _) => number.label()),
+      remove: swap.labels_to_remove(),
+      insert: swap.labels_to_insert(),
       waiting: state.clashes.count_by(it => it.waiting, id),
     }).respond()
   })
