@@ -5,6 +5,7 @@ import server/http { Request, Response, SignedIn }
 import server/private_rows { Private }
 import server/verbs { Verbs }
 import ./access { Viewer }
+import ./api { default_limit, ListLimit }
 import ./archive
 import ./edits
 import ./merge { Change, Rewrite }
@@ -18,8 +19,11 @@ pub fn add_routes(edit router: http.Router<Text>) {
   router.write("POST /scripts/:id/clashes/:clash/reject", reject)
 }
 
-type PageSize = Int where 1 <= it <= 200
-data Wanted is http.Query { status: ClashStatus = :waiting, from: Text = "", limit: PageSize = 50 }
+data ClashesQuery is http.Query {
+  status: ClashStatus = :waiting,
+  from: Text = "",
+  limit: ListLimit = default_limit,
+}
 
 // `current` is the text that the change would replace now.
 data ClashView {
@@ -33,18 +37,18 @@ data ClashView {
 
 data Clashes is Json { revision: Revision, clashes: List<ClashView>, next: Text? }
 
-fn list(caller: SignedIn<Text>, request: Request, id: Str, wanted: Wanted) -> Clashes {
+fn list(caller: SignedIn<Text>, request: Request, id: Str, query: ClashesQuery) -> Clashes {
   database.read(request, state => {
     viewer = access.viewer_for(state, caller, id)
     viewer.permit(:see_clashes)
     script = archive.load(state, viewer)
-    rows = state.clashes.all_with_key(it => it.status, (id, wanted.status.name))
-    page = rows.page(wanted.from, wanted.limit, ((_, clash_id), stored) => {
+    rows = state.clashes.all_with_key(it => it.status, (id, query.status.name))
+    listed = rows.page(query.from, query.limit, ((_, clash_id), stored) => {
       Clash { author, sent_at, base, change, .. } = viewer.open(stored)
       ClashView { id: clash_id, author, sent_at, base, change, current: at_stake(script, change) }
     })
 
-    Clashes { revision: script.revision, clashes: page.items, next: page.next }
+    Clashes { revision: script.revision, clashes: listed.items, next: listed.next }
   })
 }
 

@@ -1,9 +1,9 @@
 // The routes that hand out pages.
-import error
 import json { Json }
 import server/http { Request, Response, SignedIn }
 import server/verbs { Verbs }
 import ./access
+import ./api { CopyQuery, Format }
 import ./archive
 import ./binder { Page }
 import ./numbering { labels, PageNumber }
@@ -17,8 +17,6 @@ pub fn add_routes(edit router: http.Router<Text>) {
   router.read("GET /scripts/:id/replacements", replacements)
 }
 
-pub type Format = json | text
-
 pub data PageView is Json { number: Text, revision: Revision, lines: List<Line> }
 
 fn page_views(pages: Map<PageNumber, Page>) -> List<PageView> {
@@ -31,9 +29,7 @@ fn page_views(pages: Map<PageNumber, Page>) -> List<PageView> {
 
 pub data WholeCopy is Json { revision: Revision, pages: List<PageView> }
 
-data Wanted is http.Query { format: Format = :json }
-
-fn whole_copy(caller: SignedIn<Text>, request: Request, id: Str, query: Wanted) -> Response {
+fn whole_copy(caller: SignedIn<Text>, request: Request, id: Str, query: CopyQuery) -> Response {
   database.read(request, state => {
     viewer = access.viewer_for(state, caller, id)
     revision = archive.record(state, viewer).revision
@@ -45,7 +41,7 @@ fn whole_copy(caller: SignedIn<Text>, request: Request, id: Str, query: Wanted) 
   })
 }
 
-data Held is http.Query { held: Revision, format: Format = :json }
+data SwapQuery is http.Query { held: Revision, format: Format = :json }
 
 // `order` has every page's number, for collating the copy afterward.
 pub data Replacements is Json {
@@ -55,14 +51,12 @@ pub data Replacements is Json {
   order: List<Text>,
 }
 
-fn replacements(caller: SignedIn<Text>, request: Request, id: Str, query: Held) -> Response {
+fn replacements(caller: SignedIn<Text>, request: Request, id: Str, query: SwapQuery) -> Response {
   database.read(request, state => {
     viewer = access.viewer_for(state, caller, id)
     binder = archive.load_binder(state, viewer)
     revision = archive.record(state, viewer).revision
-    if query.held > revision {
-      fail error.new(422, "the latest revision is {revision}", code: "unknown_revision")
-    }
+    api.check_reached(query.held, revision)
 
     swap = binder.swap_for(query.held)
     match query.format {

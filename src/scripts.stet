@@ -6,6 +6,7 @@ import server/http { Created, Request, Response, SignedIn }
 import server/private_rows { Private }
 import server/verbs { Verbs }
 import ./access { Creators, Viewer }
+import ./api { default_limit, ListLimit }
 import ./archive
 import ./roles { Role }
 import ./script { NewScene, Script }
@@ -35,18 +36,17 @@ fn summary(state: State, viewer: Viewer) -> Summary {
   }
 }
 
-type PageSize = Int where 1 <= it <= 200
-data Wanted is http.Query { from: Text = "", limit: PageSize = 50 }
+data ScriptsQuery is http.Query { from: Text = "", limit: ListLimit = default_limit }
 data Scripts is Json { scripts: List<Summary>, next: Text? }
 
-fn list(caller: SignedIn<Text>, request: Request, wanted: Wanted) -> Scripts {
+fn list(caller: SignedIn<Text>, request: Request, query: ScriptsQuery) -> Scripts {
   database.read(request, state => {
     seats = state.seats.all_with_key(it => it.member, caller.id)
-    page = seats.page(wanted.from, wanted.limit, ((id, _), _) => {
+    listed = seats.page(query.from, query.limit, ((id, _), _) => {
       summary(state, access.viewer_for(state, caller, id))
     })
 
-    Scripts { scripts: page.items, next: page.next }
+    Scripts { scripts: listed.items, next: listed.next }
   })
 }
 

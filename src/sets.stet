@@ -5,9 +5,9 @@ import time
 import server/http { Created, Request, Response, SignedIn }
 import server/verbs { Verbs }
 import ./access
+import ./api { CopyQuery, Format }
 import ./archive
 import ./numbering { colour_of, labels, SetNumber }
-import ./pages { Format }
 import ./printout
 import ./release { Release, SetCopy }
 import ./sheets { Line }
@@ -66,14 +66,12 @@ fn sheet_views(sheets: SetCopy, releases: [Release]) -> List<SheetView> {
 
 pub data SetPages is Json { set: SetNumber, pages: List<SheetView> }
 
-data Wanted is http.Query { format: Format = :json }
-
 fn whole_copy(
   caller: SignedIn<Text>,
   request: Request,
   id: Str,
   set: Str,
-  query: Wanted,
+  query: CopyQuery,
 ) -> Response {
   database.read(request, state => {
     viewer = access.viewer_for(state, caller, id)
@@ -87,7 +85,7 @@ fn whole_copy(
   })
 }
 
-data Held is http.Query { held: SetNumber, format: Format = :json }
+data SetSwapQuery is http.Query { held: SetNumber, format: Format = :json }
 
 // `order` has every page's number, for collating the copy afterward.
 pub data SetReplacements is Json {
@@ -102,7 +100,7 @@ fn replacements(
   request: Request,
   id: Str,
   set: Str,
-  query: Held,
+  query: SetSwapQuery,
 ) -> Response {
   database.read(request, state => {
     viewer = access.viewer_for(state, caller, id)
@@ -177,11 +175,8 @@ fn create(caller: SignedIn<Text>, request: Request, id: Str, new: NewSet) -> Res
 
 // A coordinator names the revision that they've read, so that nothing goes out unseen.
 fn check_is_latest(revision: Revision, latest: Revision) {
+  api.check_reached(revision, latest)
   if revision < latest {
     fail error.conflict("the script has changed, and is at revision {latest}", code: "stale_base")
-  }
-
-  if revision > latest {
-    fail error.new(422, "the latest revision is {latest}", code: "unknown_revision")
   }
 }
