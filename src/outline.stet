@@ -83,21 +83,6 @@ pub proof fn adding_keeps_order(
   }
 }
 
-// What those rules are for, said of any three paragraphs in the order that they're read.
-pub proof fn reads_straight_through(script: Script, first: Size, middle: Size, last: Size) {
-  require is_in_order(script),
-    has_distinct_scenes(script),
-    first <= middle <= last < script.order.size
-  claim place_at(script, first).page <= place_at(script, last).page
-  claim if place_at(script, first).scene == place_at(script, last).scene {
-    place_at(script, middle).scene == place_at(script, last).scene
-      and place_at(script, middle).is_omitted == place_at(script, last).is_omitted
-  }
-
-  heading_covers(script, first)
-  heading_covers(script, last)
-}
-
 pub spec fn place_at(script: Script, at: Int) -> Place {
   require 0 <= at < script.order.size and script.order[at] < script.paragraphs.size
 
@@ -105,14 +90,14 @@ pub spec fn place_at(script: Script, at: Int) -> Place {
 }
 
 // The position of the nearest heading at or before `at`.
-spec fn heading_over(script: Script, at: Int) -> Int {
+pub spec fn heading_over(script: Script, at: Int) -> Int {
   require is_in_order(script), 0 <= at < script.order.size
   claim 0 <= result <= at
 
   if at == 0 or place_at(script, at).is_heading { at } else { heading_over(script, at - 1) }
 }
 
-proof fn heading_covers(script: Script, at: Size) {
+pub proof fn heading_covers(script: Script, at: Size) {
   require is_in_order(script), at < script.order.size
   claim place_at(script, heading_over(script, at)).is_heading
   claim every other in heading_over(script, at)..=at {

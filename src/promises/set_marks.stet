@@ -14,7 +14,7 @@ import ../sheets { Line }
 
 // A reader holds the set `held`, whose copy is `had`, and has missed a set for each of these
 // drafts. Each locked page is then just as they have it, or else shows all that one of those drafts
-// marks since their set. The draft's marks cover cuts and repeats, as promises.stet shows.
+// marks since their set. The draft's marks cover cuts and repeats, as draft_marks.stet shows.
 pub fn marks_outlast_later_sets(
   had: SetCopy,
   held: Size,

@@ -1,10 +1,10 @@
-// Proves that what an edit adds at one place reads in the order that it was sent, from `merge`'s
+// Promises that what an edit adds at one place reads in the order that it was sent, from `merge`'s
 // claim on where each addition goes. Nothing calls this, since it's only here to be proved.
-import ./landing { ids_added, share_a_place, surroundings }
-import ./merge { Change, Outcome }
-import ./outline { is_in_order }
-import ./script { Script }
-import ./typeset { Revision }
+import ../landing { ids_added, share_a_place, surroundings }
+import ../merge { Change, Outcome }
+import ../outline { is_in_order }
+import ../script { Script }
+import ../typeset { Revision }
 
 pub fn additions_read_as_sent(
   edit script: Script,

@@ -1,16 +1,13 @@
-// Joins the claims on merging, printing and filing into promises about the pages that a reader
-// gets. Nothing calls these, since they're only here to be proved.
-import ./binder { Binder }
-import ./marks { marks_changes }
-import ./merge { dates_changes, keeps_locks, Change }
-import ./numbering { PageNumber }
-import ./outline { is_in_order }
-import ./page_text {
-  has_mark, ids_on, is_gone, is_touched, lines_on, reads_as, stand_in, text_of, text_on,
-}
-import ./script { lock, NewScene, Paragraph, Script }
-import ./sheets { Line }
-import ./typeset { Revision }
+// Promises that the draft's pages read as its script does, by joining the claims on merging,
+// printing and filing. Nothing calls these, since they're only here to be proved.
+import ../binder { Binder }
+import ../merge { dates_changes, keeps_locks, Change }
+import ../numbering { PageNumber }
+import ../outline { is_in_order }
+import ../page_text { ids_on, is_touched, lines_on, reads_as, stand_in, text_of, text_on }
+import ../script { lock, NewScene, Paragraph, Script }
+import ../sheets { Line }
+import ../typeset { Revision }
 
 // Whether these sheets are the binder's locked page and all of its lettered pages.
 spec fn holds(binder: Binder, locked: Size, paper: [List<Line>]) -> Bool {
@@ -33,7 +30,7 @@ pub fn pages_start_current(scenes: [NewScene], page: Size) -> ProofOnly<Bool> {
 }
 
 // A page that read as the script did still does after any edit, whether or not it was reprinted.
-// `binder.swap_brings_up_to_date` goes on from here.
+// `swapping.swap_brings_up_to_date` goes on from here.
 pub fn pages_stay_current(
   edit script: Script,
   edit binder: Binder,
@@ -114,78 +111,18 @@ pub proof fn placeholder_is_printed(
   is_printed(script, id, heading.page, paper, page_text.placeholder(id, heading.scene))
 }
 
-proof fn is_printed(script: Script, id: Size, page: Size, paper: [List<Line>], text: Line) {
+// Each line of a paragraph's text is on its locked page.
+internal proof fn is_printed(
+  script: Script,
+  id: Size,
+  page: Size,
+  paper: [List<Line>],
+  text: Line,
+) {
   require is_in_order(script), script.paragraphs.get(id)?.page == page
   require reads_as(script, page, paper), text_of(script, id).has(text)
   claim any line in lines_on(paper) { text_on(script, line).has(text) }
 
   prove ids_on(script, page).has(id)
   prove ids_on(script, page).flat_map(it => text_of(script, it)).has(text)
-}
-
-// `merge` claims these of one edit, so they hold across any number of edits.
-pub proof fn edits_add_up(first: Script, second: Script, third: Script, held: Int) {
-  require keeps_locks(first, second), marks_changes(first, second, held)
-  require keeps_locks(second, third), marks_changes(second, third, held)
-  claim keeps_locks(first, third) and marks_changes(first, third, held)
-
-  marks.marks_add_up(first, second, third, held)
-}
-
-// A reader took `copy_had` from the script `had`, in the revision `held`.
-pub proof fn changed_lines_are_marked(
-  had: Script,
-  now: Script,
-  held: Int,
-  page: Size,
-  copy_had: [List<Line>],
-  paper: [List<Line>],
-) {
-  require is_in_order(had), keeps_locks(had, now), marks_changes(had, now, held)
-  require reads_as(had, page, copy_had), reads_as(now, page, paper)
-
-  // Each line of text is marked, or else their copy of that locked page has it.
-  claim every line in lines_on(paper) {
-    if line.paragraph is some(id) and not is_gone(now, id) and line.changed_in <= held {
-      lines_on(copy_had).has(line)
-    }
-  } by {
-    if line.paragraph is some(own) {
-      comes_from_its_paragraph(now, own, page, paper, line)
-      was_there(had, now, held, own, line)
-      is_printed(had, own, page, copy_had, line)
-    }
-  }
-
-  // Each paragraph that has gone since then leaves a mark.
-  claim every at, id in ids_on(now, page) {
-    if is_gone(now, id) and now.paragraphs.get(id) != had.paragraphs.get(id) {
-      has_mark(lines_on(paper), stand_in(now, ids_on(now, page), at), held + 1)
-    }
-  }
-}
-
-proof fn comes_from_its_paragraph(
-  script: Script,
-  id: Size,
-  page: Size,
-  paper: [List<Line>],
-  line: Line,
-) {
-  require reads_as(script, page, paper),
-    lines_on(paper).has(line),
-    line.paragraph == id,
-    not is_gone(script, id)
-  claim script.paragraphs.get(id)?.page == page and text_of(script, id).has(line)
-
-  prove script.paragraphs.get(id)?.page == page
-  prove text_on(script, line).has(line)
-  prove lines_on(paper).flat_map(it => text_on(script, it)).has(line)
-  prove any other in ids_on(script, page) { text_of(script, other).has(line) }
-}
-
-proof fn was_there(had: Script, now: Script, held: Int, id: Size, line: Line) {
-  require keeps_locks(had, now), marks_changes(had, now, held)
-  require not is_gone(now, id), text_of(now, id).has(line), line.changed_in <= held
-  claim not is_gone(had, id) and text_of(had, id).has(line)
 }
