@@ -31,7 +31,8 @@ pub type Model {
   pub readonly omitted: Map<Text, NewScene> = Map(),  // Each as it read just before its omission.
 }
 
-// Locks a script. Each sheet that begins with a new paragraph is a numbered page.
+// Locks a script. Each sheet that begins with a new paragraph is a numbered page. A paragraph
+// has page 0 until it's placed.
 pub fn start(scenes: [NewScene]) -> Model {
   var model = Model {}
   for index, scene in scenes {

@@ -109,6 +109,10 @@ pub fn Script.add(edit self, position: Size, added: [Paragraph]) -> List<Size> {
   ids
 }
 
+// Pages count from 1, so this isn't one. Where pages break depends on the whole script, so `lock`
+// gives each paragraph this page until it has them all.
+const not_placed_yet = 0
+
 // Numbers the scenes and the pages from 1, and returns revision 0.
 pub fn lock(scenes: [NewScene]) -> Script {
   // It has the scenes' text and no other, in order. The store checks its page numbers.
@@ -125,19 +129,19 @@ pub fn lock(scenes: [NewScene]) -> Script {
         == numbers_of(scenes[..index]) + contents[..at].map(_ => "{index + 1}")
 
       script.order.push(script.paragraphs.size)
-      script.paragraphs.push(Paragraph(content, page: 0, scene: "{index + 1}", revision: 0))
+      script.paragraphs.push(Paragraph(content, not_placed_yet, "{index + 1}", revision: 0))
     }
   }
 
   // A paragraph belongs to the page that it starts on. A sheet that only continues one gets no
   // number of its own, and will be printed as a lettered page.
-  var page = 0, placed = 0
+  var page_count = 0, next_to_place = 0
   for sheet in sheets.split(script.lines_of(script.order)) {
     for at, line in sheet {
-      if line.paragraph != placed { continue }
-      if at == 0 { page += 1 }
-      script.paragraphs[placed].page = page
-      placed += 1
+      if line.paragraph != next_to_place { continue }
+      if at == 0 { page_count += 1 }
+      script.paragraphs[next_to_place].page = page_count
+      next_to_place += 1
     }
   }
 

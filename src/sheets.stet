@@ -20,6 +20,9 @@ pub const spacing = Line { text: "" }
 
 pub fn Line.is_spacing(self) -> Bool { @paragraph is none }
 
+// This is false for spacing, and for the empty line that's left where paragraphs have gone.
+fn Line.has_text(self) -> Bool { @text != "" }
+
 // Breaks between paragraphs where it can, and drops the spacing at such a break.
 pub fn split(lines: [Line]) -> List<List<Line>> {
   // No text is lost, repeated or reordered.
@@ -63,6 +66,7 @@ fn first_sheet_size(lines: [Line]) -> Size {
 fn strands_heading(lines: [Line], at: Size) -> Bool {
   require 1 <= at < lines.size
 
-  above = if lines[at - 1].text.is_empty() { at - 3 } else { at - 1 }
-  lines.get(above)?.scene is not none and lines.get(at + 1) is some(next) and next.scene is none
+  follows_heading = lines[..at].last_where(line => line.has_text())?.scene is not none
+  scene_goes_on = lines.get(at + 1) is some(next) and next.scene is none
+  follows_heading and scene_goes_on
 }

@@ -65,7 +65,7 @@ fn marked(
   var after = texts.map(text => Row { text, changed_in: revision })
 
   // Where rows are dropped and nothing replaces them, the next row is marked, or else the last.
-  var follows_gap = false, next_old: Size = 0, next_new: Size = 0
+  var follows_drop = false, next_old: Size = 0, next_new: Size = 0
   for change in changes {
     invariant every i in next_new..after.size { after[i].changed_in == revision }
 
@@ -73,7 +73,7 @@ fn marked(
     invariant every held in 0..revision { is_within(unmarked(after, held), before[..next_old]) }
 
     if change is :same(was, now)
-        and not follows_gap
+        and not follows_drop
         and was >= next_old
         and now >= next_new
         and before[was].text == texts[now] {
@@ -82,15 +82,17 @@ fn marked(
       (next_old, next_new) = (was + 1, now + 1)
     }
 
-    follows_gap = change is :removed(_)
+    follows_drop = change is :removed(_)
   }
 
   prove every held in 0..revision { is_within(unmarked(after, held), before) } by {
     marks.within_more(unmarked(after, held), before, next_old, before.size)
   }
 
-  hides_gap = after.size < before.size and after.all(row => row.changed_in != revision)
-  if follows_gap or hides_gap {
+  // A wrong diff might not report a row that's dropped. The paragraph would then be shorter with
+  // nothing marked, and a reader would miss the change.
+  has_unreported_drop = after.size < before.size and after.all(row => row.changed_in != revision)
+  if follows_drop or has_unreported_drop {
     spec matched = after
     after[after.size - 1].changed_in = revision
     proof marks.marking_the_last(before, matched, revision)
