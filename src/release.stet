@@ -26,12 +26,7 @@ pub fn draft_of(binder: Binder) -> Draft {
   }
 
   var draft = binder.pages()
-  for _, edit page in draft {
-    if page.lines.size == 1 and page.lines[0].text.is_empty() {
-      page.lines[0].text = "PAGE OMITTED"
-    }
-  }
-
+  for _, edit page in draft { page.lines = sheets.with_notice_if_blank(page.lines) }
   draft
 }
 

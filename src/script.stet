@@ -215,30 +215,9 @@ fn Script.print(self, page: Size, ids: [Size]) -> List<List<Line>> {
   lines = @lines_of(ids)
   proof page_text.spacing_has_no_text(self, lines)
   bare = sheets.split(lines)
-  paper = bare.map(sheet => @with_notice_if_blank(sheet))
+  paper = bare.map(sheet => sheets.with_notice_if_blank(sheet))
   proof page_text.notices_keep_text(self, page, bare, paper)
   paper
-}
-
-// A sheet with nothing on it but a cut's mark would look like a printer's failure.
-fn Script.with_notice_if_blank(self, take sheet: List<Line>) -> List<Line> {
-  claim page_text.only_adds_notice(self, old sheet, result)
-  claim if every line in old sheet { is_text(self, line) or line.text == "" } {
-    page_text.explains_itself(self, result)
-  }
-
-  if not sheet.any(line => @has_text_on(line)) { sheet[0].text = "PAGE OMITTED" }
-  sheet
-}
-
-// This is false for spacing, and for the empty line that's left where paragraphs have gone.
-fn Script.has_text_on(self, line: Line) -> Bool {
-  paragraph = @paragraphs[line.paragraph else return false]
-  match paragraph.body {
-    :written(..) => true
-    :omitted => paragraph.is_heading
-    :cut => false
-  }
 }
 
 pub spec fn Script.is_own_text(self, page: Size, paper: [List<Line>]) -> Bool {
@@ -258,7 +237,7 @@ fn Script.lines_of(self, ids: [Size]) -> List<Line> {
 
   claim has_text_of(self, ids, result)
   claim page_text.marks_gaps(self, ids, ids.size, result)
-  claim every line in result { is_text(self, line) or line.text == "" }
+  claim every line in result { is_text(self, line) == (line.text != "") }
   claim result.is_empty() == ids.is_empty()
 
   var lines = List<Line>(), is_in_gap = false
@@ -274,7 +253,7 @@ fn Script.lines_of(self, ids: [Size]) -> List<Line> {
       lines.last()?.paragraph is some(last) and page_text.is_gone(self, last)
     }
 
-    invariant every line in lines { is_text(self, line) or line.text == "" }
+    invariant every line in lines { is_text(self, line) == (line.text != "") }
 
     paragraph = @paragraphs[id]
     is_gone = paragraph.body is not :written(..)
@@ -298,7 +277,8 @@ fn Paragraph.lines(self, id: Size) -> List<Line> {
 
   scene: Text? = if @is_heading { @scene } else { none }
   match @body {
-    :written(_, rows) if rows.is_empty() => panic("a paragraph's words were set as no rows")
+    :written(_, rows) if rows.is_empty() or rows.any(row => row.text == "") =>
+      panic("a paragraph's words were set as no rows, or with an empty one")
     :written(_, rows) =>
       rows.map(row => Line { text: row.text, paragraph: id, scene, changed_in: row.changed_in })
     :omitted if @is_heading => [

@@ -5,10 +5,12 @@ import ./numbering { PageNumber }
 import ./release { Draft, Release, SetCopy, Sheet }
 import ./sheets { Line }
 
-// A sheet goes to be released as the script has it, unless it's one empty line.
+// A sheet goes to be released as the script has it, unless all of its lines are empty.
 pub spec fn is_ready(printed: List<Line>?, ready: List<Line>?) -> Bool {
-  if printed is some([only]) and only.text == "" {
-    ready is some([notice]) and notice == Line { ..only, text: "PAGE OMITTED" }
+  if printed is some(lines)
+      and lines.first() is some(first)
+      and lines.all(line => line.text == "") {
+    ready is some(noticed) and noticed == [Line { ..first, text: "PAGE OMITTED" }] + lines[1..]
   } else {
     ready == printed
   }

@@ -70,3 +70,16 @@ fn strands_heading(lines: [Line], at: Size) -> Bool {
   scene_goes_on = lines.get(at + 1) is some(next) and next.scene is none
   follows_heading and scene_goes_on
 }
+
+// A sheet with nothing on it but a cut's mark would look like a printer's failure.
+pub fn with_notice_if_blank(take sheet: List<Line>) -> List<Line> {
+  claim if (old sheet).all(line => line.text == "") {
+    (old sheet).first() is some(first)
+      and result == [Line { ..first, text: "PAGE OMITTED" }] + (old sheet)[1..]
+  } else {
+    result == old sheet
+  }
+
+  if not sheet.any(line => line.has_text()) { sheet[0].text = "PAGE OMITTED" }
+  sheet
+}
