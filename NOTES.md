@@ -28,77 +28,62 @@ None.
 12. When `CREATE_KEY` is set, nobody creates a script without it. It never shows in a reply or the log.
 
 ## Other rules
+These are the rules that neither SPEC.md nor README.md gives.
+
 ### Pages
-- The service numbers a script's scenes and pages when it's uploaded, and they're locked from then on.
-- Only the numbered pages are locked. Text flows among 12, 12A and 12B, and a lettered page is
-  withdrawn when it's no longer needed.
-- A page has 55 lines of 60 columns. It breaks between paragraphs, and a heading stays with its
+- Text flows among 12, 12A and 12B, and a lettered page is withdrawn when it's no longer needed.
+- A sheet has 55 lines of 60 columns. It breaks between paragraphs, and a heading stays with its
   scene's first text on that locked page, even across a cut. Only a paragraph that can't fit on a
-  page, with any heading before it, is split. It runs on to a lettered page even in revision 0.
-- A direction mark is kept as it was sent, and takes no column. Marks that would wrap on to a line by
-  themselves join the line before it, or else the next.
+  sheet, with any heading before it, is split. It runs on to a lettered page even in revision 0.
 - New text goes on the locked page of the paragraph that it follows. Text is never pulled back to
   fill a short page.
-- A sheet, locked or lettered, that would hold only the empty line of a cut or an omission says PAGE
-  OMITTED on that line. The line keeps the cut's mark as those words come and go. A blank sheet that
-  was already issued stays so in the draft until an edit touches its locked page. In a set, it says
-  PAGE OMITTED.
-- A page that has changed is in both `remove` and `insert`.
-- Marks are never cleared, so everyone's copy is the same. A mark above the revision that you held is
-  new to you. A line that only moves to or from a lettered page isn't marked again.
-- A cut leaves a marked empty line. If a rewrite only drops lines, the line beside them is marked.
-- Only the current text, omitted scenes' words and the released sets are kept, so an older revision
-  can't be fetched.
+- A sheet that has changed is in both `remove` and `insert`.
+- Marks are never cleared, so everyone's copy is the same. A line that only moves to or from a lettered
+  page isn't marked again. If a rewrite only drops lines, the line beside them is marked.
+- A cut leaves a marked empty line. A sheet that would hold only the empty line of a cut or an omission
+  says PAGE OMITTED on that line, which keeps its mark as those words come and go.
+- A direction mark is kept as it was sent, and takes no column. Any that would wrap on to a line by
+  themselves join the line before it, or else the next.
+- An older revision can't be fetched.
 
 ### Sets
-- Only a coordinator releases a set, and only of the latest revision. Waiting clashes never stop a
-  release, and it makes no revision. Its date is any real one, even one before the last set's.
-- Sets count from 0, which issues every sheet. They're White, Blue, Pink, Yellow, Green, Goldenrod,
-  Buff, Salmon and Cherry, and then "2nd White" and so on.
-- A set's copy has the script's sheets at that revision, with the same numbers, words and breaks.
-  Each carries the set that last issued it, and takes no new room until it's reissued.
-- If a locked page and its lettered pages read as they did in the last set, they all stay exactly as
-  they were. Otherwise each is issued if it's new, reads differently, or would give any line a later
-  mark than the line in that place has in the last set's copy. No other sheet is issued. How a sheet
-  reads is its words and scene numbers, line for line, and not its marks or its paragraphs' ids.
-- A set that an older build released may lack a cut's or a repeat's mark. It stays as it is, and later
-  sets lack that mark too until its locked page changes.
-- When a sheet is issued, each line's mark becomes the first set that includes the revision of its
-  mark, so set 0 is clean.
+- Waiting clashes never stop a release, and it makes no revision. Its date is any real one, even one
+  before the last set's.
 - A release is refused for its revision first, then for being one too many, and then for having
   nothing to remove or insert.
-- On a cover, each control character or line break in the title prints as a space. So CR LF is two,
-  and the marks that change the direction of text count as control characters.
+- The colours are White, Blue, Pink, Yellow, Green, Goldenrod, Buff, Salmon and Cherry, and then
+  "2nd White" and so on.
+- A set's sheets have the draft's numbers and breaks, and each carries the set that last issued it.
+- How a sheet reads is its words and scene numbers, line for line, and not its marks or its paragraphs'
+  ids.
+- When a sheet is issued, each line's mark becomes the first set that includes the revision of its
+  mark, so set 0 is clean.
 
 ### Titles
-- Any coordinator can rename a script, without `Create-Key`, even to the title that it has. A rename
-  clashes with nothing, and the later of two wins. It isn't enough for a release by itself.
-- A released cover keeps the title that it went out with, even one with a typing slip. So the cover
-  of replacements has the wanted set's title, whichever set is held.
-- Everywhere else, a new title shows at once. It isn't unreleased text (rule 10), so `crew` sees it in
-  their list, even if the script has a set.
+- Any coordinator can rename a script, even to the title that it has. A rename clashes with nothing,
+  and the later of two wins.
+- The cover of replacements has the wanted set's title, whichever set is held. Everywhere but on a
+  cover, a new title shows at once, since it doesn't count as unreleased text (rule 10).
+- On a cover, each control character or line break in the title prints as a space. So CR LF is two,
+  and direction marks count as control characters.
 
 ### Scenes
 - Scenes added after 12 are 12A, 12B and so on. Where that would be out of order, a letter goes in
   front of the next scene's number: A12A is between 12 and 12A, and A1 is before 1.
-- An omitted scene can't come back. Its words are kept as they read just before the omission, without
-  its cut paragraphs, and can be added as a new scene. They count toward no limit, and show only in
-  `omitted/:scene`. That refuses `crew` with 403 for any scene, whether or not there's a set.
+- An omitted scene's words count toward no limit, and show only in `omitted/:scene`. That refuses
+  `crew` with 403 for any scene.
 - A heading can be rewritten, but not cut.
 - In plain text, a scene number of over five characters pushes its line to the right.
 
 ### Merging
-- Every edit that changes the script is a revision. Everyone on it can fetch that at once, except
-  that `crew` reads only sets once it has one. They still see its revision's number in their list.
 - A change may name a paragraph or a scene that's newer than its base, so that an author can build on
   a receipt.
 - A speech, with its speaker and parenthetical, is one paragraph.
 - A rewrite or a cut clashes if its paragraph has changed since the base, even by the same person,
   unless it would change nothing. Omitting a scene clashes with any change in it since the base, and
   a rewrite or an insertion clashes with its scene's omission.
-- Insertions and new scenes don't clash with each other. An edit's first at a place goes directly
-  after what it names, ahead of those of earlier edits. Each later one that names the same paragraph,
-  the same scene or "start" goes directly after the one before it. Accepting a clash is a separate edit.
+- Insertions and new scenes don't clash with each other. A later edit's go ahead of an earlier edit's
+  at the same place, and accepting a clash counts as a separate edit.
 - Rewriting a paragraph that was cut restores it.
 - An edit is refused whole (422) if one of its changes makes no sense, such as one that names an
   unknown paragraph, edits a scene that was omitted by its base, or changes what the same edit has
@@ -107,23 +92,21 @@ None.
 - A waiting clash doesn't block other edits. Accepting it gets 409 if the text has changed since the
   coordinator's own base. A rewrite or an insertion in an omitted scene can only be rejected.
 
-### People and limits
-- Anyone can sign up. A coordinator can appoint any member, without asking them, and only a
-  coordinator can take them off. A script always has a coordinator. To anyone who isn't on it, a
-  script is a 404.
+### People
+- A script always has a coordinator. To anyone who isn't on it, a script is a 404.
+- `crew` sees the draft's revision number in their list of scripts, even once it has a set.
 - An appointment has a `name` or a `member`, and a null counts as left out. Both or neither gets 400.
-  A name with an @ after its first character gets 422 `member_id_needed`, whether or not anyone has it.
+  A name gets `member_id_needed` for its @ whether or not anyone has it.
 - An upload that's malformed gets 400, with or without the key. When `CREATE_KEY` is set, so does one
   with two `Create-Key` headers, and a retried upload needs the key too.
 - Scripts and accounts can't be deleted.
-- A text has at most 10,000 bytes, and no line breaks or control characters. It may have the direction
-  marks U+200E, U+200F and U+061C, but can't be only those and spaces. A title has at most 500 bytes,
-  of any characters.
+
+### Sizes
+- A text has at most 10,000 bytes and no line breaks, and can't be only spaces and direction marks.
+  A title has at most 500 bytes, of any characters.
 - A script has at most 2,000 scenes and 20,000 paragraphs, counting those that are omitted or cut,
   and 1,000,000 bytes of text, counting each paragraph's scene number. It has at most 2,000 people.
-  It has at most 200 sets. A member creates at most 1,000 scripts.
+  A member creates at most 1,000 scripts.
 - At most 10,000 clashes can wait on a script, with 10 MB of changes as JSON. An edit that would add
   more is refused whole (409).
-- Settled clashes have no limit, and stay in memory like all other data.
-- Released sheets and omitted words stay in memory too, with no quota.
 - An upload has at most 4 MB, and an edit at most 1 MB and 500 changes.
