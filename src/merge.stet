@@ -161,9 +161,12 @@ pub fn merge(edit script: Script, base: Revision, changes: [Change]) -> List<Out
     invariant script == old script or outcomes.any(outcome => outcome is :merged(_))
     invariant if is_in_order(old script) { is_in_order(script) }
     invariant outcomes.size == done and script.revision == old script.revision
-    invariant every held in 0..=script.revision { marks_changes(old script, script, held) }
     invariant if is_in_order(old script) { are_in_place(script, changes, outcomes) }
 
+    // All that the edit has changed so far is marked.
+    invariant every held in 0..=script.revision { marks_changes(old script, script, held) }
+
+    // Only work from before this edit has made a change wait.
     invariant every i in 0..done {
       if outcomes[i] is :clashed { is_overtaken(old script, changes[i], base) }
     }
@@ -173,6 +176,7 @@ pub fn merge(edit script: Script, base: Revision, changes: [Change]) -> List<Out
 
     // That paragraph is this edit's own, so nobody else's work can make the change wait.
     prove is_own_work(script, follows) by {
+      // The change that added it has landed.
       if landing.addition_before(changes, outcomes) is some(i) and outcomes[i] is :merged(ids) {
         prove has_landed(script, changes[i], ids, script.revision + 1)
       }
@@ -182,7 +186,7 @@ pub fn merge(edit script: Script, base: Revision, changes: [Change]) -> List<Out
       fail Refused { reason, at: done }
     }
 
-    // This change undoes none of the earlier ones, and its marks add to theirs.
+    // This change undoes none of the earlier ones.
     prove every i in 0..done {
       if outcomes[i] is :merged(added) {
         has_landed(script, changes[i], added, script.revision + 1)
@@ -193,6 +197,7 @@ pub fn merge(edit script: Script, base: Revision, changes: [Change]) -> List<Out
       }
     }
 
+    // Its marks add to theirs.
     prove every held in 0..=script.revision { marks_changes(old script, script, held) } by {
       marks.marks_add_up(old script, was, script, held)
     }

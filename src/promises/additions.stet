@@ -73,6 +73,7 @@ proof fn run_reads_in_order(script: Script, added: [Size]) {
     all_precede(script.order, above, added)
   }
 
+  // `surroundings` leaves out later additions, which doesn't reorder the rest.
   filter_keeps_order(script.order, added[0] + added.size)
 }
 
