@@ -19,17 +19,23 @@ import ./script { Paragraph }
 import ./sheets { Line }
 import ./typeset { Content, Revision }
 
-// Every key begins with a script's id, and that id is the owner of each `Private` row. The rest of
-// a seat's key is its member's id. The keys of `sets` and `sheet_changes` end with a set's number.
+// Every key begins with a script's id, and that id is the owner of each `Private` row.
 pub type State {
   pub scripts: store.Table<Text, Private<ScriptRecord>, store.InMemory, ScriptIndexes> =
     store.Table(),
   pub paragraphs: store.Table<(Text, Int), Private<Paragraph>, store.InMemory, ParagraphIndexes> =
     store.Table(),
+
+  // The draft's sheets, as they were last printed.
   pub slots: store.Table<(Text, PageNumber), Private<Slot>> = store.Table(),
+
   pub clashes: store.Table<(Text, Text), Private<Clash>, store.InMemory, ClashIndexes> =
     store.Table(),
+
+  // Each person's role on a script, under their member id.
   pub seats: store.Table<(Text, Text), Role, store.InMemory, SeatIndexes> = store.Table(),
+
+  // The keys of these two end with a set's number.
   pub sets: store.Table<(Text, Int), Private<Release>> = store.Table(),
   pub sheet_changes: store.Table<(Text, PageNumber, Int), Private<SheetChange>> = store.Table(),
 

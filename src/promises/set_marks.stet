@@ -1,7 +1,7 @@
 // Promises that a set hides no change from the crew. Nothing calls these, since they're only here
 // to be proved. Each says something that the other two don't:
-// - `marks_outlast_later_sets` is the main one. The draft's marks, cuts and repeats included, are
-//   still there after any number of sets.
+// - `marks_outlast_later_sets` is the main one. A locked page that has changed still has the
+//   draft's marks, cuts and repeats included, after any number of sets.
 // - `new_marks_are_sent` is about the swap, where the others are about the copy. A new mark is on a
 //   sheet that's sent, and has exactly the new set's number.
 // - `changed_lines_stay_marked` is about words, where the others are about places. A line with no

@@ -1,4 +1,4 @@
-// Protects what a revision's number stands for: nothing in the draft changes without a new one.
+// Protects what a revision's number stands for: no page or paragraph changes without a new one.
 part of state
 
 fn guard_revisions(before: State, after: State, edit tx: Tx) {
